@@ -18,6 +18,10 @@ pub data Row { time: Time, temperature: Temperature? }
 // The rows from start up to end: either readings with no gap among them, or all blank.
 pub data Stretch { start: Size, end: Size, is_blank: Bool } where start < end
 
+pub fn is_in_order(rows: [Row]) -> Bool {
+  every i in 1..rows.size { rows[i - 1].time < rows[i].time }
+}
+
 // Splits the rows wherever the record is broken, and nowhere else.
 pub fn stretches(rows: [Row], interval: Interval) -> List<Stretch> {
   claim covers(result, rows.size)

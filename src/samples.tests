@@ -1,0 +1,28 @@
+// Records that several modules' tests use.
+
+import crc
+import random
+import ./record { Degrees, Row, Temperature }
+
+// Readings about a minute apart that wander by half a degree. One in `odds` is blank, and as many
+// are lost.
+pub fn wandering_rows(seed: Int, count: Size, odds: Size) -> List<Row> {
+  var rng = random.new(seed), rows = List<Row>(), minute = 0, halves = 0
+  for _ in 0..count {
+    minute += if rng.below(odds) == 0 { 2 } else { 1 }
+    halves += rng.below(3) - 1
+    temperature: Temperature = Degrees.units(5000 * halves)
+    time = 60 * minute + rng.below(5)
+    rows.push(Row { time, temperature: if rng.below(odds) == 0 { none } else { temperature } })
+  }
+
+  rows
+}
+
+// Flips one bit of a store, and mends its checksum to hide that.
+pub fn forged(file: [u8], bit: Size) -> List<u8> {
+  var bytes = copy file[..file.size - 4]
+  bytes[bit / 8] ^= u8(1) << (bit % 8)
+  bytes.put_le32(crc.crc32(0, bytes))
+  bytes
+}
