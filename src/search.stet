@@ -1,0 +1,81 @@
+// Finds spells by walking down a Cartesian tree.
+//
+// The tree that's walked has the mildest reading of each branch at its root. If even that one meets
+// the threshold, the whole branch is a spell. If not, no spell can cross it, and the search goes on
+// to each side. A branch is skipped if it's too short, or if its peak, which the opposite tree
+// gives, fails the threshold too. So a search for frost passes over a whole summer in one step.
+
+import ./cartesian { Branch, Extreme }
+import ./record { Stretch, Temperature }
+import ./store { Store }
+
+pub table Kind | mildest: Extreme | peak: Extreme {
+  warm         | :lowest          | :highest
+  cold         | :highest         | :lowest
+}
+
+pub data Query { kind: Kind, threshold: Temperature, min_seconds: Size }
+
+// The rows from start up to end, and the rows of their mildest and most extreme readings.
+pub data Spell { start: Size, end: Size, mildest: Size, peak: Size }
+
+// A branch that's still to be searched. Its parent's peak is its own too, if that's inside it.
+data Pending { branch: Branch, parent_peak: Size? }
+
+pub fn find_spells(store: Store, query: Query) -> List<Spell> {
+  var spells = List<Spell>()
+  for stretch in store.stretches {
+    if not stretch.is_blank { spells.append(search_stretch(store, stretch, query)) }
+  }
+
+  spells
+}
+
+fn search_stretch(store: Store, stretch: Stretch, query: Query) -> List<Spell> {
+  var spells = List<Spell>(), stack = List<Pending>()
+  whole = Branch { start: stretch.start, end: stretch.end }
+  if is_long_enough(store, whole, query) {
+    stack.push(Pending { branch: whole, parent_peak: none })
+  }
+
+  while stack.pop() is some(pending) {
+    branch = pending.branch
+    peak = match pending.parent_peak {
+      some(index) if branch.start <= index < branch.end => index
+      else => store.forest(query.kind.peak).extreme(branch.start, branch.end)
+    }
+
+    if not meets_threshold(store, peak, query) { continue }
+
+    root = store.forest(query.kind.mildest).root(branch)
+    if meets_threshold(store, root, query) {
+      spells.push(Spell { start: branch.start, end: branch.end, mildest: root, peak })
+      continue
+    }
+
+    // The earlier side goes on top, so that spells come out in order.
+    after = Branch { ..branch, start: root + 1 }
+    before = Branch { start: branch.start, end: root, depth: branch.depth + 1 }
+    if is_long_enough(store, after, query) {
+      stack.push(Pending { branch: after, parent_peak: peak })
+    }
+
+    if is_long_enough(store, before, query) {
+      stack.push(Pending { branch: before, parent_peak: peak })
+    }
+  }
+
+  spells
+}
+
+fn meets_threshold(store: Store, index: Size, query: Query) -> Bool {
+  match query.kind {
+    :warm => store.temperatures.get(index) > query.threshold.units
+    :cold => store.temperatures.get(index) < query.threshold.units
+  }
+}
+
+fn is_long_enough(store: Store, branch: Branch, query: Query) -> Bool {
+  branch.start < branch.end
+    and store.times.get(branch.end - 1) - store.times.get(branch.start) >= query.min_seconds
+}
