@@ -1,0 +1,83 @@
+// These tests run the real main on a simulated machine.
+import server/scenarios {
+  CommandResult, check_all_or_nothing, check_concurrent, read_file, read_file_bytes, run_command,
+}
+
+// The reading for 04:00 was lost, and the one for 07:00 is blank.
+const night = """
+  time,temperature
+  2026-01-31T00:00:00Z,5
+  2026-01-31T01:00:00Z,4.5
+  2026-01-31T02:00:00Z,-1.25
+  2026-01-31T03:00:00Z,2
+  2026-01-31T05:00:00Z,1
+  2026-01-31T06:00:00Z,3
+  2026-01-31T07:00:00Z,
+  2026-01-31T08:00:00Z,4
+  2026-01-31T09:00:00Z,12
+  2026-01-31T10:00:00Z,18
+
+  """
+
+// Runs a test's commands on a machine whose store `house` has the night in it.
+fn with_house(scene: fn()) {
+  files: [(Str, [u8])] = [
+    ("night.csv", night),
+    ("found.csv", "2026-01-31 07:00,3.5\n2026-01-31 04:00,0\n"),
+    ("later.csv", "2026-01-31 10:00,18\n2026-01-31 11:00,21\n"),
+  ]
+
+  scenarios.run(main, autostart: false, files: files, () => {
+    expect run_command("add house night.csv --every 1h") == printed("added 9 readings, 9 in all")
+    scene()
+  })
+}
+
+fn printed(text: Str) -> CommandResult { CommandResult { stdout: "{text}\n" } }
+
+fn refused(message: Str) -> CommandResult {
+  CommandResult { exit_code: 1, stderr: "spells: {message}\n" }
+}
+
+test "what's added is exported, once" with scenarios {
+  with_house(() => {
+    expect run_command("export house") == CommandResult { stdout: night }
+    expect run_command("add house -", input: night) == printed("added 0 readings, 9 in all")
+    expect run_command("add house later.csv") == printed("added 1 reading, 10 in all")
+    expect run_command("add house - --missing -127", input: "2026-01-31 12:00,-127")
+      == printed("added 0 readings, 10 in all")
+    expect run_command("export house").stdout
+      == night + "2026-01-31T11:00:00Z,21\n2026-01-31T12:00:00Z,\n"
+  })
+}
+
+test "an add that's refused changes nothing" with scenarios {
+  with_house(() => {
+    before = read_file_bytes("house")
+    expect run_command("add house -", input: "2026-02-01 00:00,7\n2026-01-31 01:00,9")
+      == refused("two readings disagree about 2026-01-31T01:00:00Z: 4.5 and 9")
+    expect run_command("add house -", input: "2026-02-01 00:00,7\n2026-02-01 01:00")
+      == refused("line 2: expected two columns, a time and a temperature")
+    expect run_command("add house later.csv --every 2h")
+      == refused("the store was made with --every 1h")
+    expect read_file_bytes("house") == before
+
+    expect run_command("add night.csv later.csv --every 1h")
+      == refused("can't use the store: it isn't a store of temperatures")
+    expect read_file("night.csv") == night
+
+    expect run_command("add shed night.csv")
+      == refused("a new store needs --every, as in --every 10m")
+    expect run_command("add shed night.csv --every {each("0s", "1500ms", "200y")}").exit_code == 2
+    expect run_command("export shed") == refused("\"shed\": no such file or folder")
+  })
+}
+
+test "whatever fails during an add, the store is the old one or the new one" with scenarios {
+  with_house(() => check_all_or_nothing("add house later.csv", reads: ["export house"]))
+}
+
+test "two commands at once act as if one ran after the other" with scenarios {
+  other = each("add house found.csv", "export house")
+  with_house(() => check_concurrent("add house later.csv", other, reads: ["export house"]))
+}
