@@ -3,13 +3,15 @@ import io
 import system
 import ./logs
 import ./merge
-import ./record { Interval, Row }
+import ./record { Interval, Row, Temperature }
 import ./report { length_text }
+import ./search { Query }
 import ./store { Store }
 
 // Stores a greenhouse's temperatures, and finds unbroken warm or cold spells in them.
 type Command =
   | add(store: cli.File, csv: cli.FileOrDash, Add)  // add time,temperature rows to a store
+  | find(store: cli.File, Find)                     // list the spells above or below a temperature
   | export(store: cli.File)                         // print the store's rows as CSV
 
 data Add {
@@ -17,11 +19,23 @@ data Add {
   missing: List<Text>,  // what the logger writes when it has no temperature, such as NaN
 }
 
+data Find {
+  below: Temperature?,  // list cold spells, with every reading below this
+  above: Temperature?,  // list warm spells, with every reading above this
+  length: Length = 0s,  // the least time from a spell's first reading to its last, such as 4h
+} where (below is none) != (above is none), "give either --below or --above"
+
+type Length = Duration where it >= 0s, "can't be negative"
+
 type Every = Duration
   where is_interval(it), "must be a whole number of seconds, from 1s to 136 years"
 
 Command is cli.Cli
 Add is cli.Cli { interval as "--every TIME", missing as "--missing TEXT" }
+
+Find is cli.Cli {
+  below as "--below DEGREES", above as "--above DEGREES", length as "--for TIME"
+}
 
 // The command couldn't be done, for a reason that the user can mend.
 data Refusal { message: Text }
@@ -50,6 +64,7 @@ fn main() -> u8 {
 fn run(command: Command) {
   match command {
     :add(file, csv, options) => add(file.path(), read_log(csv.path(), options.missing), options)
+    :find(file, options) => find(file.path(), options.query())
     :export(file) => export(file.path())
   }
 }
@@ -92,6 +107,22 @@ fn load_history(saved: [u8]?, asked: Interval?) -> (List<Row>, Interval) {
 }
 
 fn reading_count(rows: [Row]) -> Size { rows.count(row => row.temperature is not none) }
+
+fn Find.query(self) -> Query {
+  min_seconds = @length.micros().ceil_div(1_000_000)
+  if @below is some(threshold) { return Query { kind: :cold, threshold, min_seconds } }
+  Query { kind: :warm, threshold: @above else never, min_seconds }
+}
+
+fn find(path: Path, query: Query) {
+  file = io.read(path)
+  history = Store.open(file)
+  spells = search.find_spells(history, query)
+  io.with_stdout(print => {
+    print(if spells.is_empty() { "no spells\n" } else { report.spell_heading() })
+    for spell in spells { print(report.spell_line(history, spell)) }
+  })
+}
 
 fn export(path: Path) {
   rows = Store.open(io.read(path)).rows()

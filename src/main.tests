@@ -51,6 +51,45 @@ test "what's added is exported, once" with scenarios {
   })
 }
 
+test "a lost reading and a blank one each end a spell" with scenarios {
+  with_house(() => {
+    expect run_command("find house --below 5") == printed("""
+      from                  to                        length    lowest   highest
+      2026-01-31T01:00:00Z  2026-01-31T03:00:00Z          2h     -1.25       4.5
+      2026-01-31T05:00:00Z  2026-01-31T06:00:00Z          1h         1         3
+      2026-01-31T08:00:00Z  2026-01-31T08:00:00Z          0s         4         4
+      """)
+  })
+}
+
+// The length of each spell that a search of the house lists.
+fn lengths(options: Str) -> List<Text> {
+  found = run_command("find house {options}")
+  expect found.exit_code == 0
+  found.stdout.lines()[1..].map(line => Text(line.words().list()[2]))
+}
+
+test "thresholds and lengths" with scenarios {
+  with_house(() => {
+    expect lengths("--below 5.0001") == ["3h", "1h", "0s"]
+    expect lengths("--below -1") == ["0s"]
+    expect lengths("--above 4") == ["1h", "1h"]
+    expect lengths("--below 5 --for 1h") == ["2h", "1h"]
+    expect lengths("--below 5 --for 1h1ms") == ["2h"]
+    expect run_command("find house --above 18") == printed("no spells")
+
+    wrong = each("", "--below 5 --above 1", "--below cold", "--below 5 --for=-1h")
+    expect run_command("find house {wrong}").exit_code == 2
+  })
+}
+
+test "readings that turn up later close their gaps" with scenarios {
+  with_house(() => {
+    expect run_command("add house found.csv") == printed("added 2 readings, 11 in all")
+    expect lengths("--below 5") == ["7h"]
+  })
+}
+
 test "an add that's refused changes nothing" with scenarios {
   with_house(() => {
     before = read_file_bytes("house")

@@ -2,6 +2,29 @@
 
 import ./logs { temperature_text, time_text }
 import ./merge { Conflict }
+import ./search { Spell }
+import ./store { Store }
+
+pub fn spell_heading() -> Text { table_line("from", "to", "length", "lowest", "highest") }
+
+pub fn spell_line(store: Store, spell: Spell) -> Text {
+  from = store.time(spell.start)
+  to = store.time(spell.end - 1)
+  mildest = store.temperature(spell.mildest)
+  peak = store.temperature(spell.peak)
+  table_line(
+    time_text(from),
+    time_text(to),
+    length_text(to - from),
+    temperature_text(min(mildest, peak)),
+    temperature_text(max(mildest, peak)),
+  )
+}
+
+fn table_line(from: Str, to: Str, length: Str, lowest: Str, highest: Str) -> Text {
+  times = "{from.pad_end(20)}  {to.pad_end(20)}"
+  "{times}  {length.pad_start(10)}  {lowest.pad_start(8)}  {highest.pad_start(8)}\n"
+}
 
 pub fn conflict_message(conflict: Conflict) -> Text {
   readings = "{temperature_text(conflict.first)} and {temperature_text(conflict.second)}"
