@@ -12,6 +12,7 @@ import ./store { Store }
 type Command =
   | add(store: cli.File, csv: cli.FileOrDash, Add)  // add time,temperature rows to a store
   | find(store: cli.File, Find)                     // list the spells above or below a temperature
+  | info(store: cli.File)                           // say what a store holds, and in how many bits
   | export(store: cli.File)                         // print the store's rows as CSV
 
 data Add {
@@ -65,6 +66,7 @@ fn run(command: Command) {
   match command {
     :add(file, csv, options) => add(file.path(), read_log(csv.path(), options.missing), options)
     :find(file, options) => find(file.path(), options.query())
+    :info(file) => Console.print(report.description(io.read(file.path())))
     :export(file) => export(file.path())
   }
 }
@@ -77,16 +79,18 @@ fn read_log(path: Path?, missing_marks: [Text]) -> List<Row> {
 
 fn add(path: Path, added: [Row], options: Add) {
   asked = options.interval.map(length => Interval(length.seconds()))
-  var summary = ""
+  var summary = "", warning: Text? = none
   io.update(path, saved => {
     (stored, interval) = load_history(saved, asked)
     had = reading_count(stored)
     rows = merge.merged(stored + added)
     total = reading_count(rows)
-    summary = "added {(total - had).with_noun("reading", "readings")}, {total} in all"
+    summary = "added {(total - had).with_noun("reading", "readings")}, {total.with_commas()} in all"
+    warning = report.spacing_warning(added, interval)
     store.encode(rows, interval)
   })
 
+  if warning is some(text) { io.print_error("spells: warning: {text}") }
   Console.print(summary)
 }
 

@@ -23,7 +23,7 @@ const night = """
 fn with_house(scene: fn()) {
   files: [(Str, [u8])] = [
     ("night.csv", night),
-    ("found.csv", "2026-01-31 07:00,3.5\n2026-01-31 04:00,0\n"),
+    ("found.csv", "2026-01-31 07:00,3.5\n2026-01-31 04:00,0\n2026-01-31 05:00,1\n"),
     ("later.csv", "2026-01-31 10:00,18\n2026-01-31 11:00,21\n"),
   ]
 
@@ -87,6 +87,33 @@ test "readings that turn up later close their gaps" with scenarios {
   with_house(() => {
     expect run_command("add house found.csv") == printed("added 2 readings, 11 in all")
     expect lengths("--below 5") == ["7h"]
+  })
+}
+
+test "rows that don't suit the interval are added with a warning" with scenarios {
+  with_house(() => {
+    expect run_command("add shed night.csv --every 1d") == CommandResult {
+      stdout: "added 9 readings, 9 in all\n",
+      stderr: "spells: warning: these rows are about 1h apart, but gaps are judged by --every 1d\n",
+    }
+  })
+}
+
+test "info describes a store, even an empty one" with scenarios {
+  with_house(() => {
+    expect run_command("info house") == printed("""
+      readings    9, every 1h
+      blank rows  1
+      gaps        2
+      from        2026-01-31T00:00:00Z
+      to          2026-01-31T10:00:00Z
+      each tree   8 bytes, 6.40 bits a row
+      whole file  59 bytes, 47.20 bits a row
+      """)
+
+    expect run_command("add shed - --every 5m") == printed("added 0 readings, 0 in all")
+    expect run_command("info shed") == printed("readings    0, every 5m\nblank rows  0")
+    expect run_command("find shed --below 5") == printed("no spells")
   })
 }
 

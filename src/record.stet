@@ -59,6 +59,21 @@ pub fn is_gap(seconds: Int, interval: Interval) -> Bool {
   seconds >= interval + interval.ceil_div(2)
 }
 
+// Returns the median time between rows, if it shows that the interval is wrong for them: either
+// they'd mostly have gaps between them, or a lost one wouldn't leave a gap. Rows may be in any
+// order.
+pub fn unexpected_spacing(rows: [Row], interval: Interval) -> Size? {
+  var times = rows.map(row => row.time)
+  times.sort()
+  times.dedup()
+  if times.size < 2 { return none }
+
+  var steps = List.filled_by(times.size - 1, i => times[i + 1] - times[i])
+  steps.sort()
+  median = steps[(steps.size - 1) / 2]
+  if is_gap(median, interval) or not is_gap(2 * median, interval) { median } else { none }
+}
+
 // Whether the stretches follow one another from the first row to the last.
 pub spec fn covers(parts: [Stretch], row_count: Int) -> Bool {
   if parts.size == 0 { return row_count == 0 }

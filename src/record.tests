@@ -23,3 +23,10 @@ test "a blank row ends a stretch, however close its neighbors are" {
     Stretch { start: 3, end: 4, is_blank: false },
   ]
 }
+
+test "an interval that doesn't suit the rows is noticed" {
+  rows = [reading(9000), reading(0), reading(0), reading(1200), reading(600)]
+  expect unexpected_spacing(rows, each(401, 600, 800)) is none
+  expect unexpected_spacing(rows, each(400, 801)) == 600
+  expect unexpected_spacing([reading(0)], 60) is none
+}

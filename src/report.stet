@@ -2,6 +2,8 @@
 
 import ./logs { temperature_text, time_text }
 import ./merge { Conflict }
+import ./parens
+import ./record { Interval, Row }
 import ./search { Spell }
 import ./store { Store }
 
@@ -24,6 +26,34 @@ pub fn spell_line(store: Store, spell: Spell) -> Text {
 fn table_line(from: Str, to: Str, length: Str, lowest: Str, highest: Str) -> Text {
   times = "{from.pad_end(20)}  {to.pad_end(20)}"
   "{times}  {length.pad_start(10)}  {lowest.pad_start(8)}  {highest.pad_start(8)}\n"
+}
+
+pub fn description(file: [u8]) -> Text {
+  store = Store.open(file)
+  rows = store.times.size
+  unbroken = store.stretches.filter(stretch => not stretch.is_blank)
+  readings = unbroken.sum(stretch => stretch.end - stretch.start)
+  var lines: List<Text> = [
+    "readings    {readings.with_commas()}, every {length_text(store.interval)}",
+    "blank rows  {(rows - readings).with_commas()}",
+  ]
+
+  if unbroken.is_empty() { return lines.join("\n") }
+  lines.push("gaps        {(unbroken.size - 1).with_commas()}")
+  lines.push("from        {time_text(store.time(0))}")
+  lines.push("to          {time_text(store.time(rows - 1))}")
+  lines.push("each tree   {size_text(parens.byte_size(rows), rows)}")
+  lines.push("whole file  {size_text(file.size, rows)}")
+  lines.join("\n")
+}
+
+fn size_text(bytes: Size, rows: Size) -> Text {
+  "{bytes.with_commas()} bytes, {(8.0 * F64(bytes) / F64(rows)).to_fixed(2)} bits a row"
+}
+
+pub fn spacing_warning(rows: [Row], interval: Interval) -> Text? {
+  spacing = length_text(try record.unexpected_spacing(rows, interval))
+  "these rows are about {spacing} apart, but gaps are judged by --every {length_text(interval)}"
 }
 
 pub fn conflict_message(conflict: Conflict) -> Text {
