@@ -2,13 +2,14 @@
 
 import csv
 import time
-import zone
+import zone { LocalTime, Zone }
 import ./record { Degrees, Row, Temperature, Time }
 
 pub table Problem | message: Str {
   not_csv         | "it isn't valid CSV in UTF-8"
   wrong_columns   | "expected two columns, a time and a temperature"
   bad_time        | "expected a time such as 2026-01-31 06:30 or 2026-01-31T06:30:00+01:00"
+  skipped_time    | "the clocks skipped that time, so the logger isn't on --local time"
   bad_temperature | "expected a temperature with at most four decimal places (see --missing)"
   out_of_range    | "expected a temperature between -500 and 500 (see --missing)"
 }
@@ -18,13 +19,15 @@ pub data BadLine { line_number: Int, problem: Problem }
 pub type Reader {
   pub readonly rows: List<Row> = [],
   missing_marks: List<Text>,
+  local: Zone,
   cells: csv.LineReader,
   line_number: Int = 0,
 }
 
-// An empty temperature, or one of the marks, makes a blank row.
-pub fn Reader.new(take missing_marks: List<Text>) -> Reader {
-  Reader { missing_marks, cells: csv.line_reader(',') }
+// An empty temperature, or one of the marks, makes a blank row. Times that have no offset are in
+// the zone.
+pub fn Reader.new(take missing_marks: List<Text>, take local: Zone) -> Reader {
+  Reader { missing_marks, local, cells: csv.line_reader(',') }
 }
 
 pub fn Reader.add_line(edit self, line: [u8]) fails BadLine {
@@ -39,7 +42,7 @@ fn Reader.add_row(edit self, line: [u8]) fails Problem {
   if @line_number == 1 and is_header(time_cell.trim(), temperature_cell.trim()) { return }
 
   @rows.push(Row {
-    time: parse_time(time_cell.trim()),
+    time: @parse_time(time_cell.trim()),
     temperature: parse_temperature(temperature_cell.trim(), @missing_marks),
   })
 }
@@ -49,14 +52,30 @@ fn is_header(first: Str, second: Str) -> Bool {
   first.get(0) is not some('0'..='9') and Degrees.read(second) is none
 }
 
-fn parse_time(text: Str) -> Time fails Problem {
+fn Reader.parse_time(self, text: Str) -> Time fails Problem {
   parsed = zone.parse_iso8601(text) else fail :bad_time
-  written = parsed.local_time()
-  clock_seconds = written.date.at(written.time).ms().floor_div(1000)
+  moment = if parsed.offset is none {
+    @resolve(parsed.local_time())
+  } else {
+    parsed.moment() else fail :bad_time
+  }
 
-  // `parsed.moment()` is no use here: it gives none both for no offset and for a time out of range.
-  Time.of(clock_seconds - (parsed.offset else 0)) else fail :bad_time
+  Time.of(whole_seconds(moment)) else fail :bad_time
 }
+
+// When the clocks go back, a time comes twice. It's the second once the rows have reached the
+// first.
+fn Reader.resolve(self, written: LocalTime) -> Moment fails Problem {
+  match @local.to_moment(written) {
+    :unique(moment) => moment
+    :ambiguous(first, second) => {
+      if @rows.last() is some(last) and last.time >= whole_seconds(first) { second } else { first }
+    }
+    :skipped(_, _) => fail :skipped_time
+  }
+}
+
+fn whole_seconds(moment: Moment) -> Int { moment.micros().floor_div(1_000_000) }
 
 fn parse_temperature(text: Str, missing_marks: [Text]) -> Temperature? fails Problem {
   if text.is_empty() or missing_marks.any(mark => mark == text) { return none }
@@ -67,13 +86,17 @@ fn parse_temperature(text: Str, missing_marks: [Text]) -> Temperature? fails Pro
 pub const header = "time,temperature\n"
 
 // The line that a Reader would read as this row.
-pub fn row_line(row: Row) -> Text {
+pub fn row_line(row: Row, local: Zone) -> Text {
   temperature = row.temperature.map(degrees => temperature_text(degrees)) else ""
-  "{time_text(row.time)},{temperature}\n"
+  "{time_text(row.time, local)},{temperature}\n"
 }
 
-pub fn time_text(seconds: Time) -> Text {
-  time.Timestamp.of(Moment.from_seconds(seconds)).format_fixed(0)
+pub fn time_text(seconds: Time, local: Zone) -> Text {
+  moment = Moment.from_seconds(seconds)
+
+  // An offset of a day or more can't be written, so such a zone gets the same instant in UTC.
+  minutes = time.Offset.of(local.offset_at(moment).seconds / 60) else 0
+  time.Timestamp.of(moment).format_with_offset(minutes)
 }
 
 pub fn temperature_text(temperature: Temperature) -> Text {

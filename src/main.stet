@@ -1,6 +1,7 @@
 import cli
 import io
 import system
+import zone { Zone }
 import ./logs
 import ./merge
 import ./record { Interval, Row, Temperature }
@@ -9,6 +10,11 @@ import ./search { Query }
 import ./store { Store }
 
 // Stores a greenhouse's temperatures, and finds unbroken warm or cold spells in them.
+data Options {
+  local: Bool,  // read and print times in this machine's time zone, and not in UTC
+  command: Command,
+}
+
 type Command =
   | add(store: cli.File, csv: cli.FileOrDash, Add)  // add time,temperature rows to a store
   | find(store: cli.File, Find)                     // list the spells above or below a temperature
@@ -31,7 +37,7 @@ type Length = Duration where it >= 0s, "can't be negative"
 type Every = Duration
   where is_interval(it), "must be a whole number of seconds, from 1s to 136 years"
 
-Command is cli.Cli
+Options is cli.Cli { command as "COMMAND" }
 Add is cli.Cli { interval as "--every TIME", missing as "--missing TEXT" }
 
 Find is cli.Cli {
@@ -46,14 +52,14 @@ fn is_interval(length: Duration) -> Bool {
 }
 
 fn main() -> u8 {
-  command = cli.read<Command>("spells") catch e { return cli.report(e) }
-  run(command) catch e {
+  options = cli.read<Options>("spells") catch e { return cli.report(e) }
+  run(options) catch e {
     message = match e {
       io.Error(error) => "{error}"
       Refusal(refusal) => refusal.message
       logs.BadLine(bad) => "line {bad.line_number}: {bad.problem.message}"
       store.Unreadable(reason) => "can't use the store: {reason.message}"
-      merge.Conflict(conflict) => report.conflict_message(conflict)
+      zone.UnknownZone(unknown) => "{unknown}"
     }
 
     return io.report(1, "spells: {system.unquoted_line(message)}")
@@ -62,28 +68,32 @@ fn main() -> u8 {
   0
 }
 
-fn run(command: Command) {
-  match command {
-    :add(file, csv, options) => add(file.path(), read_log(csv.path(), options.missing), options)
-    :find(file, options) => find(file.path(), options.query())
-    :info(file) => Console.print(report.description(io.read(file.path())))
-    :export(file) => export(file.path())
+fn run(options: Options) {
+  local = if options.local { zone.local(system.time_zone()) } else { Zone.new_utc() }
+  match options.command {
+    :add(file, csv, how) => add(file.path(), read_log(csv.path(), how.missing, local), how, local)
+    :find(file, wanted) => find(file.path(), wanted.query(), local)
+    :info(file) => Console.print(report.description(io.read(file.path()), local))
+    :export(file) => export(file.path(), local)
   }
 }
 
-fn read_log(path: Path?, missing_marks: [Text]) -> List<Row> {
-  var reader = logs.Reader.new(missing_marks)
+fn read_log(path: Path?, missing_marks: [Text], local: Zone) -> List<Row> {
+  var reader = logs.Reader.new(missing_marks, local)
   io.reader_or_stdin(path).each_line(line => reader.add_line(line))
   reader.rows
 }
 
-fn add(path: Path, added: [Row], options: Add) {
+fn add(path: Path, added: [Row], options: Add, local: Zone) {
   asked = options.interval.map(length => Interval(length.seconds()))
   var summary = "", warning: Text? = none
   io.update(path, saved => {
     (stored, interval) = load_history(saved, asked)
     had = reading_count(stored)
-    rows = merge.merged(stored + added)
+    rows = merge.merged(stored + added) catch conflict {
+      fail Refusal { message: report.conflict_message(conflict, local) }
+    }
+
     total = reading_count(rows)
     summary = "added {(total - had).with_noun("reading", "readings")}, {total.with_commas()} in all"
     warning = report.spacing_warning(added, interval)
@@ -118,20 +128,20 @@ fn Find.query(self) -> Query {
   Query { kind: :warm, threshold: @above else never, min_seconds }
 }
 
-fn find(path: Path, query: Query) {
+fn find(path: Path, query: Query, local: Zone) {
   file = io.read(path)
   history = Store.open(file)
   spells = search.find_spells(history, query)
   io.with_stdout(print => {
     print(if spells.is_empty() { "no spells\n" } else { report.spell_heading() })
-    for spell in spells { print(report.spell_line(history, spell)) }
+    for spell in spells { print(report.spell_line(history, spell, local)) }
   })
 }
 
-fn export(path: Path) {
+fn export(path: Path, local: Zone) {
   rows = Store.open(io.read(path)).rows()
   io.with_stdout(print => {
     print(logs.header)
-    for row in rows { print(logs.row_line(row)) }
+    for row in rows { print(logs.row_line(row, local)) }
   })
 }

@@ -54,10 +54,10 @@ test "what's added is exported, once" with scenarios {
 test "a lost reading and a blank one each end a spell" with scenarios {
   with_house(() => {
     expect run_command("find house --below 5") == printed("""
-      from                  to                        length    lowest   highest
-      2026-01-31T01:00:00Z  2026-01-31T03:00:00Z          2h     -1.25       4.5
-      2026-01-31T05:00:00Z  2026-01-31T06:00:00Z          1h         1         3
-      2026-01-31T08:00:00Z  2026-01-31T08:00:00Z          0s         4         4
+      from                       to                             length    lowest   highest
+      2026-01-31T01:00:00Z       2026-01-31T03:00:00Z               2h     -1.25       4.5
+      2026-01-31T05:00:00Z       2026-01-31T06:00:00Z               1h         1         3
+      2026-01-31T08:00:00Z       2026-01-31T08:00:00Z               0s         4         4
       """)
   })
 }
@@ -114,6 +114,18 @@ test "info describes a store, even an empty one" with scenarios {
     expect run_command("add shed - --every 5m") == printed("added 0 readings, 0 in all")
     expect run_command("info shed") == printed("readings    0, every 5m\nblank rows  0")
     expect run_command("find shed --below 5") == printed("no spells")
+  })
+}
+
+test "the machine's time zone is used only when it's asked for" with scenarios {
+  with_house(() => {
+    expect run_command("TZ=JST-9 add shed - --every 1h --local", input: "2026-01-31 09:00,3")
+      == printed("added 1 reading, 1 in all")
+    expect run_command("TZ=JST-9 export shed")
+      == printed("time,temperature\n2026-01-31T00:00:00Z,3")
+
+    command = each("export shed", "info shed", "find shed --below 5")
+    expect run_command("TZ=JST-9 {command} --local").stdout.contains("2026-01-31T09:00:00+09:00")
   })
 }
 

@@ -1,5 +1,6 @@
 // What the commands print for a person to read.
 
+import zone { Zone }
 import ./logs { temperature_text, time_text }
 import ./merge { Conflict }
 import ./parens
@@ -9,14 +10,14 @@ import ./store { Store }
 
 pub fn spell_heading() -> Text { table_line("from", "to", "length", "lowest", "highest") }
 
-pub fn spell_line(store: Store, spell: Spell) -> Text {
+pub fn spell_line(store: Store, spell: Spell, local: Zone) -> Text {
   from = store.time(spell.start)
   to = store.time(spell.end - 1)
   mildest = store.temperature(spell.mildest)
   peak = store.temperature(spell.peak)
   table_line(
-    time_text(from),
-    time_text(to),
+    time_text(from, local),
+    time_text(to, local),
     length_text(to - from),
     temperature_text(min(mildest, peak)),
     temperature_text(max(mildest, peak)),
@@ -24,11 +25,11 @@ pub fn spell_line(store: Store, spell: Spell) -> Text {
 }
 
 fn table_line(from: Str, to: Str, length: Str, lowest: Str, highest: Str) -> Text {
-  times = "{from.pad_end(20)}  {to.pad_end(20)}"
+  times = "{from.pad_end(25)}  {to.pad_end(25)}"
   "{times}  {length.pad_start(10)}  {lowest.pad_start(8)}  {highest.pad_start(8)}\n"
 }
 
-pub fn description(file: [u8]) -> Text {
+pub fn description(file: [u8], local: Zone) -> Text {
   store = Store.open(file)
   rows = store.times.size
   unbroken = store.stretches.filter(stretch => not stretch.is_blank)
@@ -40,8 +41,8 @@ pub fn description(file: [u8]) -> Text {
 
   if unbroken.is_empty() { return lines.join("\n") }
   lines.push("gaps        {(unbroken.size - 1).with_commas()}")
-  lines.push("from        {time_text(store.time(0))}")
-  lines.push("to          {time_text(store.time(rows - 1))}")
+  lines.push("from        {time_text(store.time(0), local)}")
+  lines.push("to          {time_text(store.time(rows - 1), local)}")
   lines.push("each tree   {size_text(parens.byte_size(rows), rows)}")
   lines.push("whole file  {size_text(file.size, rows)}")
   lines.join("\n")
@@ -56,9 +57,9 @@ pub fn spacing_warning(rows: [Row], interval: Interval) -> Text? {
   "these rows are about {spacing} apart, but gaps are judged by --every {length_text(interval)}"
 }
 
-pub fn conflict_message(conflict: Conflict) -> Text {
+pub fn conflict_message(conflict: Conflict, local: Zone) -> Text {
   readings = "{temperature_text(conflict.first)} and {temperature_text(conflict.second)}"
-  "two readings disagree about {time_text(conflict.time)}: {readings}"
+  "two readings disagree about {time_text(conflict.time, local)}: {readings}"
 }
 
 // Writes a length of time as the options accept it, such as 2d3h15m.
