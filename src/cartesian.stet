@@ -62,8 +62,12 @@ pub fn Forest.read(bytes: [u8], stretches: [Stretch]) -> Forest? {
 pub fn Forest.root(self, branch: Branch) -> Size {
   require branch.start < branch.end
 
+  claim branch.start <= result < branch.end
+
   inside = Point { position: 2 * branch.start + branch.depth + 1, depth: branch.depth + 1 }
-  @next_at_depth(inside, branch.depth)
+  index = @next_at_depth(inside, branch.depth)
+  if not (branch.start <= index < branch.end) { panic("a branch's parentheses are balanced") }
+  index
 }
 
 // Returns the index of the most extreme value from start up to end, within one stretch. That's

@@ -23,6 +23,12 @@ pub data Spell { start: Size, end: Size, mildest: Size, peak: Size }
 data Pending { branch: Branch, parent_peak: Size? }
 
 pub fn find_spells(store: Store, query: Query) -> List<Spell> {
+  claim every spell in result {
+    any stretch in store.stretches {
+      not stretch.is_blank and is_full_length(store, stretch, spell.start, spell.end, query)
+    }
+  }
+
   var spells = List<Spell>()
   for stretch in store.stretches {
     if not stretch.is_blank { spells.append(search_stretch(store, stretch, query)) }
@@ -32,6 +38,12 @@ pub fn find_spells(store: Store, query: Query) -> List<Spell> {
 }
 
 fn search_stretch(store: Store, stretch: Stretch, query: Query) -> List<Spell> {
+  require stretch.end <= store.times.size
+
+  claim every spell in result {
+    is_full_length(store, stretch, spell.start, spell.end, query)
+  }
+
   var spells = List<Spell>(), stack = List<Pending>()
   whole = Branch { start: stretch.start, end: stretch.end }
   if is_long_enough(store, whole, query) {
@@ -39,6 +51,14 @@ fn search_stretch(store: Store, stretch: Stretch, query: Query) -> List<Spell> {
   }
 
   while stack.pop() is some(pending) {
+    invariant every spell in spells {
+      is_full_length(store, stretch, spell.start, spell.end, query)
+    }
+
+    invariant every waiting in stack {
+      is_full_length(store, stretch, waiting.branch.start, waiting.branch.end, query)
+    }
+
     branch = pending.branch
     peak = match pending.parent_peak {
       some(index) if branch.start <= index < branch.end => index
@@ -78,4 +98,22 @@ fn meets_threshold(store: Store, index: Size, query: Query) -> Bool {
 fn is_long_enough(store: Store, branch: Branch, query: Query) -> Bool {
   branch.start < branch.end
     and store.times.get(branch.end - 1) - store.times.get(branch.start) >= query.min_seconds
+}
+
+// Whether the rows lie within the stretch, last long enough, and can't be extended either way.
+spec fn is_full_length(
+  store: Store,
+  stretch: Stretch,
+  start: Size,
+  end: Size,
+  query: Query,
+) -> Bool {
+  stretch.start <= start < end <= stretch.end <= min(store.times.size, store.temperatures.size)
+    and store.times.get(end - 1) - store.times.get(start) >= query.min_seconds
+    and (start == stretch.start or not qualifies(store.temperatures.get(start - 1), query))
+    and (end == stretch.end or not qualifies(store.temperatures.get(end), query))
+}
+
+spec fn qualifies(units: Int, query: Query) -> Bool {
+  if query.kind is :warm { units > query.threshold.units } else { units < query.threshold.units }
 }

@@ -36,7 +36,7 @@ pub type Store {
   pub readonly temperatures: Column,
   lowest: Forest,
   highest: Forest,
-}
+} where times.size == temperatures.size
 
 pub fn encode(rows: [Row], interval: Interval) -> List<u8> {
   require record.is_in_order(rows)
