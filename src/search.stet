@@ -7,7 +7,7 @@
 
 import ./cartesian { Branch, Extreme }
 import ./record { Stretch, Temperature }
-import ./store { Store }
+import ./store { Store, Unreadable }
 
 pub table Kind | mildest: Extreme | peak: Extreme {
   warm         | :lowest          | :highest
@@ -22,10 +22,18 @@ pub data Spell { start: Size, end: Size, mildest: Size, peak: Size }
 // A branch that's still to be searched. Its parent's peak is its own too, if that's inside it.
 data Pending { branch: Branch, parent_peak: Size? }
 
-pub fn find_spells(store: Store, query: Query) -> List<Spell> {
-  claim every spell in result {
-    any stretch in store.stretches {
-      not stretch.is_blank and is_full_length(store, stretch, spell.start, spell.end, query)
+pub fn find_spells(store: Store, query: Query) -> List<Spell> fails Unreadable {
+  claim if succeeds {
+    every spell in result {
+      every index in spell.start..spell.end { qualifies(store.temperatures.get(index), query) }
+    }
+  }
+
+  claim if succeeds {
+    every spell in result {
+      any stretch in store.stretches {
+        not stretch.is_blank and is_full_length(store, stretch, spell.start, spell.end, query)
+      }
     }
   }
 
@@ -34,7 +42,13 @@ pub fn find_spells(store: Store, query: Query) -> List<Spell> {
     if not stretch.is_blank { spells.append(search_stretch(store, stretch, query)) }
   }
 
+  // A checksum can't show that the trees were built from these readings, so the answer is checked.
+  if not spells.all(spell => is_unbroken(store, spell, query)) { fail :damaged }
   spells
+}
+
+fn is_unbroken(store: Store, spell: Spell, query: Query) -> Bool {
+  every index in spell.start..spell.end { meets_threshold(store, index, query) }
 }
 
 fn search_stretch(store: Store, stretch: Stretch, query: Query) -> List<Spell> {

@@ -1,3 +1,4 @@
+import crc
 import ./record { Degrees, Row, Time }
 import ./samples { forged, wandering_rows }
 import ./store { encode }
@@ -83,8 +84,24 @@ test "a forged store is refused or searched, and never crashes the search" {
     bytes = forged(file, bit)
     store = Store.open(bytes) catch _ { continue }
     for kind in Kind.all {
-      spells = find_spells(store, Query { kind, threshold: 0, min_seconds: 0 })
+      spells = find_spells(store, Query { kind, threshold: 0, min_seconds: 0 }) catch :damaged {
+        continue
+      }
+
       expect spells.all(spell => spell.start <= spell.peak < spell.end <= store.times.size)
     }
   }
 }
+
+test "trees that were built from other readings are refused" {
+  // A store this small ends with 8 bytes for each forest and 4 for the checksum.
+  dip = encode([reading(0, 9), reading(1, 1), reading(2, 8)], 60)
+  slope = encode([reading(0, 9), reading(1, 8), reading(2, 7)], 60)
+  var file = dip[..dip.size - 20] + slope[slope.size - 20..slope.size - 4]
+  file.put_le32(crc.crc32(0, file))
+
+  store = Store.open(file)
+  expect find_spells(store, Query { kind: :warm, threshold: 5, min_seconds: 0 }) fails :damaged
+}
+
+fn reading(minute: u8, temperature: Temperature) -> Row { Row { time: 60 * minute, temperature } }
