@@ -26,6 +26,7 @@ type Base = Int where -(1 << 41) < it < 1 << 41
 type Unit = Int where 1 <= it < 1 << max_width
 type Width = Int where 0 <= it <= max_width
 
+// `codes` runs on past the block, so that even its last code takes a single 64-bit load.
 type Block { base: Base, unit: Unit, width: Width, codes: [u8] }
 
 // A view of the bytes that `write` made.
@@ -96,7 +97,9 @@ fn read_block(edit input: Cursor, count: Int) -> Block? {
   unit = try Unit.of(input.varint_size())
   width = try Width.of(input.u8())
   if unit.bit_width() + width > max_width + 1 { return none }
-  Block { base, unit, width, codes: input.bytes((count * width).ceil_div(8)) }
+  codes = input.rest
+  _ = input.bytes((count * width).ceil_div(8))
+  Block { base, unit, width, codes }
 }
 
 pub fn Column.get(self, index: Size) -> Int {

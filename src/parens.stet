@@ -63,7 +63,10 @@ pub fn Parens.read(bytes: [u8], pairs: Size) -> Parens? {
 
 // Returns the point just after a closing parenthesis, counting those from 0.
 pub fn Parens.after_close(self, number: Size) -> Point {
-  var block = 0, span = @block_depths.size
+  // It has at least as many opening ones before it, and seldom many more, so gallop from there.
+  var block = 2 * number / block_bits, span = 1
+  while block + span < @block_depths.size and @closes_before(block + span) <= number { span *= 2 }
+  span = min(span, @block_depths.size - block)
   while span > 1 {
     block += if @closes_before(block + span / 2) <= number { span / 2 } else { 0 }
     span -= span / 2
