@@ -1,0 +1,85 @@
+#!/usr/bin/env python3
+"""Runs the built program on ten years of readings, and compares its spells with a plain scan."""
+import math
+import os
+import random
+import subprocess
+import time
+
+START = 1_483_228_800
+INTERVAL = 300
+COUNT = 3652 * 288
+HOUR = 3600
+
+
+def run(*arguments, given=""):
+    return subprocess.run(
+        [os.environ["PROGRAM"], *arguments],
+        input=given, stdout=subprocess.PIPE, text=True, check=True, timeout=60,
+    ).stdout
+
+
+def stamp(seconds):
+    return time.strftime("%Y-%m-%dT%H:%M:%SZ", time.gmtime(seconds))
+
+
+def greenhouse():
+    """Seasons, days and weather, from a logger that runs a little late and is sometimes off."""
+    rng = random.Random(1)
+    weather, slot = 0, 0
+    while slot < COUNT:
+        weather = 0.999 * weather + rng.gauss(0, 0.12)
+        turn = math.tau * slot / 288
+        degrees = 15 - 10 * math.cos(turn / 365.25) - 6 * math.cos(turn) + weather
+        yield START + slot * INTERVAL + rng.randrange(4), round(10 * degrees) / 10
+        slot += rng.choice([2, 100]) if rng.random() < 0.0002 else 1
+
+
+def steady_rise():
+    """Makes each tree one chain, as deep as the record is long."""
+    return ((START + slot * INTERVAL, slot / 10_000) for slot in range(COUNT))
+
+
+def scan(rows, meets, min_seconds):
+    runs, previous = [], None
+    for seconds, degrees in rows:
+        if not meets(degrees):
+            previous = None
+            continue
+        if previous is None or seconds - previous >= 1.5 * INTERVAL:
+            runs.append([])
+        runs[-1].append((seconds, degrees))
+        previous = seconds
+
+    for times, degrees in (zip(*readings) for readings in runs):
+        if times[-1] - times[0] >= min_seconds:
+            yield stamp(times[0]), stamp(times[-1]), min(degrees), max(degrees)
+
+
+def listed(store, side, threshold, min_seconds):
+    for line in run("find", store, side, str(threshold), "--for", f"{min_seconds}s").splitlines()[1:]:
+        first, last, _, lowest, highest = line.split()
+        yield first, last, float(lowest), float(highest)
+
+
+for source in [greenhouse, steady_rise]:
+    store, rows = source.__name__, list(source())
+    lines = [f"{stamp(seconds)},{degrees:.9g}\n" for seconds, degrees in rows]
+
+    # The later years go in first, and the two files overlap.
+    run("add", store, "-", "--every", "5m", given="".join(lines[400_000:]))
+    run("add", store, "-", given="".join(lines[:500_000]))
+    assert run("export", store) == "time,temperature\n" + "".join(lines)
+    assert " 2.00 bits a row\nwhole file" in run("info", store)
+    assert os.path.getsize(store) < 2 * len(rows)
+
+    for side, threshold, min_seconds in [
+        ("--below", 2, 4 * HOUR),
+        ("--below", 15, 0),
+        ("--above", 30, HOUR),
+        ("--above", 10, 7 * 24 * HOUR),
+    ]:
+        sign = 1 if side == "--above" else -1
+        expected = list(scan(rows, lambda degrees: sign * degrees > sign * threshold, min_seconds))
+        assert expected
+        assert list(listed(store, side, threshold, min_seconds)) == expected, (store, side, threshold)
