@@ -89,7 +89,14 @@ spec fn is_whole(stretch: Stretch, rows: [Row], interval: Interval) -> Bool {
       (rows[i].temperature is none) == stretch.is_blank
     })
     and (stretch.is_blank or has_no_gap(rows, stretch.start, stretch.end, interval))
-    and (stretch.end == rows.size or is_break(rows[stretch.end - 1], rows[stretch.end], interval))
+    and (stretch.end == rows.size or not could_go_on(stretch, rows, interval))
+}
+
+spec fn could_go_on(stretch: Stretch, rows: [Row], interval: Interval) -> Bool {
+  require stretch.end < rows.size
+
+  (rows[stretch.end].temperature is none) == stretch.is_blank
+    and (stretch.is_blank or has_no_gap(rows, stretch.end - 1, stretch.end + 1, interval))
 }
 
 spec fn has_no_gap(rows: [Row], start: Int, end: Int, interval: Int) -> Bool {
