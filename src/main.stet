@@ -106,11 +106,10 @@ fn add(path: Path, added: [Row], options: Add, local: Zone) {
 
 // A store's interval never changes, since a longer one would close gaps in its older rows.
 fn load_history(saved: [u8]?, asked: Interval?) -> (List<Row>, Interval) {
-  some(bytes) = saved
-    else return (
-      [],
-      asked else fail Refusal { message: "a new store needs --every, as in --every 10m" },
-    )
+  bytes = saved else {
+    chosen = asked else fail Refusal { message: "a new store needs --every, as in --every 10m" }
+    return ([], chosen)
+  }
 
   history = Store.open(bytes)
   if asked is some(interval) and interval != history.interval {
