@@ -7,6 +7,11 @@
   more apart. So one lost reading is a gap, and a logger that runs a little late isn't.
 - **Does a reading of exactly the threshold meet it?** No: 5.0 is neither below 5 nor above 5.
 - **What is a spell's "depth"?** It's taken to be the threshold that all of its readings pass.
+- **May the logger's interval change?** A store keeps the one that it was made with, since a longer
+  one would close old gaps. To change it, or to correct a reading, export the rows to a new store.
+- **Which hour is meant when the clocks go back?** With `--local`, a time that comes twice is the
+  first, unless the row above has reached that. A file that's newest first, or that starts or has a
+  gap in that hour, needs offsets to be sure.
 
 ## Rules that must always hold
 1. Every reading in a spell that I'm shown meets my threshold.
@@ -16,3 +21,15 @@
 5. A reading that I've stored is never lost or changed, even if the power fails while I add more.
 6. A damaged store is refused, and never gives me wrong spells.
 7. Each tree takes two bits for each reading.
+
+## Other rules
+- A temperature is in any one unit, lies strictly between -500 and 500, and has at most four decimal
+  places. Anything else is refused and not rounded, unless `--missing` names it.
+- Times are kept in whole seconds, and a fraction is dropped. A date alone means its midnight.
+- A CSV line has exactly two columns, so that a decimal comma isn't misread. Empty lines are
+  skipped, and so is a first line that has neither a time nor a number.
+- One bad line, or two different temperatures for one time, refuses the whole `add`.
+- A reading replaces a blank row of the same time, and a blank row never replaces a reading.
+- With `--local`, a time that the clocks skipped is refused.
+- `add` warns, and still saves, if the new rows' usual spacing doesn't suit the store's interval.
+- A search that finds nothing prints `no spells` and exits with 0.
