@@ -3,6 +3,7 @@
 import csv
 import time
 import zone { LocalTime, Zone }
+import ./pattern { Pattern }
 import ./record { Degrees, Row, Temperature, Time }
 
 pub table Problem | message: Str {
@@ -19,15 +20,19 @@ pub data BadLine { line_number: Int, problem: Problem }
 pub type Reader {
   pub readonly rows: List<Row> = [],
   missing_marks: List<Text>,
+  missing_numbers: List<Degrees>,
   local: Zone,
   cells: csv.LineReader,
   line_number: Int = 0,
+  latest: Time? = none,
+  pattern: Pattern? = none,
 }
 
 // An empty temperature, or one of the marks, makes a blank row. Times that have no offset are in
 // the zone.
 pub fn Reader.new(take missing_marks: List<Text>, take local: Zone) -> Reader {
-  Reader { missing_marks, local, cells: csv.line_reader(',') }
+  missing_numbers = missing_marks.filter_map(mark => Degrees.read(mark))
+  Reader { missing_marks, missing_numbers, local, cells: csv.line_reader(',') }
 }
 
 pub fn Reader.add_line(edit self, line: [u8]) fails BadLine {
@@ -36,15 +41,36 @@ pub fn Reader.add_line(edit self, line: [u8]) fails BadLine {
   @add_row(line) catch problem { fail BadLine { line_number: @line_number, problem } }
 }
 
+// A faster way to add the lines at the start of the text that look like the last one, if any do.
+// Returns how many bytes they take.
+pub fn Reader.add_similar_lines(edit self, text: [u8]) -> Size {
+  (some(usual), some(latest)) = (@pattern, @latest) else return 0
+  had = @rows.size
+  size = usual.read(text, latest, @missing_numbers, edit @rows)
+  @line_number += @rows.size - had
+  if @rows.last() is some(row) { @latest = row.time }
+  size
+}
+
 fn Reader.add_row(edit self, line: [u8]) fails Problem {
   if @cells.add_line(line) is not :row { fail :not_csv }
   [time_cell, temperature_cell] = @cells.row else fail :wrong_columns
   if @line_number == 1 and is_header(time_cell.trim(), temperature_cell.trim()) { return }
 
-  @rows.push(Row {
-    time: @parse_time(time_cell.trim()),
-    temperature: parse_temperature(temperature_cell.trim(), @missing_marks),
-  })
+  seconds = @parse_time(time_cell.trim())
+  temperature = parse_temperature(temperature_cell.trim(), @missing_marks)
+  @rows.push(Row { time: seconds, temperature })
+
+  // A pattern only reads rising times, so it would be wasted on a file that's newest first.
+  is_falling = @latest is some(latest) and seconds < latest
+  @pattern = if is_falling { none } else { Pattern.of(line, seconds, offset_end(seconds, @local)) }
+  @latest = seconds
+}
+
+// The last second before the zone's clocks next change.
+pub fn offset_end(seconds: Time, local: Zone) -> Time {
+  change = local.next_change(Moment.from_seconds(seconds)) else return record.last_time
+  whole_seconds(change) - 1
 }
 
 // Both cells are looked at, so that a first reading with a mistake in it isn't passed over.
@@ -69,7 +95,7 @@ fn Reader.resolve(self, written: LocalTime) -> Moment fails Problem {
   match @local.to_moment(written) {
     :unique(moment) => moment
     :ambiguous(first, second) => {
-      if @rows.last() is some(last) and last.time >= whole_seconds(first) { second } else { first }
+      if @latest is some(latest) and latest >= whole_seconds(first) { second } else { first }
     }
     :skipped(_, _) => fail :skipped_time
   }

@@ -1,3 +1,5 @@
+import random
+
 fn parsed(text: Str, local: Zone) -> List<Row> {
   var reader = Reader.new(["NaN", "-127"], local)
   for line in text.lines() { reader.add_line(line) }
@@ -57,4 +59,65 @@ test "a logger on local time has no gap or repeat when the clocks change" {
     each(("2026-03-29", ["00", "01", "03", "04"]), ("2026-10-25", ["01", "02", "02", "03"]))
   rows = parsed(hours.map(hour => "{date} {hour}:30,7").join("\n"), berlin())
   expect rows.map(row => row.time - rows[0].time) == [0, 3600, 7200, 10_800]
+}
+
+// Carries on past bad lines, and also returns how many bytes were read as similar lines.
+fn read_all(text: [u8], local: Zone, is_fast: Bool) -> (List<Row>, List<BadLine>, Int) {
+  var reader = Reader.new(["NaN", "85"], local), bad = List<BadLine>(), at = 0, fast_bytes = 0
+  while at < text.size {
+    line = text[at..].cut('\n').0
+    reader.add_line(line.strip_suffix("\r") else line) catch e { bad.push(e) }
+    at = min(at + line.size + 1, text.size)
+    size = if is_fast { reader.add_similar_lines(text[at..]) } else { 0 }
+    at += size
+    fast_bytes += size
+  }
+
+  (reader.rows, bad, fast_bytes)
+}
+
+fn pick(choices: Str, edit rng: random.Rng) -> Text {
+  all = choices.split('|').list()
+  all[rng.below(all.size)]
+}
+
+// A day in one style, whose clock sometimes goes back, with a few bytes overwritten.
+fn smudged_day(edit rng: random.Rng) -> List<u8> {
+  date = pick("2026-01-31T|2026-03-29 |2026-10-25 |9999-12-31T|0000-01-01T|1969-12-31 ", edit rng)
+  suffix = pick("||Z|-01:00|+0530|.250Z| ", edit rng)
+  ending = pick("\n|\r\n", edit rng)
+  has_seconds = suffix == ".250Z" or rng.below(2) == 0
+  odd_cells = "|85|85.0|-0|1.|.5|-|-.5|500|-500|499.9999|1.00001|1e2|+3|0007|1.2.3|-12.0625|1,5"
+
+  var text = List<u8>(), minute = 0
+  while minute < 25 * 60 {
+    clock = "{(minute / 60).zero_pad(2)}:{(minute % 60).zero_pad(2)}"
+    seconds = if has_seconds { ":{rng.below(62).zero_pad(2)}" } else { "" }
+    number = Degrees.units((rng.below(6000) - 1000) * 10.pow(rng.below(4))).text()
+    cell = if rng.below(5) == 0 {
+      pick(odd_cells, edit rng)
+    } else {
+      number.without_trailing_zeros()
+    }
+
+    text.extend("{date}{clock}{seconds}{suffix},{cell}{ending}")
+    minute = max(minute + rng.below(25) - 4, 0)
+  }
+
+  for _ in 0..20 {
+    text[rng.below(text.size)] =
+      u8(if rng.below(2) == 0 { rng.below(256) } else { 42 + rng.below(18) })
+  }
+
+  text
+}
+
+test "similar lines are read just as they would be one at a time" (seed: u32) {
+  var rng = random.new(seed)
+  text = smudged_day(edit rng) + smudged_day(edit rng)
+  for local in [Zone.new_utc(), berlin()] {
+    (rows, bad, fast_bytes) = read_all(text, local, true)
+    expect (rows, bad, 0) == read_all(text, local, false)
+    expect fast_bytes > 0
+  }
 }

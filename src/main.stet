@@ -80,7 +80,12 @@ fn run(options: Options) {
 
 fn read_log(path: Path?, missing_marks: [Text], local: Zone) -> List<Row> {
   var reader = logs.Reader.new(missing_marks, local)
-  io.reader_or_stdin(path).each_line(line => reader.add_line(line))
+  var input = io.reader_or_stdin(path)
+  while input.read_line() is some(line) {
+    reader.add_line(line)
+    input.skip(reader.add_similar_lines(input.buffered()))
+  }
+
   reader.rows
 }
 

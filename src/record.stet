@@ -1,7 +1,10 @@
 // The sensor's record as plain rows, and the rule for where it has gaps.
 
+pub const first_time = -62_167_219_200
+pub const last_time = 253_402_300_799
+
 // Seconds since 1970, in the years 0 to 9999.
-pub type Time = Int where -62_167_219_200 <= it <= 253_402_300_799
+pub type Time = Int where first_time <= it <= last_time
 
 // The seconds that the logger is set to leave between readings.
 pub type Interval = Int where 1 <= it < 1 << 32
