@@ -1,9 +1,9 @@
 // Reads a logger's CSV file: a time and a temperature on each line, after an optional header.
 
 import csv
-import time
 import zone { LocalTime, Zone }
 import ./pattern { Pattern }
+import ./printer
 import ./record { Degrees, Row, Temperature, Time }
 
 pub table Problem | message: Str {
@@ -63,14 +63,13 @@ fn Reader.add_row(edit self, line: [u8]) fails Problem {
 
   // A pattern only reads rising times, so it would be wasted on a file that's newest first.
   is_falling = @latest is some(latest) and seconds < latest
-  @pattern = if is_falling { none } else { Pattern.of(line, seconds, offset_end(seconds, @local)) }
-  @latest = seconds
-}
+  @pattern = if is_falling {
+    none
+  } else {
+    Pattern.of(line, seconds, record.offset_end(seconds, @local))
+  }
 
-// The last second before the zone's clocks next change.
-pub fn offset_end(seconds: Time, local: Zone) -> Time {
-  change = local.next_change(Moment.from_seconds(seconds)) else return record.last_time
-  whole_seconds(change) - 1
+  @latest = seconds
 }
 
 // Both cells are looked at, so that a first reading with a mistake in it isn't passed over.
@@ -111,20 +110,26 @@ fn parse_temperature(text: Str, missing_marks: [Text]) -> Temperature? fails Pro
 
 pub const header = "time,temperature\n"
 
-// The line that a Reader would read as this row.
-pub fn row_line(row: Row, local: Zone) -> Text {
-  temperature = row.temperature.map(degrees => temperature_text(degrees)) else ""
-  "{time_text(row.time, local)},{temperature}\n"
-}
+// A time with its offset, a comma, the longest temperature and a newline.
+const max_line_size = 36
 
-pub fn time_text(seconds: Time, local: Zone) -> Text {
-  moment = Moment.from_seconds(seconds)
+// The lines that a Reader would read as these rows.
+pub simd fn lines(rows: [Row], local: Zone) -> List<u8> {
+  var calendar = printer.Calendar.new(local)
+  var out = List.filled(rows.size * max_line_size, u8(0)), at: Size = 0
+  for row in rows {
+    edit line = out[at..at + max_line_size]
+    var end = calendar.put(row.time, edit line, 0)
+    line[end] = ','
+    end += 1
+    if row.temperature is some(degrees) {
+      end = printer.put_temperature(degrees, 0, edit line, end)
+    }
 
-  // An offset of a day or more can't be written, so such a zone gets the same instant in UTC.
-  minutes = time.Offset.of(local.offset_at(moment).seconds / 60) else 0
-  time.Timestamp.of(moment).format_with_offset(minutes)
-}
+    line[end] = '\n'
+    at += end + 1
+  }
 
-pub fn temperature_text(temperature: Temperature) -> Text {
-  temperature.text().without_trailing_zeros()
+  out.truncate(at)
+  out
 }

@@ -46,7 +46,7 @@ test problem_in {
 }
 
 test "a row that's written reads back" (row: Row) {
-  written = row_line(row, each(Zone.new_utc(), berlin()))
+  written = lines([row], each(Zone.new_utc(), berlin())).utf8_lossy()
   expect parsed(header + written, Zone.new_utc()) == [row]
 }
 

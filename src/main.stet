@@ -4,8 +4,9 @@ import system
 import zone { Zone }
 import ./logs
 import ./merge
+import ./printer { length_text }
 import ./record { Interval, Row, Temperature }
-import ./report { length_text }
+import ./report
 import ./search { Query }
 import ./store { Store }
 
@@ -136,16 +137,13 @@ fn find(path: Path, query: Query, local: Zone) {
   file = io.read(path)
   history = Store.open(file)
   spells = search.find_spells(history, query)
-  io.with_stdout(print => {
-    print(if spells.is_empty() { "no spells\n" } else { report.spell_heading() })
-    for spell in spells { print(report.spell_line(history, spell, local)) }
-  })
+  io.with_stdout(print => report.print_spells(history, spells, local, print))
 }
 
 fn export(path: Path, local: Zone) {
   rows = Store.open(io.read(path)).rows()
   io.with_stdout(print => {
     print(logs.header)
-    for row in rows { print(logs.row_line(row, local)) }
+    for batch in rows.chunks(4096) { print(logs.lines(batch, local)) }
   })
 }

@@ -1,5 +1,7 @@
 // The sensor's record as plain rows, and the rule for where it has gaps.
 
+import zone { Zone }
+
 pub const first_time = -62_167_219_200
 pub const last_time = 253_402_300_799
 
@@ -20,6 +22,12 @@ pub data Row { time: Time, temperature: Temperature? }
 
 // The rows from start up to end: either readings with no gap among them, or all blank.
 pub data Stretch { start: Size, end: Size, is_blank: Bool } where start < end
+
+// The last second before the zone's clocks next change.
+pub fn offset_end(seconds: Time, local: Zone) -> Time {
+  change = local.next_change(Moment.from_seconds(seconds)) else return last_time
+  change.seconds() - 1
+}
 
 pub fn is_in_order(rows: [Row]) -> Bool {
   every i in 1..rows.size { rows[i - 1].time < rows[i].time }

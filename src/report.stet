@@ -1,32 +1,51 @@
 // What the commands print for a person to read.
 
 import zone { Zone }
-import ./logs { temperature_text, time_text }
 import ./merge { Conflict }
 import ./parens
+import ./printer { Calendar, length_text, temperature_text, time_text, time_width }
 import ./record { Interval, Row }
 import ./search { Spell }
 import ./store { Store }
 
-pub fn spell_heading() -> Text { table_line("from", "to", "length", "lowest", "highest") }
+const heading =
+  "from                       to                             length    lowest   highest\n"
 
-pub fn spell_line(store: Store, spell: Spell, local: Zone) -> Text {
-  from = store.time(spell.start)
-  to = store.time(spell.end - 1)
-  mildest = store.temperature(spell.mildest)
-  peak = store.temperature(spell.peak)
-  table_line(
-    time_text(from, local),
-    time_text(to, local),
-    length_text(to - from),
-    temperature_text(min(mildest, peak)),
-    temperature_text(max(mildest, peak)),
-  )
-}
+const buffer_size = 32 * 1024
 
-fn table_line(from: Str, to: Str, length: Str, lowest: Str, highest: Str) -> Text {
-  times = "{from.pad_end(25)}  {to.pad_end(25)}"
-  "{times}  {length.pad_start(10)}  {lowest.pad_start(8)}  {highest.pad_start(8)}\n"
+// More than the longest line of the table, with what's overwritten after it.
+const line_room = 128
+
+pub simd fn print_spells<E>(store: Store, spells: [Spell], local: Zone, print: fn([u8]) fails E) {
+  if spells.is_empty() { return print("no spells\n") }
+
+  var calendar = Calendar.new(local), out = List.filled(buffer_size, u8(0)), at: Size = heading.size
+  out[..at].copy_from(heading)
+  for spell in spells {
+    if at + line_room > out.size {
+      print(out[..at])
+      at = 0
+    }
+
+    from = store.time(spell.start)
+    to = store.time(spell.end - 1)
+    mildest = store.temperature(spell.mildest)
+    peak = store.temperature(spell.peak)
+
+    edit line = out[at..at + line_room]
+    _ = calendar.put(from, edit line, 0)
+    _ = calendar.put(to, edit line, time_width)
+    var end = printer.put_length(to - from, 10, edit line, 2 * time_width)
+    for degrees in [min(mildest, peak), max(mildest, peak)] {
+      line[end..end + 2].fill(' ')
+      end = printer.put_temperature(degrees, 8, edit line, end + 2)
+    }
+
+    line[end] = '\n'
+    at += end + 1
+  }
+
+  print(out[..at])
 }
 
 pub fn description(file: [u8], local: Zone) -> Text {
@@ -60,24 +79,4 @@ pub fn spacing_warning(rows: [Row], interval: Interval) -> Text? {
 pub fn conflict_message(conflict: Conflict, local: Zone) -> Text {
   readings = "{temperature_text(conflict.first)} and {temperature_text(conflict.second)}"
   "two readings disagree about {time_text(conflict.time, local)}: {readings}"
-}
-
-// Writes a length of time as the options accept it, such as 2d3h15m.
-pub fn length_text(seconds: Size) -> Text {
-  if seconds == 0 { return "0s" }
-
-  var text = "", left = seconds
-  for (unit, letter) in [(86_400, "d"), (3600, "h"), (60, "m"), (1, "s")] {
-    if left >= unit { text.add("{left / unit}{letter}") }
-    left %= unit
-  }
-
-  text
-}
-
-test length_text {
-  0       => "0s"
-  600     => "10m"
-  3601    => "1h1s"
-  184_500 => "2d3h15m"
 }
