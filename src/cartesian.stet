@@ -10,8 +10,8 @@
 // Each stretch of the record has its own tree, so no branch reaches across a gap.
 
 import ./parens { Parens, Point }
+import ./planes { Value }
 import ./record { Stretch }
-import ./column { Value }
 
 pub table Extreme | sign: Int {
   lowest          | -1

@@ -73,7 +73,7 @@ test "every branch and range of every five values" {
 test "long records that wander, climb or fall" {
   var rng = random.new(3), values: List<Value> = [0], ranges = List<(Size, Size)>()
   drift = each(-2, 0, 2)
-  for i in 0..3000 { values.push(values[i] + drift + rng.below(3) - 1) }
+  for i in 0..3000 { values.push(Value(values[i] + drift + rng.below(3) - 1)) }
   for _ in 0..500 {
     start = rng.below(values.size)
     ranges.push((start, start + 1 + rng.below(values.size - start)))

@@ -4,6 +4,7 @@ import system
 import zone { Zone }
 import ./logs
 import ./merge
+import ./page
 import ./printer { length_text }
 import ./record { Interval, Row, Temperature }
 import ./report
@@ -59,7 +60,7 @@ fn main() -> u8 {
       io.Error(error) => "{error}"
       Refusal(refusal) => refusal.message
       logs.BadLine(bad) => "line {bad.line_number}: {bad.problem.message}"
-      store.Unreadable(reason) => "can't use the store: {reason.message}"
+      page.Unreadable(reason) => "can't use the store: {reason.message}"
       zone.UnknownZone(unknown) => "{unknown}"
     }
 

@@ -33,6 +33,10 @@ pub fn is_in_order(rows: [Row]) -> Bool {
   every i in 1..rows.size { rows[i - 1].time < rows[i].time }
 }
 
+pub fn is_steady(rows: [Row], interval: Interval) -> Bool {
+  every i in 1..rows.size { rows[i].time - rows[i - 1].time == interval }
+}
+
 // Splits the rows wherever the record is broken, and nowhere else.
 pub fn stretches(rows: [Row], interval: Interval) -> List<Stretch> {
   claim covers(result, rows.size)

@@ -6,13 +6,13 @@ import ./record { Degrees, Row, Temperature }
 
 // Readings about a minute apart that wander by half a degree. One in `odds` is blank, and as many
 // are lost.
-pub fn wandering_rows(seed: Int, count: Size, odds: Size) -> List<Row> {
+pub fn wandering_rows(seed: Int, count: Size, odds: Size, max_lateness: Size = 4) -> List<Row> {
   var rng = random.new(seed), rows = List<Row>(), minute = 0, halves = 0
   for _ in 0..count {
     minute += if rng.below(odds) == 0 { 2 } else { 1 }
     halves += rng.below(3) - 1
     temperature: Temperature = Degrees.units(5000 * halves)
-    time = 60 * minute + rng.below(5)
+    time = 60 * minute + rng.below(max_lateness + 1)
     rows.push(Row { time, temperature: if rng.below(odds) == 0 { none } else { temperature } })
   }
 

@@ -7,7 +7,8 @@
 
 import ./cartesian { Branch, Extreme }
 import ./record { Stretch, Temperature }
-import ./store { Store, Unreadable }
+import ./page { Unreadable }
+import ./store { Store }
 
 pub table Kind | mildest: Extreme | peak: Extreme {
   warm         | :lowest          | :highest

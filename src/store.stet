@@ -15,18 +15,14 @@ import cursor { Cursor }
 import leb128
 import ./cartesian { Extreme, Forest }
 import ./column { Column, Value }
+import ./page { Unreadable, read_stretches }
 import ./parens
+import ./planes
 import ./record { Degrees, Interval, Row, Stretch, Temperature, Time }
 
 const magic = "SPELLS"
 const version = 1
 const checksum_size = 4
-
-pub table Unreadable | message: Str {
-  not_a_store        | "it isn't a store of temperatures"
-  unknown_version    | "it's from another version of this program"
-  damaged            | "it's damaged"
-}
 
 // A view of the bytes that `encode` made. Rows stay packed until they're asked for.
 pub type Store {
@@ -53,8 +49,9 @@ pub fn encode(rows: [Row], interval: Interval) -> List<u8> {
   column.write(rows.map(row => Value(row.time)), interval, edit out)
   temperatures = filled_temperatures(rows)
   column.write(temperatures, 0, edit out)
-  cartesian.write(temperatures, stretches, :lowest, edit out)
-  cartesian.write(temperatures, stretches, :highest, edit out)
+  values = temperatures.map(units => planes.Value(units))
+  cartesian.write(values, stretches, :lowest, edit out)
+  cartesian.write(values, stretches, :highest, edit out)
   out.put_le32(crc.crc32(0, out))
   out
 }
@@ -94,19 +91,6 @@ fn read_body(body: [u8]) -> Store {
   highest = Forest.read(input.bytes(parens.byte_size(size)), stretches) else fail Unreadable.damaged
   if not input.is_at_end() { fail Unreadable.damaged }
   Store { interval, stretches, times, temperatures, lowest, highest }
-}
-
-fn read_stretches(edit input: Cursor) -> List<Stretch> {
-  var stretches = List<Stretch>(), start: Size = 0
-  for _ in 0..input.varint_size() {
-    code = input.varint_size()
-    end = Size.of(start + code / 2) else fail Unreadable.damaged
-    if end == start { fail Unreadable.damaged }
-    stretches.push(Stretch { start, end, is_blank: code % 2 == 1 })
-    start = end
-  }
-
-  stretches
 }
 
 pub fn Store.forest(self, root: Extreme) -> read Forest {
