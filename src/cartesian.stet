@@ -18,9 +18,6 @@ pub table Extreme | sign: Int {
   highest         | 1
 }
 
-// The subtree of the values from start up to end. Its depth counts the parentheses around it.
-pub data Branch { start: Size, end: Size, depth: Size = 0 }
-
 // A view of the bytes that `write` made.
 pub type Forest { parens: Parens }
 
@@ -58,23 +55,12 @@ pub fn Forest.read(bytes: [u8], stretches: [Stretch]) -> Forest? {
   Forest { parens: found }
 }
 
-// Returns the index of a branch's root, by matching its first parenthesis.
-pub fn Forest.root(self, branch: Branch) -> Size {
-  require branch.start < branch.end
-
-  claim branch.start <= result < branch.end
-
-  inside = Point { position: 2 * branch.start + branch.depth + 1, depth: branch.depth + 1 }
-  index = @next_at_depth(inside, branch.depth)
-  if not (branch.start <= index < branch.end) { panic("a branch's parentheses are balanced") }
-  index
-}
-
 // Returns the index of the most extreme value from start up to end, within one stretch. That's
 // their common ancestor, whose closing parenthesis is the first of the shallowest.
 pub fn Forest.extreme(self, start: Size, end: Size) -> Size {
   require start < end
 
+  if end - start == 1 { return start }
   first = @parens.after_close(start)
   depth = @parens.lowest_depth(first, @parens.after_close(end - 1).position)
   if depth == first.depth { start } else { @next_at_depth(first, depth) }

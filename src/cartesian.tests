@@ -44,13 +44,12 @@ fn check_tree(values: [Value], root: Extreme, ranges: [(Size, Size)]) {
   bytes = written(values, stretches, root)
   forest = Forest.read(bytes, stretches) else panic("what was written is refused")
 
-  var pending: List<Branch> = [Branch { start: 0, end: values.size }]
-  while pending.pop() is some(branch) {
-    if branch.start == branch.end { continue }
-    index = forest.root(branch)
-    expect is_extreme(index, values, branch.start, branch.end, root)
-    pending.push(Branch { start: branch.start, end: index, depth: branch.depth + 1 })
-    pending.push(Branch { ..branch, start: index + 1 })
+  var pending: List<(Size, Size)> = [(0, values.size)]
+  while pending.pop() is some((start, end)) {
+    if start == end { continue }
+    index = forest.extreme(start, end)
+    expect is_extreme(index, values, start, end, root)
+    pending.extend([(start, index), (index + 1, end)])
   }
 
   for (start, end) in ranges {

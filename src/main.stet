@@ -9,6 +9,7 @@ import ./printer { length_text }
 import ./record { Interval, Row, Temperature }
 import ./report
 import ./search { Query }
+import ./spells
 import ./store { Store }
 
 // Stores a greenhouse's temperatures, and finds unbroken warm or cold spells in them.
@@ -75,7 +76,7 @@ fn run(options: Options) {
   match options.command {
     :add(file, csv, how) => add(file.path(), read_log(csv.path(), how.missing, local), how, local)
     :find(file, wanted) => find(file.path(), wanted.query(), local)
-    :info(file) => Console.print(report.description(io.read(file.path()), local))
+    :info(file) => Console.print(report.description(Store.open(file.path()), local))
     :export(file) => export(file.path(), local)
   }
 }
@@ -104,7 +105,7 @@ fn add(path: Path, added: [Row], options: Add, local: Zone) {
     total = reading_count(rows)
     summary = "added {(total - had).with_noun("reading", "readings")}, {total.with_commas()} in all"
     warning = report.spacing_warning(added, interval)
-    store.encode(rows, interval)
+    store.encode(page.pack_all(rows, interval), interval)
   })
 
   if warning is some(text) { io.print_error("spells: warning: {text}") }
@@ -118,12 +119,12 @@ fn load_history(saved: [u8]?, asked: Interval?) -> (List<Row>, Interval) {
     return ([], chosen)
   }
 
-  history = Store.open(bytes)
-  if asked is some(interval) and interval != history.interval {
-    fail Refusal { message: "the store was made with --every {length_text(history.interval)}" }
+  history = Store.of_bytes(bytes)
+  if asked is some(interval) and interval != history.interval() {
+    fail Refusal { message: "the store was made with --every {length_text(history.interval())}" }
   }
 
-  (history.rows(), history.interval)
+  (history.rows(history.layout.entries), history.interval())
 }
 
 fn reading_count(rows: [Row]) -> Size { rows.count(row => row.temperature is not none) }
@@ -135,16 +136,15 @@ fn Find.query(self) -> Query {
 }
 
 fn find(path: Path, query: Query, local: Zone) {
-  file = io.read(path)
-  history = Store.open(file)
-  spells = search.find_spells(history, query)
-  io.with_stdout(print => report.print_spells(history, spells, local, print))
+  found = spells.find(Store.open(path), query)
+  io.with_stdout(print => report.print_spells(found, local, print))
 }
 
 fn export(path: Path, local: Zone) {
-  rows = Store.open(io.read(path)).rows()
+  history = Store.open(path)
+  history.check_rows()
   io.with_stdout(print => {
     print(logs.header)
-    for batch in rows.chunks(4096) { print(logs.lines(batch, local)) }
+    for entry in history.layout.entries { print(logs.lines(history.rows([entry]), local)) }
   })
 }

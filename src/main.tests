@@ -1,6 +1,8 @@
 // These tests run the real main on a simulated machine.
+import codec
 import server/scenarios {
   CommandResult, check_all_or_nothing, check_concurrent, read_file, read_file_bytes, run_command,
+  write_file,
 }
 
 // The reading for 04:00 was lost, and the one for 07:00 is blank.
@@ -108,12 +110,27 @@ test "info describes a store, even an empty one" with scenarios {
       from        2026-01-31T00:00:00Z
       to          2026-01-31T10:00:00Z
       each tree   8 bytes, 6.40 bits a row
-      whole file  59 bytes, 47.20 bits a row
+      whole file  158 bytes, 126.40 bits a row
       """)
 
     expect run_command("add shed - --every 5m") == printed("added 0 readings, 0 in all")
     expect run_command("info shed") == printed("readings    0, every 5m\nblank rows  0")
     expect run_command("find shed --below 5") == printed("no spells")
+  })
+}
+
+// What version 1 of the program wrote for the night.
+const old_house = "5350454c4c5301901c04080403068098ea970d901c01f003a7c301c41307990ba09188442ab526"
+  + "b8aa0a0000000000ca2c0e00000000004cb81375"
+
+test "a store of version 1 is searched, exported and added to" with scenarios {
+  with_house(() => {
+    write_file("old", codec.from_hex(old_house) else panic("that's hex"))
+    expect run_command("find old --below 5") == run_command("find house --below 5")
+    expect run_command("export old").stdout == night
+    expect run_command("info old").stdout.ends_with("whole file  59 bytes, 47.20 bits a row\n")
+    expect run_command("add old later.csv") == run_command("add house later.csv")
+    expect run_command("export old") == run_command("export house")
   })
 }
 

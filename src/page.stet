@@ -12,6 +12,7 @@
 import crc
 import cursor { Cursor }
 import leb128
+import parallel
 import ./cartesian { Extreme, Forest }
 import ./column { Column }
 import ./parens
@@ -45,6 +46,10 @@ pub type Page {
   times: Times,
   lowest: [u8],
   highest: [u8],
+}
+
+pub fn pack_all(rows: [Row], interval: Interval, page_rows: RowCount = max_rows) -> List<Packed> {
+  parallel.map(rows.chunks(page_rows).list(), chunk => pack(chunk, interval))
 }
 
 pub simd fn pack(rows: [Row], interval: Interval) -> Packed {

@@ -1,4 +1,4 @@
-import ./samples { wandering_rows }
+import ./samples { forged, wandering_rows }
 
 fn unpacked(packed: Packed, interval: Interval) -> List<Row> {
   var rows = List<Row>()
@@ -41,10 +41,8 @@ test "a page that doesn't match its label is refused" {
 test "the quick check of a forged page agrees with reading its rows" {
   packed = pack(wandering_rows(2, 70, 20, each(0, 4)), 60)
   for bit in 0..8 * packed.bytes.size {
-    var bytes = copy packed.bytes
-    bytes[bit / 8] ^= u8(1) << (bit % 8)
-    label = Label { ..packed.label, checksum: crc.crc32(0, bytes) }
-    page = Page.open(bytes, label, 60) catch _ { continue }
+    changed = forged(packed, bit)
+    page = Page.open(changed.bytes, changed.label, 60) catch _ { continue }
     page.check_rows() catch _ {
       expect page.each_row(_ => {}) fails :damaged
       continue

@@ -2,10 +2,11 @@
 
 import zone { Zone }
 import ./merge { Conflict }
+import ./page { Page }
 import ./parens
 import ./printer { Calendar, length_text, temperature_text, time_text, time_width }
-import ./record { Interval, Row }
-import ./search { Spell }
+import ./record { Interval, Row, Time }
+import ./spells { Spell }
 import ./store { Store }
 
 const heading =
@@ -16,7 +17,7 @@ const buffer_size = 32 * 1024
 // More than the longest line of the table, with what's overwritten after it.
 const line_room = 128
 
-pub simd fn print_spells<E>(store: Store, spells: [Spell], local: Zone, print: fn([u8]) fails E) {
+pub simd fn print_spells<E>(spells: [Spell], local: Zone, print: fn([u8]) fails E) {
   if spells.is_empty() { return print("no spells\n") }
 
   var calendar = Calendar.new(local), out = List.filled(buffer_size, u8(0)), at: Size = heading.size
@@ -27,16 +28,11 @@ pub simd fn print_spells<E>(store: Store, spells: [Spell], local: Zone, print: f
       at = 0
     }
 
-    from = store.time(spell.start)
-    to = store.time(spell.end - 1)
-    mildest = store.temperature(spell.mildest)
-    peak = store.temperature(spell.peak)
-
     edit line = out[at..at + line_room]
-    _ = calendar.put(from, edit line, 0)
-    _ = calendar.put(to, edit line, time_width)
-    var end = printer.put_length(to - from, 10, edit line, 2 * time_width)
-    for degrees in [min(mildest, peak), max(mildest, peak)] {
+    _ = calendar.put(spell.from, edit line, 0)
+    _ = calendar.put(spell.to, edit line, time_width)
+    var end = printer.put_length(spell.to - spell.from, 10, edit line, 2 * time_width)
+    for degrees in [spell.lowest, spell.highest] {
       line[end..end + 2].fill(' ')
       end = printer.put_temperature(degrees, 8, edit line, end + 2)
     }
@@ -48,23 +44,49 @@ pub simd fn print_spells<E>(store: Store, spells: [Spell], local: Zone, print: f
   print(out[..at])
 }
 
-pub fn description(file: [u8], local: Zone) -> Text {
-  store = Store.open(file)
-  rows = store.times.size
-  unbroken = store.stretches.filter(stretch => not stretch.is_blank)
-  readings = unbroken.sum(stretch => stretch.end - stretch.start)
+pub fn description(store: Store, local: Zone) -> Text {
+  unbroken = count_unbroken(store)
+  entries = store.layout.entries
+  rows = store.row_count()
+  readings = store.reading_count()
   var lines: List<Text> = [
-    "readings    {readings.with_commas()}, every {length_text(store.interval)}",
+    "readings    {readings.with_commas()}, every {length_text(store.interval())}",
     "blank rows  {(rows - readings).with_commas()}",
   ]
 
-  if unbroken.is_empty() { return lines.join("\n") }
-  lines.push("gaps        {(unbroken.size - 1).with_commas()}")
-  lines.push("from        {time_text(store.time(0), local)}")
-  lines.push("to          {time_text(store.time(rows - 1), local)}")
-  lines.push("each tree   {size_text(parens.byte_size(rows), rows)}")
-  lines.push("whole file  {size_text(file.size, rows)}")
+  if unbroken == 0 { return lines.join("\n") }
+  tree_size = entries.sum(entry => parens.byte_size(entry.label.rows))
+  lines.push("gaps        {(unbroken - 1).with_commas()}")
+  lines.push("from        {time_text(entries[0].label.first, local)}")
+  lines.push("to          {time_text(entries[entries.size - 1].label.last, local)}")
+  lines.push("each tree   {size_text(tree_size, rows)}")
+  lines.push("whole file  {size_text(store.file_size, rows)}")
   lines.join("\n")
+}
+
+// A page's stretches of readings, and the times of its first and last rows if those are readings.
+data Outline { unbroken: Size, first: Time?, last: Time? }
+
+fn outline_of(page: Page) -> Outline {
+  Outline {
+    unbroken: page.stretches.count(stretch => not stretch.is_blank),
+    first: if page.stretches[0].is_blank { none } else { page.label.first },
+    last: if page.stretches[page.stretches.size - 1].is_blank { none } else { page.label.last },
+  }
+}
+
+// A stretch that goes on from one page into the next counts once.
+fn count_unbroken(store: Store) -> Int {
+  shares = store.scan(List<Outline>(), (edit share, page) => share.push(outline_of(page)))
+  var count = 0, latest: Time? = none
+  for outline in shares.flatten() {
+    goes_on = (latest, outline.first) is (some(before), some(after))
+      and not record.is_gap(after - before, store.interval())
+    count += outline.unbroken - Int(goes_on)
+    latest = outline.last
+  }
+
+  count
 }
 
 fn size_text(bytes: Size, rows: Size) -> Text {

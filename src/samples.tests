@@ -2,6 +2,7 @@
 
 import crc
 import random
+import ./page { Label, Packed }
 import ./record { Degrees, Row, Temperature }
 
 // Readings about a minute apart that wander by half a degree. One in `odds` is blank, and as many
@@ -19,10 +20,9 @@ pub fn wandering_rows(seed: Int, count: Size, odds: Size, max_lateness: Size = 4
   rows
 }
 
-// Flips one bit of a store, and mends its checksum to hide that.
-pub fn forged(file: [u8], bit: Size) -> List<u8> {
-  var bytes = copy file[..file.size - 4]
+// Flips one bit of a page, and mends its checksum to hide that.
+pub fn forged(packed: Packed, bit: Size) -> Packed {
+  var bytes = copy packed.bytes
   bytes[bit / 8] ^= u8(1) << (bit % 8)
-  bytes.put_le32(crc.crc32(0, bytes))
-  bytes
+  Packed { label: Label { ..packed.label, checksum: crc.crc32(0, bytes) }, bytes }
 }

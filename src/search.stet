@@ -1,14 +1,18 @@
-// Finds spells by walking down a Cartesian tree.
+// Finds a page's spells by walking down its Cartesian trees.
 //
 // The tree that's walked has the mildest reading of each branch at its root. If even that one meets
-// the threshold, the whole branch is a spell. If not, no spell can cross it, and the search goes on
-// to each side. A branch is skipped if it's too short, or if its peak, which the opposite tree
-// gives, fails the threshold too. So a search for frost passes over a whole summer in one step.
+// the threshold, the whole branch is a spell, and the opposite tree gives its peak. If not, no
+// spell can cross it, and the search goes on to each side, skipping a side that's too short.
+//
+// A slow rise or fall is a long chain in the tree. To go down one in a single step, each branch is
+// first trimmed of the readings at its ends that fail the threshold, which the packed readings give
+// 64 at a time.
 
-import ./cartesian { Branch, Extreme }
-import ./record { Stretch, Temperature }
-import ./page { Unreadable }
-import ./store { Store }
+import ./cartesian { Extreme, Forest }
+import ./marks { Marks }
+import ./page { Page, Unreadable }
+import ./planes { Planes }
+import ./record { Temperature }
 
 pub table Kind | mildest: Extreme | peak: Extreme {
   warm         | :lowest          | :highest
@@ -17,118 +21,88 @@ pub table Kind | mildest: Extreme | peak: Extreme {
 
 pub data Query { kind: Kind, threshold: Temperature, min_seconds: Size }
 
-// The rows from start up to end, and the rows of their mildest and most extreme readings.
-pub data Spell { start: Size, end: Size, mildest: Size, peak: Size }
+// The rows from start up to end, in the stretch with that number.
+pub data Branch { stretch: Size, start: Size, end: Size }
 
-// A branch that's still to be searched. Its parent's peak is its own too, if that's inside it.
-data Pending { branch: Branch, parent_peak: Size? }
+// As much of a spell as is in one page, with the rows of its mildest and most extreme readings.
+pub data Piece { branch: Branch, mildest: Size, peak: Size }
 
-pub fn find_spells(store: Store, query: Query) -> List<Spell> fails Unreadable {
-  claim if succeeds {
-    every spell in result {
-      every index in spell.start..spell.end { qualifies(store.temperatures.get(index), query) }
+pub simd fn find_pieces(page: Page, query: Query) -> List<Piece> fails Unreadable {
+  tested claim if succeeds {
+    every piece in result {
+      every index in piece.branch.start..piece.branch.end { qualifies(page, index, query) }
     }
   }
 
-  claim if succeeds {
-    every spell in result {
-      any stretch in store.stretches {
-        not stretch.is_blank and is_full_length(store, stretch, spell.start, spell.end, query)
-      }
-    }
+  tested claim if succeeds {
+    every piece in result { is_full_length(page, piece.branch, query) }
   }
 
-  var spells = List<Spell>()
-  for stretch in store.stretches {
-    if not stretch.is_blank { spells.append(search_stretch(store, stretch, query)) }
+  met = meeting_threshold(page.temperatures, query) else return []
+
+  // Earlier branches go on top, so that spells come out in order.
+  var stack = List<Branch>()
+  for number, stretch in reverse page.stretches {
+    if stretch.is_blank { continue }
+    start = met.first(stretch.start, stretch.end)
+    whole = Branch { stretch: number, start, end: met.after_last(start, stretch.end) }
+    if may_be_long_enough(page, whole, query) { stack.push(whole) }
   }
 
-  // A checksum can't show that the trees were built from these readings, so the answer is checked.
-  if not spells.all(spell => is_unbroken(store, spell, query)) { fail :damaged }
-  spells
-}
-
-fn is_unbroken(store: Store, spell: Spell, query: Query) -> Bool {
-  every index in spell.start..spell.end { meets_threshold(store, index, query) }
-}
-
-fn search_stretch(store: Store, stretch: Stretch, query: Query) -> List<Spell> {
-  require stretch.end <= store.times.size
-
-  claim every spell in result {
-    is_full_length(store, stretch, spell.start, spell.end, query)
-  }
-
-  var spells = List<Spell>(), stack = List<Pending>()
-  whole = Branch { start: stretch.start, end: stretch.end }
-  if is_long_enough(store, whole, query) {
-    stack.push(Pending { branch: whole, parent_peak: none })
-  }
-
-  while stack.pop() is some(pending) {
-    invariant every spell in spells {
-      is_full_length(store, stretch, spell.start, spell.end, query)
-    }
-
-    invariant every waiting in stack {
-      is_full_length(store, stretch, waiting.branch.start, waiting.branch.end, query)
-    }
-
-    branch = pending.branch
-    peak = match pending.parent_peak {
-      some(index) if branch.start <= index < branch.end => index
-      else => store.forest(query.kind.peak).extreme(branch.start, branch.end)
-    }
-
-    if not meets_threshold(store, peak, query) { continue }
-
-    root = store.forest(query.kind.mildest).root(branch)
-    if meets_threshold(store, root, query) {
-      spells.push(Spell { start: branch.start, end: branch.end, mildest: root, peak })
+  if stack.is_empty() { return [] }
+  roots = page.forest(query.kind.mildest)
+  peaks = page.forest(query.kind.peak)
+  var pieces = List<Piece>()
+  while stack.pop() is some(branch) {
+    root = roots.extreme(branch.start, branch.end)
+    if met.has(root) {
+      // A checksum can't show that the trees were built from these readings, so this is checked.
+      if not met.has_all(branch.start, branch.end) { fail :damaged }
+      pieces.push(Piece { branch, mildest: root, peak: peaks.extreme(branch.start, branch.end) })
       continue
     }
 
-    // The earlier side goes on top, so that spells come out in order.
-    after = Branch { ..branch, start: root + 1 }
-    before = Branch { start: branch.start, end: root, depth: branch.depth + 1 }
-    if is_long_enough(store, after, query) {
-      stack.push(Pending { branch: after, parent_peak: peak })
-    }
-
-    if is_long_enough(store, before, query) {
-      stack.push(Pending { branch: before, parent_peak: peak })
-    }
+    after = Branch { ..branch, start: met.first(root + 1, branch.end) }
+    before = Branch { ..branch, end: met.after_last(branch.start, root) }
+    if may_be_long_enough(page, after, query) { stack.push(after) }
+    if may_be_long_enough(page, before, query) { stack.push(before) }
   }
 
-  spells
+  pieces
 }
 
-fn meets_threshold(store: Store, index: Size, query: Query) -> Bool {
-  match query.kind {
-    :warm => store.temperatures.get(index) > query.threshold.units
-    :cold => store.temperatures.get(index) < query.threshold.units
+// Returns none if the headers show that no row does.
+inline fn meeting_threshold(temperatures: Planes, query: Query) -> Marks? {
+  threshold = planes.Value(query.threshold.units)
+  if query.kind is :warm {
+    if temperatures.ceiling <= threshold { return none }
+    return Marks { words: temperatures.above(threshold) }
   }
+
+  if temperatures.base >= threshold { return none }
+  var met = Marks { words: temperatures.above(threshold - 1) }
+  met.invert()
+  met
 }
 
-fn is_long_enough(store: Store, branch: Branch, query: Query) -> Bool {
-  branch.start < branch.end
-    and store.times.get(branch.end - 1) - store.times.get(branch.start) >= query.min_seconds
+// A branch at either end of the page may go on in the next one, so it's never too short.
+inline fn may_be_long_enough(page: Page, branch: Branch, query: Query) -> Bool {
+  if branch.start >= branch.end { return false }
+  seconds = page.time(branch.stretch, branch.end - 1) - page.time(branch.stretch, branch.start)
+  (seconds >= query.min_seconds) | (branch.start == 0) | (branch.end == page.label.rows)
 }
 
-// Whether the rows lie within the stretch, last long enough, and can't be extended either way.
-spec fn is_full_length(
-  store: Store,
-  stretch: Stretch,
-  start: Size,
-  end: Size,
-  query: Query,
-) -> Bool {
-  stretch.start <= start < end <= stretch.end <= min(store.times.size, store.temperatures.size)
-    and store.times.get(end - 1) - store.times.get(start) >= query.min_seconds
-    and (start == stretch.start or not qualifies(store.temperatures.get(start - 1), query))
-    and (end == stretch.end or not qualifies(store.temperatures.get(end), query))
+// Whether the rows lie within a stretch of readings, and can't be extended either way.
+spec fn is_full_length(page: Page, branch: Branch, query: Query) -> Bool {
+  stretch = page.stretches.get(branch.stretch) else return false
+  not stretch.is_blank
+    and stretch.start <= branch.start < branch.end <= stretch.end
+    and (branch.start == stretch.start or not qualifies(page, branch.start - 1, query))
+    and (branch.end == stretch.end or not qualifies(page, branch.end, query))
 }
 
-spec fn qualifies(units: Int, query: Query) -> Bool {
+spec fn qualifies(page: Page, index: Int, query: Query) -> Bool {
+  if not (0 <= index < page.temperatures.size) { return false }
+  units = page.temperatures.get(index)
   if query.kind is :warm { units > query.threshold.units } else { units < query.threshold.units }
 }

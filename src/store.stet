@@ -1,122 +1,110 @@
-// The file that holds a history:
-//
-//   7 bytes    "SPELLS", and then the format's version
-//   varint     the interval in seconds
-//   varint     the number of stretches
-//   varints    for each stretch, twice its number of rows, plus 1 if they're blank
-//   a column   each row's time, with the interval as its step (column.stet)
-//   a column   each row's temperature in ten-thousandths. A blank row repeats the one before
-//   a forest   the trees with the lowest temperature at the root (cartesian.stet)
-//   a forest   the trees with the highest
-//   4 bytes    the CRC-32 of all the above, lowest byte first
+// Reads a store a page at a time, on every core. layout.stet describes the file.
 
-import crc
-import cursor { Cursor }
-import leb128
-import ./cartesian { Extreme, Forest }
-import ./column { Column, Value }
-import ./page { Unreadable, read_stretches }
-import ./parens
-import ./planes
-import ./record { Degrees, Interval, Row, Stretch, Temperature, Time }
+import cores
+import io
+import ./layout { Entry, Header, Layout, header_size }
+import ./legacy
+import ./page { Packed, Page, Unreadable }
+import ./record { Interval, Row }
 
-const magic = "SPELLS"
-const version = 1
-const checksum_size = 4
+// A core takes about this much at a time, and a store that's no larger isn't worth starting one
+// for.
+const share_size = 400_000
 
-// A view of the bytes that `encode` made. Rows stay packed until they're asked for.
-pub type Store {
-  pub readonly interval: Interval,
-  pub readonly stretches: List<Stretch>,
-  pub readonly times: Column,
-  pub readonly temperatures: Column,
-  lowest: Forest,
-  highest: Forest,
-} where times.size == temperatures.size
+// The bytes are in memory if they came through a pipe, or were converted from version 1.
+type Source = file(io.File) | memory(List<u8>)
 
-pub fn encode(rows: [Row], interval: Interval) -> List<u8> {
-  require record.is_in_order(rows)
+pub type Store { pub readonly layout: Layout, pub readonly file_size: Size, source: Source }
 
-  stretches = record.stretches(rows, interval)
-  var out = copy magic.bytes
-  out.push(version)
-  leb128.put(edit out, u64(interval))
-  leb128.put(edit out, u64(stretches.size))
-  for stretch in stretches {
-    leb128.put(edit out, u64(2 * (stretch.end - stretch.start) + Int(stretch.is_blank)))
-  }
-
-  column.write(rows.map(row => Value(row.time)), interval, edit out)
-  temperatures = filled_temperatures(rows)
-  column.write(temperatures, 0, edit out)
-  values = temperatures.map(units => planes.Value(units))
-  cartesian.write(values, stretches, :lowest, edit out)
-  cartesian.write(values, stretches, :highest, edit out)
-  out.put_le32(crc.crc32(0, out))
+// Returns the file of a store that has just these pages.
+pub fn encode(pages: [Packed], interval: Interval) -> List<u8> {
+  var header = Header { interval }
+  directory = header.add_batch(pages.map(packed => packed.label))
+  var out = header.bytes()
+  out.reserve_exact(header.end - header_size)
+  for packed in pages { out.extend(packed.bytes) }
+  out.extend(directory)
   out
 }
 
-// A blank row repeats the temperature before it, so that it doesn't widen its block.
-fn filled_temperatures(rows: [Row]) -> List<Value> {
-  var latest: Value = 0
-  rows.map(row => {
-    if row.temperature is some(temperature) { latest = temperature.units }
-    latest
-  })
-}
+// Only the header and the directories are checked here. `scan` checks the rest.
+pub fn Store.open(path: Path) -> Store { Store.of_file(io.open(path)) }
 
-pub fn Store.open(file: [u8]) -> Store fails Unreadable {
-  claim if succeeds { has_right_checksum(file) }
-
-  if not file.starts_with(magic) { fail :not_a_store }
-  if not has_right_checksum(file) { fail :damaged }
-  read_body(file[..file.size - checksum_size]) catch cursor.Error(_) { fail Unreadable.damaged }
-}
-
-fn has_right_checksum(file: [u8]) -> Bool {
-  end = file.size - checksum_size
-  end >= 0 and file.load_le32(end) == crc.crc32(0, file[..end])
-}
-
-fn read_body(body: [u8]) -> Store {
-  var input = cursor.new(body)
-  _ = input.bytes(magic.size)
-  if input.u8() != version { fail Unreadable.unknown_version }
-  interval = Interval.of(input.varint_size()) else fail Unreadable.damaged
-  stretches = read_stretches(edit input)
-  size = stretches.last()?.end else 0
-  times = Column.read(edit input, size, interval) else fail Unreadable.damaged
-  temperatures = Column.read(edit input, size, 0) else fail Unreadable.damaged
-  lowest = Forest.read(input.bytes(parens.byte_size(size)), stretches) else fail Unreadable.damaged
-  highest = Forest.read(input.bytes(parens.byte_size(size)), stretches) else fail Unreadable.damaged
-  if not input.is_at_end() { fail Unreadable.damaged }
-  Store { interval, stretches, times, temperatures, lowest, highest }
-}
-
-pub fn Store.forest(self, root: Extreme) -> read Forest {
-  match root {
-    :lowest => @lowest
-    :highest => @highest
-  }
-}
-
-pub fn Store.time(self, index: Size) -> Time {
-  Time.of(@times.get(index)) else fail Unreadable.damaged
-}
-
-pub fn Store.temperature(self, index: Size) -> Temperature {
-  Temperature.of(Degrees.units(@temperatures.get(index))) else fail Unreadable.damaged
-}
-
-pub fn Store.rows(self) -> List<Row> {
-  var rows = List<Row>()
-  for stretch in @stretches {
-    for index in stretch.start..stretch.end {
-      temperature = if stretch.is_blank { none } else { some(@temperature(index)) }
-      rows.push(Row { time: @time(index), temperature })
+pub fn Store.of_file(take file: io.File) -> Store {
+  stat = file.stat()
+  if stat.kind is :file and file.read_exact(0, header_size) is some(start) {
+    if Header.read(start) is some(header) {
+      if header.end > stat.size { fail Unreadable.damaged }
+      return Store.of(header, :file(file), stat.size)
     }
   }
 
-  if not record.is_in_order(rows) { fail Unreadable.damaged }
+  Store.of_bytes(file.read_all())
+}
+
+pub fn Store.of_bytes(take bytes: List<u8>) -> Store {
+  file_size = bytes.size
+  if Header.read(bytes) is none {
+    (pages, interval) = legacy.read_as_pages(bytes.take())
+    bytes = encode(pages, interval)
+  }
+
+  header = Header.read(bytes) else panic("it had a header, or has just been given one")
+  if header.end > bytes.size { fail Unreadable.damaged }
+  Store.of(header, :memory(bytes), file_size)
+}
+
+fn Store.of(header: Header, take source: Source, file_size: Size) -> Store {
+  found = Layout.read(header, (start, end) => {
+    var bytes = List.filled(end - start, u8(0))
+    source.read(start, edit bytes)
+    bytes
+  })
+
+  Store { layout: found, file_size, source }
+}
+
+fn Source.read(self, at: Size, edit into: [u8]) {
+  match self {
+    :memory(bytes) => into.copy_from(bytes[at..at + into.size])
+    :file(file) => if file.read_at(at, edit into) < into.size { fail Unreadable.damaged }
+  }
+}
+
+pub fn Store.interval(self) -> Interval { @layout.header.interval }
+
+pub fn Store.row_count(self) -> Size { @layout.entries.sum(entry => Int(entry.label.rows)) }
+
+pub fn Store.reading_count(self) -> Size { @layout.entries.sum(entry => Int(entry.label.readings)) }
+
+// Checks every page, whether or not `add` needs it, so that any damage refuses the store. The pages
+// are shared out in runs, and each run is added to its own copy of `empty`.
+pub fn Store.scan<T: Copy + Owned>(
+  self,
+  empty: T,
+  add: pure fn(edit T, Page) fails Unreadable,
+) -> List<T> {
+  entries = @layout.entries
+  share_pages = max(entries.size.ceil_div(@layout.header.end.ceil_div(share_size)), 1)
+  cores.map(entries.chunks(share_pages).list(), share => {
+    var total = copy empty
+    @each_page(share, opened => add(edit total, opened))
+    total
+  })
+}
+
+pub fn Store.check_rows(self) { _ = @scan(true, (edit _, opened) => opened.check_rows()) }
+
+pub fn Store.each_page(self, entries: [Entry], visit: fn(Page) fails Unreadable) {
+  var buffer = List.filled(entries.max_by(entry => entry.label.size)?.label.size else 0, u8(0))
+  for entry in entries {
+    @source.read(entry.at, edit buffer[..entry.label.size])
+    visit(Page.open(buffer[..entry.label.size], entry.label, @interval()))
+  }
+}
+
+pub fn Store.rows(self, entries: [Entry]) -> List<Row> {
+  var rows = List<Row>()
+  @each_page(entries, opened => opened.add_rows_to(edit rows))
   rows
 }

@@ -1,36 +1,51 @@
-import ./samples { forged, wandering_rows }
+import crc
+import ./samples { wandering_rows }
+
+fn encoded(rows: [Row], interval: Interval) -> List<u8> {
+  encode(page.pack_all(rows, interval), interval)
+}
+
+fn rows_of(file: [u8]) -> List<Row> {
+  store = Store.of_bytes(file)
+  store.rows(store.layout.entries)
+}
 
 test "the format, worked by hand" {
-  file = encode(
-    [
-      Row { time: 0, temperature: 0.0002 },
-      Row { time: 60, temperature: 0.0001 },
-      Row { time: 120, temperature: none },
-    ],
-    60,
-  )
-
-  expect file[..6] == "SPELLS".bytes and file[6..11] == [1, 60, 2, 4, 3]
-  expect file[11..18] == [0, 1, 0, 2, 1, 1, 0b001]
-  expect file.le64(18) == 0b10_1100 and file.le64(26) == 0b10_1010
-  expect file.size == 38
+  file = encoded([Row { time: 5, temperature: 1 }, Row { time: 65, temperature: none }], 60)
+  expect file.size == 89 and file[..7] == concat(["SPELLS", [2]])
+  expect file.le32(7) == 60 and file.le64(11) == 89
+  expect file.le32(19) == crc.crc32(0, file[57..]) and file.le32(23) == crc.crc32(0, file[..23])
+  expect file.le64(57) == 5 and file.le64(65) == 65 and file[73..81] == [2, 0, 1, 0, 30, 0, 0, 0]
+  expect file.le32(81) == crc.crc32(0, file[27..57]) and file.le32(85) == 1
 }
 
 test "any rows read back" (given: List<Row>, interval: Interval) {
   var rows = given.sorted_by(row => row.time)
   rows.dedup_by(row => row.time)
-  expect Store.open(encode(rows, interval)).rows() == rows
+  expect rows_of(encoded(rows, interval)) == rows
 }
 
 test "a long record reads back" {
-  rows = wandering_rows(1, 3000, 100)
-  expect Store.open(encode(rows, 60)).rows() == rows
+  rows = wandering_rows(1, 2 * page.max_rows + 1, 100)
+  expect rows_of(encoded(rows, 60)) == rows
+}
+
+// Each page has 50 rows and a batch of its own.
+fn in_batches(rows: [Row]) -> List<u8> {
+  var header = Header { interval: 60 }, batches = List<u8>()
+  for packed in page.pack_all(rows, 60, 50) {
+    batches.extend(packed.bytes + header.add_batch([packed.label]))
+  }
+
+  header.bytes() + batches
 }
 
 test "a store that's cut short or has a flipped bit is refused" {
-  file = encode(wandering_rows(1, 150, 20), 60)
+  rows = wandering_rows(1, 150, 20)
+  file = in_batches(rows)
+  expect rows_of(file) == rows
   for at in 0..file.size {
-    expected = if at < magic.size { Unreadable.not_a_store } else { :damaged }
+    expected = if at < layout.magic.size { Unreadable.not_a_store } else { :damaged }
     expect refusal(file[..at]) == expected
     for bit in 0..8 {
       var changed = copy file
@@ -40,11 +55,19 @@ test "a store that's cut short or has a flipped bit is refused" {
   }
 }
 
+test "pages that are out of order are refused" {
+  rows = wandering_rows(1, 100, 20)
+  expect refusal(in_batches(rows[..50] + rows[49..])) == :damaged
+}
+
 test "another version's store is refused" {
-  expect refusal(forged(encode([], 60), 8 * magic.size + 1)) == :unknown_version
+  var file = encoded([], 60)
+  file[6] = 3
+  file.store_le32(23, crc.crc32(0, file[..23]))
+  expect refusal(file) == :unknown_version
 }
 
 fn refusal(file: [u8]) -> Unreadable? {
-  _ = Store.open(file) catch e { return e }
+  _ = Store.of_bytes(file).scan(true, (edit _, _) => {}) catch Unreadable(reason) { return reason }
   none
 }
