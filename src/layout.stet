@@ -9,7 +9,9 @@
 //
 // Then come the batches, oldest first. A batch is some pages (page.stet) and their directory, which
 // has each page's label and then 4 bytes that count them. A label has its page's CRC-32, so the
-// header vouches for every byte.
+// header vouches for every byte up to its end. Any after that are from an add that never finished.
+//
+// While an add changes the header, a spare copy follows the last batch, in case that write is torn.
 
 import crc
 import ./page { Label, RowCount, Unreadable, checked_time }
@@ -48,6 +50,12 @@ pub fn Header.read(start: [u8]) -> Header? fails Unreadable {
     end: Size.of(start.load_le64(11)) else fail :damaged,
     checksum: start.load_le32(19),
   }
+}
+
+// Reads the spare header from the last bytes of a file, if it has one.
+pub fn Header.read_spare(last_bytes: [u8], file_size: Int) -> Header? {
+  header = try (Header.read(last_bytes) catch _ { none })
+  if header.end + header_size == file_size { header } else { none }
 }
 
 // Takes in a new batch at the end, and returns the directory that has to follow its pages.

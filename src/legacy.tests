@@ -30,10 +30,7 @@ fn encode(rows: [Row], interval: Interval, version: u8 = 1) -> List<u8> {
 fn rows_of(file: [u8]) -> List<Row> {
   (pages, interval) = read_as_pages(file)
   var rows = List<Row>()
-  for packed in pages {
-    page.Page.open(packed.bytes, packed.label, interval).add_rows_to(edit rows)
-  }
-
+  for packed in pages { packed.add_rows_to(edit rows, interval) }
   rows
 }
 

@@ -2,6 +2,7 @@ import cli
 import io
 import system
 import zone { Zone }
+import ./adding
 import ./logs
 import ./merge
 import ./page
@@ -60,6 +61,9 @@ fn main() -> u8 {
     message = match e {
       io.Error(error) => "{error}"
       Refusal(refusal) => refusal.message
+      adding.WrongInterval(:needed) => "a new store needs --every, as in --every 10m"
+      adding.WrongInterval(:differs(stored)) =>
+        "the store was made with --every {length_text(stored)}"
       logs.BadLine(bad) => "line {bad.line_number}: {bad.problem.message}"
       page.Unreadable(reason) => "can't use the store: {reason.message}"
       zone.UnknownZone(unknown) => "{unknown}"
@@ -94,40 +98,17 @@ fn read_log(path: Path?, missing_marks: [Text], local: Zone) -> List<Row> {
 
 fn add(path: Path, added: [Row], options: Add, local: Zone) {
   asked = options.interval.map(length => Interval(length.seconds()))
-  var summary = "", warning: Text? = none
-  io.update(path, saved => {
-    (stored, interval) = load_history(saved, asked)
-    had = reading_count(stored)
-    rows = merge.merged(stored + added) catch conflict {
-      fail Refusal { message: report.conflict_message(conflict, local) }
-    }
-
-    total = reading_count(rows)
-    summary = "added {(total - had).with_noun("reading", "readings")}, {total.with_commas()} in all"
-    warning = report.spacing_warning(added, interval)
-    store.encode(page.pack_all(rows, interval), interval)
-  })
-
-  if warning is some(text) { io.print_error("spells: warning: {text}") }
-  Console.print(summary)
-}
-
-// A store's interval never changes, since a longer one would close gaps in its older rows.
-fn load_history(saved: [u8]?, asked: Interval?) -> (List<Row>, Interval) {
-  bytes = saved else {
-    chosen = asked else fail Refusal { message: "a new store needs --every, as in --every 10m" }
-    return ([], chosen)
+  outcome = adding.add(path, added, asked) catch merge.Conflict(conflict) {
+    fail Refusal { message: report.conflict_message(conflict, local) }
   }
 
-  history = Store.of_bytes(bytes)
-  if asked is some(interval) and interval != history.interval() {
-    fail Refusal { message: "the store was made with --every {length_text(history.interval())}" }
+  if report.spacing_warning(added, outcome.interval) is some(text) {
+    io.print_error("spells: warning: {text}")
   }
 
-  (history.rows(history.layout.entries), history.interval())
+  count = (outcome.total - outcome.had).with_noun("reading", "readings")
+  Console.print("added {count}, {outcome.total.with_commas()} in all")
 }
-
-fn reading_count(rows: [Row]) -> Size { rows.count(row => row.temperature is not none) }
 
 fn Find.query(self) -> Query {
   min_seconds = @length.micros().ceil_div(1_000_000)

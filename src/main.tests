@@ -5,6 +5,8 @@ import server/scenarios {
   write_file,
 }
 
+import ./samples { wandering_rows }
+
 // The reading for 04:00 was lost, and the one for 07:00 is blank.
 const night = """
   time,temperature
@@ -175,4 +177,76 @@ test "whatever fails during an add, the store is the old one or the new one" wit
 test "two commands at once act as if one ran after the other" with scenarios {
   other = each("add house found.csv", "export house")
   with_house(() => check_concurrent("add house later.csv", other, reads: ["export house"]))
+}
+
+test "two commands that both make the store keep each other's rows" with scenarios {
+  with_house(
+    () => check_concurrent(
+      "add shed night.csv --every 1h",
+      "add shed later.csv --every 1h",
+      reads: ["export shed"],
+    )
+  )
+}
+
+fn csv_of(rows: [Row]) -> List<u8> { logs.lines(rows, Zone.new_utc()) }
+
+// The store `barn` has all but the last 20 rows, and is just large enough for one add to go in
+// place.
+fn with_barn(scene: fn([Row])) {
+  rows = wandering_rows(4, 2 * page.max_rows + 20, 5000, 0)
+  files: [(Str, [u8])] = [
+    ("barn", store.encode(page.pack_all(rows[..rows.size - 20], 60), 60)),
+    ("next.csv", csv_of(rows[rows.size - 30..rows.size - 10])),
+    ("last.csv", csv_of(rows.last_items(20))),
+  ]
+
+  scenarios.run(main, autostart: false, files: files, () => scene(rows))
+}
+
+fn barn_bytes() -> List<u8> { read_file_bytes("barn") else panic("there's a barn") }
+
+test "later rows go after the old bytes, until there are too many batches" with scenarios {
+  with_barn(rows => {
+    before = barn_bytes()
+    write_file("barn", before + List.filled(999, u8(7)))  // As an add that was cut off leaves it.
+    expect run_command("add barn next.csv").stdout.starts_with("added 10 readings")
+    expect barn_bytes()[27..].starts_with(before[27..]) and barn_bytes().size < before.size + 999
+    expect Store.of_bytes(barn_bytes()).layout.batch_count == 2
+
+    expect run_command("add barn last.csv").stdout.starts_with("added 10 readings")
+    expect barn_bytes() == store.encode(page.pack_all(rows, 60), 60)
+    expect run_command("export barn").stdout.bytes == concat([logs.header, csv_of(rows)])
+
+    gaps = record.stretches(rows, 60).count(stretch => not stretch.is_blank) - 1
+    expect run_command("info barn").stdout.contains("gaps        {gaps}\n")
+  })
+}
+
+test "damage to a page that a command doesn't need still refuses it" with scenarios {
+  with_barn(_ => {
+    var bytes = barn_bytes()
+    bytes[5000] ^= 1
+    write_file("barn", bytes)
+    for command in ["find barn --above 499", "add barn last.csv", "info barn", "export barn"] {
+      expect run_command(command) == refused("can't use the store: it's damaged")
+    }
+  })
+}
+
+test "whatever fails during an add in place, the store is the old one or the new one"
+    with scenarios {
+  set_time_limit(300s)
+  with_barn(_ => check_all_or_nothing("add barn next.csv", reads: ["info barn"]))
+}
+
+test "an add in place and another command act as if one ran after the other" with scenarios {
+  (first, second) = each(
+    ("add barn next.csv", "add barn last.csv"),
+    ("add barn next.csv", "info barn"),
+    ("info barn", "add barn next.csv"),
+  )
+
+  set_time_limit(300s)
+  with_barn(_ => check_concurrent(first, second, reads: ["info barn"]))
 }

@@ -201,6 +201,10 @@ pub fn Page.add_rows_to(self, edit rows: List<Row>) fails Unreadable {
   @each_row(row => rows.push(row))
 }
 
+pub fn Packed.add_rows_to(self, edit rows: List<Row>, interval: Interval) fails Unreadable {
+  Page.open(@bytes, @label, interval).add_rows_to(edit rows)
+}
+
 // Fails if `each_row` would. The headers are usually enough to show that it wouldn't.
 pub fn Page.check_rows(self) fails Unreadable {
   bounds = [Int(@temperatures.base), @temperatures.ceiling]

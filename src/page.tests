@@ -2,7 +2,7 @@ import ./samples { forged, wandering_rows }
 
 fn unpacked(packed: Packed, interval: Interval) -> List<Row> {
   var rows = List<Row>()
-  Page.open(packed.bytes, packed.label, interval).add_rows_to(edit rows)
+  packed.add_rows_to(edit rows, interval)
   rows
 }
 

@@ -11,31 +11,43 @@ import ./record { Interval, Row }
 // for.
 const share_size = 400_000
 
-// The bytes are in memory if they came through a pipe, or were converted from version 1.
+// The bytes are in memory if they came through a pipe, had a torn header, or were of version 1.
 type Source = file(io.File) | memory(List<u8>)
 
 pub type Store { pub readonly layout: Layout, pub readonly file_size: Size, source: Source }
 
-// Returns the file of a store that has just these pages.
-pub fn encode(pages: [Packed], interval: Interval) -> List<u8> {
+// Passes `add` the file of a store that has just these pages.
+pub fn write<E>(pages: [Packed], interval: Interval, add: fn([u8]) fails E) {
   var header = Header { interval }
   directory = header.add_batch(pages.map(packed => packed.label))
-  var out = header.bytes()
-  out.reserve_exact(header.end - header_size)
-  for packed in pages { out.extend(packed.bytes) }
-  out.extend(directory)
+  add(header.bytes())
+  for packed in pages { add(packed.bytes) }
+  add(directory)
+}
+
+pub fn encode(pages: [Packed], interval: Interval) -> List<u8> {
+  var out = List<u8>()
+  write(pages, interval, bytes => out.extend(bytes))
   out
 }
 
 // Only the header and the directories are checked here. `scan` checks the rest.
-pub fn Store.open(path: Path) -> Store { Store.of_file(io.open(path)) }
+pub fn Store.open(path: Path) -> Store {
+  Store.of_file(io.open(path)) catch Unreadable(:damaged) {
+    // An add may have been writing the header, so look again once it has finished.
+    file = io.open(path)
+    if file.stat().kind is not :file { fail Unreadable.damaged }
+    file.lock(shared: true)
+    Store.of_file(file)
+  }
+}
 
 pub fn Store.of_file(take file: io.File) -> Store {
   stat = file.stat()
   if stat.kind is :file and file.read_exact(0, header_size) is some(start) {
     if Header.read(start) is some(header) {
       if header.end > stat.size { fail Unreadable.damaged }
-      return Store.of(header, :file(file), stat.size)
+      return Store.of(header, :file(file), header.end)
     }
   }
 
@@ -44,24 +56,27 @@ pub fn Store.of_file(take file: io.File) -> Store {
 
 pub fn Store.of_bytes(take bytes: List<u8>) -> Store {
   file_size = bytes.size
-  if Header.read(bytes) is none {
-    (pages, interval) = legacy.read_as_pages(bytes.take())
-    bytes = encode(pages, interval)
+  if (Header.read(bytes) else Header.read_spare(bytes.last_items(header_size), file_size))
+      is some(header) {
+    if header.end > file_size { fail Unreadable.damaged }
+    return Store.of(header, :memory(bytes), header.end)
   }
 
-  header = Header.read(bytes) else panic("it had a header, or has just been given one")
-  if header.end > bytes.size { fail Unreadable.damaged }
-  Store.of(header, :memory(bytes), file_size)
+  (pages, interval) = legacy.read_as_pages(bytes.take())
+  converted = encode(pages, interval)
+  header = Header.read(converted) else panic("it has just been written")
+  Store.of(header, :memory(converted), file_size)
 }
 
 fn Store.of(header: Header, take source: Source, file_size: Size) -> Store {
-  found = Layout.read(header, (start, end) => {
-    var bytes = List.filled(end - start, u8(0))
-    source.read(start, edit bytes)
-    bytes
-  })
-
+  found = Layout.read(header, (start, end) => source.bytes(start, end - start))
   Store { layout: found, file_size, source }
+}
+
+fn Source.bytes(self, at: Size, size: Size) -> List<u8> {
+  var bytes = List.filled(size, u8(0))
+  @read(at, edit bytes)
+  bytes
 }
 
 fn Source.read(self, at: Size, edit into: [u8]) {
@@ -69,6 +84,11 @@ fn Source.read(self, at: Size, edit into: [u8]) {
     :memory(bytes) => into.copy_from(bytes[at..at + into.size])
     :file(file) => if file.read_at(at, edit into) < into.size { fail Unreadable.damaged }
   }
+}
+
+// Returns none if the store isn't being read straight from its file.
+pub fn Store.file(self) -> read io.File? {
+  if @source is :file(file) { file } else { none }
 }
 
 pub fn Store.interval(self) -> Interval { @layout.header.interval }
@@ -107,4 +127,11 @@ pub fn Store.rows(self, entries: [Entry]) -> List<Row> {
   var rows = List<Row>()
   @each_page(entries, opened => opened.add_rows_to(edit rows))
   rows
+}
+
+pub fn Store.packed(self, entries: [Entry]) -> List<Packed> {
+  entries.map(entry => Packed {
+    label: entry.label,
+    bytes: @source.bytes(entry.at, entry.label.size),
+  })
 }

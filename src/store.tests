@@ -55,6 +55,19 @@ test "a store that's cut short or has a flipped bit is refused" {
   }
 }
 
+test "a torn header is made good by the spare" {
+  rows = wandering_rows(1, 100, 20)
+  (before, after) = (in_batches(rows[..50]), in_batches(rows))
+  expect rows_of(concat([before[..header_size], after[header_size..], after[..header_size]]))
+    == rows[..50]
+  expect rows_of(concat([
+    after[..20],
+    before[20..header_size],
+    after[header_size..],
+    after[..header_size],
+  ])) == rows
+}
+
 test "pages that are out of order are refused" {
   rows = wandering_rows(1, 100, 20)
   expect refusal(in_batches(rows[..50] + rows[49..])) == :damaged

@@ -1,0 +1,115 @@
+// Changes a store's file so that a power cut leaves either the old rows or the new ones.
+//
+// New pages usually go after the last batch, where nothing reads them until they're synced and the
+// header is changed. Any other change replaces the whole file. So bytes that a header has vouched
+// for never change, and a search needn't hold a lock.
+
+import file_details
+import io
+import ./layout { Header }
+import ./page { Packed, max_rows }
+import ./record { Interval }
+import ./store { Store }
+
+// The pages take the place of the store's from start up to end.
+pub data Splice { start: Size, end: Size, pages: List<Packed> }
+
+// Waits for this run's turn to change the file, or returns none if it's missing.
+pub fn open_in_turn(path: Path) -> io.File? {
+  loop {
+    file = io.open_to_write(path, create: false) catch io.Error { reason: :missing, .. } {
+      return none
+    }
+
+    file.lock()
+
+    // The run before this one may have replaced it.
+    if io.stat(path) is some(named) and named.is_same_file(file.stat()) { return file }
+  }
+}
+
+data AlreadyMade {}
+
+// Returns false if another run has made the store first.
+pub fn create(path: Path, pages: [Packed], interval: Interval) -> Bool {
+  io.update(path, saved => {
+    if saved is not none { fail AlreadyMade {} }
+    store.encode(pages, interval)
+  }) catch AlreadyMade(_) {
+    return false
+  }
+
+  true
+}
+
+// The store has to come from `open_in_turn`.
+pub fn apply(path: Path, history: Store, take splice: Splice) {
+  entries = history.layout.entries
+  can_append =
+    splice.start == entries.size and (splice.pages.is_empty() or has_room_for_batch(history))
+  if can_append and history.file() is some(file) and is_only_name(path, file) {
+    return append(path, file, history.layout.header, splice.pages)
+  }
+
+  var pages = history.packed(entries[..splice.start])
+  pages.append(take splice.pages)
+  pages.append(history.packed(entries[splice.end..]))
+  rewrite(path, join_small_pages(pages, history.interval()), history.interval())
+}
+
+// A hard link may be a backup, which should keep its old contents. And a symbolic link's folder
+// isn't the one that has to be synced.
+fn is_only_name(path: Path, file: io.File) -> Bool {
+  file_details.metadata_of(file).links == 1 and io.stat_no_follow(path)?.kind is some(:file)
+}
+
+// Each batch is likely to end in a small page, and too many of those would waste space and time.
+fn has_room_for_batch(history: Store) -> Bool {
+  2 * max_rows * history.layout.batch_count <= history.row_count()
+}
+
+fn append(path: Path, file: io.File, before: Header, pages: [Packed]) {
+  // An unfinished add's bytes may end in the only sound header, so that's put in place first.
+  if file.size() > before.end {
+    commit(file, before)
+    file.resize(before.end)
+  }
+
+  var header = before, batch = List<u8>()
+  if not pages.is_empty() {
+    for packed in pages { batch.extend(packed.bytes) }
+    batch.extend(header.add_batch(pages.map(packed => packed.label)))
+    batch.extend(header.bytes())  // This is the spare.
+    file.write_at(before.end, batch)
+    file.sync()
+  }
+
+  // This is needed even with no new pages, in case an earlier run stopped before its syncs.
+  commit(file, header)
+  io.sync_parent(path)
+  file.resize(header.end)
+}
+
+fn commit(file: io.File, header: Header) {
+  file.write_at(0, header.bytes())
+  file.sync()
+}
+
+fn rewrite(path: Path, pages: [Packed], interval: Interval) {
+  io.save_with(path, add => store.write(pages, interval, add))
+}
+
+fn join_small_pages(take pages: List<Packed>, interval: Interval) -> List<Packed> {
+  var joined = List<Packed>(), waiting = List<record.Row>()
+  for packed in take pages {
+    if 2 * packed.label.rows < max_rows {
+      packed.add_rows_to(edit waiting, interval)
+    } else {
+      joined.append(page.pack_all(waiting.take(), interval))
+      joined.push(packed)
+    }
+  }
+
+  joined.append(page.pack_all(waiting, interval))
+  joined
+}
