@@ -9,7 +9,7 @@
 //
 // Each stretch of the record has its own tree, so no branch reaches across a gap.
 
-import ./parens { Parens, Point }
+import ./parens { Parens }
 import ./planes { Value }
 import ./record { Stretch }
 
@@ -49,24 +49,21 @@ fn priority(value: Value, index: Size, root: Extreme) -> Int {
 }
 
 // Returns none unless the bytes hold one tree of the right size for each stretch.
-pub fn Forest.read(bytes: [u8], stretches: [Stretch]) -> Forest? {
+pub simd fn Forest.read(bytes: [u8], stretches: [Stretch]) -> Forest? {
   found = try Parens.read(bytes, stretches.last()?.end else 0)
-  if stretches.any(stretch => found.after_close(stretch.end - 1).depth != 0) { return none }
+  if stretches.any(stretch => found.after_close(stretch.end - 1) != 2 * stretch.end) { return none }
   Forest { parens: found }
 }
 
 // Returns the index of the most extreme value from start up to end, within one stretch. That's
 // their common ancestor, whose closing parenthesis is the first of the shallowest.
-pub fn Forest.extreme(self, start: Size, end: Size) -> Size {
+pub inline fn Forest.extreme(self, start: Size, end: Size) -> Size {
   require start < end
 
-  if end - start == 1 { return start }
-  first = @parens.after_close(start)
-  depth = @parens.lowest_depth(first, @parens.after_close(end - 1).position)
-  if depth == first.depth { start } else { @next_at_depth(first, depth) }
-}
+  claim start <= result < end
 
-// Returns the index of the value whose parenthesis next brings the depth down to this.
-fn Forest.next_at_depth(self, from: Point, depth: Int) -> Size {
-  (@parens.next_at_depth(from, depth) - depth) / 2 - 1
+  if end - start == 1 { return start }
+  index = @parens.shallowest_close(start, end - 1)
+  if not (start <= index < end) { panic("the parentheses are balanced") }
+  index
 }

@@ -1,29 +1,33 @@
-// Searches a long string of balanced parentheses.
+// Searches a page's string of balanced parentheses.
 //
 // Each is one bit, lowest first: 0 opens and 1 closes. So the zeros that a shift, a mask or the
-// padding brings into a word only go deeper, and never look like a match. A position lies between
-// two parentheses, and its depth is how many are open there.
+// padding brings into a word only go deeper, and never look like the shallowest point. A position
+// lies between two parentheses, and its depth is how many are open there.
 //
-// A search crosses a byte by a table, a word by how far the depth falls in it, and any number of
-// blocks by a binary tree of their lowest depths (a range min tree).
+// A search crosses a byte by a table, and a whole word by the lowest depth in it.
 
-const block_words = 16
-const block_bits = 64 * block_words
+import masks
 
-// How far the depth falls below where it began, at the lowest point of each byte.
-const byte_falls: List<u8> = List.filled_by(256, byte => u8(fall_positions(byte).size))
+const max_pairs = 1 << 14
+const each_byte: u64 = 0x0101_0101_0101_0101
+const top_bits: u64 = 0x80 * each_byte
 
-// At 8 * byte + n - 1, the position in the byte at which the depth has first fallen by n.
-const byte_fall_positions: List<u8> =
-  List.filled_by(8 * 256, entry => fall_positions(entry / 8).get(entry % 8) else 0)
+// The lists for words are read this many at a time, so they're padded by as many.
+const lanes = 32
 
-pub data Point { position: Int, depth: Int }
+pub type Pairs = Int where 0 <= it <= max_pairs
+type Position = Int where 0 <= it <= 2 * max_pairs
+
+// For each byte, its shallowest point relative to its start.
+const byte_lows: List<i32> = List.filled_by(256, byte => i32(plain_shallowest(byte)))
+
+// At 8 * byte + n, the index of the byte's set bit that has n others below it.
+const byte_selects: List<u8> = List.filled_by(8 * 256, entry => plain_select(entry / 8, entry % 8))
 
 pub type Parens {
   bytes: [u8],
-  word_falls: List<u8>,
-  block_depths: List<Int>,  // The depth at the start of each block.
-  lows: List<Int>,          // Node n has the children 2n and 2n + 1. The second half is the blocks.
+  closes: List<i16>,  // How many parentheses close before each word.
+  lows: List<i16>,    // The lowest depth in each word.
 }
 
 pub fn byte_size(pairs: Size) -> Size { pairs.ceil_div(32) * 8 }
@@ -32,183 +36,177 @@ pub fn byte_size(pairs: Size) -> Size { pairs.ceil_div(32) * 8 }
 pub fn set_close(edit bytes: [u8], index: Size) { bytes[index / 8] |= u8(1) << (index % 8) }
 
 // Returns none unless the bytes hold that many balanced pairs, and then only padding.
-pub fn Parens.read(bytes: [u8], pairs: Size) -> Parens? {
+pub simd fn Parens.read(bytes: [u8], pairs: Pairs) -> Parens? {
   if bytes.size != byte_size(pairs) { return none }
   word_count = bytes.size / 8
-  block_count = word_count.ceil_div(block_words)
-  leaf_count = 1 << max(block_count - 1, 0).bit_width()
-
-  var word_falls = List.filled(word_count, u8(0)), block_depths = List<Int>()
-  var lows = List.filled(2 * leaf_count, Int.max_value()), depth = 0
-  for block in 0..block_count {
-    block_depths.push(depth)
-    var low = depth
-    for index in block * block_words..min((block + 1) * block_words, word_count) {
-      word = bytes.load_le64(8 * index)
-      word_falls[index] = u8(fall(word))
-      low = min(low, depth - word_falls[index])
-      depth += rise(word, 64)
-    }
-
-    lows[leaf_count + block] = low
+  padded_count = word_count + lanes
+  var closes = List.filled(padded_count, i16(0)), lows = List.filled(padded_count, i16(0))
+  for first in 0..word_count by lanes {
+    measure(
+      bytes[8 * first..].first_items(8 * lanes),
+      edit closes[first..first + lanes],
+      edit lows[first..first + lanes],
+    )
   }
 
-  for node in reverse 1..leaf_count { lows[node] = min(lows[2 * node], lows[2 * node + 1]) }
+  var total = 0
+  for edit count in closes[..word_count] {
+    // This wraps only if the total is wrong, which is refused below.
+    total += replace(edit count, i16.wrap(total))
+  }
+
+  if total != pairs { return none }
+  closes[word_count..].fill(i16.max_value())
+
+  var lowest = i16(0)
+  for index in 0..word_count {
+    lows[index] = lows[index] +% (i16.wrap(index) *% 64 -% closes[index] *% 2)
+    lowest = min(lowest, lows[index])
+  }
 
   padding = 64 * word_count - 2 * pairs
-  if lows[1] < 0 or depth != padding { return none }
+  if lowest < 0 { return none }
   if padding > 0 and bytes.load_le64(bytes.size - 8).leading_zeros() < padding { return none }
-  Parens { bytes, word_falls, block_depths, lows }
+  Parens { bytes, closes, lows }
 }
 
-// Returns the point just after a closing parenthesis, counting those from 0.
-pub fn Parens.after_close(self, number: Size) -> Point {
-  // It has at least as many opening ones before it, and seldom many more, so gallop from there.
-  var block = 2 * number / block_bits, span = 1
-  while block + span < @block_depths.size and @closes_before(block + span) <= number { span *= 2 }
-  span = min(span, @block_depths.size - block)
-  while span > 1 {
-    block += if @closes_before(block + span / 2) <= number { span / 2 } else { 0 }
-    span -= span / 2
+// Finds how many parentheses close in each word, and its lowest depth relative to its start.
+inline fn measure(bytes: [u8], edit closes: [i16], edit lows: [i16]) {
+  require bytes.size <= 8 * lanes, closes.size == lanes, lows.size == lanes
+
+  // For each four bits, how many are set, and how far the depth falls below where it began.
+  counts: [u8; 16] = [0, 1, 1, 2, 1, 2, 2, 3, 1, 2, 2, 3, 2, 3, 3, 4]
+  falls: [u8; 16] = [0, 1, 0, 2, 0, 1, 1, 3, 0, 1, 0, 2, 0, 2, 2, 4]
+
+  var byte_counts = [u8(0); 8 * lanes], byte_falls = [u8(0); 8 * lanes]
+  for k, byte in bytes {
+    (low, high) = (Int(byte & 15), Int(byte >> 4))
+    byte_counts[k] = counts[low] +% counts[high]
+    byte_falls[k] = max(falls[low] +% 4, falls[high] +% counts[low] +% counts[low]) -% 4
   }
 
-  var index = block * block_words, left = number - @closes_before(block)
-  while @word(index).count_ones() <= left {
-    left -= @word(index).count_ones()
-    index += 1
+  for k in 0..lanes {
+    var sums = byte_counts.load_le64(8 * k)
+    sums = sums +% (sums <<% 8)
+    sums = sums +% (sums <<% 16)
+    sums = sums +% (sums <<% 32)
+    closes[k] = i16(sums >> 56)
+
+    // Each byte becomes 56 more than its fall from the start of the word.
+    var deepest = byte_falls.load_le64(8 * k) +% (sums <<% 9) +% 0x0008_1018_2028_3038
+    deepest = larger_bytes(deepest, deepest >> 32)
+    deepest = larger_bytes(deepest, deepest >> 16)
+    deepest = larger_bytes(deepest, deepest >> 8)
+    lows[k] = 56 - i16(deepest & 0xff)
+  }
+}
+
+// Every byte has to be under 128.
+inline fn larger_bytes(a: u64, b: u64) -> u64 {
+  excess = (a | top_bits) -% b
+  is_larger = excess & top_bits
+  b +% (excess & (is_larger -% (is_larger >> 7)))
+}
+
+// Returns the position just after a closing parenthesis, counting those from 0.
+pub inline fn Parens.after_close(self, number: Pairs) -> Position {
+  // It has more opening ones than that before it, and seldom many more.
+  var index = number / 32
+  loop {
+    ahead = @closes[index + 1..index + 1 + lanes]
+    passed = masks.bitmask_x32(k => ahead[k] <= i16(number)).count_ones()
+    index += passed
+    if passed < lanes { break }
   }
 
-  position = 64 * index + select_one(@word(index), left) + 1
-  Point { position, depth: position - 2 * (number + 1) }
+  64 * index + select_one(@word(index), number - @closes[index]) + 1
 }
 
-// Returns the first position after a point at which the depth is down to the target.
-pub fn Parens.next_at_depth(self, from: Point, target: Int) -> Int {
-  require 0 <= target < from.depth
+// Of the closing parentheses from first to last, returns the earliest that leaves the fewest open.
+pub simd fn Parens.shallowest_close(self, first: Pairs, last: Pairs) -> Size {
+  require first < last
 
-  if @find_in_block(from, target) is some(position) { return position }
-  block = @next_block_reaching(from.position / block_bits, target)
-  start = Point { position: block * block_bits, depth: @block_depths[block] }
-  @find_in_block(start, target) else panic("the block reaches that depth")
-}
-
-// Returns the lowest depth from a point to a later position, including both.
-pub fn Parens.lowest_depth(self, from: Point, to: Int) -> Int {
-  require from.position <= to
-
-  first = from.position / block_bits
-  last = (to - 1) / block_bits
-  if last <= first { return @scan_lowest(from, to) }
-
-  head = @scan_lowest(from, (first + 1) * block_bits)
-  tail = @scan_lowest(Point { position: last * block_bits, depth: @block_depths[last] }, to)
-  min(min(head, tail), @lowest_of_blocks(first + 1, last))
-}
-
-fn Parens.word(self, index: Int) -> u64 { @bytes.load_le64(8 * index) }
-
-fn Parens.closes_before(self, block: Int) -> Int {
-  (block * block_bits - @block_depths[block]) >> 1
-}
-
-fn Parens.find_in_block(self, from: Point, target: Int) -> Int? {
-  first = from.position / 64
-  skipped = from.position % 64
-  head = @word(first) >> skipped
-  if find_fall(head, from.depth - target) is some(offset) { return from.position + offset }
-
-  var height = from.depth - target + rise(head, 64 - skipped)
-  for index in first + 1..min((first + 1).round_up(block_words), @word_falls.size) {
-    if @word_falls[index] >= height { return 64 * index + (try find_fall(@word(index), height)) }
-    height += rise(@word(index), 64)
+  from = @after_close(first)
+  to = @after_close(last)
+  start = point(from - 2 * (first + 1), from)
+  (head, tail) = (from / 64, (to - 1) / 64)
+  tail_bits = @word(tail) & (u64.max_value() >> (63 - (to - 1) % 64))
+  if tail == head {
+    return close_before(start + shallowest(tail_bits >> (from % 64)))
   }
 
-  none
-}
+  var best =
+    min(start + shallowest(@word(head) >> (from % 64)), @word_start(tail) + shallowest(tail_bits))
 
-// Climbs until there's a subtree on the right that goes low enough, and then descends into that.
-// There always is one, since the string ends at depth 0.
-fn Parens.next_block_reaching(self, block: Int, target: Int) -> Int {
-  leaf_count = @lows.size / 2
-  var node = leaf_count + block
-  while node % 2 == 1 or @lows[node + 1] > target { node /= 2 }
-  node += 1
-  while node < leaf_count { node = 2 * node + Int(@lows[2 * node] > target) }
-  node - leaf_count
-}
-
-fn Parens.scan_lowest(self, from: Point, to: Int) -> Int {
-  var position = from.position, depth = from.depth, low = from.depth
-  while position < to {
-    count = min(64 - position % 64, to - position)
-    bits = (@word(position / 64) >> (position % 64)) & (u64.max_value() >> (64 - count))
-    low = min(low, depth - if count == 64 { Int(@word_falls[position / 64]) } else { fall(bits) })
-    depth += rise(bits, count)
-    position += count
-  }
-
-  low
-}
-
-fn Parens.lowest_of_blocks(self, start: Int, end: Int) -> Int {
-  var left = @lows.size / 2 + start, right = @lows.size / 2 + end, low = Int.max_value()
-  while left < right {
-    low = min(low, min(@lows[left], @lows[right - 1]))
-    left = (left + 1) / 2
-    right /= 2
-  }
-
-  low
-}
-
-// The change in depth across the lowest `count` bits of a word whose other bits are zero.
-fn rise(bits: u64, count: Int) -> Int { count - 2 * bits.count_ones() }
-
-// How far the depth falls below where it began, at the lowest point of a word.
-fn fall(word: u64) -> Int {
-  var depth = 0, low = 0
-  for index in 0..8 {
-    byte = (word >> (8 * index)) & 0xff
-    low = min(low, depth - byte_falls[Int(byte)])
-    depth += rise(byte, 8)
-  }
-
-  -low
-}
-
-// The position in a word at which the depth has first fallen by that much.
-fn find_fall(word: u64, amount: Int) -> Int? {
-  var height = amount
-  for index in 0..8 {
-    byte = (word >> (8 * index)) & 0xff
-    if byte_falls[Int(byte)] >= height {
-      return 8 * index + byte_fall_positions[8 * Int(byte) + height - 1]
+  if head + 1 < tail {
+    index = @first_lowest_word(head + 1, tail)
+    if point(@lows[index], 64 * index) < best {
+      best = @word_start(index) + shallowest(@word(index))
     }
-
-    height += rise(byte, 8)
   }
 
-  none
+  close_before(best)
 }
 
-// The index of the set bit that has `rank` others below it.
-fn select_one(word: u64, rank: Int) -> Int {
-  var index = 0
-  for half in [32, 16, 8, 4, 2, 1] {
-    below = (word & ((u64(1) << (index + half)) - 1)).count_ones()
-    index += half * Int(below <= rank)
+inline fn Parens.first_lowest_word(self, start: Position, end: Position) -> Int {
+  var best = i32.max_value()
+  for at in start..end by lanes {
+    part = @lows[at..at + lanes]
+    for k in 0..lanes {
+      index = i32(at) + i32(k)
+      best =
+        min(best, if index < i32(end) { (i32(part[k]) <<% 16) | index } else { i32.max_value() })
+    }
   }
 
-  index
+  best & 0xffff
 }
 
-// The positions in a byte at which the depth reaches a new low.
-fn fall_positions(byte: Int) -> List<u8> {
-  var positions = List<u8>(), depth = 0
+// A depth and a position in one number, so that the least is the earliest of the shallowest.
+inline fn point(depth: Int, position: Int) -> Int { depth * 65_536 + position }
+
+inline fn close_before(point: Int) -> Size { (((point & 0xffff) - (point >> 16)) >> 1) - 1 }
+
+inline fn Parens.word(self, index: Int) -> u64 { @bytes.load_le64(8 * index) }
+
+inline fn Parens.word_start(self, index: Position) -> Int {
+  point(64 * index - 2 * Int(@closes[index]), 64 * index)
+}
+
+// A word's shallowest point, relative to its start.
+inline fn shallowest(word: u64) -> Int {
+  var best = 0
+  for k in 0..8 {
+    closed = (word & ((u64(1) << (8 * k)) - 1)).count_ones()
+    best = min(best, point(8 * k - 2 * closed, 8 * k) + byte_lows[Int((word >> (8 * k)) & 0xff)])
+  }
+
+  best
+}
+
+// The index of the set bit that has `rank` others below it, by Vigna's broadword selection.
+inline fn select_one(word: u64, rank: Int) -> Int {
+  require 0 <= rank < 64
+
+  twos = word -% ((word >> 1) & (0x55 * each_byte))
+  fours = (twos & (0x33 * each_byte)) +% ((twos >> 2) & (0x33 * each_byte))
+  sums = ((fours +% (fours >> 4)) & (0x0f * each_byte)) *% each_byte
+  skipped = 8 * ((((u64(rank) * each_byte) | top_bits) -% sums) & (top_bits >> 8)).count_ones()
+  left = rank - Int(((sums <<% 8) >> skipped) & 0xff)
+  skipped + byte_selects[8 * Int((word >> skipped) & 0xff) + left]
+}
+
+fn plain_shallowest(byte: Int) -> Int {
+  var best = 0, depth = 0
   for bit in 0..8 {
     depth += if (byte >> bit) & 1 == 1 { -1 } else { 1 }
-    if -depth > positions.size { positions.push(u8(bit + 1)) }
+    best = min(best, point(depth, bit + 1))
   }
 
-  positions
+  best
+}
+
+fn plain_select(byte: Int, rank: Int) -> u8 {
+  set_bits = List.filled_by(8, bit => u8(bit)).filter(bit => (byte >> Int(bit)) & 1 == 1)
+  set_bits.get(rank) else 0
 }

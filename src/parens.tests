@@ -22,6 +22,8 @@ test is_accepted {
 test "the size has to be right, and the padding empty" {
   expect Parens.read(bytes_of("()"), 33) is none
   expect Parens.read(bytes_of("(()("), 1) is none
+  expect Parens.read(bytes_of("(()"), 1) is none
+  expect not is_accepted(")".repeat(2 * max_pairs))
 }
 
 // Makes balanced text out of runs of one parenthesis. Long runs make it deep.
@@ -39,30 +41,25 @@ fn balanced(pairs: Size, longest_run: Size, edit rng: random.Rng) -> Text {
 }
 
 test "each search agrees with a count of the text" {
-  pairs = each(1, 31, 32, 33, 511, 512, 513, 1024, 5000)
+  pairs = each(1, 31, 32, 33, 511, 512, 513, 1024, 5000, max_pairs)
   var rng = random.new(7)
   text = balanced(pairs, each(1, 3, 70, 3000), edit rng)
   bytes = bytes_of(text)
   parens = Parens.read(bytes, pairs) else panic("it's balanced")
 
-  var depths: List<Int> = [0], closes = 0
+  // The depth after each closing parenthesis.
+  var depths = List<Int>()
   for index, char in text.bytes {
-    depths.push(depths[index] + if char == '(' { 1 } else { -1 })
     if char == ')' {
-      expect parens.after_close(closes) == Point { position: index + 1, depth: depths[index + 1] }
-      closes += 1
+      expect parens.after_close(depths.size) == index + 1
+      depths.push(index + 1 - 2 * (depths.size + 1))
     }
   }
 
-  for _ in 0..500 {
-    position = rng.below(depths.size)
-    from = Point { position, depth: depths[position] }
-    to = position + rng.below(depths.size - position)
-    expect parens.lowest_depth(from, to) == depths[position..to + 1].min()
-    if from.depth == 0 { continue }
-
-    for target in [from.depth - 1, rng.below(from.depth)] {
-      expect parens.next_at_depth(from, target) - position == depths[position..].find(target)
-    }
+  for round in 0..if pairs == 1 { 0 } else { 1000 } {
+    first = rng.below(pairs - 1)
+    last = first + 1 + rng.below(min(pairs - 1 - first, if round % 2 == 0 { 70 } else { pairs }))
+    expect parens.shallowest_close(first, last) - first
+      == depths[first..last + 1].find_min_by(depth => depth)
   }
 }
