@@ -21,25 +21,35 @@ pub table Extreme | sign: Int {
 // A view of the bytes that `write` made.
 pub type Forest { parens: Parens }
 
-// The stretches have to cover the values.
-pub fn write(values: [Value], stretches: [Stretch], root: Extreme, edit out: List<u8>) {
+// The stretches have to cover the values. Returns the index of each one's root.
+pub fn write(
+  values: [Value],
+  stretches: [Stretch],
+  root: Extreme,
+  edit out: List<u8>,
+) -> List<Size> {
   claim out.size == old out.size + values.size.ceil_div(32) * 8
 
   var bits = List.filled(parens.byte_size(values.size), u8(0))
 
   // Going backward, this has the priority of each value whose parentheses are around the next.
   var enclosing = List<Int>()
-  for stretch in stretches {
+  roots = stretches.map(stretch => {
     enclosing.clear()
+    var top = stretch.start
     for index in reverse stretch.start..stretch.end {
       own = priority(values[index], index, root)
       while enclosing.last() is some(last) and last <= own { _ = enclosing.pop() }
       parens.set_close(edit bits, 2 * index + 1 + enclosing.size)
+      if enclosing.is_empty() { top = index }
       enclosing.push(own)
     }
-  }
+
+    top
+  })
 
   out.extend(bits)
+  roots
 }
 
 // The value with the highest priority becomes the root. Ties go like the marks on a ruler, so that

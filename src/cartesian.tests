@@ -4,7 +4,10 @@ fn stretch_of(start: Size, end: Size) -> Stretch { Stretch { start, end, is_blan
 
 fn written(values: [Value], stretches: [Stretch], root: Extreme) -> List<u8> {
   var bytes = List<u8>()
-  write(values, stretches, root, edit bytes)
+  for number, index in write(values, stretches, root, edit bytes) {
+    expect is_extreme(index, values, stretches[number].start, stretches[number].end, root)
+  }
+
   bytes
 }
 

@@ -21,8 +21,8 @@ fn encode(rows: [Row], interval: Interval, version: u8 = 1) -> List<u8> {
   })
 
   column.write(temperatures.map(units => column.Value(units)), 0, edit out)
-  cartesian.write(temperatures, stretches, :lowest, edit out)
-  cartesian.write(temperatures, stretches, :highest, edit out)
+  _ = cartesian.write(temperatures, stretches, :lowest, edit out)
+  _ = cartesian.write(temperatures, stretches, :highest, edit out)
   out.put_le32(crc.crc32(0, out))
   out
 }

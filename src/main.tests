@@ -112,7 +112,7 @@ test "info describes a store, even an empty one" with scenarios {
       from        2026-01-31T00:00:00Z
       to          2026-01-31T10:00:00Z
       each tree   8 bytes, 6.40 bits a row
-      whole file  158 bytes, 126.40 bits a row
+      whole file  166 bytes, 132.80 bits a row
       """)
 
     expect run_command("add shed - --every 5m") == printed("added 0 readings, 0 in all")

@@ -10,8 +10,10 @@ test "each search agrees with a look at every row" (kinds: [Word; 4], from: u8, 
   }
 
   (start, end) = (Int(min(from, to)), Int(max(from, to)))
-  marked = List.filled_by(end - start, i => start + i).filter(index => marks.has(index))
-  expect marks.first(start, end) == (marked.first() else end)
-  expect marks.after_last(start, end) - 1 == (marked.last() else (start - 1))
-  expect marks.has_all(start, end) == (marked.size == end - start)
+  for is_marked in [false, true] {
+    found =
+      List.filled_by(end - start, i => start + i).filter(index => marks.has(index) == is_marked)
+    expect marks.first(is_marked, start, end) == (found.first() else end)
+    expect marks.after_last(is_marked, start, end) - 1 == (found.last() else (start - 1))
+  }
 }

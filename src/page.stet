@@ -7,7 +7,8 @@
 //              own. If not, a column of each row's time, with the interval as its step (column.stet)
 //   planes     each row's temperature in ten-thousandths (planes.stet)
 //   a forest   the trees with the lowest temperature at the root (cartesian.stet)
-//   a forest   the trees with the highest
+//   varints    how far into each stretch that root is
+//   the same   for the highest temperature
 
 import crc
 import cursor { Cursor }
@@ -37,6 +38,8 @@ pub data Packed { label: Label, bytes: List<u8> }
 // Steady times are kept as the time that row 0 would have in each stretch.
 type Times = steady(origins: List<Int>) | uneven(Column)
 
+type Trees { parens: [u8], roots: List<Size> }
+
 // A view of the bytes that `pack` made. Rows stay packed until they're asked for.
 pub type Page {
   pub readonly label: Label,
@@ -44,8 +47,8 @@ pub type Page {
   pub readonly temperatures: Planes,
   interval: Interval,
   times: Times,
-  lowest: [u8],
-  highest: [u8],
+  lowest: Trees,
+  highest: Trees,
 }
 
 pub fn pack_all(rows: [Row], interval: Interval, page_rows: RowCount = max_rows) -> List<Packed> {
@@ -66,8 +69,11 @@ pub simd fn pack(rows: [Row], interval: Interval) -> Packed {
   write_times(rows, stretches, interval, edit bytes)
   temperatures = filled_temperatures(rows)
   planes.write(temperatures, edit bytes)
-  cartesian.write(temperatures, stretches, :lowest, edit bytes)
-  cartesian.write(temperatures, stretches, :highest, edit bytes)
+  for root in Extreme.all {
+    for number, index in cartesian.write(temperatures, stretches, root, edit bytes) {
+      leb128.put(edit bytes, u64(index - stretches[number].start))
+    }
+  }
 
   label = Label {
     first: rows[0].time,
@@ -132,8 +138,8 @@ fn read_page(bytes: [u8], label: Label, interval: Interval) -> Page {
   }
 
   temperatures = Planes.read(edit input, u16(label.rows)) else fail Unreadable.damaged
-  lowest = input.bytes(parens.byte_size(label.rows))
-  highest = input.bytes(parens.byte_size(label.rows))
+  lowest = read_trees(edit input, stretches, label.rows)
+  highest = read_trees(edit input, stretches, label.rows)
   if not input.is_at_end() { fail Unreadable.damaged }
   Page { label, stretches, temperatures, interval, times, lowest, highest }
 }
@@ -162,8 +168,30 @@ fn read_origins(edit input: Cursor, stretches: [Stretch], interval: Interval) ->
   })
 }
 
+fn read_trees(edit input: Cursor, stretches: [Stretch], rows: RowCount) -> Trees {
+  Trees {
+    parens: input.bytes(parens.byte_size(rows)),
+    roots: stretches.map(stretch => {
+      index = stretch.start + input.varint_size()
+      if index < stretch.end { Size(index) } else { fail Unreadable.damaged }
+    }),
+  }
+}
+
+fn Page.trees(self, root: Extreme) -> read Trees {
+  if root is :lowest { @lowest } else { @highest }
+}
+
+pub fn Page.root(self, root: Extreme, stretch: Size) -> Size { @trees(root).roots[stretch] }
+
 pub fn Page.forest(self, root: Extreme) -> Forest fails Unreadable {
-  Forest.read(if root is :lowest { @lowest } else { @highest }, @stretches) else fail :damaged
+  Forest.read(@trees(root).parens, @stretches) else fail :damaged
+}
+
+// It takes at least this many readings of one stretch to last that long.
+pub fn Page.fewest_rows_for(self, seconds: Size) -> Size {
+  longest_step = if @times is :steady(_) { @interval } else { @interval + @interval / 2 }
+  min(seconds.ceil_div(longest_step), max_rows) + 1
 }
 
 // The time of a row that's in the stretch with this number.

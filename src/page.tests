@@ -14,9 +14,10 @@ test "the format, worked by hand" {
   ]
 
   bytes = pack(rows, 60).bytes
-  expect bytes.size == 37 and bytes[..7] == [2, 4, 3, 1, 10, 130, 1]
+  expect bytes.size == 41 and bytes[..7] == [2, 4, 3, 1, 10, 130, 1]
   expect bytes[7..13] == [2, 1, 1, 0, 0, 0] and bytes.le64(13) == 0b110
-  expect bytes.le64(21) == 0b10_1010 and bytes.le64(29) == 0b10_1100
+  expect bytes.le64(21) == 0b10_1010 and bytes[29..31] == [0, 0]
+  expect bytes.le64(31) == 0b10_1100 and bytes[39..] == [1, 0]
 }
 
 test "a full page reads back, from a clock that's steady or late" {

@@ -18,7 +18,8 @@ const lanes = 32
 pub type Pairs = Int where 0 <= it <= max_pairs
 type Position = Int where 0 <= it <= 2 * max_pairs
 
-// For each byte, its shallowest point relative to its start.
+// For each byte, its last point and its shallowest one, relative to its start.
+const byte_ends: List<i32> = List.filled_by(256, byte => i32(point(8 - 2 * byte.count_ones(), 8)))
 const byte_lows: List<i32> = List.filled_by(256, byte => i32(plain_shallowest(byte)))
 
 // At 8 * byte + n, the index of the byte's set bit that has n others below it.
@@ -58,11 +59,12 @@ pub simd fn Parens.read(bytes: [u8], pairs: Pairs) -> Parens? {
   if total != pairs { return none }
   closes[word_count..].fill(i16.max_value())
 
-  var lowest = i16(0)
   for index in 0..word_count {
     lows[index] = lows[index] +% (i16.wrap(index) *% 64 -% closes[index] *% 2)
-    lowest = min(lowest, lows[index])
   }
+
+  var lowest = i16(0)
+  for low in lows { lowest = min(lowest, low) }
 
   padding = 64 * word_count - 2 * pairs
   if lowest < 0 { return none }
@@ -175,10 +177,11 @@ inline fn Parens.word_start(self, index: Position) -> Int {
 
 // A word's shallowest point, relative to its start.
 inline fn shallowest(word: u64) -> Int {
-  var best = 0
+  var best = 0, start = 0
   for k in 0..8 {
-    closed = (word & ((u64(1) << (8 * k)) - 1)).count_ones()
-    best = min(best, point(8 * k - 2 * closed, 8 * k) + byte_lows[Int((word >> (8 * k)) & 0xff)])
+    byte = Int((word >> (8 * k)) & 0xff)
+    best = min(best, start + byte_lows[byte])
+    start += byte_ends[byte]
   }
 
   best

@@ -4,9 +4,9 @@
 // the threshold, the whole branch is a spell, and the opposite tree gives its peak. If not, no
 // spell can cross it, and the search goes on to each side, skipping a side that's too short.
 //
-// A slow rise or fall is a long chain in the tree. To go down one in a single step, each branch is
-// first trimmed of the readings at its ends that fail the threshold, which the packed readings give
-// 64 at a time.
+// A slow rise or fall is a long chain in the tree, with short branches off it if the sensor is
+// noisy. To go down one in a few steps, each side is first trimmed to where a spell could start and
+// end, which the packed readings show 64 at a time.
 
 import ./cartesian { Extreme, Forest }
 import ./marks { Marks }
@@ -39,17 +39,32 @@ pub simd fn find_pieces(page: Page, query: Query) -> List<Piece> fails Unreadabl
   }
 
   met = meeting_threshold(page.temperatures, query) else return []
+  min_rows = page.fewest_rows_for(query.min_seconds)
 
-  // Earlier branches go on top, so that spells come out in order.
   var stack = List<Branch>()
-  for number, stretch in reverse page.stretches {
+  for number, stretch in page.stretches {
     if stretch.is_blank { continue }
-    start = met.first(stretch.start, stretch.end)
-    whole = Branch { stretch: number, start, end: met.after_last(start, stretch.end) }
+    start = trim_start(met, stretch.start, stretch.end, min_rows)
+    whole = Branch {
+      stretch: number,
+      start,
+      end: trim_end(page, met, start, stretch.end, min_rows),
+    }
+
     if may_be_long_enough(page, whole, query) { stack.push(whole) }
   }
 
-  if stack.is_empty() { return [] }
+  // In a season that's all on one side of the threshold, there's no need to go below the roots.
+  if stack.all(branch => is_whole_spell(page, met, branch)) {
+    return stack.map(branch => Piece {
+      branch,
+      mildest: page.root(query.kind.mildest, branch.stretch),
+      peak: page.root(query.kind.peak, branch.stretch),
+    })
+  }
+
+  // Earlier branches go on top, so that spells come out in order.
+  stack.reverse()
   roots = page.forest(query.kind.mildest)
   peaks = page.forest(query.kind.peak)
   var pieces = List<Piece>()
@@ -57,18 +72,45 @@ pub simd fn find_pieces(page: Page, query: Query) -> List<Piece> fails Unreadabl
     root = roots.extreme(branch.start, branch.end)
     if met.has(root) {
       // A checksum can't show that the trees were built from these readings, so this is checked.
-      if not met.has_all(branch.start, branch.end) { fail :damaged }
+      if met.first(false, branch.start, branch.end) < branch.end { fail :damaged }
       pieces.push(Piece { branch, mildest: root, peak: peaks.extreme(branch.start, branch.end) })
       continue
     }
 
-    after = Branch { ..branch, start: met.first(root + 1, branch.end) }
-    before = Branch { ..branch, end: met.after_last(branch.start, root) }
+    after = Branch { ..branch, start: trim_start(met, root + 1, branch.end, min_rows) }
+    before = Branch { ..branch, end: trim_end(page, met, branch.start, root, min_rows) }
     if may_be_long_enough(page, after, query) { stack.push(after) }
     if may_be_long_enough(page, before, query) { stack.push(before) }
   }
 
   pieces
+}
+
+// Passes over rows that fail, and over fewer than `min_rows` that one cuts off, unless those start
+// the page.
+inline fn trim_start(met: Marks, start: Size, end: Size, min_rows: Size) -> Size {
+  var at = met.first(true, start, end)
+  if at == 0 or min_rows <= 1 { return at }
+  loop {
+    clear = met.after_last(false, at, min(at + min_rows, end))
+    if clear == at { return at }
+    at = met.first(true, clear, end)
+  }
+}
+
+inline fn trim_end(page: Page, met: Marks, start: Size, end: Size, min_rows: Size) -> Size {
+  var at = met.after_last(true, start, end)
+  if at == page.label.rows or min_rows <= 1 { return at }
+  loop {
+    clear = met.first(false, max(at - min_rows, start), at)
+    if clear == at { return at }
+    at = met.after_last(true, start, clear)
+  }
+}
+
+inline fn is_whole_spell(page: Page, met: Marks, branch: Branch) -> Bool {
+  stretch = page.stretches[branch.stretch]
+  met.first(false, stretch.start, stretch.end) == stretch.end
 }
 
 // Returns none if the headers show that no row does.

@@ -92,10 +92,10 @@ test "a forged store is refused or searched, and never crashes the search" {
 }
 
 test "trees that were built from other readings are refused" {
-  // A page this small ends with 8 bytes for each forest.
+  // A page this small ends with 9 bytes for each forest and its root.
   dip = page.pack([reading(0, 9), reading(1, 1), reading(2, 8)], 60)
   slope = page.pack([reading(0, 9), reading(1, 8), reading(2, 7)], 60)
-  bytes = dip.bytes[..dip.bytes.size - 16] + slope.bytes.last_items(16)
+  bytes = dip.bytes[..dip.bytes.size - 18] + slope.bytes.last_items(18)
 
   history =
     store_of([Packed { label: Label { ..dip.label, checksum: crc.crc32(0, bytes) }, bytes }])

@@ -2,6 +2,7 @@
 
 import cores
 import io
+import system { Disk }
 import ./layout { Entry, Header, Layout, header_size }
 import ./legacy
 import ./page { Packed, Page, Unreadable }
@@ -82,7 +83,10 @@ fn Source.bytes(self, at: Size, size: Size) -> List<u8> {
 fn Source.read(self, at: Size, edit into: [u8]) {
   match self {
     :memory(bytes) => into.copy_from(bytes[at..at + into.size])
-    :file(file) => if file.read_at(at, edit into) < into.size { fail Unreadable.damaged }
+    :file(file) => match Disk.read_at(file.handle, at, edit into) {
+      :ok(size) => if size < into.size { fail Unreadable.damaged }
+      :failed(reason) => fail file.error(reason)
+    }
   }
 }
 

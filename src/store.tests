@@ -12,11 +12,11 @@ fn rows_of(file: [u8]) -> List<Row> {
 
 test "the format, worked by hand" {
   file = encoded([Row { time: 5, temperature: 1 }, Row { time: 65, temperature: none }], 60)
-  expect file.size == 89 and file[..7] == concat(["SPELLS", [2]])
-  expect file.le32(7) == 60 and file.le64(11) == 89
-  expect file.le32(19) == crc.crc32(0, file[57..]) and file.le32(23) == crc.crc32(0, file[..23])
-  expect file.le64(57) == 5 and file.le64(65) == 65 and file[73..81] == [2, 0, 1, 0, 30, 0, 0, 0]
-  expect file.le32(81) == crc.crc32(0, file[27..57]) and file.le32(85) == 1
+  expect file.size == 93 and file[..7] == concat(["SPELLS", [2]])
+  expect file.le32(7) == 60 and file.le64(11) == 93
+  expect file.le32(19) == crc.crc32(0, file[61..]) and file.le32(23) == crc.crc32(0, file[..23])
+  expect file.le64(61) == 5 and file.le64(69) == 65 and file[77..85] == [2, 0, 1, 0, 34, 0, 0, 0]
+  expect file.le32(85) == crc.crc32(0, file[27..61]) and file.le32(89) == 1
 }
 
 test "any rows read back" (given: List<Row>, interval: Interval) {
