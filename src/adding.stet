@@ -1,7 +1,8 @@
 // Adds a log to a store, unpacking only the pages that it overlaps.
 
+import ./intake { Log }
 import ./merge
-import ./page
+import ./page { Packed }
 import ./record { Interval, Row }
 import ./saving { Splice }
 import ./store { Store }
@@ -12,33 +13,38 @@ pub type WrongInterval = needed | differs(stored: Interval)
 // The store's readings before and after.
 pub data Outcome { had: Size, total: Size, interval: Interval }
 
-pub fn add(path: Path, added: [Row], asked: Interval?) -> Outcome {
+pub fn add(path: Path, log: Log, asked: Interval?) -> Outcome {
   loop {
     if saving.open_in_turn(path) is some(file) {
-      return add_to(path, Store.of_file(file), added, asked)
+      return add_to(path, Store.of_file(file), log, asked)
     }
 
     interval = asked else fail WrongInterval.needed
-    pages = page.pack_all(merge.merged(copy added), interval)
+    (rows, later) = log.split_after(none, interval)
+    merged = page.pack_all(merge.merged(rows), interval)
+    pages = if later.is_empty() { merged[..] } else { later }
     if saving.create(path, pages, interval) {
-      return Outcome { had: 0, total: pages.sum(packed => Int(packed.label.readings)), interval }
+      return Outcome { had: 0, total: reading_count(pages), interval }
     }
   }
 }
 
-fn add_to(path: Path, history: Store, added: [Row], asked: Interval?) -> Outcome {
+fn add_to(path: Path, history: Store, log: Log, asked: Interval?) -> Outcome {
   history.check_rows()
   interval = history.interval()
   if asked is not none and asked != interval { fail WrongInterval.differs(interval) }
 
-  splice = splice_for(history, added)
+  entries = history.layout.entries
+  (rows, later) = log.split_after(entries.last()?.label.last, interval)
+  splice = splice_for(history, rows)
   had = history.reading_count()
-  replaced =
-    history.layout.entries[splice.start..splice.end].sum(entry => Int(entry.label.readings))
-  total = had - replaced + splice.pages.sum(packed => Int(packed.label.readings))
-  saving.apply(path, history, splice)
+  replaced = entries[splice.start..splice.end].sum(entry => Int(entry.label.readings))
+  total = had - replaced + reading_count(splice.pages) + reading_count(later)
+  saving.apply(path, history, splice, later)
   Outcome { had, total, interval }
 }
+
+fn reading_count(pages: [Packed]) -> Size { pages.sum(packed => Int(packed.label.readings)) }
 
 fn splice_for(history: Store, added: [Row]) -> Splice {
   entries = history.layout.entries

@@ -19,20 +19,25 @@ pub data BadLine { line_number: Int, problem: Problem }
 
 pub type Reader {
   pub readonly rows: List<Row> = [],
+  pub readonly line_number: Int = 0,
   missing_marks: List<Text>,
   missing_numbers: List<Degrees>,
   local: Zone,
   cells: csv.LineReader,
-  line_number: Int = 0,
+  may_have_header: Bool,
   latest: Time? = none,
   pattern: Pattern? = none,
 }
 
 // An empty temperature, or one of the marks, makes a blank row. Times that have no offset are in
 // the zone.
-pub fn Reader.new(take missing_marks: List<Text>, take local: Zone) -> Reader {
+pub fn Reader.new(
+  take missing_marks: List<Text>,
+  take local: Zone,
+  may_have_header: Bool = true,
+) -> Reader {
   missing_numbers = missing_marks.filter_map(mark => Degrees.read(mark))
-  Reader { missing_marks, missing_numbers, local, cells: csv.line_reader(',') }
+  Reader { missing_marks, missing_numbers, local, cells: csv.line_reader(','), may_have_header }
 }
 
 pub fn Reader.add_line(edit self, line: [u8]) fails BadLine {
@@ -52,10 +57,16 @@ pub fn Reader.add_similar_lines(edit self, text: [u8]) -> Size {
   size
 }
 
+pub fn Reader.drop_rows(edit self, count: Size) { @rows.remove_range(0, count) }
+
 fn Reader.add_row(edit self, line: [u8]) fails Problem {
   if @cells.add_line(line) is not :row { fail :not_csv }
   [time_cell, temperature_cell] = @cells.row else fail :wrong_columns
-  if @line_number == 1 and is_header(time_cell.trim(), temperature_cell.trim()) { return }
+  if @may_have_header
+      and @line_number == 1
+      and is_header(time_cell.trim(), temperature_cell.trim()) {
+    return
+  }
 
   seconds = @parse_time(time_cell.trim())
   temperature = parse_temperature(temperature_cell.trim(), @missing_marks)

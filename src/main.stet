@@ -1,8 +1,10 @@
 import cli
+import cores
 import io
 import system
 import zone { Zone }
 import ./adding
+import ./intake
 import ./logs
 import ./merge
 import ./page
@@ -78,32 +80,23 @@ fn main() -> u8 {
 fn run(options: Options) {
   local = if options.local { zone.local(system.time_zone()) } else { Zone.new_utc() }
   match options.command {
-    :add(file, csv, how) => add(file.path(), read_log(csv.path(), how.missing, local), how, local)
+    :add(file, csv, how) => add(file.path(), csv.path(), how, local)
     :find(file, wanted) => find(file.path(), wanted.query(), local)
     :info(file) => Console.print(report.description(Store.open(file.path()), local))
     :export(file) => export(file.path(), local)
   }
 }
 
-fn read_log(path: Path?, missing_marks: [Text], local: Zone) -> List<Row> {
-  var reader = logs.Reader.new(missing_marks, local)
-  var input = io.reader_or_stdin(path)
-  while input.read_line() is some(line) {
-    reader.add_line(line)
-    input.skip(reader.add_similar_lines(input.buffered()))
-  }
-
-  reader.rows
-}
-
-fn add(path: Path, added: [Row], options: Add, local: Zone) {
+fn add(path: Path, csv: Path?, options: Add, local: Zone) {
   asked = options.interval.map(length => Interval(length.seconds()))
-  outcome = adding.add(path, added, asked) catch merge.Conflict(conflict) {
+  interval = asked else store.peek_interval(path)
+  log = intake.read(csv, intake.Settings { missing_marks: options.missing, local, interval })
+  outcome = adding.add(path, log, asked) catch merge.Conflict(conflict) {
     fail Refusal { message: report.conflict_message(conflict, local) }
   }
 
-  if report.spacing_warning(added, outcome.interval) is some(text) {
-    io.print_error("spells: warning: {text}")
+  if log.unexpected_spacing(outcome.interval) is some(seconds) {
+    io.print_error("spells: warning: {report.spacing_warning(seconds, outcome.interval)}")
   }
 
   count = (outcome.total - outcome.had).with_noun("reading", "readings")
@@ -126,6 +119,12 @@ fn export(path: Path, local: Zone) {
   history.check_rows()
   io.with_stdout(print => {
     print(logs.header)
-    for entry in history.layout.entries { print(logs.lines(history.rows([entry]), local)) }
+    _ = cores.fold(
+      history.layout.entries,
+      :in_order,
+      true,
+      entry => logs.lines(history.rows([entry]), local),
+      (edit _, take lines) => Stdout.write(lines),
+    )
   })
 }

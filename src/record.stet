@@ -86,7 +86,20 @@ pub fn unexpected_spacing(rows: [Row], interval: Interval) -> Size? {
   var steps = List.filled_by(times.size - 1, i => times[i + 1] - times[i])
   steps.sort()
   median = steps[(steps.size - 1) / 2]
-  if is_gap(median, interval) or not is_gap(2 * median, interval) { median } else { none }
+  if suits(median, interval) { none } else { median }
+}
+
+pub fn count_suitable_steps(rows: [Row], interval: Interval) -> Int {
+  var count = 0
+  for i in 1..rows.size {
+    count += Int(suits(rows[i].time - rows[i - 1].time, interval))
+  }
+
+  count
+}
+
+fn suits(seconds: Int, interval: Interval) -> Bool {
+  not is_gap(seconds, interval) and is_gap(2 * seconds, interval)
 }
 
 // Whether the stretches follow one another from the first row to the last.

@@ -93,8 +93,8 @@ fn size_text(bytes: Size, rows: Size) -> Text {
   "{bytes.with_commas()} bytes, {(8.0 * F64(bytes) / F64(rows)).to_fixed(2)} bits a row"
 }
 
-pub fn spacing_warning(rows: [Row], interval: Interval) -> Text? {
-  spacing = length_text(try record.unexpected_spacing(rows, interval))
+pub fn spacing_warning(seconds: Size, interval: Interval) -> Text {
+  spacing = length_text(seconds)
   "these rows are about {spacing} apart, but gaps are judged by --every {length_text(interval)}"
 }
 

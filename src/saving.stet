@@ -42,18 +42,19 @@ pub fn create(path: Path, pages: [Packed], interval: Interval) -> Bool {
   true
 }
 
-// The store has to come from `open_in_turn`.
-pub fn apply(path: Path, history: Store, take splice: Splice) {
+// Makes the splice, and adds the later pages at the end. The store has to come from `open_in_turn`.
+pub fn apply(path: Path, history: Store, take splice: Splice, later: [Packed]) {
   entries = history.layout.entries
-  can_append =
-    splice.start == entries.size and (splice.pages.is_empty() or has_room_for_batch(history))
+  is_unchanged = splice.pages.is_empty() and later.is_empty()
+  can_append = splice.start == entries.size and (is_unchanged or has_room_for_batch(history))
   if can_append and history.file() is some(file) and is_only_name(path, file) {
-    return append(path, file, history.layout.header, splice.pages)
+    return append(path, file, history.layout.header, splice.pages + later)
   }
 
   var pages = history.packed(entries[..splice.start])
   pages.append(take splice.pages)
   pages.append(history.packed(entries[splice.end..]))
+  pages.extend(later)
   rewrite(path, join_small_pages(pages, history.interval()), history.interval())
 }
 

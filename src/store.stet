@@ -43,6 +43,11 @@ pub fn Store.open(path: Path) -> Store {
   }
 }
 
+// Returns none if the header doesn't say, for whatever reason, which opening the store will find.
+pub fn peek_interval(path: Path) -> Interval? {
+  (Header.read(try io.open(path).read_exact(0, header_size))?.interval) catch _ { none }
+}
+
 pub fn Store.of_file(take file: io.File) -> Store {
   stat = file.stat()
   if stat.kind is :file and file.read_exact(0, header_size) is some(start) {

@@ -1,0 +1,61 @@
+import system { FakeDisk }
+import ./samples { wandering_rows }
+
+with Fs, Disk, FileInfo, FileControl = FakeDisk.new()
+
+type ShareSize = Int where 1 <= it <= 2000
+type PageRows = Int where 1 <= it <= 70
+type Flaw = sound | repeated_row | header | empty_line | bad_line
+
+fn plain_read(text: [u8]) -> List<Row> fails BadLine {
+  var reader = logs.Reader.new([], Zone.new_utc())
+  for line in text.lines() { reader.add_line(line) }
+  reader.rows
+}
+
+test "a log reads the same however it's shared out" (
+  share_size: ShareSize,
+  page_rows: PageRows,
+  flaw: Flaw,
+  place: u8,
+) {
+  var lines = wandering_rows(1, 60, 20).map(row => logs.lines([row], Zone.new_utc()))
+  at = place % 60
+  match flaw {
+    :sound => {}
+    :repeated_row => lines.insert(at, lines[at])
+    :header => lines.insert(at % 2 * at, logs.header.bytes)
+    :empty_line => lines.insert(at, "\r\n".bytes)
+    :bad_line => lines.insert(at, "2026,1,2\n".bytes)
+  }
+
+  Fs.files["log"] = lines.flatten()
+  settings = Settings {
+    missing_marks: [],
+    local: Zone.new_utc(),
+    interval: 60,
+    share_size,
+    page_rows,
+  }
+
+  expected = plain_read(lines.flatten()) catch bad {
+    _ = read("log", settings) catch BadLine(found) {
+      expect found == bad
+      return
+    }
+
+    panic("the bad line was missed")
+  }
+
+  for guess in [60, 600] {
+    log = read("log", Settings { ..settings, interval: guess })
+    for interval in [60, 600] {
+      expect log.unexpected_spacing(interval) == record.unexpected_spacing(expected, interval)
+      (early, pages) = log.split_after(1000, interval)
+      var later = List<Row>()
+      for packed in pages { packed.add_rows_to(edit later, interval) }
+      expect early + later == expected and later.all(row => row.time > 1000)
+      expect later.is_empty() or record.is_in_order(expected)
+    }
+  }
+}
