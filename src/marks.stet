@@ -10,30 +10,30 @@ pub inline fn Marks.invert(edit self) {
 
 // Returns the first row from start up to end that's marked, or that isn't, or else end.
 pub inline fn Marks.first(self, is_marked: Bool, start: Size, end: Size) -> Size {
-  claim min(start, end) <= result <= end
-
-  var at = start
-  while at < end {
-    rest = @matches(is_marked, at / 64) >> (at % 64)
-    if rest != 0 { return min(at + rest.trailing_zeros(), end) }
-    at += 64 - at % 64
+  if start >= end { return end }
+  var word = start / 64
+  var found = @matches(is_marked, word) & (u64.max_value() <<% (start % 64))
+  while found == 0 {
+    if word >= (end - 1) / 64 { return end }
+    word += 1
+    found = @matches(is_marked, word)
   }
 
-  end
+  min(64 * word + found.trailing_zeros(), end)
 }
 
 // Returns the row after the last such one, or else start.
 pub inline fn Marks.after_last(self, is_marked: Bool, start: Size, end: Size) -> Size {
-  claim start <= result <= max(start, end)
-
-  var at = end
-  while at > start {
-    rest = @matches(is_marked, (at - 1) / 64) <<% (63 - (at - 1) % 64)
-    if rest != 0 { return max(at - rest.leading_zeros(), start) }
-    at -= 1 + (at - 1) % 64
+  if start >= end { return start }
+  var word = (end - 1) / 64
+  var found = @matches(is_marked, word) & (u64.max_value() >> (63 - (end - 1) % 64))
+  while found == 0 {
+    if word <= start / 64 { return start }
+    word -= 1
+    found = @matches(is_marked, word)
   }
 
-  start
+  max(64 * word + found.bit_width(), start)
 }
 
 inline fn Marks.matches(self, is_marked: Bool, word: Size) -> u64 {

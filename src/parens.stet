@@ -112,39 +112,53 @@ inline fn larger_bytes(a: u64, b: u64) -> u64 {
 
 // Returns the position just after a closing parenthesis, counting those from 0.
 pub inline fn Parens.after_close(self, number: Pairs) -> Position {
+  @after_close_in(@word_with_close(number), number)
+}
+
+inline fn Parens.after_close_in(self, index: Position, number: Pairs) -> Position {
+  64 * index + select_one(@word(index), number - @closes[index]) + 1
+}
+
+inline fn Parens.word_with_close(self, number: Pairs) -> Position {
   // It has more opening ones than that before it, and seldom many more.
   var index = number / 32
   loop {
     ahead = @closes[index + 1..index + 1 + lanes]
     passed = masks.bitmask_x32(k => ahead[k] <= i16(number)).count_ones()
     index += passed
-    if passed < lanes { break }
+    if passed < lanes { return index }
   }
-
-  64 * index + select_one(@word(index), number - @closes[index]) + 1
 }
 
 // Of the closing parentheses from first to last, returns the earliest that leaves the fewest open.
 pub simd fn Parens.shallowest_close(self, first: Pairs, last: Pairs) -> Size {
   require first < last
 
-  from = @after_close(first)
-  to = @after_close(last)
-  start = point(from - 2 * (first + 1), from)
-  (head, tail) = (from / 64, (to - 1) / 64)
-  tail_bits = @word(tail) & (u64.max_value() >> (63 - (to - 1) % 64))
-  if tail == head {
-    return close_before(start + shallowest(tail_bits >> (from % 64)))
-  }
-
-  var best =
-    min(start + shallowest(@word(head) >> (from % 64)), @word_start(tail) + shallowest(tail_bits))
-
+  head = @word_with_close(first)
+  tail = @word_with_close(last)
+  var best = Int.max_value()
   if head + 1 < tail {
     index = @first_lowest_word(head + 1, tail)
-    if point(@lows[index], 64 * index) < best {
-      best = @word_start(index) + shallowest(@word(index))
+    best = @word_start(index) + shallowest(@word(index))
+  }
+
+  // The words at the ends are only looked into if they might do better.
+  var head_bits = @word(head)
+  if point(@lows[tail], 64 * tail) < best {
+    tail_bits = @word(tail) & (u64.max_value() >> (63 - (@after_close_in(tail, last) + 63) % 64))
+    if tail == head {
+      head_bits = tail_bits
+    } else {
+      best = min(best, @word_start(tail) + shallowest(tail_bits))
     }
+  }
+
+  if point(@lows[head], 64 * head) < best {
+    from = @after_close_in(head, first)
+    best = min(
+      best,
+      point(from - 2 * (first + 1), from) + shallowest(head_bits >> ((from + 63) % 64) >> 1),
+    )
   }
 
   close_before(best)

@@ -166,18 +166,24 @@ pub simd fn Planes.above(self, limit: Value) -> List<u64> {
   needed = i32((Int(limit) - @base).floor_div(@unit) + 1)
   block_count = @first_planes.size
 
-  // Most blocks are settled by their headers. The rest are listed first, which takes no branch.
-  var found = List.filled(block_count, u64(0))
-  var unsettled = List.filled(block_count, u32(0)), count = 0
-  for block in 0..block_count {
-    code = needed - @floor(block)
-    found[block] = u64.wrap((code - 1) >> 63)
-    unsettled[count] = u32(block)
-    count += Int((code > 0) & (code >> Int(@headers[4 * block]) == 0))
-  }
+  // Most blocks are settled by their headers.
+  var found = List.filled(block_count, u64(0)), is_unsettled = [false; 64]
+  for first in 0..block_count by 64 {
+    edit words = found[first..].first_items(64)
+    headers = @headers[4 * first..4 * (first + words.size)]
+    for k in 0..words.size {
+      header = headers.load_le32(4 * k)
+      code = needed -% i32(header >> 8)
+      words[k] = if code <= 0 { u64.max_value() } else { 0 }
+      is_unsettled[k] = (code > 0) & (code >> Int(header & 31) == 0)
+    }
 
-  for block in unsettled[..count] {
-    found[block] = at_least(@block_words(block), needed - @floor(block))
+    var unsettled = masks.bitmask_x64(k => is_unsettled[k]) & (u64.max_value() >> (64 - words.size))
+    while unsettled != 0 {
+      k = masks.first_set_bit(unsettled)
+      words[k] = at_least(@block_words(first + k), needed - @floor(first + k))
+      unsettled = masks.clear_first_set_bit(unsettled)
+    }
   }
 
   found

@@ -17,31 +17,37 @@ const buffer_size = 32 * 1024
 // More than the longest line of the table, with what's overwritten after it.
 const line_room = 128
 
-pub simd fn print_spells<E>(spells: [Spell], local: Zone, print: fn([u8]) fails E) {
-  if spells.is_empty() { return print("no spells\n") }
+pub simd fn print_spells<E>(lists: [List<Spell>], local: Zone, print: fn([u8]) fails E) {
+  if lists.all(spells => spells.is_empty()) { return print("no spells\n") }
 
   var calendar = Calendar.new(local), out = List.filled(buffer_size, u8(0)), at: Size = heading.size
   out[..at].copy_from(heading)
-  for spell in spells {
-    if at + line_room > out.size {
-      print(out[..at])
-      at = 0
-    }
+  for spells in lists {
+    for spell in spells {
+      if at + line_room > out.size {
+        print(out[..at])
+        at = 0
+      }
 
-    edit line = out[at..at + line_room]
-    _ = calendar.put(spell.from, edit line, 0)
-    _ = calendar.put(spell.to, edit line, time_width)
-    var end = printer.put_length(spell.to - spell.from, 10, edit line, 2 * time_width)
-    for degrees in [spell.lowest, spell.highest] {
-      line[end..end + 2].fill(' ')
-      end = printer.put_temperature(degrees, 8, edit line, end + 2)
+      at += put_spell(spell, edit calendar, edit out[at..at + line_room])
     }
-
-    line[end] = '\n'
-    at += end + 1
   }
 
   print(out[..at])
+}
+
+// Returns the line's size.
+inline fn put_spell(spell: Spell, edit calendar: Calendar, edit line: [u8]) -> Size {
+  _ = calendar.put(spell.from, edit line, 0)
+  _ = calendar.put(spell.to, edit line, time_width)
+  var end = printer.put_length(spell.to - spell.from, 10, edit line, 2 * time_width)
+  for degrees in [spell.lowest, spell.highest] {
+    line[end..end + 2].fill(' ')
+    end = printer.put_temperature(degrees, 8, edit line, end + 2)
+  }
+
+  line[end] = '\n'
+  end + 1
 }
 
 pub fn description(store: Store, local: Zone) -> Text {

@@ -11,19 +11,33 @@ pub data Spell { from: Time, to: Time, lowest: Temperature, highest: Temperature
 // however short it is, since it may go on in the next run.
 type Findings { first: Time? = none, last: Time? = none, spells: List<Spell> = [] }
 
-pub fn find(store: Store, query: Query) -> List<Spell> {
+// The spells come in several lists, since there may be too many to be worth copying into one.
+pub fn find(store: Store, query: Query) -> List<List<Spell>> {
   claim if succeeds {
-    every spell in result { spell.to - spell.from >= query.min_seconds }
+    every list in result {
+      every spell in list { spell.to - spell.from >= query.min_seconds }
+    }
   }
 
   interval = store.interval()
-  shares =
+  var shares =
     store.scan(Findings {}, (edit share, opened) => share.add(search_page(opened, query), interval))
 
-  var all = Findings {}
-  all.spells.reserve_exact(shares.sum(share => share.spells.size))
-  for share in shares { all.add(share, interval) }
-  (take all.spells).into_filtered(spell => spell.to - spell.from >= query.min_seconds)
+  for i in 1..shares.size {
+    if joined(shares[i - 1], shares[i], interval) is some(spell) {
+      shares[i - 1].spells.pop()
+      shares[i].spells[0] = spell
+    }
+  }
+
+  var lists = List<List<Spell>>()
+  for share in take shares {
+    lists.push(
+      (take share.spells).into_filtered(spell => spell.to - spell.from >= query.min_seconds)
+    )
+  }
+
+  lists
 }
 
 simd fn search_page(opened: Page, query: Query) -> Findings fails Unreadable {
@@ -42,18 +56,22 @@ simd fn search_page(opened: Page, query: Query) -> Findings fails Unreadable {
 }
 
 fn Findings.add(edit self, later: Findings, interval: Interval) {
-  last_row = @last
-  var joined = 0
-  if edit @spells.last() is some(spell) and later.spells.first() is some(next) {
-    are_neighbors = spell.to == last_row and next.from == later.first
-    if are_neighbors and not record.is_gap(next.from - spell.to, interval) {
-      spell.to = next.to
-      spell.lowest = min(spell.lowest, next.lowest)
-      spell.highest = max(spell.highest, next.highest)
-      joined = 1
-    }
-  }
-
-  @spells.extend(later.spells[joined..])
+  across = joined(self, later, interval)
+  if across is some(spell) { @spells[@spells.size - 1] = spell }
+  @spells.extend(later.spells[Int(across is not none)..])
   (@first, @last) = (@first else later.first, later.last)
+}
+
+// Returns the spell that's made of one run's last and the next run's first, if nothing parts them.
+fn joined(earlier: Findings, later: Findings, interval: Interval) -> Spell? {
+  before = try earlier.spells.last()
+  after = try later.spells.first()
+  if before.to != earlier.last or after.from != later.first { return none }
+  if record.is_gap(after.from - before.to, interval) { return none }
+  Spell {
+    from: before.from,
+    to: after.to,
+    lowest: min(before.lowest, after.lowest),
+    highest: max(before.highest, after.highest),
+  }
 }

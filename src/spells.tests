@@ -51,7 +51,7 @@ test "every record of six minutes agrees with a plain scan" {
     for threshold in 0..3 {
       for min_seconds in [0, 60, 61] {
         query = Query { kind, threshold: Degrees(threshold), min_seconds }
-        expect find(history, query) == scanned(rows, query)
+        expect find(history, query).flatten() == scanned(rows, query)
       }
     }
   }
@@ -70,7 +70,7 @@ test "long records agree with a plain scan" (
   for kind in Kind.all {
     for threshold in [-100, -10, -3, 0, 1, 8, 100] {
       query = Query { kind, threshold: Degrees(threshold), min_seconds }
-      expect find(history, query) == scanned(rows, query)
+      expect find(history, query).flatten() == scanned(rows, query)
     }
   }
 }

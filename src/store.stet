@@ -15,7 +15,12 @@ const share_size = 400_000
 // The bytes are in memory if they came through a pipe, had a torn header, or were of version 1.
 type Source = file(io.File) | memory(List<u8>)
 
-pub type Store { pub readonly layout: Layout, pub readonly file_size: Size, source: Source }
+pub type Store {
+  pub readonly layout: Layout,
+  pub readonly file_size: Size,
+  largest_page: Size,
+  source: Source,
+}
 
 // Passes `add` the file of a store that has just these pages.
 pub fn write<E>(pages: [Packed], interval: Interval, add: fn([u8]) fails E) {
@@ -76,7 +81,8 @@ pub fn Store.of_bytes(take bytes: List<u8>) -> Store {
 
 fn Store.of(header: Header, take source: Source, file_size: Size) -> Store {
   found = Layout.read(header, (start, end) => source.bytes(start, end - start))
-  Store { layout: found, file_size, source }
+  largest_page = found.entries.max_by(entry => entry.label.size)?.label.size else 0
+  Store { layout: found, file_size, largest_page, source }
 }
 
 fn Source.bytes(self, at: Size, size: Size) -> List<u8> {
@@ -125,7 +131,9 @@ pub fn Store.scan<T: Copy + Owned>(
 pub fn Store.check_rows(self) { _ = @scan(true, (edit _, opened) => opened.check_rows()) }
 
 pub fn Store.each_page(self, entries: [Entry], visit: fn(Page) fails Unreadable) {
-  var buffer = List.filled(entries.max_by(entry => entry.label.size)?.label.size else 0, u8(0))
+  // It's the same size for any entries, so that a core reuses its memory from one share to the
+  // next.
+  var buffer = List.filled(@largest_page, u8(0))
   for entry in entries {
     @source.read(entry.at, edit buffer[..entry.label.size])
     visit(Page.open(buffer[..entry.label.size], entry.label, @interval()))
