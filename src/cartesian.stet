@@ -9,20 +9,20 @@
 //
 // Each stretch of the record has its own tree, so no branch reaches across a gap.
 
+import masks
 import ./parens { Parens }
 import ./planes { Value }
 import ./record { Stretch }
 
-pub table Extreme | sign: Int {
-  lowest          | -1
-  highest         | 1
-}
+const window = 32
+
+pub type Extreme = lowest | highest
 
 // A view of the bytes that `write` made.
 pub type Forest { parens: Parens }
 
 // The stretches have to cover the values. Returns the index of each one's root.
-pub fn write(
+pub simd fn write(
   values: [Value],
   stretches: [Stretch],
   root: Extreme,
@@ -30,32 +30,45 @@ pub fn write(
 ) -> List<Size> {
   claim out.size == old out.size + values.size.ceil_div(32) * 8
 
-  var bits = List.filled(parens.byte_size(values.size), u8(0))
+  var priorities = List.filled(values.size + window, i32(0))
+  for index, value in values { priorities[index] = priority(value, u32.wrap(index), root) }
 
-  // Going backward, this has the priority of each value whose parentheses are around the next.
-  var enclosing = List<Int>()
-  roots = stretches.map(stretch => {
-    enclosing.clear()
-    var top = stretch.start
-    for index in reverse stretch.start..stretch.end {
-      own = priority(values[index], index, root)
-      while enclosing.last() is some(last) and last <= own { _ = enclosing.pop() }
-      parens.set_close(edit bits, 2 * index + 1 + enclosing.size)
-      if enclosing.is_empty() { top = index }
-      enclosing.push(own)
-    }
-
-    top
-  })
-
+  var bits = List.filled(parens.byte_size(values.size), u8(0)), roots = List<Size>()
+  for stretch in stretches { roots.push(write_tree(priorities, stretch, edit bits)) }
   out.extend(bits)
   roots
 }
 
+// Goes backward, keeping the values whose parentheses are around the next one. Those in the window
+// after it are bits of `near`, so that one comparison drops all that it outranks, with no branch to
+// mispredict. `far` has the priorities of the rest, above one that nothing outranks.
+inline fn write_tree(priorities: [i32], stretch: Stretch, edit bits: [u8]) -> Size {
+  var far = List.filled(stretch.end - stretch.start + 2, i32.max_value()), far_count = 0
+  var near = u32(0), root = stretch.start
+  for index in reverse stretch.start..stretch.end {
+    ahead = priorities[index..index + 1 + window]
+    own = ahead[0]
+    near &= masks.bitmask_x32(k => ahead[1 + k] > own)
+    while far[far_count] <= own { far_count -= 1 }
+
+    depth = far_count + near.count_ones()
+    parens.set_close(edit bits, 2 * index + 1 + depth)
+    root = if depth == 0 { index } else { root }
+
+    far[far_count + 1] = ahead[window]
+    far_count += near >> (window - 1)
+    near = (near <<% 1) | 1
+  }
+
+  root
+}
+
 // The value with the highest priority becomes the root. Ties go like the marks on a ruler, so that
-// a steady temperature makes a balanced tree, and not a chain that a search would have to walk.
-fn priority(value: Value, index: Size, root: Extreme) -> Int {
-  64 * root.sign * value + (index + 1).trailing_zeros()
+// a steady temperature makes balanced trees of 127, and not a chain that a search would have to
+// walk.
+inline fn priority(value: Value, index: u32, root: Extreme) -> i32 {
+  ruler_mark = (index ^ (index +% 1)) & 127
+  128 * (if root is :lowest { -value } else { value }) + i32(ruler_mark)
 }
 
 // Returns none unless the bytes hold one tree of the right size for each stretch.

@@ -58,35 +58,46 @@ pub simd fn Pattern.read(
   marks: [Degrees],
   edit rows: List<Row>,
 ) -> Size {
-  clock_mask = mask(@clock_size)
-  suffix_mask = mask(@suffix_size)
-  suffix_at = clock_at + @clock_size
-  number_at = suffix_at + @suffix_size
+  var at: Size = 0, latest = after
+  while at + reach <= text.size and Shape.of(text[at + @number_at()..]) is some(shape) {
+    size = @read_shape(shape, text[at..], latest, marks, edit rows)
+    if size == 0 { break }
+    at += size
+    latest = rows[rows.size - 1].time
+  }
+
+  at
+}
+
+fn Pattern.number_at(self) -> Size { clock_at + @clock_size + @suffix_size }
+
+inline fn Pattern.read_shape(
+  self,
+  shape: Shape,
+  text: [u8],
+  after: Time,
+  marks: [Degrees],
+  edit rows: List<Row>,
+) -> Size {
+  (clock_mask, suffix_mask) = (mask(@clock_size), mask(@suffix_size))
+  (ending_at, ending_mask) = (@number_at() + shape.size, mask(shape.ending_size))
 
   var at: Size = 0, latest = after
   while at + reach <= text.size {
     line = text[at..at + reach]
     if line.load_le64(0) != @date_start or line.load_le32(7) != @date_end { break }
-    if line.load_le64(suffix_at) & suffix_mask != @suffix { break }
+    if line.load_le64(clock_at + @clock_size) & suffix_mask != @suffix { break }
+    if u64(line.load_le16(ending_at)) & ending_mask != shape.ending { break }
 
     seconds = @midnight + (clock_seconds(line.load_le64(clock_at), clock_mask) else break)
     if not (latest < seconds <= @until) { break }
 
-    // Digits, points and signs have the bit 0x20, and line endings don't.
-    number = line.load_le64(number_at)
-    size = ByteCount.of((~number & (0x20 * each_byte)).trailing_zeros() / 8) else break
-    var end = number_at + size
-    if line[end] != '\n' {
-      if line[end] != '\r' or line[end + 1] != '\n' { break }
-      end += 1
-    }
-
-    temperature = parse_number(number, size) else break
+    temperature = shape.read(line.load_le64(@number_at())) else break
     if marks.any(mark => mark == temperature) { break }
 
     rows.push(Row { time: seconds, temperature })
     latest = seconds
-    at += end + 1
+    at += ending_at + shape.ending_size
   }
 
   at
@@ -107,22 +118,47 @@ inline fn clock_seconds(word: u64, clock_mask: u64) -> Int? {
   3600 * hours + 60 * Int((pairs >> 24) & 0xff) + Int((pairs >> 48) & 0xff)
 }
 
-// Reads an optional minus, one to three digits, and optionally a point and up to four more.
-inline fn parse_number(word: u64, size: ByteCount) -> Temperature? {
-  is_negative = word & 0xff == '-'
-  length = size - Int(is_negative)
-  unsigned = ((word ^ zeros) & mask(size)) >> (8 * Int(is_negative))
-  whole_size = min((unsigned & (0x10 * each_byte)).trailing_zeros() / 8, length)
-  if not (1 <= whole_size <= 3) or length - whole_size > 5 { return none }
+// How a temperature is written: an optional minus, one to three digits, optionally a point and up
+// to four more, and the line's ending.
+type Shape {
+  size: ByteCount,
+  sign: Int where it == 1 or it == -1,
+  blank: u64,  // The text with every digit a 0.
+  headroom: u64,  // How far below 127 each byte's largest difference from `blank` is.
+  rotation: Int where 0 <= it < 64,  // It brings the point to the fourth byte.
+  ending: u64,
+  ending_size: ByteCount,
+}
+
+inline fn Shape.of(text: [u8]) -> Shape? {
+  // Line endings don't have the bit 0x20, and points don't have the bit 0x10 that digits do.
+  word = text.load_le64(0)
+  size = try ByteCount.of((~word & (0x20 * each_byte)).trailing_zeros() / 8)
+  sign_size = Int(text[0] == '-')
+  point = min((~word & ((0x10 * each_byte) <<% 8)).trailing_zeros() / 8, size)
+  if not (1 <= point - sign_size <= 3) or size - point > 5 { return none }
+
+  (sign_byte, point_byte) = (u64(sign_size), u64(1) << (8 * point))
+  ending_size: ByteCount = if text[size] == '\r' { 2 } else { 1 }
+  Shape {
+    size,
+    sign: 1 - 2 * sign_size,
+    blank: zeros ^ (sign_byte * ('0' ^ '-')) ^ (point_byte * ('0' ^ '.')),
+    headroom: 0x76 * each_byte + 9 * (sign_byte | point_byte),
+    rotation: (8 * (11 - point)) % 64,
+    ending: if ending_size == 2 { '\r' | ('\n' << 8) } else { '\n' },
+    ending_size,
+  }
+}
+
+inline fn Shape.read(self, word: u64) -> Temperature? {
+  written = (word ^ @blank) & mask(@size)
+  if (written | (written +% @headroom)) & (0x80 * each_byte) != 0 { return none }
 
   // It's lined up as 021.5000, and then closed up to 00215000.
-  aligned = unsigned <<% (8 * (3 - whole_size))
-  if whole_size < length and (aligned >> 24) & 0xff != '.' ^ '0' { return none }
-  digits = (aligned & 0xffff_ffff_0000_0000) | ((aligned & 0xff_ffff) << 8)
-  if (digits | (digits +% 0x76 * each_byte)) & (0x80 * each_byte) != 0 { return none }
-
+  aligned = written.rotate_left(@rotation)
+  digits = aligned +% (aligned & 0xff_ffff) * 255
   pairs = ((digits *% (1 + (10 << 8))) >> 8) & 0x00ff_00ff_00ff_00ff
   fours = ((pairs *% (1 + (100 << 16))) >> 16) & 0x0000_ffff_0000_ffff
-  units = Int((fours *% (1 + (10_000 << 32))) >> 32)
-  Temperature.of(Degrees.units(if is_negative { -units } else { units }))
+  Temperature.of(Degrees.units(@sign * Int((fours *% (1 + (10_000 << 32))) >> 32)))
 }

@@ -99,7 +99,7 @@ pub fn count_suitable_steps(rows: [Row], interval: Interval) -> Int {
 }
 
 fn suits(seconds: Int, interval: Interval) -> Bool {
-  not is_gap(seconds, interval) and is_gap(2 * seconds, interval)
+  (not is_gap(seconds, interval)) & is_gap(2 * seconds, interval)
 }
 
 // Whether the stretches follow one another from the first row to the last.
