@@ -1,5 +1,5 @@
 import system { FakeDisk }
-import ./samples { wandering_rows }
+import ./samples { csv_of, wandering_rows }
 
 with Fs, Disk, FileInfo, FileControl = FakeDisk.new()
 
@@ -19,7 +19,7 @@ test "a log reads the same however it's shared out" (
   flaw: Flaw,
   place: u8,
 ) {
-  var lines = wandering_rows(1, 60, 20).map(row => logs.lines([row], Zone.new_utc()))
+  var lines = wandering_rows(1, 60, 20).map(row => csv_of([row]))
   at = place % 60
   match flaw {
     :sound => {}

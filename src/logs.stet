@@ -123,24 +123,29 @@ pub const header = "time,temperature\n"
 
 // A time with its offset, a comma, the longest temperature and a newline.
 const max_line_size = 36
+const usual_line_size = 27
 
-// The lines that a Reader would read as these rows.
-pub simd fn lines(rows: [Row], local: Zone) -> List<u8> {
-  var calendar = printer.Calendar.new(local)
-  var out = List.filled(rows.size * max_line_size, u8(0)), at: Size = 0
-  for row in rows {
-    edit line = out[at..at + max_line_size]
-    var end = calendar.put(row.time, edit line, 0)
-    line[end] = ','
-    end += 1
-    if row.temperature is some(degrees) {
-      end = printer.put_temperature(degrees, 0, edit line, end)
-    }
+// Writes the lines that a Reader would read as the same rows.
+pub type Writer { calendar: printer.Calendar, buffer: List<u8>, size: Size = 0 }
 
-    line[end] = '\n'
-    at += end + 1
-  }
+pub fn Writer.new(expected_rows: Size, local: Zone) -> Writer {
+  buffer = List.filled(expected_rows * usual_line_size + max_line_size, u8(0))
+  Writer { calendar: printer.Calendar.new(local), buffer }
+}
 
-  out.truncate(at)
-  out
+pub inline fn Writer.add(edit self, row: Row) {
+  if @size + max_line_size > @buffer.size { @buffer.grow_by(@size / 4 + max_line_size, 0) }
+
+  edit line = @buffer[@size..@size + max_line_size]
+  var end = @calendar.put(row.time, edit line, 0)
+  line[end] = ','
+  end += 1
+  if row.temperature is some(degrees) { end = printer.put_temperature(degrees, 0, edit line, end) }
+  line[end] = '\n'
+  @size += end + 1
+}
+
+pub fn Writer.finish(take self) -> List<u8> {
+  @buffer.truncate(@size)
+  @buffer
 }

@@ -1,4 +1,5 @@
 import random
+import ./samples { csv_of }
 
 fn parsed(text: Str, local: Zone) -> List<Row> {
   var reader = Reader.new(["NaN", "-127"], local)
@@ -46,7 +47,7 @@ test problem_in {
 }
 
 test "a row that's written reads back" (row: Row) {
-  written = lines([row], each(Zone.new_utc(), berlin())).utf8_lossy()
+  written = csv_of([row], each(Zone.new_utc(), berlin())).utf8_lossy()
   expect parsed(header + written, Zone.new_utc()) == [row]
 }
 

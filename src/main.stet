@@ -1,9 +1,9 @@
 import cli
-import cores
 import io
 import system
 import zone { Zone }
 import ./adding
+import ./export
 import ./intake
 import ./logs
 import ./merge
@@ -83,7 +83,7 @@ fn run(options: Options) {
     :add(file, csv, how) => add(file.path(), csv.path(), how, local)
     :find(file, wanted) => find(file.path(), wanted.query(), local)
     :info(file) => Console.print(report.description(Store.open(file.path()), local))
-    :export(file) => export(file.path(), local)
+    :export(file) => export.print_rows(Store.open(file.path()), local)
   }
 }
 
@@ -112,19 +112,4 @@ fn Find.query(self) -> Query {
 fn find(path: Path, query: Query, local: Zone) {
   found = spells.find(Store.open(path), query)
   io.with_stdout(print => report.print_spells(found, local, print))
-}
-
-fn export(path: Path, local: Zone) {
-  history = Store.open(path)
-  history.check_rows()
-  io.with_stdout(print => {
-    print(logs.header)
-    _ = cores.fold(
-      history.layout.entries,
-      :in_order,
-      true,
-      entry => logs.lines(history.rows([entry]), local),
-      (edit _, take lines) => Stdout.write(lines),
-    )
-  })
 }

@@ -5,7 +5,7 @@ import server/scenarios {
   write_file,
 }
 
-import ./samples { wandering_rows }
+import ./samples { csv_of, wandering_rows }
 
 // The reading for 04:00 was lost, and the one for 07:00 is blank.
 const night = """
@@ -188,8 +188,6 @@ test "two commands that both make the store keep each other's rows" with scenari
     )
   )
 }
-
-fn csv_of(rows: [Row]) -> List<u8> { logs.lines(rows, Zone.new_utc()) }
 
 // The store `barn` has all but the last 20 rows, and is just large enough for one add to go in
 // place.

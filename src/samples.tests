@@ -2,6 +2,8 @@
 
 import crc
 import random
+import zone { Zone }
+import ./logs
 import ./page { Label, Packed }
 import ./record { Degrees, Row, Temperature }
 
@@ -25,4 +27,10 @@ pub fn forged(packed: Packed, bit: Size) -> Packed {
   var bytes = copy packed.bytes
   bytes[bit / 8] ^= u8(1) << (bit % 8)
   Packed { label: Label { ..packed.label, checksum: crc.crc32(0, bytes) }, bytes }
+}
+
+pub fn csv_of(rows: [Row], local: Zone = Zone.new_utc()) -> List<u8> {
+  var writer = logs.Writer.new(0, local)
+  for row in rows { writer.add(row) }
+  writer.finish()
 }
