@@ -4,7 +4,7 @@ import cores
 import io
 import zone { Zone }
 import ./logs { BadLine }
-import ./page { Packed, max_rows }
+import ./page { Label, Packed, max_rows }
 import ./record { Interval, Row, Time }
 
 const max_shares = 32
@@ -46,17 +46,50 @@ pub fn read(path: Path?, settings: Settings) -> Log {
   join(cores.map(bounds, bound => read_between(file, bound, settings)), settings)
 }
 
+data CantStayPacked {}
+
+data Progress { tally: Tally = Tally {}, labels: List<Label> = [], size: Size = 0 }
+
+// Passes each page to `write`, with the size of those before it, and returns their labels. Gives up
+// and returns none if the log can't stay packed.
+pub fn stream(
+  file: io.File,
+  settings: Settings,
+  write: concurrent fn(Size, [u8]) fails io.Error,
+) -> List<Label>? {
+  done = cores.fold(
+    share_bounds(file, settings),
+    :in_order,
+    Progress {},
+    bounds => read_between(file, bounds, settings),
+    (edit progress, take share) => {
+      progress.tally.add(share)
+      if not progress.tally.is_packed_in_order { fail CantStayPacked {} }
+      for piece in share.pieces {
+        :packed(packed) = piece else panic("the tally says that they're all packed")
+        write(progress.size, packed.bytes)
+        progress.size += packed.bytes.size
+        progress.labels.push(packed.label)
+      }
+    },
+  ) catch CantStayPacked(_) {
+    return none
+  }
+
+  if done.tally.can_stay_packed() { done.labels } else { none }
+}
+
 // A share has the lines that begin from start up to end, in a file that had this size.
 data Bounds { start: Size, end: Size, size: Size }
 
 fn share_bounds(file: io.File, settings: Settings) -> List<Bounds> {
-  // Where the clocks go back, a line's time depends on the lines above it.
   stat = file.stat()
-  has_one_offset = record.offset_end(record.first_time, settings.local) == record.last_time
-  if stat.kind is not :file or not has_one_offset { return [] }
+  if stat.kind is not :file { return [] }
 
+  // Where the clocks go back, a line's time depends on the lines above it.
+  has_one_offset = record.offset_end(record.first_time, settings.local) == record.last_time
   size = Size(stat.size)
-  count = min(size / settings.share_size, max_shares)
+  count = if has_one_offset { (size / settings.share_size).clamp(1, max_shares) } else { 1 }
   List.filled_by(count, i => Bounds { start: size * i / count, end: size * (i + 1) / count, size })
 }
 

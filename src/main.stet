@@ -3,6 +3,7 @@ import io
 import system
 import zone { Zone }
 import ./adding
+import ./creating
 import ./export
 import ./intake
 import ./logs
@@ -90,7 +91,13 @@ fn run(options: Options) {
 fn add(path: Path, csv: Path?, options: Add, local: Zone) {
   asked = options.interval.map(length => Interval(length.seconds()))
   interval = asked else store.peek_interval(path)
-  log = intake.read(csv, intake.Settings { missing_marks: options.missing, local, interval })
+  settings = intake.Settings { missing_marks: options.missing, local, interval }
+  if (csv, asked) is (some(file), some(chosen))
+      and creating.create(path, file, settings, chosen) is some(total) {
+    return Console.print(report.added_message(total, total))
+  }
+
+  log = intake.read(csv, settings)
   outcome = adding.add(path, log, asked) catch merge.Conflict(conflict) {
     fail Refusal { message: report.conflict_message(conflict, local) }
   }
@@ -99,8 +106,7 @@ fn add(path: Path, csv: Path?, options: Add, local: Zone) {
     io.print_error("spells: warning: {report.spacing_warning(seconds, outcome.interval)}")
   }
 
-  count = (outcome.total - outcome.had).with_noun("reading", "readings")
-  Console.print("added {count}, {outcome.total.with_commas()} in all")
+  Console.print(report.added_message(outcome.total - outcome.had, outcome.total))
 }
 
 fn Find.query(self) -> Query {

@@ -179,6 +179,11 @@ test "two commands at once act as if one ran after the other" with scenarios {
   with_house(() => check_concurrent("add house later.csv", other, reads: ["export house"]))
 }
 
+test "whatever fails as a store is made, it's whole or it's missing" with scenarios {
+  log = each("night.csv", "found.csv")  // Only the first is in order.
+  with_house(() => check_all_or_nothing("add shed {log} --every 1h", reads: ["export shed"]))
+}
+
 test "two commands that both make the store keep each other's rows" with scenarios {
   with_house(
     () => check_concurrent(

@@ -99,6 +99,10 @@ fn size_text(bytes: Size, rows: Size) -> Text {
   "{bytes.with_commas()} bytes, {(8.0 * F64(bytes) / F64(rows)).to_fixed(2)} bits a row"
 }
 
+pub fn added_message(added: Int, total: Int) -> Text {
+  "added {added.with_noun("reading", "readings")}, {total.with_commas()} in all"
+}
+
 pub fn spacing_warning(seconds: Size, interval: Interval) -> Text {
   spacing = length_text(seconds)
   "these rows are about {spacing} apart, but gaps are judged by --every {length_text(interval)}"
