@@ -14,7 +14,7 @@ import ./parens { Parens }
 import ./planes { Value }
 import ./record { Stretch }
 
-const window = 32
+const window = 16
 
 pub type Extreme = lowest | highest
 
@@ -44,11 +44,11 @@ pub simd fn write(
 // mispredict. `far` has the priorities of the rest, above one that nothing outranks.
 inline fn write_tree(priorities: [i32], stretch: Stretch, edit bits: [u8]) -> Size {
   var far = List.filled(stretch.end - stretch.start + 2, i32.max_value()), far_count = 0
-  var near = u32(0), root = stretch.start
+  var near = u16(0), root = stretch.start
   for index in reverse stretch.start..stretch.end {
     ahead = priorities[index..index + 1 + window]
     own = ahead[0]
-    near &= masks.bitmask_x32(k => ahead[1 + k] > own)
+    near &= masks.bitmask_x16(k => ahead[1 + k] > own)
     while far[far_count] <= own { far_count -= 1 }
 
     depth = far_count + near.count_ones()
