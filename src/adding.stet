@@ -20,6 +20,8 @@ pub fn add(path: Path, log: Log, asked: Interval?) -> Outcome {
     }
 
     interval = asked else fail WrongInterval.needed
+
+    // With no stored time to split at, the log comes as all rows or all pages.
     (rows, later) = log.split_after(none, interval)
     merged = page.pack_all(merge.merged(rows), interval)
     pages = if later.is_empty() { merged[..] } else { later }
@@ -56,7 +58,9 @@ fn splice_for(history: Store, added: [Row]) -> Splice {
   stored = history.rows(entries[start..end])
   untouched = stored.partition_point(row => row.time < earliest)
   overlap = stored[untouched..]
-  merged = merge.merged(overlap + added)
+
+  // Without the rows that only repeat stored ones, there's usually nothing to sort.
+  merged = merge.merged(overlap + added[overlap.common_prefix(added).size..])
 
   // Usually a log only repeats some rows and adds later ones, so every stored page can stay.
   if merged.starts_with(overlap) and (end == entries.size or merged.size == overlap.size) {

@@ -8,7 +8,8 @@ import time
 
 START = 1_483_228_800
 INTERVAL = 300
-COUNT = 3652 * 288
+DAY_ROWS = 288
+COUNT = 3652 * DAY_ROWS
 HOUR = 3600
 
 
@@ -67,8 +68,19 @@ for source in [greenhouse, steady_rise]:
     lines = [f"{stamp(seconds)},{degrees:.9g}\n" for seconds, degrees in rows]
 
     # The later years go in first, and the two files overlap.
-    run("add", store, "-", "--every", "5m", given="".join(lines[400_000:]))
+    daily_start = len(lines) - 40 * DAY_ROWS
+    with open("later.csv", "w") as log:
+        log.writelines(lines[400_000:daily_start])
+    run("add", store, "later.csv", "--every", "5m")
     run("add", store, "-", given="".join(lines[:500_000]))
+
+    # Then each day's file repeats the day before. A backup by a hard link has to stay as it was.
+    os.link(store, f"{store}.backup")
+    before = run("info", store)
+    for start in range(daily_start, len(lines), DAY_ROWS):
+        run("add", store, "-", given="".join(lines[start - DAY_ROWS:start + DAY_ROWS]))
+    assert run("info", f"{store}.backup") == before
+
     assert run("export", store) == "time,temperature\n" + "".join(lines)
     assert " 2.00 bits a row\nwhole file" in run("info", store)
     assert os.path.getsize(store) < 2 * len(rows)
