@@ -49,7 +49,7 @@ pub type Page {
   times: Times,
   lowest: Trees,
   highest: Trees,
-}
+} where every stretch in stretches { stretch.end <= temperatures.size }
 
 pub fn pack_all(rows: [Row], interval: Interval, page_rows: RowCount = max_rows) -> List<Packed> {
   parallel.map(rows.chunks(page_rows).list(), chunk => pack(chunk, interval))

@@ -28,6 +28,10 @@ pub data Branch { stretch: Size, start: Size, end: Size }
 pub data Piece { branch: Branch, mildest: Size, peak: Size }
 
 pub simd fn find_pieces(page: Page, query: Query) -> List<Piece> fails Unreadable {
+  claim if succeeds {
+    every piece in result { is_in_stretch(page, piece.branch) }
+  }
+
   tested claim if succeeds {
     every piece in result {
       every index in piece.branch.start..piece.branch.end { qualifies(page, index, query) }
@@ -43,6 +47,8 @@ pub simd fn find_pieces(page: Page, query: Query) -> List<Piece> fails Unreadabl
 
   var stack = List<Branch>()
   for number, stretch in page.stretches {
+    invariant every waiting in stack { is_in_stretch(page, waiting) }
+
     if stretch.is_blank { continue }
     start = trim_start(met, stretch.start, stretch.end, min_rows)
     whole = Branch {
@@ -69,6 +75,9 @@ pub simd fn find_pieces(page: Page, query: Query) -> List<Piece> fails Unreadabl
   peaks = page.forest(query.kind.peak)
   var pieces = List<Piece>()
   while stack.pop() is some(branch) {
+    invariant every waiting in stack { is_in_stretch(page, waiting) }
+    invariant every piece in pieces { is_in_stretch(page, piece.branch) }
+
     root = roots.extreme(branch.start, branch.end)
     if met.has(root) {
       // A checksum can't show that the trees were built from these readings, so this is checked.
@@ -89,6 +98,8 @@ pub simd fn find_pieces(page: Page, query: Query) -> List<Piece> fails Unreadabl
 // Passes over rows that fail, and over fewer than `min_rows` that one cuts off, unless those start
 // the page.
 inline fn trim_start(met: Marks, start: Size, end: Size, min_rows: Size) -> Size {
+  claim result >= min(start, end)
+
   var at = met.first(true, start, end)
   if at == 0 or min_rows <= 1 { return at }
   loop {
@@ -99,6 +110,8 @@ inline fn trim_start(met: Marks, start: Size, end: Size, min_rows: Size) -> Size
 }
 
 inline fn trim_end(page: Page, met: Marks, start: Size, end: Size, min_rows: Size) -> Size {
+  claim result <= max(start, end)
+
   var at = met.after_last(true, start, end)
   if at == page.label.rows or min_rows <= 1 { return at }
   loop {
@@ -134,12 +147,16 @@ inline fn may_be_long_enough(page: Page, branch: Branch, query: Query) -> Bool {
   (seconds >= query.min_seconds) | (branch.start == 0) | (branch.end == page.label.rows)
 }
 
-// Whether the rows lie within a stretch of readings, and can't be extended either way.
+// Whether the rows lie within a stretch of readings.
+spec fn is_in_stretch(page: Page, branch: Branch) -> Bool {
+  stretch = page.stretches.get(branch.stretch) else return false
+  not stretch.is_blank and stretch.start <= branch.start < branch.end <= stretch.end
+}
+
+// Whether the rows can't be extended either way.
 spec fn is_full_length(page: Page, branch: Branch, query: Query) -> Bool {
   stretch = page.stretches.get(branch.stretch) else return false
-  not stretch.is_blank
-    and stretch.start <= branch.start < branch.end <= stretch.end
-    and (branch.start == stretch.start or not qualifies(page, branch.start - 1, query))
+  (branch.start == stretch.start or not qualifies(page, branch.start - 1, query))
     and (branch.end == stretch.end or not qualifies(page, branch.end, query))
 }
 
