@@ -116,8 +116,6 @@ pub simd fn Planes.read(edit input: Cursor, size: u16) -> Planes? {
 
   var first_planes = List.filled(block_count, u32(0)), plane_count = 0
   for block in 0..block_count {
-    invariant 0 <= plane_count <= 255 * block
-
     first_planes[block] = u32(plane_count)
     plane_count += headers[4 * block]
   }

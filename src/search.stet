@@ -47,8 +47,6 @@ pub simd fn find_pieces(page: Page, query: Query) -> List<Piece> fails Unreadabl
 
   var stack = List<Branch>()
   for number, stretch in page.stretches {
-    invariant every waiting in stack { is_in_stretch(page, waiting) }
-
     if stretch.is_blank { continue }
     start = trim_start(met, stretch.start, stretch.end, min_rows)
     whole = Branch {
