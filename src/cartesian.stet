@@ -64,8 +64,7 @@ inline fn write_tree(priorities: [i32], stretch: Stretch, edit bits: [u8]) -> Si
 }
 
 // The value with the highest priority becomes the root. Ties go like the marks on a ruler, so that
-// a steady temperature makes balanced trees of 127, and not a chain that a search would have to
-// walk.
+// a steady temperature makes balanced trees of 127, and not one long chain.
 inline fn priority(value: Value, index: u32, root: Extreme) -> i32 {
   ruler_mark = (index ^ (index +% 1)) & 127
   128 * (if root is :lowest { -value } else { value }) + i32(ruler_mark)

@@ -5,7 +5,7 @@ with Fs, Disk, FileInfo, FileControl = FakeDisk.new()
 
 type ShareSize = Int where 1 <= it <= 2000
 type PageRows = Int where 1 <= it <= 70
-type Flaw = sound | repeated_row | header | empty_line | bad_line
+type Flaw = sound | repeated_row | header | empty_line | bad_line | late_mark
 
 fn plain_read(text: [u8]) -> List<Row> fails BadLine {
   var reader = logs.Reader.new([], Zone.new_utc())
@@ -26,6 +26,7 @@ test "a log reads the same however it's shared out" (
     :repeated_row => lines.insert(at, lines[at])
     :header => lines.insert(at % 2 * at, logs.header.bytes)
     :empty_line => lines.insert(at, "\r\n".bytes)
+    :late_mark => lines[max(at, 1)] = concat([[0xef, 0xbb, 0xbf], lines[max(at, 1)]])
     :bad_line => lines.insert(at, "2026,1,2\n".bytes)
   }
 

@@ -24,7 +24,7 @@ pub type Reader {
   missing_numbers: List<Degrees>,
   local: Zone,
   cells: csv.LineReader,
-  may_have_header: Bool,
+  is_at_start: Bool,
   latest: Time? = none,
   pattern: Pattern? = none,
 }
@@ -34,10 +34,14 @@ pub type Reader {
 pub fn Reader.new(
   take missing_marks: List<Text>,
   take local: Zone,
-  may_have_header: Bool = true,
+  is_at_start: Bool = true,
 ) -> Reader {
   missing_numbers = missing_marks.filter_map(mark => Degrees.read(mark))
-  Reader { missing_marks, missing_numbers, local, cells: csv.line_reader(','), may_have_header }
+
+  // The CSV reader allows a byte-order mark on its first line, which has to be the file's.
+  var cells = csv.line_reader(',')
+  if not is_at_start { _ = cells.add_line(header) }
+  Reader { missing_marks, missing_numbers, local, cells, is_at_start }
 }
 
 pub fn Reader.add_line(edit self, line: [u8]) fails BadLine {
@@ -62,9 +66,7 @@ pub fn Reader.drop_rows(edit self, count: Size) { @rows.remove_range(0, count) }
 fn Reader.add_row(edit self, line: [u8]) fails Problem {
   if @cells.add_line(line) is not :row { fail :not_csv }
   [time_cell, temperature_cell] = @cells.row else fail :wrong_columns
-  if @may_have_header
-      and @line_number == 1
-      and is_header(time_cell.trim(), temperature_cell.trim()) {
+  if @is_at_start and @line_number == 1 and is_header(time_cell.trim(), temperature_cell.trim()) {
     return
   }
 

@@ -194,8 +194,7 @@ test "two commands that both make the store keep each other's rows" with scenari
   )
 }
 
-// The store `barn` has all but the last 20 rows, and is just large enough for one add to go in
-// place.
+// The store `barn` has all but the last 20 rows, and is just large enough for one add in place.
 fn with_barn(scene: fn([Row])) {
   rows = wandering_rows(4, 2 * page.max_rows + 20, 5000, 0)
   files: [(Str, [u8])] = [

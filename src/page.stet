@@ -4,7 +4,7 @@
 //   varints    for each stretch, twice its number of rows, plus 1 if they're blank
 //   1 byte     1 if the rows of each stretch are exactly an interval apart, and otherwise 0
 //   the times  if so, a zigzag varint for each stretch, from the start of the one before to its
-//              own. If not, a column of each row's time, with the interval as its step (column.stet)
+//              own. If not, a column of times, with the interval as its step (column.stet)
 //   planes     each row's temperature in ten-thousandths (planes.stet)
 //   a forest   the trees with the lowest temperature at the root (cartesian.stet)
 //   varints    how far into each stretch that root is

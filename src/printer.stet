@@ -116,8 +116,7 @@ inline fn unsigned_word(units: u64) -> Word {
   }
 }
 
-// Writes a length of time as the options accept it, such as 2d3h15m, after spaces that fill the
-// width.
+// Writes a length of time as the options accept it, such as 2d3h15m, padded to the width.
 pub inline fn put_length(seconds: Size, width: Size, edit out: [u8], at: Size) -> Size {
   require width <= 16
 

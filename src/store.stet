@@ -8,8 +8,7 @@ import ./legacy
 import ./page { Packed, Page, Unreadable }
 import ./record { Interval, Row }
 
-// A core takes about this much at a time, and a store that's no larger isn't worth starting one
-// for.
+// A core takes about this much at a time, so a smaller store starts no other core.
 const share_size = 400_000
 
 // The bytes are in memory if they came through a pipe, had a torn header, or were of version 1.
@@ -131,8 +130,7 @@ pub fn Store.scan<T: Copy + Owned>(
 pub fn Store.check_rows(self) { _ = @scan(true, (edit _, opened) => opened.check_rows()) }
 
 pub fn Store.each_page(self, entries: [Entry], visit: fn(Page) fails Unreadable) {
-  // It's the same size for any entries, so that a core reuses its memory from one share to the
-  // next.
+  // It's the same size for any entries, so that a core reuses its memory for each share.
   var buffer = List.filled(@largest_page, u8(0))
   for entry in entries {
     @source.read(entry.at, edit buffer[..entry.label.size])
