@@ -33,3 +33,6 @@
 - With `--local`, a time that the clocks skipped is refused.
 - `add` warns, and still saves, if the new rows' usual spacing doesn't suit the store's interval.
 - A search that finds nothing prints `no spells` and exits with 0.
+- Bytes after the end that a store's header gives are taken for an `add` that was cut off. They're
+  ignored, and the next `add` removes them.
+- `add` never changes a copy of the store that was made by a hard link.

@@ -36,32 +36,51 @@ in UTC, and read as UTC unless they have an offset. With `--local`, the machine'
 for both. The exit code is 1 if a command is refused, and 2 for a wrong command line.
 
 ## How it works
-A store has the packed times and temperatures, and two Cartesian trees, each written as one pair of
-parentheses for each reading. One has the coldest reading of each branch at its root, and the other
-the warmest. If a branch's warmest reading is below the threshold, the whole branch is a cold spell.
-The search skips a branch that's too short, or whose coldest reading isn't cold enough.
-src/store.stet describes the file, and src/search.stet the search.
+A store is cut into pages of up to 16,384 rows, which is eleven days at one a minute. A page has the
+packed times and temperatures, and two Cartesian trees, each written as one pair of parentheses for
+each reading. One has the coldest reading of each branch at its root, and the other the warmest. If
+a branch's warmest reading is below the threshold, the whole branch is a cold spell. If not, the
+search splits it there, trims each side to where a spell could be, and skips a side that's too
+short. Pages are searched on every core, and spells that run from one into the next are joined.
+src/layout.stet and src/page.stet describe the file, and src/search.stet the search.
 
-Ten years of readings, one a minute to a hundredth of a degree, take 8.5 MB where their CSV takes
-135 MB. Adding them takes about 1.5 s and 260 MB of memory, and a search takes 10 to 80 ms. Each
-`add` rewrites the store, which takes 0.4 s at that size.
+Every command checks the whole store against its checksums. An `add` of later rows usually writes
+only those, and any other rewrites the store. A store from version 1, which had no pages, is
+converted each time it's read (60 ms for ten years) until an `add` saves it in the new form.
+
+Ten years of readings, one a minute to a hundredth of a degree, take about 8 MB where their CSV takes
+140 MB. On four cores, with the times from bench/load.py:
+
+| Command | Time | Memory |
+|-|-|-|
+| Adding them to a new store, from a file that's in order | 80 ms | 11 MB |
+| Adding one more day | 4 ms | 4 MB |
+| A search | 3 to 4 ms on average | 3 to 4 MB |
+| An export to a file | 70 ms | 14 MB |
+
+A log that's out of order is sorted in memory, which at that size takes 0.7 s and 270 MB.
 
 ## What's proved
-- A spell that the search returns is as long as it can be, lasts as long as you asked, and lies
-  within one of the store's unbroken stretches of readings. This is about the numbers as they're
-  unpacked, and holds whatever the trees say.
-- Rows are split into those stretches at every gap, and readings are split nowhere else.
+- A spell that the search returns lasts as long as you asked.
+- The part of a spell that's found in a page lies within one of that page's unbroken stretches of
+  readings, whatever the trees say. Joining those parts between pages is only tested.
+- A page's rows are split into those stretches at every gap, and its readings nowhere else.
 - When rows are merged, each reading is kept unchanged, none is made up, and they end up in order.
-- No input can crash the reading of a packed column's headers.
+  Choosing which rows need merging, and keeping the rest, is only tested.
+- No input can crash the reading of the headers of a packed column or of packed temperatures.
 
 **Checked on every call:** that each reading in a spell meets the threshold, and that the store's
-checksum is right. If either fails, the store is refused as damaged.
+checksums are right. If either fails, the store is refused as damaged. A page's trees are checked to
+be balanced before they're walked.
 
 **Only tested:**
+- That each spell is as long as it can be, and that comparing 64 packed readings with a threshold
+  agrees with unpacking each. Two `tested` claims in src/search.stet cover these within a page.
 - That no spell is left out or repeated, that they come in order, and that their lowest and highest
   readings are right. The search is compared with a plain scan on every six-minute record of three
   temperatures, on generated records, and on ten years of readings.
-- That a store reads back the rows and stretches that went into it, at two bits a row for each tree.
+- That a store, or one of version 1, reads back the rows and stretches that went into it, at two
+  bits a row for each tree.
 - That a merge is refused only when two readings disagree.
 - That a power cut, a failing disk or a second `add` at the same time loses nothing.
 - Reading CSV, time zones, options and all that's printed.
