@@ -64,6 +64,7 @@ pub fn Reader.add_similar_lines(edit self, text: [u8]) -> Size {
 pub fn Reader.drop_rows(edit self, count: Size) { @rows.remove_range(0, count) }
 
 fn Reader.add_row(edit self, line: [u8]) fails Problem {
+  @pattern = none  // A bad line may leave a quote open.
   if @cells.add_line(line) is not :row { fail :not_csv }
   [time_cell, temperature_cell] = @cells.row else fail :wrong_columns
   if @is_at_start and @line_number == 1 and is_header(time_cell.trim(), temperature_cell.trim()) {

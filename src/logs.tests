@@ -122,3 +122,8 @@ test "similar lines are read just as they would be one at a time" (seed: u32) {
     expect fast_bytes > 0
   }
 }
+
+test "lines after a quote that's never closed aren't read as rows" {
+  text = "2026-01-31 12:07,4\n2026-01-31 12:11,\"8\n" + "2026-01-31 12:37,5\n".repeat(3)
+  expect read_all(text, Zone.new_utc(), true) == read_all(text, Zone.new_utc(), false)
+}
