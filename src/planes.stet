@@ -29,6 +29,65 @@ pub type Planes {
   first_planes: List<u32>,
   words: [u8],
 }
+  claim @size < 1 << 16
+  claim @first_planes.size == @size.ceil_div(block_size), @headers.size == 4 * @first_planes.size
+  claim every block in 0..@first_planes.size {
+    width_in(@headers, block) <= max_width
+      and 8 * (@first_planes[block] + width_in(@headers, block)) <= @words.size
+      and @base + @unit * (reach_in(@headers, block) - 1) <= @ceiling
+  }
+
+// What the format above means. Every way of reading a value is proved to agree with this.
+pub spec fn Planes.value(self, index: Int) -> Int {
+  require 0 <= index < @size
+
+  @base + @unit * @steps(index / block_size, index % block_size)
+}
+
+spec fn Planes.steps(self, block: Int, lane: Int) -> Int {
+  require 0 <= block < @first_planes.size
+
+  first = @first_planes[block]
+  words = @words[8 * first..8 * (first + width_in(@headers, block))]
+  floor_in(@headers, block) + code_from(words, 0, lane)
+}
+
+// The number whose bits are in one lane of the planes, from this one up.
+spec fn code_from(words: [u8], plane: Int, lane: Int) -> Int {
+  require 0 <= plane <= words.size / 8
+  decreases words.size / 8 - plane
+  claim 0 <= result < 1 << (words.size / 8 - plane)
+
+  if plane == words.size / 8 { return 0 }
+  Int(has_bit(words.load_le64(8 * plane), lane)) + 2 * code_from(words, plane + 1, lane)
+}
+
+spec fn floor_in(headers: [u8], block: Int) -> Int {
+  require 0 <= block, 4 * block + 4 <= headers.size
+
+  headers.load_le32(4 * block) >> 8
+}
+
+spec fn width_in(headers: [u8], block: Int) -> Int {
+  require 0 <= block, 4 * block + 4 <= headers.size
+
+  headers.load_le32(4 * block) & 0xff
+}
+
+// A block's steps are all below this.
+spec fn reach_in(headers: [u8], block: Int) -> Int {
+  require 0 <= block, 4 * block + 4 <= headers.size
+
+  floor_in(headers, block) + (1 << width_in(headers, block))
+}
+
+pub proof fn value_is_bounded(planes: Planes, index: Int) {
+  require 0 <= index < planes.size
+  claim planes.base <= planes.value(index) <= planes.ceiling
+
+  block = index / block_size
+  prove 0 <= planes.steps(block, index % block_size) < reach_in(planes.headers, block)
+}
 
 pub simd fn write(values: [Value], edit out: List<u8>) {
   require values.size > 0
@@ -107,6 +166,10 @@ pub simd fn Planes.read(edit input: Cursor, size: u16) -> Planes? {
 
   var widest = u32(0), top = u32(0)
   for block in 0..block_count {
+    invariant every done in 0..block {
+      width_in(headers, done) <= widest and (widest > max_width or reach_in(headers, done) <= top)
+    }
+
     header = headers.load_le32(4 * block)
     widest = max(widest, header & 0xff)
     top = max(top, (header >> 8) + (u32(1) << Int(min(header & 0xff, max_width))))
@@ -116,8 +179,10 @@ pub simd fn Planes.read(edit input: Cursor, size: u16) -> Planes? {
 
   var first_planes = List.filled(block_count, u32(0)), plane_count = 0
   for block in 0..block_count {
+    invariant every done in 0..block { first_planes[done] + width_in(headers, done) <= plane_count }
+
     first_planes[block] = u32(plane_count)
-    plane_count += headers[4 * block]
+    plane_count += headers.load_le32(4 * block) & 0xff
   }
 
   words = input.bytes(8 * plane_count) catch _ { return none }
@@ -128,10 +193,14 @@ pub simd fn Planes.read(edit input: Cursor, size: u16) -> Planes? {
 pub inline fn Planes.get(self, index: Size) -> Int {
   require index < @size
 
+  claim result == @value(index)
+
   block = index / block_size
   words = @block_words(block)
   var code = u32(0)
   for plane in reverse 0..words.size / 8 {
+    invariant code == code_from(words, plane, index % block_size)
+
     code = (code <<% 1) | u32((words.load_le64(8 * plane) >> (index % block_size)) & 1)
   }
 
@@ -161,47 +230,129 @@ pub simd fn Planes.unpack(self) -> List<Int> {
 
 // Returns a word for each block, with a bit set for each value that's above the limit.
 pub simd fn Planes.above(self, limit: Value) -> List<u64> {
+  claim result.size == @size.ceil_div(block_size)
+  claim every index in 0..@size {
+    has_bit(result[index / block_size], index % block_size) == (@value(index) > limit)
+  }
+
   needed = i32((Int(limit) - @base).floor_div(@unit) + 1)
   block_count = @first_planes.size
 
-  // Most blocks are settled by their headers.
-  var found = List.filled(block_count, u64(0)), is_unsettled = [false; 64]
-  for first in 0..block_count by 64 {
-    edit words = found[first..].first_items(64)
-    headers = @headers[4 * first..4 * (first + words.size)]
-    for k in 0..words.size {
-      header = headers.load_le32(4 * k)
-      code = needed -% i32(header >> 8)
-      words[k] = if code <= 0 { u64.max_value() } else { 0 }
-      is_unsettled[k] = (code > 0) & (code >> Int(header & 31) == 0)
-    }
+  var found = List.filled(block_count, u64(0)), first: Size = 0
+  while first < block_count {
+    invariant found.size == block_count, first <= block_count
+    invariant every block in 0..first { @marks_at_least(found[block], block, needed) }
 
-    var unsettled = masks.bitmask_x64(k => is_unsettled[k]) & (u64.max_value() >> (64 - words.size))
-    while unsettled != 0 {
-      k = masks.first_set_bit(unsettled)
-      words[k] = at_least(@block_words(first + k), needed - @floor(first + k))
-      unsettled = masks.clear_first_set_bit(unsettled)
-    }
+    end = min(first + 64, block_count)
+    @mark_blocks(first, needed, edit found[first..end])
+    first = end
+  }
+
+  prove every index in 0..@size {
+    has_bit(found[index / block_size], index % block_size) == (@value(index) > limit)
+  } by {
+    steps_needed(@steps(index / block_size, index % block_size), @unit, limit - @base)
   }
 
   found
 }
 
-// The carries out of adding each code to the negative of `least`.
-inline fn at_least(words: [u8], least: Int) -> u64 {
+proof fn steps_needed(steps: Int, unit: Int, rise: Int) {
+  require 1 <= unit < 1 << 24, -(1 << 24) < rise < 1 << 24
+  claim (unit * steps > rise) == (steps >= rise.floor_div(unit) + 1)
+}
+
+spec fn Planes.marks_at_least(self, word: u64, block: Int, needed: Int) -> Bool {
+  require 0 <= block < @first_planes.size
+
+  every lane in 0..block_size { has_bit(word, lane) == (@steps(block, lane) >= needed) }
+}
+
+// Fills in the words of up to 64 blocks. Most are settled by their headers.
+inline fn Planes.mark_blocks(self, first: Size, needed: i32, edit words: [u64]) {
+  proved require 1 <= words.size <= 64, first + words.size <= @first_planes.size
+  proved require -(1 << 24) <= needed <= 1 << 24
+  claim every k in 0..words.size { @marks_at_least(words[k], first + k, needed) }
+
+  var is_unsettled = [false; 64]
+  headers = @headers[4 * first..4 * (first + words.size)]
+  for k in 0..words.size {
+    invariant every j in k..64 { not is_unsettled[j] }
+    invariant every j in 0..k {
+      if is_unsettled[j] {
+        floor_in(@headers, first + j) < needed < reach_in(@headers, first + j)
+      } else {
+        @marks_at_least(words[j], first + j, needed)
+      }
+    }
+
+    header = headers.load_le32(4 * k)
+    prove header == @headers.load_le32(4 * (first + k))
+    code = needed -% i32(header >> 8)
+    words[k] = if code <= 0 { u64.max_value() } else { 0 }
+    is_unsettled[k] = (code > 0) & (code >> Int(header & 31) == 0)
+    prove is_unsettled[k]
+      == (floor_in(@headers, first + k) < needed < reach_in(@headers, first + k))
+    proof settled_by_header(self, first + k, needed)
+  }
+
+  var unsettled = masks.bitmask_x64(k => is_unsettled[k])
+  while unsettled != 0 {
+    invariant every j in 0..64 { not has_bit(unsettled, j) or is_unsettled[j] }
+    invariant every j in 0..words.size {
+      has_bit(unsettled, j) or @marks_at_least(words[j], first + j, needed)
+    }
+
+    k = masks.first_set_bit(unsettled)
+    words[k] = @compare_block(first + k, needed)
+    unsettled = masks.clear_first_set_bit(unsettled)
+  }
+}
+
+proof fn settled_by_header(planes: Planes, block: Int, needed: Int) {
+  require 0 <= block < planes.first_planes.size
+  claim if needed <= floor_in(planes.headers, block) {
+    planes.marks_at_least(u64.max_value(), block, needed)
+  }
+
+  claim if needed >= reach_in(planes.headers, block) { planes.marks_at_least(0, block, needed) }
+}
+
+// The carries out of adding each code to the negative of the least that's needed.
+inline fn Planes.compare_block(self, block: Size, needed: Int) -> u64 {
+  proved require block < @first_planes.size
+  proved require floor_in(@headers, block) < needed < reach_in(@headers, block)
+  claim @marks_at_least(result, block, needed)
+
+  words = @block_words(block)
+  least = needed - @floor(block)
   var carries = u64(0), addend = -least
   for plane in 0..words.size / 8 {
-    word = words.load_le64(8 * plane)
-    carries = (carries & word) | ((carries | word) & u64.wrap(-(addend & 1)))
+    invariant -(1 << (words.size / 8 - plane)) <= addend < 0
+    invariant every lane in 0..block_size {
+      (code_from(words, 0, lane) >= least)
+        == (code_from(words, plane, lane) + addend + Int(has_bit(carries, lane)) >= 0)
+    }
+
+    carries = carry(carries, words.load_le64(8 * plane), addend)
     addend >>= 1
   }
 
   carries
 }
 
+inline fn carry(carries: u64, word: u64, addend: Int) -> u64 {
+  claim every lane in 0..block_size {
+    has_bit(result, lane)
+      == (Int(has_bit(carries, lane)) + Int(has_bit(word, lane)) + (addend & 1) >= 2)
+  }
+
+  (carries & word) | ((carries | word) & u64.wrap(-(addend & 1)))
+}
+
 inline fn Planes.floor(self, block: Size) -> Int { @headers.load_le32(4 * block) >> 8 }
 
 inline fn Planes.block_words(self, block: Size) -> [u8] {
   first = Int(@first_planes[block])
-  @words[8 * first..8 * (first + @headers[4 * block])]
+  @words[8 * first..8 * (first + (@headers.load_le32(4 * block) & 0xff))]
 }
