@@ -32,13 +32,13 @@ pub simd fn find_pieces(page: Page, query: Query) -> List<Piece> fails Unreadabl
     every piece in result { is_in_stretch(page, piece.branch) }
   }
 
-  tested claim if succeeds {
+  claim if succeeds {
     every piece in result {
       every index in piece.branch.start..piece.branch.end { qualifies(page, index, query) }
     }
   }
 
-  tested claim if succeeds {
+  claim if succeeds {
     every piece in result { is_full_length(page, piece.branch, query) }
   }
 
@@ -47,6 +47,8 @@ pub simd fn find_pieces(page: Page, query: Query) -> List<Piece> fails Unreadabl
 
   var stack = List<Branch>()
   for number, stretch in page.stretches {
+    invariant every waiting in stack { is_cut_cleanly(page, met, waiting) }
+
     if stretch.is_blank { continue }
     start = trim_start(met, stretch.start, stretch.end, min_rows)
     whole = Branch {
@@ -73,8 +75,10 @@ pub simd fn find_pieces(page: Page, query: Query) -> List<Piece> fails Unreadabl
   peaks = page.forest(query.kind.peak)
   var pieces = List<Piece>()
   while stack.pop() is some(branch) {
-    invariant every waiting in stack { is_in_stretch(page, waiting) }
-    invariant every piece in pieces { is_in_stretch(page, piece.branch) }
+    invariant every waiting in stack { is_cut_cleanly(page, met, waiting) }
+    invariant every piece in pieces {
+      is_cut_cleanly(page, met, piece.branch) and is_all_met(met, piece.branch)
+    }
 
     root = roots.extreme(branch.start, branch.end)
     if met.has(root) {
@@ -96,11 +100,15 @@ pub simd fn find_pieces(page: Page, query: Query) -> List<Piece> fails Unreadabl
 // Passes over rows that fail, and over fewer than `min_rows` that one cuts off, unless those start
 // the page.
 inline fn trim_start(met: Marks, start: Size, end: Size, min_rows: Size) -> Size {
-  claim result >= min(start, end)
+  claim min(start, end) <= result <= end
+  claim result == end or result == start or not met.is_set(result - 1)
 
   var at = met.first(true, start, end)
   if at == 0 or min_rows <= 1 { return at }
   loop {
+    invariant min(start, end) <= at <= end
+    invariant at == end or at == start or not met.is_set(at - 1)
+
     clear = met.after_last(false, at, min(at + min_rows, end))
     if clear == at { return at }
     at = met.first(true, clear, end)
@@ -108,11 +116,15 @@ inline fn trim_start(met: Marks, start: Size, end: Size, min_rows: Size) -> Size
 }
 
 inline fn trim_end(page: Page, met: Marks, start: Size, end: Size, min_rows: Size) -> Size {
-  claim result <= max(start, end)
+  claim start <= result <= max(start, end)
+  claim result == start or result == end or not met.is_set(result)
 
   var at = met.after_last(true, start, end)
   if at == page.label.rows or min_rows <= 1 { return at }
   loop {
+    invariant start <= at <= max(start, end)
+    invariant at == start or at == end or not met.is_set(at)
+
     clear = met.first(false, max(at - min_rows, start), at)
     if clear == at { return at }
     at = met.after_last(true, start, clear)
@@ -126,6 +138,16 @@ inline fn is_whole_spell(page: Page, met: Marks, branch: Branch) -> Bool {
 
 // Returns none if the headers show that no row does.
 inline fn meeting_threshold(temperatures: Planes, query: Query) -> Marks? {
+  claim every index in 0..temperatures.size {
+    (result is some(met) and met.is_set(index)) == query.is_met_by(temperatures.value(index))
+  }
+
+  prove every index in 0..temperatures.size {
+    temperatures.base <= temperatures.value(index) <= temperatures.ceiling
+  } by {
+    planes.value_is_bounded(temperatures, index)
+  }
+
   threshold = planes.Value(query.threshold.units)
   if query.kind is :warm {
     if temperatures.ceiling <= threshold { return none }
@@ -160,6 +182,21 @@ spec fn is_full_length(page: Page, branch: Branch, query: Query) -> Bool {
 
 spec fn qualifies(page: Page, index: Int, query: Query) -> Bool {
   if not (0 <= index < page.temperatures.size) { return false }
-  units = page.temperatures.get(index)
-  if query.kind is :warm { units > query.threshold.units } else { units < query.threshold.units }
+  query.is_met_by(page.temperatures.value(index))
+}
+
+pub spec fn Query.is_met_by(self, units: Int) -> Bool {
+  if @kind is :warm { units > @threshold.units } else { units < @threshold.units }
+}
+
+// Whether the branch is in a stretch, and no spell crosses either of its ends.
+spec fn is_cut_cleanly(page: Page, met: Marks, branch: Branch) -> Bool {
+  stretch = page.stretches.get(branch.stretch) else return false
+  is_in_stretch(page, branch)
+    and (branch.start == stretch.start or not met.is_set(branch.start - 1))
+    and (branch.end == stretch.end or not met.is_set(branch.end))
+}
+
+spec fn is_all_met(met: Marks, branch: Branch) -> Bool {
+  every index in branch.start..branch.end { met.is_set(index) }
 }
