@@ -195,6 +195,14 @@ pub inline fn Planes.get(self, index: Size) -> Int {
 
   claim result == @value(index)
 
+  @base + @unit * @steps_at(index)
+}
+
+inline fn Planes.steps_at(self, index: Size) -> Int {
+  require index < @size
+
+  claim result == @steps(index / block_size, index % block_size)
+
   block = index / block_size
   words = @block_words(block)
   var code = u32(0)
@@ -204,7 +212,77 @@ pub inline fn Planes.get(self, index: Size) -> Int {
     code = (code <<% 1) | u32((words.load_le64(8 * plane) >> (index % block_size)) & 1)
   }
 
-  @base + @unit * (@floor(block) + code)
+  @floor(block) + code
+}
+
+// Returns the lowest and highest values from start up to end, if they're at the two indexes.
+pub inline fn Planes.bounds(self, start: Size, end: Size, one: Size, other: Size) -> (Int, Int)? {
+  require end <= @size, start <= one < end, start <= other < end
+
+  spec lowest = min(@value(one), @value(other))
+  spec highest = max(@value(one), @value(other))
+  claim result is none or result == (lowest, highest)
+  claim (result is not none) == every index in start..end { lowest <= @value(index) <= highest }
+
+  (a, b) = (@steps_at(one), @steps_at(other))
+  (low, high) = (min(a, b), max(a, b))
+  prove every index in start..end {
+    (lowest <= @value(index) <= highest)
+      == (low <= @steps(index / block_size, index % block_size) <= high)
+  }
+
+  if end - start > 1 and @first_outside(start, end, low, high) < end { return none }
+  (@base + @unit * low, @base + @unit * high)
+}
+
+// Returns the first index whose steps aren't from low to high, or one that's at least `end`.
+inline fn Planes.first_outside(self, start: Size, end: Size, low: Int, high: Int) -> Size {
+  proved require start < end <= @size
+  claim start <= result
+  claim result >= end or not (low <= @steps(result / block_size, result % block_size) <= high)
+  claim every index in start..min(result, end) {
+    low <= @steps(index / block_size, index % block_size) <= high
+  }
+
+  var wanted = lanes_from(start % block_size)
+  for block in start / block_size..end.ceil_div(block_size) {
+    invariant every lane in 0..block_size {
+      has_bit(wanted, lane) == (block_size * block + lane >= start)
+    }
+
+    invariant every index in start..min(block_size * block, end) {
+      low <= @steps(index / block_size, index % block_size) <= high
+    }
+
+    if not (low <= @floor(block) and @reach(block) <= high + 1) {
+      outside = wanted & (~@at_least(block, low) | @at_least(block, high + 1))
+      prove every lane in 0..block_size {
+        has_bit(outside, lane)
+          == (has_bit(wanted, lane) and not (low <= @steps(block, lane) <= high))
+      }
+
+      if outside != 0 { return block_size * block + masks.first_set_bit(outside) }
+    }
+
+    wanted = u64.max_value()
+  }
+
+  end
+}
+
+inline fn lanes_from(first: masks.Lane64) -> u64 {
+  claim every lane in 0..block_size { has_bit(result, lane) == (lane >= first) }
+
+  u64.max_value() <<% first
+}
+
+inline fn Planes.at_least(self, block: Size, needed: Int) -> u64 {
+  proved require block < @first_planes.size
+  claim @marks_at_least(result, block, needed)
+
+  proof settled_by_header(self, block, needed)
+  if needed <= @floor(block) { return u64.max_value() }
+  if needed >= @reach(block) { 0 } else { @compare_block(block, needed) }
 }
 
 pub simd fn Planes.unpack(self) -> List<Int> {
@@ -352,7 +430,11 @@ inline fn carry(carries: u64, word: u64, addend: Int) -> u64 {
 
 inline fn Planes.floor(self, block: Size) -> Int { @headers.load_le32(4 * block) >> 8 }
 
+inline fn Planes.width(self, block: Size) -> Int { @headers.load_le32(4 * block) & 0xff }
+
+inline fn Planes.reach(self, block: Size) -> Int { @floor(block) + (1 << @width(block)) }
+
 inline fn Planes.block_words(self, block: Size) -> [u8] {
   first = Int(@first_planes[block])
-  @words[8 * first..8 * (first + (@headers.load_le32(4 * block) & 0xff))]
+  @words[8 * first..8 * (first + @width(block))]
 }

@@ -42,13 +42,15 @@ pub fn find(store: Store, query: Query) -> List<List<Spell>> {
 
 simd fn search_page(opened: Page, query: Query) -> Findings fails Unreadable {
   spells = search.find_pieces(opened, query).map(piece => {
-    mildest = checked_temperature(opened.temperatures.get(piece.mildest))
-    peak = checked_temperature(opened.temperatures.get(piece.peak))
+    // A checksum can't show that the trees were built from these readings, so this is checked.
+    (lowest, highest) = opened.temperatures.bounds(
+      piece.branch.start, piece.branch.end, piece.mildest, piece.peak,
+    ) else fail Unreadable.damaged
     Spell {
       from: checked_time(opened.time(piece.branch.stretch, piece.branch.start)),
       to: checked_time(opened.time(piece.branch.stretch, piece.branch.end - 1)),
-      lowest: min(mildest, peak),
-      highest: max(mildest, peak),
+      lowest: checked_temperature(lowest),
+      highest: checked_temperature(highest),
     }
   })
 

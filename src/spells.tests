@@ -92,16 +92,51 @@ test "a forged store is refused or searched, and never crashes the search" {
 }
 
 test "trees that were built from other readings are refused" {
-  // A page this small ends with 9 bytes for each forest and its root.
-  dip = page.pack([reading(0, 9), reading(1, 1), reading(2, 8)], 60)
-  slope = page.pack([reading(0, 9), reading(1, 8), reading(2, 7)], 60)
-  bytes = dip.bytes[..dip.bytes.size - 18] + slope.bytes.last_items(18)
-
-  history =
-    store_of([Packed { label: Label { ..dip.label, checksum: crc.crc32(0, bytes) }, bytes }])
+  history = store_of([with_trees_of([9, 1, 8], [9, 8, 7])])
   expect find(history, Query { kind: :warm, threshold: 5, min_seconds: 0 }) fails Unreadable(
     :damaged
   )
 }
+
+// A page of these readings, with the trees of the others and the right checksum.
+fn with_trees_of(degrees: [Int], others: [Int]) -> Packed {
+  (own, other) = (page.pack(readings(degrees), 60), page.pack(readings(others), 60))
+
+  // A page this small ends with 9 bytes for each forest and its root.
+  bytes = own.bytes[..own.bytes.size - 18] + other.bytes.last_items(18)
+  Packed { label: Label { ..own.label, checksum: crc.crc32(0, bytes) }, bytes }
+}
+
+fn readings(degrees: [Int]) -> List<Row> {
+  List.filled_by(degrees.size, minute => reading(u8(minute), Degrees(degrees[minute])))
+}
+
+test "trees that would give a wrong lowest or highest are refused" {
+  (degrees, others) = each(
+    ([9, 1, 3, 2, 4, 9, 9, 2, 9][..], [9, 4, 1, 3, 2, 9, 9, 2, 9][..]),
+    ([9, 1, 3, 2, 9][..], [9, 2, 3, 1, 9][..]),
+    ([9, 1, 3, 2, 9][..], [9, 1, 2, 3, 9][..]),
+    ([1, 3, 2][..], [1, 2, 3][..]),  // Only the roots are read.
+  )
+
+  history = store_of([with_trees_of(degrees, others)])
+  expect find(history, Query { kind: :cold, threshold: 5, min_seconds: 0 }) fails Unreadable(
+    :damaged
+  )
+}
+
+test "whatever readings the trees were built from, a search is right or refused" (
+  pairs: [(Level, Level); 7],
+  threshold: Level,
+  kind: Kind,
+) {
+  degrees = pairs.map(pair => Int(pair.0))
+  history = store_of([with_trees_of(degrees, pairs.map(pair => Int(pair.1)))])
+  query = Query { kind, threshold: Degrees(threshold), min_seconds: 0 }
+  found = find(history, query) catch Unreadable(:damaged) { return }
+  expect found.flatten() == scanned(readings(degrees), query)
+}
+
+type Level = Int where 0 <= it < 5
 
 fn reading(minute: u8, temperature: Temperature) -> Row { Row { time: 60 * minute, temperature } }
