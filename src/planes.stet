@@ -286,24 +286,60 @@ inline fn Planes.at_least(self, block: Size, needed: Int) -> u64 {
 }
 
 pub simd fn Planes.unpack(self) -> List<Int> {
+  claim result.size == @size
+  claim every index in 0..@size { result[index] == @value(index) }
+
   var values = List.filled(@first_planes.size * block_size, 0)
   for block in 0..@first_planes.size {
-    words = @block_words(block)
+    invariant every index in 0..block_size * block {
+      values[index] == @base + @unit * @steps(index / block_size, index % block_size)
+    }
+
     for half in 0..2 {
-      var codes = [u32(0); 32]
-      for plane in reverse 0..words.size / 8 {
-        bits = words.load_le32(8 * plane + 4 * half)
-        for k in 0..32 { codes[k] = (codes[k] <<% 1) | ((bits >> k) & 1) }
+      invariant every index in 0..block_size * block + 32 * half {
+        values[index] == @base + @unit * @steps(index / block_size, index % block_size)
       }
 
-      lowest = @base + @unit * @floor(block)
-      edit part = values.chunk(2 * block + half, 32)
-      for k in 0..32 { part[k] = lowest + @unit * Int(codes[k]) }
+      @unpack_half(block, half, edit values.chunk(2 * block + half, 32))
     }
   }
 
   values.truncate(@size)
   values
+}
+
+inline fn Planes.unpack_half(self, block: Size, half: Size, edit part: [Int]) {
+  proved require block < @first_planes.size, half < 2, part.size == 32
+  claim every k in 0..32 { part[k] == @base + @unit * @steps(block, 32 * half + k) }
+
+  words = @block_words(block)
+  var codes = [u32(0); 32]
+  for plane in reverse 0..words.size / 8 {
+    invariant every k in 0..32 { codes[k] == code_from(words, plane, 32 * half + k) }
+
+    proof half_of_word(words, 8 * plane, half)
+    shift_in(words.load_le32(8 * plane + 4 * half), edit codes)
+  }
+
+  lowest = @base + @unit * @floor(block)
+  for k in 0..32 { part[k] = lowest + @unit * Int(codes[k]) }
+}
+
+inline fn shift_in(bits: u32, edit codes: [u32; 32]) {
+  proved require every k in 0..32 { codes[k] < 1 << 31 }
+  claim every k in 0..32 { codes[k] == 2 * (old codes)[k] + Int(has_bit(bits, k)) }
+
+  for k in 0..32 { codes[k] = (codes[k] <<% 1) | ((bits >> k) & 1) }
+}
+
+proof fn half_of_word(words: [u8], at: Int, half: Int) {
+  require 0 <= at, at + 8 <= words.size, 0 <= half < 2
+  claim every k in 0..32 {
+    has_bit(words.load_le32(at + 4 * half), k) == has_bit(words.load_le64(at), 32 * half + k)
+  }
+
+  word = words.load_le64(at)
+  prove words.load_le32(at + 4 * half) == u32.wrap(word >> (32 * half)) by { cases half }
 }
 
 // Returns a word for each block, with a bit set for each value that's above the limit.
