@@ -32,7 +32,7 @@ pub fn add(path: Path, log: Log, asked: Interval?) -> Outcome {
 }
 
 fn add_to(path: Path, history: Store, log: Log, asked: Interval?) -> Outcome {
-  history.check_rows()
+  history.check_pages()
   interval = history.interval()
   if asked is not none and asked != interval { fail WrongInterval.differs(interval) }
 

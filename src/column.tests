@@ -47,3 +47,22 @@ test "a column that's cut short or impossible is refused" {
   expect unpacked([0, 2, 42, 0, 0, 0, 0, 0, 0], 1, 0) is none
   expect unpacked([0, 1, 0], 1 << 50, 0) is none
 }
+
+test "a column rises as far as a look at each step says" (
+  odd_steps: List<(u8, Lateness)>,
+  drift: Lateness,
+  from: u8,
+  to: u8,
+) {
+  var steps = List.filled(256, 3 + drift / 3), values: List<Value> = [0]
+  for (at, lateness) in odd_steps.first_items(2) { steps[at] = 3 + lateness }
+  for step in steps { values.push(values[values.size - 1] + step) }
+
+  bytes = packed(values, 3)
+  var input = cursor.new(bytes)
+  column = Column.read(edit input, values.size, 3) else panic("it has just been written")
+  (start, end) = (Int(min(from, to)), Int(max(from, to)) + 1)
+  expect column.rises(start, end, 5) == steps[start..end - 1].all(step => 1 <= step <= 5)
+}
+
+type Lateness = Int where -3 <= it <= 3

@@ -9,7 +9,7 @@ import ./page { Page }
 import ./store { Store }
 
 pub fn print_rows(history: Store, local: Zone) {
-  history.check_rows()
+  history.check_pages()
   print(logs.header)
   _ = cores.fold(
     history.layout.entries,

@@ -10,17 +10,23 @@
 //   varints    how far into each stretch that root is
 //   the same   for the highest temperature
 
+part proofs/page
+
 import crc
 import cursor { Cursor }
 import leb128
 import parallel
 import ./cartesian { Extreme, Forest }
-import ./column { Column }
+import ./marks { Marks }
 import ./parens
 import ./planes { Planes }
 import ./record { Degrees, Interval, Row, Stretch, Temperature, Time }
+import ./timing { Times }
 
 pub const max_rows = 16_384
+
+// The highest Temperature, in ten-thousandths.
+const max_units = 4_999_999
 
 pub type RowCount = Int where 1 <= it <= max_rows
 
@@ -35,9 +41,6 @@ pub data Label { first: Time, last: Time, rows: RowCount, readings: u16, size: u
 
 pub data Packed { label: Label, bytes: List<u8> }
 
-// Steady times are kept as the time that row 0 would have in each stretch.
-type Times = steady(origins: List<Int>) | uneven(Column)
-
 type Trees { parens: [u8], roots: List<Size> }
 
 // A view of the bytes that `pack` made. Rows stay packed until they're asked for.
@@ -45,11 +48,39 @@ pub type Page {
   pub readonly label: Label,
   pub readonly stretches: List<Stretch>,
   pub readonly temperatures: Planes,
-  interval: Interval,
-  times: Times,
+  pub readonly times: Times,
+  pub readonly rows: ProofOnly<List<Row>>,
   lowest: Trees,
   highest: Trees,
 } where every stretch in stretches { stretch.end <= temperatures.size }
+  // Whatever its bytes were, a page that opens has rows that are in order and agree with its label,
+  claim @rows.size == @label.rows, @temperatures.size == @label.rows, record.is_rising(@rows)
+  claim @rows[0].time == @label.first, @rows[@rows.size - 1].time == @label.last
+  // and its stretches end at every break in those rows, and nowhere else.
+  claim record.covers(@stretches, @rows.size)
+  claim every stretch in @stretches { record.is_whole(stretch, @rows, @times.interval) }
+  claim every number, stretch in @stretches {
+    is_stretch_of(@rows, number, stretch, @times, @temperatures)
+  }
+
+// Whether the stretch's rows are what the packed times and temperatures say.
+spec fn is_stretch_of(
+  rows: [Row],
+  number: Int,
+  stretch: Stretch,
+  times: Times,
+  temperatures: Planes,
+) -> Bool {
+  stretch.end <= rows.size
+    and stretch.end <= temperatures.size
+    and (every index in stretch.start..stretch.end {
+      rows[index].time == times.seconds(number, index)
+        and (stretch.is_blank or rows[index].temperature?.units == temperatures.value(index))
+    })
+    and (stretch.is_blank or every index in stretch.start + 1..stretch.end {
+      rows[index].time - rows[index - 1].time <= times.longest_step()
+    })
+}
 
 pub fn pack_all(rows: [Row], interval: Interval, page_rows: RowCount = max_rows) -> List<Packed> {
   parallel.map(rows.chunks(page_rows).list(), chunk => pack(chunk, interval))
@@ -61,19 +92,7 @@ pub simd fn pack(rows: [Row], interval: Interval) -> Packed {
   stretches = record.stretches(rows, interval)
   var bytes = List<u8>()
   bytes.reserve(2 * rows.size)
-  leb128.put(edit bytes, u64(stretches.size))
-  for stretch in stretches {
-    leb128.put(edit bytes, u64(2 * (stretch.end - stretch.start) + Int(stretch.is_blank)))
-  }
-
-  write_times(rows, stretches, interval, edit bytes)
-  temperatures = filled_temperatures(rows)
-  planes.write(temperatures, edit bytes)
-  for root in Extreme.all {
-    for number, index in cartesian.write(temperatures, stretches, root, edit bytes) {
-      leb128.put(edit bytes, u64(index - stretches[number].start))
-    }
-  }
+  write_parts(rows, stretches, interval, edit bytes)
 
   label = Label {
     first: rows[0].time,
@@ -87,17 +106,19 @@ pub simd fn pack(rows: [Row], interval: Interval) -> Packed {
   Packed { label, bytes }
 }
 
-fn write_times(rows: [Row], stretches: [Stretch], interval: Interval, edit out: List<u8>) {
-  is_steady = stretches.all(stretch => record.is_steady(rows[stretch.start..stretch.end], interval))
-  out.push(u8(Int(is_steady)))
-  if not is_steady {
-    return column.write(rows.map(row => column.Value(row.time)), interval, edit out)
+inline fn write_parts(rows: [Row], stretches: [Stretch], interval: Interval, edit out: List<u8>) {
+  leb128.put(edit out, u64(stretches.size))
+  for stretch in stretches {
+    leb128.put(edit out, u64(2 * (stretch.end - stretch.start) + Int(stretch.is_blank)))
   }
 
-  var previous = 0
-  for stretch in stretches {
-    leb128.put_zigzag(edit out, rows[stretch.start].time - previous)
-    previous = rows[stretch.start].time
+  timing.write(rows, stretches, interval, edit out)
+  temperatures = filled_temperatures(rows)
+  planes.write(temperatures, edit out)
+  for root in Extreme.all {
+    for number, index in cartesian.write(temperatures, stretches, root, edit out) {
+      leb128.put(edit out, u64(index - stretches[number].start))
+    }
   }
 }
 
@@ -116,37 +137,63 @@ fn reading_count(stretches: [Stretch]) -> Int {
 
 pub fn Page.open(bytes: [u8], label: Label, interval: Interval) -> Page fails Unreadable {
   claim if succeeds { crc.crc32(0, bytes) == label.checksum }
+  claim if succeeds { result.label == label and result.times.interval == interval }
 
   if crc.crc32(0, bytes) != label.checksum { fail :damaged }
-  page = read_page(bytes, label, interval) catch cursor.Error(_) { fail Unreadable.damaged }
-  last = page.time(page.stretches.size - 1, label.rows - 1)
-  if page.time(0, 0) != label.first or last != label.last { fail :damaged }
-  page
+  read_page(bytes, label, interval) catch cursor.Error(_) { fail Unreadable.damaged }
 }
 
 fn read_page(bytes: [u8], label: Label, interval: Interval) -> Page {
+  claim if succeeds { result.label == label and result.times.interval == interval }
+
   var input = cursor.new(bytes)
   stretches = read_stretches(edit input)
   if stretches.last()?.end != label.rows or reading_count(stretches) != label.readings {
     fail Unreadable.damaged
   }
 
-  times: Times = match input.u8() {
-    0 => :uneven(Column.read(edit input, label.rows, interval) else fail Unreadable.damaged)
-    1 => :steady(read_origins(edit input, stretches, interval))
-    else => fail Unreadable.damaged
-  }
-
+  times = Times.read(edit input, stretches, u16(label.rows), interval) else fail Unreadable.damaged
   temperatures = Planes.read(edit input, u16(label.rows)) else fail Unreadable.damaged
   lowest = read_trees(edit input, stretches, label.rows)
   highest = read_trees(edit input, stretches, label.rows)
   if not input.is_at_end() { fail Unreadable.damaged }
-  Page { label, stretches, temperatures, interval, times, lowest, highest }
+
+  // A checksum can't show that the parts agree with each other, so this is checked.
+  if not times.suit(stretches) or not is_in_range(temperatures) { fail Unreadable.damaged }
+  last = times.get(stretches.size - 1, label.rows - 1)
+  if times.get(0, 0) != label.first or last != label.last { fail Unreadable.damaged }
+
+  proof rows_are_sound(label, stretches, times, temperatures)
+  spec rows = rows_of(stretches, times, temperatures)
+  Page { label, stretches, temperatures, times, rows: proof_only(rows), lowest, highest }
+}
+
+fn is_in_range(temperatures: Planes) -> Bool {
+  claim if result { are_temperatures(temperatures) }
+
+  prove every index in 0..temperatures.size {
+    temperatures.base <= temperatures.value(index) <= temperatures.ceiling
+  } by {
+    planes.value_is_bounded(temperatures, index)
+  }
+
+  if temperatures.base < -max_units { return false }
+  if temperatures.ceiling <= max_units { return true }
+  too_high = Marks { words: temperatures.above(max_units) }
+  prove every index in 0..temperatures.size {
+    too_high.is_set(index) == (temperatures.value(index) > max_units)
+  }
+
+  too_high.first(true, 0, temperatures.size) == temperatures.size
 }
 
 pub fn read_stretches(edit input: Cursor) -> List<Stretch> {
+  claim if succeeds { record.covers(result, result.last()?.end else 0) }
+
   var stretches = List<Stretch>(), start: Size = 0
   for _ in 0..input.varint_size() {
+    invariant record.covers(stretches, start)
+
     code = input.varint_size()
     end = Size.of(start + code / 2) else fail Unreadable.damaged
     if end == start { fail Unreadable.damaged }
@@ -155,17 +202,6 @@ pub fn read_stretches(edit input: Cursor) -> List<Stretch> {
   }
 
   stretches
-}
-
-fn read_origins(edit input: Cursor, stretches: [Stretch], interval: Interval) -> List<Int> {
-  var first: Time = 0, latest = Int.min_value()
-  stretches.map(stretch => {
-    sum = first.checked_add(input.zigzag_varint()) else fail Unreadable.damaged
-    first = Time.of(sum) else fail Unreadable.damaged
-    if first <= latest { fail Unreadable.damaged }
-    latest = first + interval * (stretch.end - stretch.start - 1)
-    first - interval * stretch.start
-  })
 }
 
 fn read_trees(edit input: Cursor, stretches: [Stretch], rows: RowCount) -> Trees {
@@ -190,17 +226,11 @@ pub fn Page.forest(self, root: Extreme) -> Forest fails Unreadable {
 
 // It takes at least this many readings of one stretch to last that long.
 pub fn Page.fewest_rows_for(self, seconds: Size) -> Size {
-  longest_step = if @times is :steady(_) { @interval } else { @interval + @interval / 2 }
-  min(seconds.ceil_div(longest_step), max_rows) + 1
+  min(seconds.ceil_div(@times.longest_step()), max_rows) + 1
 }
 
 // The time of a row that's in the stretch with this number.
-pub inline fn Page.time(self, stretch: Size, index: Size) -> Int {
-  match @times {
-    :steady(origins) => origins[stretch] + @interval * index
-    :uneven(times) => times.get(index)
-  }
-}
+pub inline fn Page.time(self, stretch: Size, index: Size) -> Int { @times.get(stretch, index) }
 
 pub inline fn checked_time(seconds: Int) -> Time fails Unreadable {
   Time.of(seconds) else fail :damaged
@@ -210,34 +240,41 @@ pub inline fn checked_temperature(units: Int) -> Temperature fails Unreadable {
   Temperature.of(Degrees.units(units)) else fail :damaged
 }
 
-pub inline fn Page.each_row(self, visit: fn(Row)) fails Unreadable {
+// `units` is the unpacked temperatures.
+inline fn Page.row(self, stretch: Size, index: Size, units: [Int]) -> Row {
+  proved require stretch < @stretches.size
+  proved require @stretches[stretch].start <= index < @stretches[stretch].end
+  proved require index < units.size and units[index] == @temperatures.value(index)
+  claim result == @rows[index]
+
+  is_blank = @stretches[stretch].is_blank
+  temperature = if is_blank { none } else { Temperature(Degrees.units(units[index])) }
+  Row { time: Time(@time(stretch, index)), temperature }
+}
+
+pub inline fn Page.each_row(self, visit: fn(Row)) {
   units = @temperatures.unpack()
-  var latest = Int.min_value()
   for number, stretch in @stretches {
+    for index in stretch.start..stretch.end { visit(@row(number, index, units)) }
+  }
+}
+
+pub fn Page.add_rows_to(self, edit rows: List<Row>) {
+  claim rows == old rows + @rows
+
+  rows.reserve(@label.rows)
+  units = @temperatures.unpack()
+  for number, stretch in @stretches {
+    invariant rows == old rows + @rows[..if number == 0 { 0 } else { @stretches[number - 1].end }]
+
     for index in stretch.start..stretch.end {
-      time = checked_time(@time(number, index))
-      if time <= latest { fail :damaged }
-      latest = time
-      temperature = if stretch.is_blank { none } else { some(checked_temperature(units[index])) }
-      visit(Row { time, temperature })
+      invariant rows == old rows + @rows[..index]
+
+      rows.push(@row(number, index, units))
     }
   }
 }
 
-pub fn Page.add_rows_to(self, edit rows: List<Row>) fails Unreadable {
-  rows.reserve(@label.rows)
-  @each_row(row => rows.push(row))
-}
-
 pub fn Packed.add_rows_to(self, edit rows: List<Row>, interval: Interval) fails Unreadable {
   Page.open(@bytes, @label, interval).add_rows_to(edit rows)
-}
-
-// Fails if `each_row` would. The headers are usually enough to show that it wouldn't.
-pub fn Page.check_rows(self) fails Unreadable {
-  bounds = [Int(@temperatures.base), @temperatures.ceiling]
-  is_in_range = bounds.all(units => Temperature.of(Degrees.units(units)) is not none)
-  if not is_in_range or @times is :uneven(_) {
-    @each_row(_ => {})
-  }
 }

@@ -39,16 +39,39 @@ test "a page that doesn't match its label is refused" {
   expect unpacked(Packed { ..packed, label: wrong }, 60) fails :damaged
 }
 
-test "the quick check of a forged page agrees with reading its rows" {
+test "a forged page that opens has rows in order, split at every gap and nowhere else" {
   packed = pack(wandering_rows(2, 70, 20, each(0, 4)), 60)
   for bit in 0..8 * packed.bytes.size {
     changed = forged(packed, bit)
     page = Page.open(changed.bytes, changed.label, 60) catch _ { continue }
-    page.check_rows() catch _ {
-      expect page.each_row(_ => {}) fails :damaged
-      continue
-    }
-
-    page.each_row(_ => {})
+    rows = unpacked(changed, 60)
+    expect record.is_in_order(rows) and page.stretches == record.stretches(rows, 60)
   }
+}
+
+test "stretches that were cut for another interval are refused" {
+  rows = [0, 61, 200, 260].map(time => Row { time, temperature: 7 })
+  for (cut_for, is_sound) in [(30, false), (60, true), (90, true), (100, false)] {
+    var bytes = List<u8>()
+    stretches = record.stretches(rows, cut_for)
+    write_parts(rows, stretches, 60, edit bytes)
+    label = Label { ..pack(rows, 60).label, checksum: crc.crc32(0, bytes) }
+    expect (Page.open(bytes, label, 60) succeeds) == is_sound
+  }
+}
+
+test "temperatures at the very ends of the range read back" {
+  rows = [
+    Row { time: 0, temperature: -499.9999 },
+    Row { time: 60, temperature: 0 },
+    Row { time: 120, temperature: 499.9999 },
+  ]
+  expect unpacked(pack(rows, 60), 60) == rows
+}
+
+test "a temperature outside the range is refused" {
+  var bytes = List<u8>()
+  planes.write([0, 1, each(-5_000_000, 5_000_000)], edit bytes)
+  var input = cursor.new(bytes)
+  expect not is_in_range(Planes.read(edit input, 3) else panic("it has just been written"))
 }

@@ -74,6 +74,13 @@ pub fn is_gap(seconds: Int, interval: Interval) -> Bool {
   seconds >= interval + interval.ceil_div(2)
 }
 
+// The most seconds between two readings that isn't a gap.
+pub fn longest_step(interval: Interval) -> Size {
+  claim 2 * result < 3 * interval <= 2 * (result + 1)
+
+  interval + interval.ceil_div(2) - 1
+}
+
 // Returns the median time between rows, if it shows that the interval is wrong for them: either
 // they'd mostly have gaps between them, or a lost one wouldn't leave a gap. Rows may be in any
 // order.
@@ -102,6 +109,18 @@ fn suits(seconds: Int, interval: Interval) -> Bool {
   (not is_gap(seconds, interval)) & is_gap(2 * seconds, interval)
 }
 
+// Whether each row is later than all those before it.
+pub spec fn is_rising(rows: [Row]) -> Bool {
+  every j in 0..rows.size {
+    every i in 0..j { rows[i].time < rows[j].time }
+  }
+}
+
+pub proof fn rises_throughout(rows: [Row]) {
+  require every i in 1..rows.size { rows[i - 1].time < rows[i].time }
+  claim is_rising(rows)
+}
+
 // Whether the stretches follow one another from the first row to the last.
 pub spec fn covers(parts: [Stretch], row_count: Int) -> Bool {
   if parts.size == 0 { return row_count == 0 }
@@ -110,8 +129,28 @@ pub spec fn covers(parts: [Stretch], row_count: Int) -> Bool {
     and every i in 1..parts.size { parts[i].start == parts[i - 1].end }
 }
 
+pub proof fn stretches_are_apart(parts: [Stretch], row_count: Int) {
+  require covers(parts, row_count)
+  claim every j in 0..parts.size {
+    every i in 0..j { parts[i].end <= parts[j].start }
+  }
+
+  claim every part in parts { part.end <= row_count }
+}
+
+// The number of the stretch that has the row.
+pub spec fn stretch_at(parts: [Stretch], index: Int) -> Int {
+  claim if parts.size > 0
+      and covers(parts, parts[parts.size - 1].end)
+      and 0 <= index < parts[parts.size - 1].end {
+    0 <= result < parts.size and parts[result].start <= index < parts[result].end
+  }
+
+  parts.find_where(part => index < part.end) else 0
+}
+
 // Whether the stretch has no break inside it, and ends at one or at the last row.
-spec fn is_whole(stretch: Stretch, rows: [Row], interval: Interval) -> Bool {
+pub spec fn is_whole(stretch: Stretch, rows: [Row], interval: Interval) -> Bool {
   stretch.end <= rows.size
     and (every i in stretch.start..stretch.end {
       (rows[i].temperature is none) == stretch.is_blank

@@ -127,7 +127,9 @@ pub fn Store.scan<T: Copy + Owned>(
   })
 }
 
-pub fn Store.check_rows(self) { _ = @scan(true, (edit _, opened) => opened.check_rows()) }
+pub fn Store.check_pages(self) {
+  _ = @scan(true, (edit _, _) => {})
+}
 
 pub fn Store.each_page(self, entries: [Entry], visit: fn(Page) fails Unreadable) {
   // It's the same size for any entries, so that a core reuses its memory for each share.
