@@ -63,6 +63,13 @@ pub type Page {
     is_stretch_of(@rows, number, stretch, @times, @temperatures)
   }
 
+  claim are_inside(@lowest.roots, @stretches), are_inside(@highest.roots, @stretches)
+
+spec fn are_inside(roots: [Size], stretches: [Stretch]) -> Bool {
+  roots.size == stretches.size
+    and every number, stretch in stretches { stretch.start <= roots[number] < stretch.end }
+}
+
 // Whether the stretch's rows are what the packed times and temperatures say.
 spec fn is_stretch_of(
   rows: [Row],
@@ -205,6 +212,8 @@ pub fn read_stretches(edit input: Cursor) -> List<Stretch> {
 }
 
 fn read_trees(edit input: Cursor, stretches: [Stretch], rows: RowCount) -> Trees {
+  claim if succeeds { are_inside(result.roots, stretches) }
+
   Trees {
     parens: input.bytes(parens.byte_size(rows)),
     roots: stretches.map(stretch => {
