@@ -1,15 +1,41 @@
 // Finds a store's spells, by searching each page and joining the pieces that meet between pages.
 
-import ./page { Page, Unreadable, checked_temperature, checked_time }
-import ./record { Interval, Temperature, Time }
-import ./search { Query }
+part proofs/pieces
+
+import ./page { Page, Unreadable }
+import ./record { Degrees, Interval, Row, Temperature, Time }
+import ./rules { Span, Terms }
+import ./search { Branch, Piece, Query }
 import ./store { Store }
 
 pub data Spell { from: Time, to: Time, lowest: Temperature, highest: Temperature }
 
 // The spells in a run of pages, whose rows go from `first` to `last`. A spell at either end is kept
 // however short it is, since it may go on in the next run.
-type Findings { first: Time? = none, last: Time? = none, spells: List<Spell> = [] }
+type Findings {
+  first: Time? = none,
+  last: Time? = none,
+  spells: List<Spell> = [],
+  rows: ProofOnly<List<Row>> = proof_only([]),
+}
+
+spec fn Findings.are_right(self, terms: Terms) -> Bool {
+  @first == @rows.first()?.time and @last == @rows.last()?.time and are_found(@spells, @rows, terms)
+}
+
+spec fn are_found(spells: [Spell], rows: [Row], terms: Terms) -> Bool {
+  opaque
+
+  record.is_rising(rows)
+    and (every spell in spells { terms.is_spell(spell, rows) })
+    and (every span: Span {
+      if terms.is_run(rows, span)
+          and (terms.lasts(rows, span) or span.start == 0 or span.end == rows.size) {
+        rules.is_listed(spells, rows, span)
+      }
+    })
+    and rules.are_in_order(spells)
+}
 
 // The spells come in several lists, since there may be too many to be worth copying into one.
 pub fn find(store: Store, query: Query) -> List<List<Spell>> {
@@ -41,20 +67,40 @@ pub fn find(store: Store, query: Query) -> List<List<Spell>> {
 }
 
 simd fn search_page(opened: Page, query: Query) -> Findings fails Unreadable {
-  spells = search.find_pieces(opened, query).map(piece => {
-    // A checksum can't show that the trees were built from these readings, so this is checked.
-    (lowest, highest) = opened.temperatures.bounds(
-      piece.branch.start, piece.branch.end, piece.mildest, piece.peak,
-    ) else fail Unreadable.damaged
-    Spell {
-      from: checked_time(opened.time(piece.branch.stretch, piece.branch.start)),
-      to: checked_time(opened.time(piece.branch.stretch, piece.branch.end - 1)),
-      lowest: checked_temperature(lowest),
-      highest: checked_temperature(highest),
-    }
-  })
+  spec terms = Terms { query, interval: opened.times.interval }
+  claim if succeeds { result.rows == opened.rows and result.are_right(terms) }
 
-  Findings { first: opened.label.first, last: opened.label.last, spells }
+  pieces = search.find_pieces(opened, query)
+  spells = pieces.map(piece => spell_of(opened, piece))
+  proof pieces_are_spells(opened, query, pieces, spells)
+  Findings {
+    first: opened.label.first,
+    last: opened.label.last,
+    spells,
+    rows: proof_only(opened.rows),
+  }
+}
+
+inline fn spell_of(opened: Page, piece: Piece) -> Spell fails Unreadable {
+  proved require search.is_in_stretch(opened, piece.branch), search.points_inside(piece)
+  claim if succeeds { rules.describes(result, opened.rows, span_of(piece.branch)) }
+
+  // A checksum can't show that the trees were built from these readings, so this is checked.
+  Branch { stretch, start, end } = piece.branch
+  (lowest, highest) =
+    opened.temperatures.bounds(start, end, piece.mildest, piece.peak) else fail :damaged
+  prove every index in start..end {
+    opened.rows[index].temperature?.units == opened.temperatures.value(index)
+  }
+
+  prove opened.rows[piece.mildest].temperature is not none
+  prove opened.rows[piece.peak].temperature is not none
+  Spell {
+    from: Time(opened.time(stretch, start)),
+    to: Time(opened.time(stretch, end - 1)),
+    lowest: Temperature(Degrees.units(lowest)),
+    highest: Temperature(Degrees.units(highest)),
+  }
 }
 
 fn Findings.add(edit self, later: Findings, interval: Interval) {
