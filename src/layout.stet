@@ -28,7 +28,35 @@ pub data Header { interval: Interval, end: Size = header_size, checksum: u32 = 0
 // A page, and where it starts in the file.
 pub data Entry { label: Label, at: Size }
 
-pub data Layout { header: Header, entries: List<Entry>, batch_count: Size }
+pub type Layout {
+  pub readonly header: Header,
+  pub readonly entries: List<Entry>,
+  pub readonly batch_count: Size,
+}
+  claim are_in_order(@entries)
+
+pub spec fn are_in_order(entries: [Entry]) -> Bool {
+  every i in 1..entries.size { entries[i - 1].label.last < entries[i].label.first }
+}
+
+pub proof fn parts_are_in_order(parts: [[Entry]]) {
+  require are_in_order(parts.flat_map(part => part)), every part in parts { part.size > 0 }
+  decreases parts.size
+  claim every i in 1..parts.size {
+    parts[i - 1][parts[i - 1].size - 1].label.last < parts[i][0].label.first
+  }
+
+  if parts.size > 1 {
+    earlier = parts[..parts.size - 1]
+    head = earlier.flat_map(part => part)
+    whole = parts.flat_map(part => part)
+    prove whole == head + parts[parts.size - 1]
+    prove head == parts[..parts.size - 2].flat_map(part => part) + parts[parts.size - 2]
+    prove whole[head.size - 1].label.last < whole[head.size].label.first
+    prove every i in 0..head.size { head[i] == whole[i] }
+    parts_are_in_order(earlier)
+  }
+}
 
 pub fn Header.bytes(self) -> List<u8> {
   var out = concat([magic, [version]])

@@ -117,5 +117,5 @@ fn Find.query(self) -> Query {
 
 fn find(path: Path, query: Query, local: Zone) {
   found = spells.find(Store.open(path), query)
-  io.with_stdout(print => report.print_spells(found, local, print))
+  io.with_stdout(print => report.print_spells(found.lists, local, print))
 }

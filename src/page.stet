@@ -145,10 +145,29 @@ fn reading_count(stretches: [Stretch]) -> Int {
 pub fn Page.open(bytes: [u8], label: Label, interval: Interval) -> Page fails Unreadable {
   claim if succeeds { crc.crc32(0, bytes) == label.checksum }
   claim if succeeds { result.label == label and result.times.interval == interval }
+  claim if succeeds { result.rows == rows_in(bytes, label, interval) }
 
   if crc.crc32(0, bytes) != label.checksum { fail :damaged }
+  proof unfold rows_in(bytes, label, interval)
   read_page(bytes, label, interval) catch cursor.Error(_) { fail Unreadable.damaged }
 }
+
+// The rows of the page that has these bytes, or none if it's refused.
+pub spec fn rows_in(bytes: [u8], label: Label, interval: Interval) -> [Row] {
+  opaque
+
+  if bytes.size <= 1 << 48 and read_page(bytes, label, interval) returns page {
+    page.rows
+  } else {
+    []
+  }
+}
+
+pub spec fn rows_of(pages: [Packed], interval: Interval) -> [Row] {
+  pages.flat_map(packed => rows_in(packed.bytes, packed.label, interval))
+}
+
+pub spec fn Packed.is_intact(self) -> Bool { crc.crc32_of(0, @bytes) == @label.checksum }
 
 fn read_page(bytes: [u8], label: Label, interval: Interval) -> Page {
   claim if succeeds { result.label == label and result.times.interval == interval }
@@ -171,7 +190,7 @@ fn read_page(bytes: [u8], label: Label, interval: Interval) -> Page {
   if times.get(0, 0) != label.first or last != label.last { fail Unreadable.damaged }
 
   proof rows_are_sound(label, stretches, times, temperatures)
-  spec rows = rows_of(stretches, times, temperatures)
+  spec rows = unpacked_rows(stretches, times, temperatures)
   Page { label, stretches, temperatures, times, rows: proof_only(rows), lowest, highest }
 }
 

@@ -12,6 +12,8 @@ pub spec data Span { start: Int, end: Int }
 
 // Whether these are all the spells in the rows that last long enough, once each and in order.
 pub spec fn Terms.are_spells(self, spells: [Spell], rows: [Row]) -> Bool {
+  opaque
+
   (every spell in spells {
     @is_spell(spell, rows) and spell.to - spell.from >= @query.min_seconds
   })

@@ -1,8 +1,10 @@
 // Finds a store's spells, by searching each page and joining the pieces that meet between pages.
 
-part proofs/pieces
+part proofs/joins, proofs/pieces
 
-import ./page { Page, Unreadable }
+import cores
+import ./layout { Entry }
+import ./page { Packed, Page, Unreadable }
 import ./record { Degrees, Interval, Row, Temperature, Time }
 import ./rules { Span, Terms }
 import ./search { Branch, Piece, Query }
@@ -17,6 +19,7 @@ type Findings {
   last: Time? = none,
   spells: List<Spell> = [],
   rows: ProofOnly<List<Row>> = proof_only([]),
+  pages: ProofOnly<List<Packed>> = proof_only([]),
 }
 
 spec fn Findings.are_right(self, terms: Terms) -> Bool {
@@ -38,32 +41,107 @@ spec fn are_found(spells: [Spell], rows: [Row], terms: Terms) -> Bool {
 }
 
 // The spells come in several lists, since there may be too many to be worth copying into one.
-pub fn find(store: Store, query: Query) -> List<List<Spell>> {
+pub type Found { pub readonly lists: List<List<Spell>>, pages: ProofOnly<List<Packed>> }
+
+pub fn find(store: Store, query: Query) -> Found {
+  spec terms = Terms { query, interval: store.interval() }
+
+  // Every page in the store's directory was read, and had the checksum that's listed there.
+  claim if succeeds { are_pages_of(result.pages, store.layout.entries) }
+
+  // The spells are just those that the rules call for, in the rows of those pages.
   claim if succeeds {
-    every list in result {
-      every spell in list { spell.to - spell.from >= query.min_seconds }
-    }
-  }
-
-  interval = store.interval()
-  var shares =
-    store.scan(Findings {}, (edit share, opened) => share.add(search_page(opened, query), interval))
-
-  for i in 1..shares.size {
-    if joined(shares[i - 1], shares[i], interval) is some(spell) {
-      shares[i - 1].spells.pop()
-      shares[i].spells[0] = spell
-    }
-  }
-
-  var lists = List<List<Spell>>()
-  for share in take shares {
-    lists.push(
-      (take share.spells).into_filtered(spell => spell.to - spell.from >= query.min_seconds)
+    terms.are_spells(
+      result.lists.flat_map(list => list),
+      page.rows_of(result.pages, terms.interval),
     )
   }
 
+  shares = store.shares()
+  found = cores.map(shares, share => search_share(store, share, query))
+  prove found.size == shares.size
+  prove every i in 0..shares.size { found[i].is_for(shares[i], terms) }
+  proof shares_add_up(found, shares, terms)
+  spec pages = found.flat_map(share => share.pages)
+  Found { lists: gather(found, store.interval(), query), pages: proof_only(pages) }
+}
+
+spec fn are_pages_of(pages: [Packed], entries: [Entry]) -> Bool {
+  pages.size == entries.size
+    and every i in 0..pages.size { pages[i].label == entries[i].label and pages[i].is_intact() }
+}
+
+spec fn Findings.is_for(self, share: [Entry], terms: Terms) -> Bool {
+  @are_right(terms)
+    and are_pages_of(@pages, share)
+    and @rows == page.rows_of(@pages, terms.interval)
+    and @first == share.first()?.label.first
+    and @last == share.last()?.label.last
+}
+
+fn search_share(store: Store, share: [Entry], query: Query) -> Findings {
+  spec terms = Terms { query, interval: store.interval() }
+  proved require layout.are_in_order(share)
+  claim if succeeds { result.is_for(share, terms) }
+
+  var findings = Findings {}, buffer = store.page_buffer()
+  proof unfold are_found([], [], terms)
+  for done, entry in share {
+    invariant findings.is_for(share[..done], terms)
+
+    store.load(entry, edit buffer)
+    bytes = buffer[..entry.label.size]
+    opened = Page.open(bytes, entry.label, store.interval())
+    findings.add(search_page(opened, query), store.interval(), proof_only(query))
+    findings.pages = proof_only(findings.pages + [Packed { label: entry.label, bytes }])
+  }
+
+  findings
+}
+
+// Moves each spell that runs from one share into the next to the later one, and drops short ones.
+fn gather(take shares: List<Findings>, interval: Interval, query: Query) -> List<List<Spell>> {
+  spec terms = Terms { query, interval }
+  proved require every share in shares { share.are_right(terms) and share.rows.size > 0 }
+  proved require every i in 1..shares.size { is_before(shares[i - 1].rows, shares[i].rows) }
+  claim terms.are_spells(result.flat_map(list => list), (old shares).flat_map(share => share.rows))
+
+  var lists = List<List<Spell>>(), earlier = Findings {}
+  spec var done: [Spell] = [], rows: [Row] = []
+  proof unfold are_found([], [], terms)
+  for number, share in take shares {
+    invariant rows == (old shares)[..number].flat_map(each => each.rows)
+    invariant earlier.last == rows.last()?.time
+    invariant number == 0 or earlier.last == (old shares)[number - 1].last
+    invariant number > 0 or (done.is_empty() and earlier.spells.is_empty())
+    invariant are_found(done + earlier.spells, rows, terms)
+    invariant every spell in done { earlier.last is some(last) and spell.to < last }
+    invariant lists.flat_map(list => list) == done.filter(spell => is_long_enough(spell, query))
+
+    var later = share
+    spec expected = join(done + earlier.spells, rows, later.spells, later.rows, interval)
+    proof join_is_right(done + earlier.spells, rows, later.spells, later.rows, terms)
+    proof spells_are_inside(done + earlier.spells, rows, terms)
+    if joined(earlier, later, interval) is some(spell) {
+      earlier.spells.pop()
+      later.spells[0] = spell
+    }
+
+    prove done + earlier.spells + later.spells == expected
+    spec done += earlier.spells
+    spec rows += later.rows
+    lists.push(long_ones(replace(edit earlier, later).spells, query))
+  }
+
+  proof long_ones_are_spells(done + earlier.spells, rows, terms)
+  lists.push(long_ones(earlier.spells, query))
   lists
+}
+
+fn long_ones(take spells: List<Spell>, query: Query) -> List<Spell> {
+  claim result == (old spells).filter(spell => is_long_enough(spell, query))
+
+  spells.into_filtered(spell => spell.to - spell.from >= query.min_seconds)
 }
 
 simd fn search_page(opened: Page, query: Query) -> Findings fails Unreadable {
@@ -103,11 +181,20 @@ inline fn spell_of(opened: Page, piece: Piece) -> Spell fails Unreadable {
   }
 }
 
-fn Findings.add(edit self, later: Findings, interval: Interval) {
+fn Findings.add(edit self, later: Findings, interval: Interval, query: ProofOnly<Query>) {
+  spec terms = Terms { query, interval }
+  proved require @are_right(terms), later.are_right(terms), is_before(@rows, later.rows)
+  claim @rows == old @rows + later.rows and @are_right(terms)
+  claim @pages == old @pages
+
   across = joined(self, later, interval)
+  proof join_is_right(@spells, @rows, later.spells, later.rows, terms)
+  spec expected = join(@spells, @rows, later.spells, later.rows, interval)
   if across is some(spell) { @spells[@spells.size - 1] = spell }
   @spells.extend(later.spells[Int(across is not none)..])
   (@first, @last) = (@first else later.first, later.last)
+  @rows = proof_only(@rows + later.rows)
+  prove @spells == expected
 }
 
 // Returns the spell that's made of one run's last and the next run's first, if nothing parts them.

@@ -51,7 +51,7 @@ test "every record of six minutes agrees with a plain scan" {
     for threshold in 0..3 {
       for min_seconds in [0, 60, 61] {
         query = Query { kind, threshold: Degrees(threshold), min_seconds }
-        expect find(history, query).flatten() == scanned(rows, query)
+        expect find(history, query).lists.flatten() == scanned(rows, query)
       }
     }
   }
@@ -70,9 +70,24 @@ test "long records agree with a plain scan" (
   for kind in Kind.all {
     for threshold in [-100, -10, -3, 0, 1, 8, 100] {
       query = Query { kind, threshold: Degrees(threshold), min_seconds }
-      expect find(history, query).flatten() == scanned(rows, query)
+      expect find(history, query).lists.flatten() == scanned(rows, query)
     }
   }
+}
+
+test "a spell that runs through several cores' shares is listed once" (
+  seed: u32,
+  page_rows: Level,
+  share_pages: Level,
+  min_minutes: Level,
+  kind: Kind,
+) {
+  rows = wandering_rows(seed, 60, 20)
+  history = store_of(page.pack_all(rows, 60, page_rows + 1))
+  query = Query { kind, threshold: 0, min_seconds: 120 * min_minutes }
+  shares =
+    history.layout.entries.chunks(share_pages + 1).map(share => search_share(history, share, query))
+  expect gather(shares, 60, query).flatten() == scanned(rows, query)
 }
 
 test "a forged store is refused or searched, and never crashes the search" {
@@ -134,7 +149,7 @@ test "whatever readings the trees were built from, a search is right or refused"
   history = store_of([with_trees_of(degrees, pairs.map(pair => Int(pair.1)))])
   query = Query { kind, threshold: Degrees(threshold), min_seconds: 0 }
   found = find(history, query) catch Unreadable(:damaged) { return }
-  expect found.flatten() == scanned(readings(degrees), query)
+  expect found.lists.flatten() == scanned(readings(degrees), query)
 }
 
 type Level = Int where 0 <= it < 5

@@ -2,7 +2,6 @@
 
 import cores
 import io
-import system { Disk }
 import ./layout { Entry, Header, Layout, header_size }
 import ./legacy
 import ./page { Packed, Page, Unreadable }
@@ -84,6 +83,14 @@ fn Store.of(header: Header, take source: Source, file_size: Size) -> Store {
   Store { layout: found, file_size, largest_page, source }
 }
 
+// Whether every read so far has agreed with these being the file's bytes.
+spec fn Source.holds(self, contents: [u8]) -> Bool {
+  match self {
+    :memory(bytes) => bytes == contents
+    :file(file) => io.holds(file.name, contents)
+  }
+}
+
 fn Source.bytes(self, at: Size, size: Size) -> List<u8> {
   var bytes = List.filled(size, u8(0))
   @read(at, edit bytes)
@@ -91,14 +98,21 @@ fn Source.bytes(self, at: Size, size: Size) -> List<u8> {
 }
 
 fn Source.read(self, at: Size, edit into: [u8]) {
+  claim every contents: List<u8> {
+    if succeeds and @holds(contents) { into == part_of(contents, at, into.size) }
+  }
+
   match self {
     :memory(bytes) => into.copy_from(bytes[at..at + into.size])
-    :file(file) => match Disk.read_at(file.handle, at, edit into) {
-      :ok(size) => if size < into.size { fail Unreadable.damaged }
-      :failed(reason) => fail file.error(reason)
-    }
+    :file(file) => if file.read_at(at, edit into) < into.size { fail Unreadable.damaged }
   }
 }
+
+spec fn part_of(contents: [u8], at: Size, size: Size) -> [u8] {
+  if at + size <= contents.size { contents[at..at + size] } else { [] }
+}
+
+pub spec fn Store.holds(self, contents: [u8]) -> Bool { @source.holds(contents) }
 
 // Returns none if the store isn't being read straight from its file.
 pub fn Store.file(self) -> read io.File? {
@@ -111,6 +125,21 @@ pub fn Store.row_count(self) -> Size { @layout.entries.sum(entry => Int(entry.la
 
 pub fn Store.reading_count(self) -> Size { @layout.entries.sum(entry => Int(entry.label.readings)) }
 
+// Cuts the pages into runs, for a core to take one at a time.
+pub fn Store.shares(self) -> List<[Entry]> {
+  claim result.flat_map(share => share) == @layout.entries
+  claim every share in result { share.size > 0 and layout.are_in_order(share) }
+  claim every i in 1..result.size {
+    result[i - 1][result[i - 1].size - 1].label.last < result[i][0].label.first
+  }
+
+  entries = @layout.entries
+  share_pages = max(entries.size.ceil_div(@layout.header.end.ceil_div(share_size)), 1)
+  shares = entries.chunks(share_pages).list()
+  proof layout.parts_are_in_order(shares)
+  shares
+}
+
 // Checks every page, whether or not `add` needs it, so that any damage refuses the store. The pages
 // are shared out in runs, and each run is added to its own copy of `empty`.
 pub fn Store.scan<T: Copy + Owned>(
@@ -118,9 +147,7 @@ pub fn Store.scan<T: Copy + Owned>(
   empty: T,
   add: pure fn(edit T, Page) fails Unreadable,
 ) -> List<T> {
-  entries = @layout.entries
-  share_pages = max(entries.size.ceil_div(@layout.header.end.ceil_div(share_size)), 1)
-  cores.map(entries.chunks(share_pages).list(), share => {
+  cores.map(@shares(), share => {
     var total = copy empty
     @each_page(share, opened => add(edit total, opened))
     total
@@ -132,12 +159,26 @@ pub fn Store.check_pages(self) {
 }
 
 pub fn Store.each_page(self, entries: [Entry], visit: fn(Page) fails Unreadable) {
-  // It's the same size for any entries, so that a core reuses its memory for each share.
-  var buffer = List.filled(@largest_page, u8(0))
+  var buffer = @page_buffer()
   for entry in entries {
-    @source.read(entry.at, edit buffer[..entry.label.size])
+    @load(entry, edit buffer)
     visit(Page.open(buffer[..entry.label.size], entry.label, @interval()))
   }
+}
+
+// It's the same size for any entries, so that a core reuses its memory for each share.
+pub fn Store.page_buffer(self) -> List<u8> { List.filled(@largest_page, u8(0)) }
+
+// Reads a page's bytes into the start of the buffer.
+pub fn Store.load(self, entry: Entry, edit buffer: [u8]) {
+  claim every contents: List<u8> {
+    if succeeds and @holds(contents) {
+      entry.label.size <= buffer.size
+        and buffer[..entry.label.size] == part_of(contents, entry.at, entry.label.size)
+    }
+  }
+
+  @source.read(entry.at, edit buffer[..entry.label.size])
 }
 
 pub fn Store.rows(self, entries: [Entry]) -> List<Row> {

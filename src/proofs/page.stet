@@ -29,7 +29,7 @@ spec fn row_at(stretches: [Stretch], times: Times, temperatures: Planes, index: 
   }
 }
 
-spec fn rows_of(stretches: [Stretch], times: Times, temperatures: Planes) -> [Row] {
+spec fn unpacked_rows(stretches: [Stretch], times: Times, temperatures: Planes) -> [Row] {
   opaque
 
   claim result.size == temperatures.size
@@ -125,7 +125,7 @@ proof fn stretch_is_sound(
 ) {
   require is_checked(label, stretches, times, temperatures), 0 <= number < stretches.size
 
-  spec rows = rows_of(stretches, times, temperatures)
+  spec rows = unpacked_rows(stretches, times, temperatures)
   claim record.is_whole(stretches[number], rows, times.interval)
   claim is_stretch_of(rows, number, stretches[number], times, temperatures)
 
@@ -149,7 +149,7 @@ proof fn stretch_is_sound(
 proof fn rows_are_sound(label: Label, stretches: [Stretch], times: Times, temperatures: Planes) {
   require is_checked(label, stretches, times, temperatures)
 
-  spec rows = rows_of(stretches, times, temperatures)
+  spec rows = unpacked_rows(stretches, times, temperatures)
   claim record.is_rising(rows)
   claim rows[0].time == label.first, rows[rows.size - 1].time == label.last
   claim every number, stretch in stretches {
