@@ -4,4 +4,4 @@ stet 55 sha384:26ddffcae810c9e652173bd82c143449b901fbec22662ef3d37be99e9c436ea6b
 limits src/main.stet
   may edit $1
   may read $2, /etc/localtime, /usr/share/zoneinfo
-  only src/creating, src/intake, src/main, src/saving, src/store may use files
+  only src/creating, src/intake, src/main, src/saving, src/source, src/store may use files

@@ -22,7 +22,7 @@ const checksum_size = 4
 data History { interval: Interval, stretches: List<Stretch>, times: Column, temperatures: Column }
 
 pub fn read_as_pages(file: [u8]) -> (List<Packed>, Interval) fails Unreadable {
-  claim if succeeds { has_right_checksum(file) }
+  claim if succeeds { is_intact(file) }
 
   if not has_right_checksum(file) { fail :damaged }
   history = read_body(file[..file.size - checksum_size]) catch cursor.Error(_) {
@@ -33,12 +33,19 @@ pub fn read_as_pages(file: [u8]) -> (List<Packed>, Interval) fails Unreadable {
   (pages, history.interval)
 }
 
+pub spec fn is_intact(file: [u8]) -> Bool {
+  end = file.size - checksum_size
+  end > 6 and file[6] == 1 and file.load_le32(end) == crc.crc32_of(0, file[..end])
+}
+
 fn has_right_checksum(file: [u8]) -> Bool {
   end = file.size - checksum_size
   end >= 0 and file.load_le32(end) == crc.crc32(0, file[..end])
 }
 
 fn read_body(body: [u8]) -> History {
+  claim if succeeds { body.size > 6 and body[6] == 1 }
+
   var input = cursor.new(body)
   _ = input.bytes(layout.magic.size)
   if input.u8() != 1 { fail Unreadable.unknown_version }

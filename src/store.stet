@@ -6,12 +6,10 @@ import ./layout { Entry, Header, Layout, header_size }
 import ./legacy
 import ./page { Packed, Page, Unreadable }
 import ./record { Interval, Row }
+import ./source { Source, part_of }
 
 // A core takes about this much at a time, so a smaller store starts no other core.
 const share_size = 400_000
-
-// The bytes are in memory if they came through a pipe, had a torn header, or were of version 1.
-type Source = file(io.File) | memory(List<u8>)
 
 pub type Store {
   pub readonly layout: Layout,
@@ -37,6 +35,11 @@ pub fn encode(pages: [Packed], interval: Interval) -> List<u8> {
 
 // Only the header and the directories are checked here. `scan` checks the rest.
 pub fn Store.open(path: Path) -> Store {
+  claim never uses files except [files.read, io.File.lock]
+  claim every contents: List<u8> {
+    if succeeds and io.holds(path.display(), contents) { result.is_checked(contents) }
+  }
+
   Store.of_file(io.open(path)) catch Unreadable(:damaged) {
     // An add may have been writing the header, so look again once it has finished.
     file = io.open(path)
@@ -46,12 +49,23 @@ pub fn Store.open(path: Path) -> Store {
   }
 }
 
+// Whether the layout is the one in this file, and its header and directories have the right
+// checksums. A file of version 1 has one checksum for all of it.
+spec fn Store.is_checked(self, file: [u8]) -> Bool {
+  (@layout.header.is_of(file) and @layout.has_directories_of(file)) or legacy.is_intact(file)
+}
+
 // Returns none if the header doesn't say, for whatever reason, which opening the store will find.
 pub fn peek_interval(path: Path) -> Interval? {
   (Header.read(try io.open(path).read_exact(0, header_size))?.interval) catch _ { none }
 }
 
 pub fn Store.of_file(take file: io.File) -> Store {
+  claim never uses files except [files.read]
+  claim every contents: List<u8> {
+    if succeeds and io.holds(old file.name, contents) { result.is_checked(contents) }
+  }
+
   stat = file.stat()
   if stat.kind is :file and file.read_exact(0, header_size) is some(start) {
     if Header.read(start) is some(header) {
@@ -64,6 +78,8 @@ pub fn Store.of_file(take file: io.File) -> Store {
 }
 
 pub fn Store.of_bytes(take bytes: List<u8>) -> Store {
+  claim if succeeds { result.is_checked(old bytes) }
+
   file_size = bytes.size
   if (Header.read(bytes) else Header.read_spare(bytes.last_items(header_size), file_size))
       is some(header) {
@@ -77,39 +93,15 @@ pub fn Store.of_bytes(take bytes: List<u8>) -> Store {
   Store.of(header, :memory(converted), file_size)
 }
 
-fn Store.of(header: Header, take source: Source, file_size: Size) -> Store {
-  found = Layout.read(header, (start, end) => source.bytes(start, end - start))
-  largest_page = found.entries.max_by(entry => entry.label.size)?.label.size else 0
-  Store { layout: found, file_size, largest_page, source }
-}
-
-// Whether every read so far has agreed with these being the file's bytes.
-spec fn Source.holds(self, contents: [u8]) -> Bool {
-  match self {
-    :memory(bytes) => bytes == contents
-    :file(file) => io.holds(file.name, contents)
-  }
-}
-
-fn Source.bytes(self, at: Size, size: Size) -> List<u8> {
-  var bytes = List.filled(size, u8(0))
-  @read(at, edit bytes)
-  bytes
-}
-
-fn Source.read(self, at: Size, edit into: [u8]) {
+fn Store.of(header: Header, take bytes: Source, file_size: Size) -> Store {
+  claim if succeeds { result.layout.header == header }
   claim every contents: List<u8> {
-    if succeeds and @holds(contents) { into == part_of(contents, at, into.size) }
+    if succeeds and (old bytes).holds(contents) { result.layout.has_directories_of(contents) }
   }
 
-  match self {
-    :memory(bytes) => into.copy_from(bytes[at..at + into.size])
-    :file(file) => if file.read_at(at, edit into) < into.size { fail Unreadable.damaged }
-  }
-}
-
-spec fn part_of(contents: [u8], at: Size, size: Size) -> [u8] {
-  if at + size <= contents.size { contents[at..at + size] } else { [] }
+  found = Layout.read(header, bytes)
+  largest_page = found.entries.max_by(entry => entry.label.size)?.label.size else 0
+  Store { layout: found, file_size, largest_page, source: bytes }
 }
 
 pub spec fn Store.holds(self, contents: [u8]) -> Bool { @source.holds(contents) }
