@@ -251,9 +251,12 @@ fn step_back(at: Size, size: Size) -> Size fails Unreadable {
 fn read_label(directory: [u8], at: Size) -> Label fails Unreadable {
   claim if succeeds { is_label(result, directory, at) }
 
+  first = checked_time(Int.wrap(directory.load_le64(at)))
+  last = checked_time(Int.wrap(directory.load_le64(at + 8)))
+  if first > last { fail :damaged }
   Label {
-    first: checked_time(Int.wrap(directory.load_le64(at))),
-    last: checked_time(Int.wrap(directory.load_le64(at + 8))),
+    first,
+    last,
     rows: RowCount.of(directory.load_le16(at + 16)) else fail :damaged,
     readings: directory.load_le16(at + 18),
     size: directory.load_le32(at + 20),

@@ -38,6 +38,7 @@ pub table Unreadable | message: Str {
 
 // What a store's directory says about a page.
 pub data Label { first: Time, last: Time, rows: RowCount, readings: u16, size: u32, checksum: u32 }
+  where first <= last
 
 pub data Packed { label: Label, bytes: List<u8> }
 
@@ -90,11 +91,24 @@ spec fn is_stretch_of(
 }
 
 pub fn pack_all(rows: [Row], interval: Interval, page_rows: RowCount = max_rows) -> List<Packed> {
-  parallel.map(rows.chunks(page_rows).list(), chunk => pack(chunk, interval))
+  claim rows_of(result, interval) == rows
+
+  chunks = rows.chunks(page_rows).list()
+  pages = parallel.map(chunks, chunk => pack(chunk, interval))
+  prove pages.size == chunks.size
+  prove every i in 0..chunks.size {
+    rows_in(pages[i].bytes, pages[i].label, interval) == chunks[i]
+  }
+
+  proof pages_have_chunks(pages, chunks, interval)
+  pages
 }
 
 pub simd fn pack(rows: [Row], interval: Interval) -> Packed {
   require 1 <= rows.size <= max_rows, record.is_in_order(rows)
+
+  // This holds because the page is read back. Nothing is proved about the code that writes it.
+  claim result.is_intact() and rows_in(result.bytes, result.label, interval) == rows
 
   stretches = record.stretches(rows, interval)
   var bytes = List<u8>()
@@ -110,7 +124,36 @@ pub simd fn pack(rows: [Row], interval: Interval) -> Packed {
     checksum: crc.crc32(0, bytes),
   }
 
+  if not reads_back(bytes, label, interval, rows) { panic("a page has the rows that went into it") }
   Packed { label, bytes }
+}
+
+simd fn reads_back(bytes: [u8], label: Label, interval: Interval, rows: [Row]) -> Bool {
+  claim if result { rows_in(bytes, label, interval) == rows }
+
+  proof unfold rows_in(bytes, label, interval)
+  page = read_page(bytes, label, interval) catch _ { return false }
+  page.has_rows(rows)
+}
+
+inline fn Page.has_rows(self, rows: [Row]) -> Bool {
+  claim if result { @rows == rows }
+
+  if rows.size != @label.rows { return false }
+  units = @temperatures.unpack()
+  for number, stretch in @stretches {
+    invariant every index in 0..if number == 0 { 0 } else { @stretches[number - 1].end } {
+      @rows[index] == rows[index]
+    }
+
+    for index in stretch.start..stretch.end {
+      invariant every done in 0..index { @rows[done] == rows[done] }
+
+      if @row(number, index, units) != rows[index] { return false }
+    }
+  }
+
+  true
 }
 
 inline fn write_parts(rows: [Row], stretches: [Stretch], interval: Interval, edit out: List<u8>) {

@@ -25,12 +25,29 @@ test "a full page reads back, from a clock that's steady or late" {
   expect unpacked(pack(rows, 60), 60) == rows
 }
 
+test "reading a page back notices any change to a row" {
+  rows = wandering_rows(3, 70, 20, each(0, 4))
+  packed = pack(rows, 60)
+  expect reads_back(packed.bytes, packed.label, 60, rows)
+  expect not reads_back(packed.bytes, packed.label, 60, rows[..69])
+  for at, row in rows {
+    filled: Temperature? = if row.temperature is none { 0 } else { none }
+    for changed in [
+      Row { ..row, time: row.time + 1 },
+      Row { ..row, temperature: 99 },
+      Row { ..row, temperature: filled },
+    ] {
+      expect not reads_back(packed.bytes, packed.label, 60, rows[..at] + [changed] + rows[at + 1..])
+    }
+  }
+}
+
 test "a page that doesn't match its label is refused" {
   packed = pack(wandering_rows(1, 10, 100), 60)
   label = packed.label
   wrong = each(
     Label { ..label, first: 0 },
-    Label { ..label, last: 0 },
+    Label { ..label, last: label.first },
     Label { ..label, rows: 11 },
     Label { ..label, readings: 0 },
     Label { ..label, checksum: 0 },

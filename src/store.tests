@@ -73,6 +73,14 @@ test "pages that are out of order are refused" {
   expect refusal(in_batches(rows[..50] + rows[49..])) == :damaged
 }
 
+test "a label that ends before it begins is refused" {
+  var file = encoded([Row { time: 5, temperature: 1 }, Row { time: 65, temperature: none }], 60)
+  file.store_le64(61, 66)
+  file.store_le32(19, crc.crc32(0, file[61..]))
+  file.store_le32(23, crc.crc32(0, file[..23]))
+  expect refusal(file) == :damaged
+}
+
 test "another version's store is refused" {
   var file = encoded([], 60)
   file[6] = 3

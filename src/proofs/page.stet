@@ -1,4 +1,5 @@
-// Why a page that passes the checks in `read_page` has the rows that its type claims.
+// Why a page that passes the checks in `read_page` has the rows that its type claims,
+// and what follows for a run of pages.
 
 part of page
 
@@ -170,4 +171,18 @@ proof fn rows_are_sound(label: Label, stretches: [Stretch], times: Times, temper
   record.rises_throughout(rows)
   row_is_exact(label, stretches, times, temperatures, 0, 0)
   row_is_exact(label, stretches, times, temperatures, stretches.size - 1, label.rows - 1)
+}
+
+proof fn pages_have_chunks(pages: [Packed], chunks: [[Row]], interval: Interval) {
+  require pages.size == chunks.size
+  require every i in 0..chunks.size {
+    rows_in(pages[i].bytes, pages[i].label, interval) == chunks[i]
+  }
+
+  decreases pages.size
+  claim rows_of(pages, interval) == chunks.flat_map(chunk => chunk)
+
+  if pages.size > 0 {
+    pages_have_chunks(pages[..pages.size - 1], chunks[..pages.size - 1], interval)
+  }
 }
