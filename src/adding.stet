@@ -1,9 +1,11 @@
 // Adds a log to a store, unpacking only the pages that it overlaps.
 
+part proofs/adding
+
 import ./intake { Log }
 import ./merge
 import ./page { Packed }
-import ./record { Interval, Row }
+import ./record { Interval, Row, Time }
 import ./saving { Splice }
 import ./store { Store }
 
@@ -49,6 +51,17 @@ fn add_to(path: Path, history: Store, log: Log, asked: Interval?) -> Outcome {
 fn reading_count(pages: [Packed]) -> Size { pages.sum(packed => Int(packed.label.readings)) }
 
 fn splice_for(history: Store, added: [Row]) -> Splice {
+  spec all = history.layout.entries
+  claim if succeeds { result.start <= result.end <= all.size }
+
+  // The store ends up with a merge of all its rows and the added ones, though few were unpacked.
+  claim never uses files except [files.read]
+  claim every contents: List<u8> {
+    if succeeds and history.holds(contents) {
+      merge.is_merge_of(result.rows(history, contents), history.rows_in(contents, all) + added)
+    }
+  }
+
   entries = history.layout.entries
   earliest = added.min_by(row => row.time)?.time else record.last_time
   latest = added.max_by(row => row.time)?.time else record.last_time
@@ -56,17 +69,52 @@ fn splice_for(history: Store, added: [Row]) -> Splice {
   end = entries.partition_point(entry => entry.label.first <= latest)
 
   stored = history.rows(entries[start..end])
+  (fresh, is_appended) = merge_with(stored, added, earliest, end == entries.size)
+  pages = page.pack_all(fresh, history.interval())
+  splice = if is_appended {
+    Splice { start: entries.size, end: entries.size, pages }
+  } else {
+    Splice { start, end, pages }
+  }
+
+  prove every contents: List<u8> {
+    if history.holds(contents) {
+      merge.is_merge_of(splice.rows(history, contents), history.rows_in(contents, all) + added)
+    }
+  } by {
+    splice_is_merge(
+      history, contents, added, earliest, latest, start, end, fresh, is_appended, splice,
+    )
+  }
+
+  splice
+}
+
+// Returns the rows to pack, and whether they go after all the store's, or in place of these.
+fn merge_with(stored: [Row], added: [Row], earliest: Time, is_at_end: Bool) -> (List<Row>, Bool) {
+  proved require every row in added { earliest <= row.time }
+  claim if succeeds and record.is_rising(stored) {
+    merge.is_merge_of(if result.1 { stored + result.0 } else { result.0 }, stored + added)
+  }
+
+  claim if succeeds and result.1 { is_at_end or result.0.is_empty() }
+
   untouched = stored.partition_point(row => row.time < earliest)
   overlap = stored[untouched..]
 
   // Without the rows that only repeat stored ones, there's usually nothing to sort.
-  merged = merge.merged(overlap + added[overlap.common_prefix(added).size..])
-
-  // Usually a log only repeats some rows and adds later ones, so every stored page can stay.
-  if merged.starts_with(overlap) and (end == entries.size or merged.size == overlap.size) {
-    pages = page.pack_all(merged[overlap.size..], history.interval())
-    return Splice { start: entries.size, end: entries.size, pages }
+  repeated = overlap.common_prefix(added).size
+  merged = merge.merged(overlap + added[repeated..])
+  proof if record.is_rising(stored) {
+    repeats_change_nothing(overlap, added, repeated, merged)
+    merge_extends(stored[..untouched], overlap, [], added, merged)
   }
 
-  Splice { start, end, pages: page.pack_all(stored[..untouched] + merged, history.interval()) }
+  // Usually a log only repeats some rows and adds later ones, so every stored page can stay.
+  if merged.starts_with(overlap) and (is_at_end or merged.size == overlap.size) {
+    prove stored + merged[overlap.size..] == stored[..untouched] + merged
+    return (merged[overlap.size..], true)
+  }
+
+  (stored[..untouched] + merged, false)
 }

@@ -7,15 +7,16 @@ pub data Conflict { time: Time, first: Temperature, second: Temperature }
 
 // Returns one row for each time, in order. A reading takes the place of a blank row.
 pub fn merged(take rows: List<Row>) -> List<Row> fails Conflict {
-  claim if succeeds { record.is_in_order(result) and keeps_all(old rows, result) }
+  claim if succeeds { is_merge_of(result, old rows) }
+  claim if fails conflict { is_real(conflict, old rows) }
 
-  claim if succeeds {
-    every row in result { (old rows).has(row) }
+  if not record.is_in_order(rows) {
+    rows.sort_by_int(row => row.time)
+    rows = without_repeats(rows)
   }
 
-  if record.is_in_order(rows) { return rows }
-  rows.sort_by_int(row => row.time)
-  without_repeats(rows)
+  proof record.rises_throughout(rows)
+  rows
 }
 
 fn without_repeats(sorted: [Row]) -> List<Row> fails Conflict {
@@ -26,6 +27,8 @@ fn without_repeats(sorted: [Row]) -> List<Row> fails Conflict {
   claim if succeeds {
     every row in result { sorted.has(row) }
   }
+
+  claim if fails conflict { is_real(conflict, sorted) }
 
   var kept = List<Row>()
   for row in sorted {
@@ -43,8 +46,19 @@ fn without_repeats(sorted: [Row]) -> List<Row> fails Conflict {
   kept
 }
 
+// Whether the rows are in order, none is lost or changed, and none is made up.
+pub spec fn is_merge_of(kept: [Row], given: [Row]) -> Bool {
+  record.is_rising(kept) and keeps_all(given, kept) and every row in kept { given.has(row) }
+}
+
+spec fn is_real(conflict: Conflict, given: [Row]) -> Bool {
+  conflict.first != conflict.second
+    and given.has(Row { time: conflict.time, temperature: conflict.first })
+    and given.has(Row { time: conflict.time, temperature: conflict.second })
+}
+
 // Whether each reading is kept as it was, and each blank row is kept or filled in.
-spec fn keeps_all(given: [Row], kept: [Row]) -> Bool {
+pub spec fn keeps_all(given: [Row], kept: [Row]) -> Bool {
   every row in given {
     any other in kept {
       other.time == row.time and (row.temperature is none or other == row)

@@ -132,8 +132,7 @@ simd fn reads_back(bytes: [u8], label: Label, interval: Interval, rows: [Row]) -
   claim if result { rows_in(bytes, label, interval) == rows }
 
   proof unfold rows_in(bytes, label, interval)
-  page = read_page(bytes, label, interval) catch _ { return false }
-  page.has_rows(rows)
+  parse(bytes, label, interval) is some(page) and page.has_rows(rows)
 }
 
 inline fn Page.has_rows(self, rows: [Row]) -> Bool {
@@ -192,22 +191,32 @@ pub fn Page.open(bytes: [u8], label: Label, interval: Interval) -> Page fails Un
 
   if crc.crc32(0, bytes) != label.checksum { fail :damaged }
   proof unfold rows_in(bytes, label, interval)
-  read_page(bytes, label, interval) catch cursor.Error(_) { fail Unreadable.damaged }
+  parse(bytes, label, interval) else fail :damaged
+}
+
+fn parse(bytes: [u8], label: Label, interval: Interval) -> Page? {
+  claim if result is some(page) { page.label == label and page.times.interval == interval }
+
+  read_page(bytes, label, interval) catch _ { none }
 }
 
 // The rows of the page that has these bytes, or none if it's refused.
 pub spec fn rows_in(bytes: [u8], label: Label, interval: Interval) -> [Row] {
   opaque
 
-  if bytes.size <= 1 << 48 and read_page(bytes, label, interval) returns page {
-    page.rows
-  } else {
-    []
-  }
+  claim record.is_rising(result)
+  claim result.size == 0
+    or (result[0].time == label.first and result[result.size - 1].time == label.last)
+
+  if bytes.size <= 1 << 48 and parse(bytes, label, interval) is some(page) { page.rows } else { [] }
 }
 
 pub spec fn rows_of(pages: [Packed], interval: Interval) -> [Row] {
   pages.flat_map(packed => rows_in(packed.bytes, packed.label, interval))
+}
+
+pub spec fn are_in_order(pages: [Packed]) -> Bool {
+  every i in 1..pages.size { pages[i - 1].label.last < pages[i].label.first }
 }
 
 pub spec fn Packed.is_intact(self) -> Bool { crc.crc32_of(0, @bytes) == @label.checksum }
@@ -347,5 +356,7 @@ pub fn Page.add_rows_to(self, edit rows: List<Row>) {
 }
 
 pub fn Packed.add_rows_to(self, edit rows: List<Row>, interval: Interval) fails Unreadable {
+  claim if succeeds { rows == old rows + rows_in(@bytes, @label, interval) }
+
   Page.open(@bytes, @label, interval).add_rows_to(edit rows)
 }

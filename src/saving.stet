@@ -8,11 +8,20 @@ import file_details
 import io
 import ./layout { Header }
 import ./page { Packed, max_rows }
-import ./record { Interval }
+import ./record { Interval, Row }
 import ./store { Store }
 
 // The pages take the place of the store's from start up to end.
 pub data Splice { start: Size, end: Size, pages: List<Packed> }
+
+// The rows that the store will have, if its file has these contents now.
+pub spec fn Splice.rows(self, history: Store, contents: [u8]) -> [Row] {
+  require @start <= @end <= history.layout.entries.size
+
+  history.rows_in(contents, history.layout.entries[..@start])
+    + page.rows_of(@pages, history.layout.header.interval)
+    + history.rows_in(contents, history.layout.entries[@end..])
+}
 
 // Waits for this run's turn to change the file, or returns none if it's missing.
 pub fn open_in_turn(path: Path) -> io.File? {
@@ -101,7 +110,7 @@ fn rewrite(path: Path, pages: [Packed], interval: Interval) {
 }
 
 fn join_small_pages(take pages: List<Packed>, interval: Interval) -> List<Packed> {
-  var joined = List<Packed>(), waiting = List<record.Row>()
+  var joined = List<Packed>(), waiting = List<Row>()
   for packed in take pages {
     if 2 * packed.label.rows < max_rows {
       packed.add_rows_to(edit waiting, interval)

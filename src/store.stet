@@ -106,6 +106,41 @@ fn Store.of(header: Header, take bytes: Source, file_size: Size) -> Store {
 
 pub spec fn Store.holds(self, contents: [u8]) -> Bool { @source.holds(contents) }
 
+// The pages that a file with these contents has at the entries.
+pub spec fn pages_in(contents: [u8], entries: [Entry]) -> [Packed] {
+  claim result.size == entries.size
+  claim every i in 0..entries.size { result[i] == page_in(contents, entries[i]) }
+
+  entries.map(entry => page_in(contents, entry))
+}
+
+pub spec fn page_in(contents: [u8], entry: Entry) -> Packed {
+  Packed { label: entry.label, bytes: part_of(contents, entry.at, entry.label.size) }
+}
+
+pub spec fn Store.rows_in(self, contents: [u8], entries: [Entry]) -> [Row] {
+  page.rows_of(pages_in(contents, entries), @layout.header.interval)
+}
+
+pub proof fn rows_are_within(history: Store, contents: [u8], entries: [Entry]) {
+  require layout.are_in_order(entries)
+  claim record.is_rising(history.rows_in(contents, entries))
+  claim every row in history.rows_in(contents, entries) {
+    entries.size > 0 and entries[0].label.first <= row.time <= entries[entries.size - 1].label.last
+  }
+
+  page.rows_rise(pages_in(contents, entries), history.layout.header.interval)
+}
+
+pub proof fn rows_split(history: Store, contents: [u8], entries: [Entry], at: Int) {
+  require 0 <= at <= entries.size
+  claim history.rows_in(contents, entries)
+    == history.rows_in(contents, entries[..at]) + history.rows_in(contents, entries[at..])
+
+  prove pages_in(contents, entries)
+    == pages_in(contents, entries[..at]) + pages_in(contents, entries[at..])
+}
+
 // Returns none if the store isn't being read straight from its file.
 pub fn Store.file(self) -> read io.File? {
   if @source is :file(file) { file } else { none }
@@ -174,14 +209,36 @@ pub fn Store.load(self, entry: Entry, edit buffer: [u8]) {
 }
 
 pub fn Store.rows(self, entries: [Entry]) -> List<Row> {
-  var rows = List<Row>()
-  @each_page(entries, opened => opened.add_rows_to(edit rows))
+  claim every contents: List<u8> {
+    if succeeds and @holds(contents) { result == @rows_in(contents, entries) }
+  }
+
+  var rows = List<Row>(), buffer = @page_buffer()
+  for done, entry in entries {
+    invariant every contents: List<u8> {
+      if @holds(contents) { rows == @rows_in(contents, entries[..done]) }
+    }
+
+    @load(entry, edit buffer)
+    Page.open(buffer[..entry.label.size], entry.label, @interval()).add_rows_to(edit rows)
+  }
+
   rows
 }
 
 pub fn Store.packed(self, entries: [Entry]) -> List<Packed> {
-  entries.map(entry => Packed {
-    label: entry.label,
-    bytes: @source.bytes(entry.at, entry.label.size),
-  })
+  claim every contents: List<u8> {
+    if succeeds and @holds(contents) { result == pages_in(contents, entries) }
+  }
+
+  var pages = List<Packed>()
+  for done, entry in entries {
+    invariant every contents: List<u8> {
+      if @holds(contents) { pages == pages_in(contents, entries[..done]) }
+    }
+
+    pages.push(Packed { label: entry.label, bytes: @source.bytes(entry.at, entry.label.size) })
+  }
+
+  pages
 }

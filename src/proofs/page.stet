@@ -186,3 +186,25 @@ proof fn pages_have_chunks(pages: [Packed], chunks: [[Row]], interval: Interval)
     pages_have_chunks(pages[..pages.size - 1], chunks[..pages.size - 1], interval)
   }
 }
+
+pub proof fn rows_rise(pages: [Packed], interval: Interval) {
+  spec rows = rows_of(pages, interval)
+
+  require are_in_order(pages)
+  decreases pages.size
+
+  claim record.is_rising(rows)
+  claim every row in rows {
+    pages.size > 0 and pages[0].label.first <= row.time <= pages[pages.size - 1].label.last
+  }
+
+  claim pages.size == 0 or pages[0].label.first <= pages[pages.size - 1].label.last
+
+  if pages.size > 0 {
+    last = pages[pages.size - 1]
+    rows_rise(pages[..pages.size - 1], interval)
+    prove rows
+      == rows_of(pages[..pages.size - 1], interval) + rows_in(last.bytes, last.label, interval)
+    record.rises_throughout(rows)
+  }
+}

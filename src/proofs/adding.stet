@@ -1,0 +1,100 @@
+// Why merging only the rows that a log overlaps is as good as merging them all.
+
+part of adding
+
+proof fn repeats_change_nothing(stored: [Row], added: [Row], repeated: Int, merged: [Row]) {
+  require 0 <= repeated <= min(stored.size, added.size)
+  require every i in 0..repeated { stored[i] == added[i] }
+  require merge.is_merge_of(merged, stored + added[repeated..])
+  claim merge.is_merge_of(merged, stored + added)
+
+  prove every row in stored + added { (stored + added[repeated..]).has(row) }
+  prove every row in stored + added[repeated..] { (stored + added).has(row) }
+}
+
+spec fn is_between(head: [Row], time: Int, tail: [Row]) -> Bool {
+  (head.size == 0 or head[head.size - 1].time < time) and (tail.size == 0 or time < tail[0].time)
+}
+
+// Rows that are before or after all the added ones can be left out of the merge.
+proof fn merge_extends(head: [Row], middle: [Row], tail: [Row], added: [Row], merged: [Row]) {
+  spec stored = head + middle + tail
+  spec kept = head + merged + tail
+
+  require record.is_rising(stored), every row in added { is_between(head, row.time, tail) }
+  require merge.is_merge_of(merged, middle + added)
+
+  claim merge.is_merge_of(kept, stored + added)
+
+  prove every i in 0..middle.size { is_between(head, middle[i].time, tail) } by {
+    prove middle[i] == stored[head.size + i]
+  }
+
+  prove every row in merged { is_between(head, row.time, tail) }
+  still_rises(head, middle, tail, merged)
+  prove merge.keeps_all(stored + added, kept)
+  prove every row in kept { (stored + added).has(row) }
+}
+
+proof fn still_rises(head: [Row], middle: [Row], tail: [Row], merged: [Row]) {
+  spec stored = head + middle + tail
+
+  require record.is_rising(stored), record.is_rising(merged)
+  require every row in merged { is_between(head, row.time, tail) }
+
+  claim record.is_rising(head + merged + tail)
+
+  prove every i in 0..head.size { head[i] == stored[i] }
+  prove every i in 0..tail.size { tail[i] == stored[head.size + middle.size + i] }
+  record.rises_throughout(head + merged + tail)
+}
+
+proof fn splice_is_merge(
+  history: Store,
+  contents: [u8],
+  added: [Row],
+  earliest: Int,
+  latest: Int,
+  start: Size,
+  end: Size,
+  fresh: [Row],
+  is_appended: Bool,
+  splice: Splice,
+) {
+  spec entries = history.layout.entries
+  spec interval = history.layout.header.interval
+
+  require start <= end <= entries.size, every row in added { earliest <= row.time <= latest }
+  require start == 0 or entries[start - 1].label.last < earliest
+  require end == entries.size or entries[end].label.first > latest
+
+  spec stored = history.rows_in(contents, entries[start..end])
+  spec merged = if is_appended { stored + fresh } else { fresh }
+
+  require if record.is_rising(stored) { merge.is_merge_of(merged, stored + added) }
+  require page.rows_of(splice.pages, interval) == fresh
+  require if is_appended {
+    splice.start == entries.size
+      and splice.end == entries.size
+      and (end == entries.size or fresh.is_empty())
+  } else {
+    splice.start == start and splice.end == end
+  }
+
+  claim merge.is_merge_of(
+    splice.rows(history, contents),
+    history.rows_in(contents, entries) + added,
+  )
+
+  head = history.rows_in(contents, entries[..start])
+  tail = history.rows_in(contents, entries[end..])
+  store.rows_split(history, contents, entries, end)
+  store.rows_split(history, contents, entries[..end], start)
+  prove history.rows_in(contents, entries) == head + stored + tail
+  store.rows_are_within(history, contents, entries)
+  store.rows_are_within(history, contents, entries[..start])
+  store.rows_are_within(history, contents, entries[start..end])
+  store.rows_are_within(history, contents, entries[end..])
+  merge_extends(head, stored, tail, added, merged)
+  prove splice.rows(history, contents) == head + merged + tail
+}
