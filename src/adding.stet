@@ -16,9 +16,18 @@ pub type WrongInterval = needed | differs(stored: Interval)
 pub data Outcome { had: Size, total: Size, interval: Interval }
 
 pub fn add(path: Path, log: Log, asked: Interval?) -> Outcome {
+  proved require log.is_sound()
+
+  // A new store has a merge of the log's rows, even if they came packed and needed none.
+  claim before saving.create(_, pages, interval) {
+    merge.is_merge_of(page.rows_of(pages, interval), log.rows())
+  }
+
   loop {
     if saving.open_in_turn(path) is some(file) {
-      return add_to(path, Store.of_file(file), log, asked)
+      history = Store.of_file(file)
+      history.check_pages()
+      return add_to(path, history, log, asked)
     }
 
     interval = asked else fail WrongInterval.needed
@@ -27,6 +36,7 @@ pub fn add(path: Path, log: Log, asked: Interval?) -> Outcome {
     (rows, later) = log.split_after(none, interval)
     merged = page.pack_all(merge.merged(rows), interval)
     pages = if later.is_empty() { merged[..] } else { later }
+    prove merge.is_merge_of(page.rows_of(pages, interval), log.rows())
     if saving.create(path, pages, interval) {
       return Outcome { had: 0, total: reading_count(pages), interval }
     }
@@ -34,13 +44,21 @@ pub fn add(path: Path, log: Log, asked: Interval?) -> Outcome {
 }
 
 fn add_to(path: Path, history: Store, log: Log, asked: Interval?) -> Outcome {
-  history.check_pages()
+  proved require log.is_sound()
+
+  // What's saved is a merge of all the store's rows and all the log's.
+  claim if succeeds { saving.apply returned _ }
+  claim before saving.apply(_, _, splice, later) {
+    every contents: List<u8> {
+      if history.holds(contents) { saves_both(history, contents, log, splice, later) }
+    }
+  }
+
   interval = history.interval()
   if asked is not none and asked != interval { fail WrongInterval.differs(interval) }
 
   entries = history.layout.entries
-  (rows, later) = log.split_after(entries.last()?.label.last, interval)
-  splice = splice_for(history, rows)
+  (splice, later) = changes_for(history, log)
   had = history.reading_count()
   replaced = entries[splice.start..splice.end].sum(entry => Int(entry.label.readings))
   total = had - replaced + reading_count(splice.pages) + reading_count(later)
@@ -49,6 +67,51 @@ fn add_to(path: Path, history: Store, log: Log, asked: Interval?) -> Outcome {
 }
 
 fn reading_count(pages: [Packed]) -> Size { pages.sum(packed => Int(packed.label.readings)) }
+
+spec fn saves_both(
+  history: Store,
+  contents: [u8],
+  log: Log,
+  splice: Splice,
+  later: [Packed],
+) -> Bool {
+  opaque
+
+  splice.start <= splice.end <= history.layout.entries.size
+    and merge.is_merge_of(
+      splice.rows(history, contents) + page.rows_of(later, history.layout.header.interval),
+      history.rows_in(contents, history.layout.entries) + log.rows(),
+    )
+}
+
+// Returns a splice, and the log's own pages that can go after it.
+fn changes_for(history: Store, log: Log) -> (Splice, [Packed]) {
+  proved require log.is_sound()
+  claim if succeeds {
+    result.0.start <= result.0.end <= history.layout.entries.size
+  }
+
+  claim every contents: List<u8> {
+    if succeeds and history.holds(contents) {
+      saves_both(history, contents, log, result.0, result.1)
+    }
+  }
+
+  (rows, later) = log.split_after(history.layout.entries.last()?.label.last, history.interval())
+  splice = splice_for(history, rows)
+  prove every contents: List<u8> {
+    if history.holds(contents) { saves_both(history, contents, log, splice, later) }
+  } by {
+    stored = history.rows_in(contents, history.layout.entries)
+    later_rows = page.rows_of(later, history.interval())
+    store.rows_are_within(history, contents, history.layout.entries)
+    if later.size > 0 { page.rows_rise(later, history.interval()) }
+    later_rows_need_no_merge(stored, rows, splice.rows(history, contents), later_rows)
+    unfold saves_both(history, contents, log, splice, later)
+  }
+
+  (splice, later)
+}
 
 fn splice_for(history: Store, added: [Row]) -> Splice {
   spec all = history.layout.entries

@@ -20,7 +20,37 @@ pub data Settings {
 // A log stays packed only if its rows are in order, and their usual spacing suits the interval.
 pub type Log = packed(List<Packed>, Interval) | loose(List<Row>)
 
+pub spec fn Log.rows(self) -> [Row] {
+  match self {
+    :packed(pages, interval) => page.rows_of(pages, interval)
+    :loose(rows) => rows
+  }
+}
+
+// Packed pages may be saved with no merge, so they have to be in order already.
+pub spec fn Log.is_sound(self) -> Bool {
+  match self {
+    :packed(pages, _) => page.are_in_order(pages)
+    :loose(_) => true
+  }
+}
+
 type Piece = packed(Packed) | loose(List<Row>)
+
+spec fn pages_of(pieces: [Piece]) -> [Packed] {
+  pieces.flat_map(piece => if piece is :packed(packed) { [packed] } else { [] })
+}
+
+spec fn are_packed(pieces: [Piece]) -> Bool {
+  every piece in pieces { piece is :packed(_) }
+}
+
+spec fn rows_of(pieces: [Piece], interval: Interval?) -> [Row] {
+  pieces.flat_map(piece => match piece {
+    :packed(packed) => page.rows_in(packed.bytes, packed.label, interval else 1)
+    :loose(rows) => rows
+  })
+}
 
 // Some of a log's lines. The number of a bad line counts from the first of them.
 data Share {
@@ -32,6 +62,8 @@ data Share {
 
 // Reads standard input if there's no path.
 pub fn read(path: Path?, settings: Settings) -> Log {
+  claim if succeeds { result.is_sound() }
+
   file = if path is some(name) {
     io.open(name)
   } else {
@@ -48,7 +80,7 @@ pub fn read(path: Path?, settings: Settings) -> Log {
 
 data CantStayPacked {}
 
-data Progress { tally: Tally = Tally {}, labels: List<Label> = [], size: Size = 0 }
+data Progress { tally: Tally = Tally {}, size: Size = 0 }
 
 // Passes each page to `write`, with the size of those before it, and returns their labels. Gives up
 // and returns none if the log can't stay packed.
@@ -57,6 +89,9 @@ pub fn stream(
   settings: Settings,
   write: concurrent fn(Size, [u8]) fails io.Error,
 ) -> List<Label>? {
+  // The pages are in order and don't overlap, so a merge would have left their rows as they are.
+  claim if succeeds and result is some(labels) { are_in_order(labels) }
+
   done = cores.fold(
     share_bounds(file, settings),
     :in_order,
@@ -69,14 +104,13 @@ pub fn stream(
         :packed(packed) = piece else panic("the tally says that they're all packed")
         write(progress.size, packed.bytes)
         progress.size += packed.bytes.size
-        progress.labels.push(packed.label)
       }
     },
   ) catch CantStayPacked(_) {
     return none
   }
 
-  if done.tally.can_stay_packed() { done.labels } else { none }
+  if done.tally.can_stay_packed() { done.tally.labels } else { none }
 }
 
 // A share has the lines that begin from start up to end, in a file that had this size.
@@ -126,6 +160,8 @@ fn read_share(take input: io.Reader, end: Int, settings: Settings) -> Share {
 }
 
 simd fn Share.add(edit self, rows: [Row], expected: Interval?) {
+  claim rows_of(@pieces, expected) == rows_of(old @pieces, expected) + rows
+
   if expected is some(interval) and record.is_in_order(rows) {
     @suitable_steps += record.count_suitable_steps(rows, interval)
     @pieces.push(:packed(page.pack(rows, interval)))
@@ -137,22 +173,45 @@ simd fn Share.add(edit self, rows: [Row], expected: Interval?) {
 // What's known of a log from its shares so far.
 type Tally {
   is_packed_in_order: Bool = true,
-  latest: Time? = none,
+  labels: List<Label> = [],
   line_count: Int = 0,
   row_count: Int = 0,
   suitable_steps: Int = 0,
 }
+  claim are_in_order(@labels)
+
+spec fn are_in_order(labels: [Label]) -> Bool {
+  every i in 1..labels.size { labels[i - 1].last < labels[i].first }
+}
+
+spec fn Tally.has_labels_of(self, pieces: [Piece]) -> Bool {
+  are_packed(pieces) and @labels == pages_of(pieces).map(packed => packed.label)
+}
 
 fn Tally.add(edit self, share: Share) fails BadLine {
+  claim if succeeds and @is_packed_in_order {
+    old @is_packed_in_order
+      and are_packed(share.pieces)
+      and @labels == old @labels + pages_of(share.pieces).map(packed => packed.label)
+  }
+
   if share.bad is some(bad) {
     fail BadLine { ..bad, line_number: @line_count + bad.line_number }
   }
 
   @line_count += share.line_count
   @suitable_steps += share.suitable_steps
-  for piece in share.pieces {
-    if piece is :packed(packed) and not (@latest is some(latest) and latest >= packed.label.first) {
-      @latest = packed.label.last
+  for done, piece in share.pieces {
+    invariant are_in_order(@labels)
+    invariant if @is_packed_in_order {
+      old @is_packed_in_order
+        and are_packed(share.pieces[..done])
+        and @labels == old @labels + pages_of(share.pieces[..done]).map(packed => packed.label)
+    }
+
+    if piece is :packed(packed)
+        and not (@labels.last() is some(latest) and latest.last >= packed.label.first) {
+      @labels.push(packed.label)
       @row_count += packed.label.rows
     } else {
       @is_packed_in_order = false
@@ -164,31 +223,64 @@ fn Tally.add(edit self, share: Share) fails BadLine {
 fn Tally.can_stay_packed(self) -> Bool { @is_packed_in_order and 2 * @suitable_steps > @row_count }
 
 fn join(take shares: List<Share>, settings: Settings) -> Log {
-  var tally = Tally {}
-  for share in shares { tally.add(share) }
+  spec all = (old shares).flat_map(share => share.pieces)
+  claim if succeeds {
+    result.is_sound() and result.rows() == rows_of(all, settings.interval)
+  }
 
-  var pages = List<Packed>(), rows = List<Row>()
-  for share in take shares {
-    for piece in take share.pieces {
-      match take piece {
-        :packed(packed) if tally.can_stay_packed() => pages.push(packed)
-        :packed(packed) =>
-          packed.add_rows_to(edit rows, settings.interval else panic("it was packed"))
-        :loose(more) => rows.append(more)
-      }
-    }
+  var tally = Tally {}, pieces = List<Piece>()
+  for done, share in take shares {
+    invariant pieces == (old shares)[..done].flat_map(each => each.pieces)
+    invariant if tally.is_packed_in_order { tally.has_labels_of(pieces) }
+
+    tally.add(share)
+    pieces.append(take share.pieces)
   }
 
   if settings.interval is some(interval) and tally.can_stay_packed() {
-    :packed(pages, interval)
-  } else {
-    :loose(rows)
+    return :packed(into_pages(pieces, proof_only(interval)), interval)
   }
+
+  var rows = List<Row>()
+  for done, piece in take pieces {
+    invariant rows == rows_of(all[..done], settings.interval)
+
+    match take piece {
+      :packed(packed) =>
+        packed.add_rows_to(edit rows, settings.interval else panic("it was packed"))
+      :loose(more) => rows.append(more)
+    }
+  }
+
+  :loose(rows)
+}
+
+fn into_pages(take pieces: List<Piece>, interval: ProofOnly<Interval>) -> List<Packed> {
+  claim result == pages_of(old pieces)
+  claim page.rows_of(result, interval) == rows_of(old pieces, interval)
+
+  var pages = List<Packed>()
+  for done, piece in take pieces {
+    invariant pages == pages_of((old pieces)[..done])
+    invariant page.rows_of(pages, interval) == rows_of((old pieces)[..done], interval)
+
+    :packed(packed) = take piece else panic("the tally says that they're all packed")
+    pages.push(packed)
+  }
+
+  pages
 }
 
 // Returns rows and then pages of that interval, which together are the log. Every row up to the
 // time is among the former.
 pub fn Log.split_after(self, time: Time?, interval: Interval) -> (List<Row>, [Packed]) {
+  claim if succeeds { result.0 + page.rows_of(result.1, interval) == @rows() }
+  claim if succeeds and @is_sound() and result.1.size > 0 {
+    record.is_rising(@rows())
+      and page.are_in_order(result.1)
+      and (if time is some(limit) { limit < result.1[0].label.first } else { result.0.is_empty() })
+  }
+
   match self {
     :loose(rows) => (rows, [])
     :packed(pages, own) => {
@@ -196,7 +288,14 @@ pub fn Log.split_after(self, time: Time?, interval: Interval) -> (List<Row>, [Pa
         packed => own != interval or (time is some(limit) and packed.label.first <= limit)
       )
       var rows = List<Row>()
-      for packed in pages[..count] { packed.add_rows_to(edit rows, own) }
+      for done, packed in pages[..count] {
+        invariant rows == page.rows_of(pages[..done], own)
+
+        packed.add_rows_to(edit rows, own)
+      }
+
+      prove pages == pages[..count] + pages[count..]
+      proof if page.are_in_order(pages) { page.rows_rise(pages, own) }
       (rows, pages[count..])
     }
   }

@@ -53,6 +53,26 @@ pub fn create(path: Path, pages: [Packed], interval: Interval) -> Bool {
 
 // Makes the splice, and adds the later pages at the end. The store has to come from `open_in_turn`.
 pub fn apply(path: Path, history: Store, take splice: Splice, later: [Packed]) {
+  proved require splice.start <= splice.end <= history.layout.entries.size
+
+  // Either every stored page stays and the new ones follow, or the file is replaced by all the
+  // rows.
+  claim if succeeds { append returned _ or rewrite returned _ }
+  claim before append(_, _, header, pages) {
+    header == history.layout.header
+      and (old splice).start == history.layout.entries.size
+      and pages == (old splice).pages + later
+  }
+
+  claim before rewrite(_, pages, interval) {
+    interval == history.interval() and every contents: List<u8> {
+      if history.holds(contents) {
+        page.rows_of(pages, interval)
+          == (old splice).rows(history, contents) + page.rows_of(later, interval)
+      }
+    }
+  }
+
   entries = history.layout.entries
   is_unchanged = splice.pages.is_empty() and later.is_empty()
   can_append = splice.start == entries.size and (is_unchanged or has_room_for_batch(history))
@@ -60,11 +80,25 @@ pub fn apply(path: Path, history: Store, take splice: Splice, later: [Packed]) {
     return append(path, file, history.layout.header, splice.pages + later)
   }
 
+  rewrite(path, all_pages(history, splice, later), history.interval())
+}
+
+fn all_pages(history: Store, take splice: Splice, later: [Packed]) -> List<Packed> {
+  spec interval = history.layout.header.interval
+  proved require splice.start <= splice.end <= history.layout.entries.size
+  claim every contents: List<u8> {
+    if succeeds and history.holds(contents) {
+      page.rows_of(result, interval)
+        == (old splice).rows(history, contents) + page.rows_of(later, interval)
+    }
+  }
+
+  entries = history.layout.entries
   var pages = history.packed(entries[..splice.start])
   pages.append(take splice.pages)
   pages.append(history.packed(entries[splice.end..]))
   pages.extend(later)
-  rewrite(path, join_small_pages(pages, history.interval()), history.interval())
+  join_small_pages(pages, history.interval())
 }
 
 // A hard link may be a backup, which should keep its old contents. And a symbolic link's folder
@@ -110,8 +144,15 @@ fn rewrite(path: Path, pages: [Packed], interval: Interval) {
 }
 
 fn join_small_pages(take pages: List<Packed>, interval: Interval) -> List<Packed> {
+  claim if succeeds {
+    page.rows_of(result, interval) == page.rows_of(old pages, interval)
+  }
+
   var joined = List<Packed>(), waiting = List<Row>()
-  for packed in take pages {
+  for done, packed in take pages {
+    invariant page.rows_of(joined, interval) + waiting
+      == page.rows_of((old pages)[..done], interval)
+
     if 2 * packed.label.rows < max_rows {
       packed.add_rows_to(edit waiting, interval)
     } else {

@@ -98,3 +98,17 @@ proof fn splice_is_merge(
   merge_extends(head, stored, tail, added, merged)
   prove splice.rows(history, contents) == head + merged + tail
 }
+
+proof fn later_rows_need_no_merge(stored: [Row], early: [Row], merged: [Row], later: [Row]) {
+  require merge.is_merge_of(merged, stored + early)
+  require later.size == 0
+    or (record.is_rising(early + later) and every row in stored { row.time < later[0].time })
+  claim merge.is_merge_of(merged + later, stored + (early + later))
+
+  if later.size > 0 {
+    prove every i in 0..early.size { early[i].time < (early + later)[early.size].time }
+    prove every row in merged { row.time < later[0].time }
+    prove every i in 0..later.size { later[i] == (early + later)[early.size + i] }
+    record.rises_throughout(merged + later)
+  }
+}
