@@ -60,3 +60,33 @@ test "a log reads the same however it's shared out" (
     }
   }
 }
+
+test "a log is streamed, line for line, unless it has a row out of order" (
+  share_size: ShareSize,
+  page_rows: PageRows,
+  repeated: u8?,
+) {
+  var rows = wandering_rows(1, 60, 1000)
+  if repeated is some(place) { rows.insert(place % 60, rows[place % 60]) }
+  Fs.files["log"] = csv_of(rows)
+  settings = Settings {
+    missing_marks: [],
+    local: Zone.new_utc(),
+    interval: 60,
+    share_size: share_size + 200,
+    page_rows: page_rows + 3,
+  }
+
+  out = io.open_to_write("out")
+  labels = stream(io.open("log"), settings, (at, bytes) => out.write_at(at, bytes))
+  expect (labels is none) == (repeated is not none)
+
+  var unread = Fs.files["out"][..], streamed = List<Row>()
+  pages = labels else return
+  for label in pages {
+    Packed { label, bytes: unread[..label.size] }.add_rows_to(edit streamed, 60)
+    unread = unread[label.size..]
+  }
+
+  expect streamed == rows and unread.is_empty()
+}
