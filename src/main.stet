@@ -15,6 +15,7 @@ import ./report
 import ./search { Query }
 import ./spells
 import ./store { Store }
+import ./saving
 
 // Stores a greenhouse's temperatures, and finds unbroken warm or cold spells in them.
 data Options {
@@ -79,6 +80,16 @@ fn main() -> u8 {
 }
 
 fn run(options: Options) {
+  // Only these can change a file.
+  claim never uses files except [
+    files.read,
+    io.File.lock,
+    creating.create,
+    saving.apply,
+    saving.create,
+    saving.open_in_turn,
+  ]
+
   local = if options.local { zone.local(system.time_zone()) } else { Zone.new_utc() }
   match options.command {
     :add(file, csv, how) => add(file.path(), csv.path(), how, local)
@@ -110,6 +121,15 @@ fn add(path: Path, csv: Path?, options: Add, local: Zone) {
 }
 
 fn Find.query(self) -> Query {
+  claim if @below is some(threshold) {
+    result.kind is :cold and result.threshold == threshold
+  } else {
+    result.kind is :warm and result.threshold == @above
+  }
+
+  // A whole number of seconds is enough exactly if it's at least the length that was asked for.
+  claim 1_000_000 * (result.min_seconds - 1) < @length.micros() <= 1_000_000 * result.min_seconds
+
   min_seconds = @length.micros().ceil_div(1_000_000)
   if @below is some(threshold) { return Query { kind: :cold, threshold, min_seconds } }
   Query { kind: :warm, threshold: @above else never, min_seconds }

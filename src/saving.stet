@@ -112,19 +112,31 @@ fn has_room_for_batch(history: Store) -> Bool {
   2 * max_rows * history.layout.batch_count <= history.row_count()
 }
 
-fn append(path: Path, file: io.File, before: Header, pages: [Packed]) {
-  // An unfinished add's bytes may end in the only sound header, so that's put in place first.
-  if file.size() > before.end {
-    commit(file, before)
-    file.resize(before.end)
+fn append(path: Path, file: io.File, was: Header, pages: [Packed]) {
+  // Nothing between the header and its end is written over or cut off.
+  claim before io.File.write_at(_, at, bytes) {
+    at >= was.end or (at == 0 and bytes.size == layout.header_size)
   }
 
-  var header = before, batch = List<u8>()
+  claim before io.File.resize(_, size) { size >= was.end }
+
+  // The header only takes in new bytes once they're synced.
+  claim before commit(_, header) {
+    header == was or after io.File.write_at(_, _, _) returned _ { io.File.sync returned _ }
+  }
+
+  // An unfinished add's bytes may end in the only sound header, so that's put in place first.
+  if file.size() > was.end {
+    commit(file, was)
+    file.resize(was.end)
+  }
+
+  var header = was, batch = List<u8>()
   if not pages.is_empty() {
     for packed in pages { batch.extend(packed.bytes) }
     batch.extend(header.add_batch(pages.map(packed => packed.label)))
     batch.extend(header.bytes())  // This is the spare.
-    file.write_at(before.end, batch)
+    file.write_at(was.end, batch)
     file.sync()
   }
 
