@@ -90,3 +90,24 @@ test "a log is streamed, line for line, unless it has a row out of order" (
 
   expect streamed == rows and unread.is_empty()
 }
+
+test "the hour that comes twice is read the same, wherever a share would begin" (
+  share_size: ShareSize,
+) {
+  berlin = zone.parse_posix("CET-1CEST,M3.5.0,M10.5.0/3") else panic("that's a zone")
+  var text = ""
+  for hour in ["01", "02", "02", "03"] {
+    for minute in ["00", "15", "30", "45"] { text.add("2026-10-25 {hour}:{minute},7\n") }
+  }
+
+  Fs.files["log"] = text.bytes
+  settings = Settings {
+    missing_marks: [],
+    local: berlin,
+    interval: none,
+    share_size: share_size % 200 + 1,
+  }
+
+  rows = read("log", settings).split_after(none, 900).0
+  expect rows.size == 16 and record.is_steady(rows, 900)
+}

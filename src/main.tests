@@ -236,6 +236,24 @@ test "damage to a page that a command doesn't need still refuses it" with scenar
   })
 }
 
+test "a file that's cut short, or has a bad header or directory, is refused" with scenarios {
+  with_house(() => {
+    var bytes = read_file_bytes("house") else panic("there's a house")
+    match each(0..3) {
+      0 => bytes.truncate(bytes.size - 1)
+      1 => bytes[8] ^= 1                   // The interval.
+      else => bytes[bytes.size - 14] ^= 1  // The page's count of readings.
+    }
+
+    write_file("house", bytes)
+    for command in ["find house --below 5", "add house later.csv", "info house", "export house"] {
+      expect run_command(command) == refused("can't use the store: it's damaged")
+    }
+
+    expect read_file_bytes("house") == bytes
+  })
+}
+
 test "whatever fails during an add in place, the store is the old one or the new one"
     with scenarios {
   set_time_limit(300s)

@@ -120,6 +120,9 @@ fn append(path: Path, file: io.File, was: Header, pages: [Packed]) {
 
   claim before io.File.resize(_, size) { size >= was.end }
 
+  // A spare header is only cut off once the real one has been committed.
+  claim before io.File.resize(_, size) { last commit(_, header) returned _ and header.end == size }
+
   // The header only takes in new bytes once they're synced.
   claim before commit(_, header) {
     header == was or after io.File.write_at(_, _, _) returned _ { io.File.sync returned _ }
