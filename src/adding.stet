@@ -36,7 +36,6 @@ pub fn add(path: Path, log: Log, asked: Interval?) -> Outcome {
     (rows, later) = log.split_after(none, interval)
     merged = page.pack_all(merge.merged(rows), interval)
     pages = if later.is_empty() { merged[..] } else { later }
-    prove merge.is_merge_of(page.rows_of(pages, interval), log.rows())
     if saving.create(path, pages, interval) {
       return Outcome { had: 0, total: reading_count(pages), interval }
     }
@@ -107,7 +106,6 @@ fn changes_for(history: Store, log: Log) -> (Splice, [Packed]) {
     store.rows_are_within(history, contents, history.layout.entries)
     if later.size > 0 { page.rows_rise(later, history.interval()) }
     later_rows_need_no_merge(stored, rows, splice.rows(history, contents), later_rows)
-    unfold saves_both(history, contents, log, splice, later)
   }
 
   (splice, later)
@@ -168,14 +166,10 @@ fn merge_with(stored: [Row], added: [Row], earliest: Time, is_at_end: Bool) -> (
   // Without the rows that only repeat stored ones, there's usually nothing to sort.
   repeated = overlap.common_prefix(added).size
   merged = merge.merged(overlap + added[repeated..])
-  proof if record.is_rising(stored) {
-    repeats_change_nothing(overlap, added, repeated, merged)
-    merge_extends(stored[..untouched], overlap, [], added, merged)
-  }
+  proof if record.is_rising(stored) { repeats_change_nothing(overlap, added, repeated, merged) }
 
   // Usually a log only repeats some rows and adds later ones, so every stored page can stay.
   if merged.starts_with(overlap) and (is_at_end or merged.size == overlap.size) {
-    prove stored + merged[overlap.size..] == stored[..untouched] + merged
     return (merged[overlap.size..], true)
   }
 

@@ -142,20 +142,12 @@ pub fn Column.rises(self, start: Size, end: Size, limit: Size) -> Bool {
 
   var at = start
   while at < end {
-    invariant start <= at, at == start or at <= end
-    invariant every i in start + 1..at { 1 <= @value(i) - @value(i - 1) <= limit }
-
     if at > start and not (1 <= i128(@get(at)) - @get(at - 1) <= limit) { return false }
     number = at / block_size
     next = min(block_size * (number + 1), end)
     (from, to) = (at % block_size, next - block_size * number)
     prove every i in at + 1..next {
       @value(i) - @value(i - 1) == @blocks[number].rise(@step, i - block_size * number)
-    }
-
-    prove every i in from + 1..to {
-      @blocks[number].rise(@step, i)
-        == @value(block_size * number + i) - @value(block_size * number + i - 1)
     }
 
     if not @blocks[number].rises(@step, from, to, limit) { return false }
@@ -184,7 +176,6 @@ simd fn Block.rises(self, step: Step, from: Place, to: Size, limit: Size) -> Boo
 
   // A clock that keeps close to its step has codes too small to matter.
   spread = i128(@unit) * ((1 << @width) - 1)
-  prove every i in from + 1..to { step - spread <= @rise(step, i) <= step + spread }
   if step - spread >= 1 and step + spread <= limit { return true }
 
   (least, most) = changes_allowed(@unit, step, limit)
@@ -199,8 +190,6 @@ simd fn Block.rises(self, step: Step, from: Place, to: Size, limit: Size) -> Boo
   }
 
   for i in from + 1..to {
-    invariant every done in from + 1..i { least <= @change(done) <= most }
-
     if not (least <= @code(i) - @code(i - 1) <= most) { return false }
   }
 
@@ -232,7 +221,6 @@ inline fn Block.changes_by_lanes(self, from: Place, to: Size, least: Int, most: 
 
     changes = @changes_after(at, mask)
     note_slips(changes, least, most, edit slips)
-    prove every i in at + 1..at + lanes + 1 { changes[i - at - 1] == @change(i) }
     if at + lanes + 1 == to { return (slips[0] | slips[1] | slips[2] | slips[3]) >= 0 }
     at = min(at + lanes, to - lanes - 1)
   }

@@ -202,7 +202,6 @@ fn Tally.add(edit self, share: Share) fails BadLine {
   @line_count += share.line_count
   @suitable_steps += share.suitable_steps
   for done, piece in share.pieces {
-    invariant are_in_order(@labels)
     invariant if @is_packed_in_order {
       old @is_packed_in_order
         and are_packed(share.pieces[..done])
@@ -260,10 +259,7 @@ fn into_pages(take pieces: List<Piece>, interval: ProofOnly<Interval>) -> List<P
   claim page.rows_of(result, interval) == rows_of(old pieces, interval)
 
   var pages = List<Packed>()
-  for done, piece in take pieces {
-    invariant pages == pages_of((old pieces)[..done])
-    invariant page.rows_of(pages, interval) == rows_of((old pieces)[..done], interval)
-
+  for piece in take pieces {
     :packed(packed) = take piece else panic("the tally says that they're all packed")
     pages.push(packed)
   }
@@ -294,7 +290,6 @@ pub fn Log.split_after(self, time: Time?, interval: Interval) -> (List<Row>, [Pa
         packed.add_rows_to(edit rows, own)
       }
 
-      prove pages == pages[..count] + pages[count..]
       proof if page.are_in_order(pages) { page.rows_rise(pages, own) }
       (rows, pages[count..])
     }

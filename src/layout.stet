@@ -105,12 +105,6 @@ pub proof fn parts_are_in_order(parts: [[Entry]]) {
 
   if parts.size > 1 {
     earlier = parts[..parts.size - 1]
-    head = earlier.flat_map(part => part)
-    whole = parts.flat_map(part => part)
-    prove whole == head + parts[parts.size - 1]
-    prove head == parts[..parts.size - 2].flat_map(part => part) + parts[parts.size - 2]
-    prove whole[head.size - 1].label.last < whole[head.size].label.first
-    prove every i in 0..head.size { head[i] == whole[i] }
     parts_are_in_order(earlier)
   }
 }
@@ -176,14 +170,6 @@ pub fn Layout.read(header: Header, file: Source) -> Layout {
   var batches = List<Batch>(), at = header.end
   while at != header_size {
     invariant at == (batches.last()?.start else header.end)
-    invariant every i in 0..batches.size {
-      batches[i].directory_at + batches[i].directory.size
-        == if i == 0 { header.end } else { batches[i - 1].start }
-    }
-
-    invariant every contents: List<u8> {
-      if file.holds(contents) { are_in(batches, contents) }
-    }
 
     count = file.bytes(step_back(at, count_size), count_size).load_le32(0)
     size = label_size * Int(count) + count_size
@@ -202,16 +188,9 @@ fn Layout.of(header: Header, batches: [Batch]) -> Layout fails Unreadable {
   claim if succeeds { result.header == header and result.batches == batches }
 
   var entries = List<Entry>(), checksum = u32(0)
-  proof crc.crc32_of_concatenation(0, [], [])
   for done, batch in batches {
-    invariant entries == batches[..done].flat_map(each => each.entries)
     invariant checksum == crc.crc32_of(0, batches[..done].flat_map(each => each.directory))
 
-    proof crc.crc32_of_concatenation(
-      0,
-      batches[..done].flat_map(each => each.directory),
-      batch.directory,
-    )
     entries.extend(batch.entries)
     checksum = crc.crc32(checksum, batch.directory)
   }

@@ -68,5 +68,5 @@ proof fn last_bit_up_to(word: u64, top: Int) {
 
   spec last = top - (word <<% (63 - top)).leading_zeros()
   claim word <<% (63 - top) == 0 or has_bit(word, last) by { cases top }
-  claim every k in last + 1..top + 1 { not has_bit(word, k) } by { cases top }
+  claim every k in last + 1..top + 1 { not has_bit(word, k) }
 }

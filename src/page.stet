@@ -95,10 +95,6 @@ pub fn pack_all(rows: [Row], interval: Interval, page_rows: RowCount = max_rows)
 
   chunks = rows.chunks(page_rows).list()
   pages = parallel.map(chunks, chunk => pack(chunk, interval))
-  prove pages.size == chunks.size
-  prove every i in 0..chunks.size {
-    rows_in(pages[i].bytes, pages[i].label, interval) == chunks[i]
-  }
 
   proof pages_have_chunks(pages, chunks, interval)
   pages
@@ -131,7 +127,6 @@ pub simd fn pack(rows: [Row], interval: Interval) -> Packed {
 simd fn reads_back(bytes: [u8], label: Label, interval: Interval, rows: [Row]) -> Bool {
   claim if result { rows_in(bytes, label, interval) == rows }
 
-  proof unfold rows_in(bytes, label, interval)
   parse(bytes, label, interval) is some(page) and page.has_rows(rows)
 }
 
@@ -190,7 +185,6 @@ pub fn Page.open(bytes: [u8], label: Label, interval: Interval) -> Page fails Un
   claim if succeeds { result.rows == rows_in(bytes, label, interval) }
 
   if crc.crc32(0, bytes) != label.checksum { fail :damaged }
-  proof unfold rows_in(bytes, label, interval)
   parse(bytes, label, interval) else fail :damaged
 }
 
@@ -249,18 +243,9 @@ fn read_page(bytes: [u8], label: Label, interval: Interval) -> Page {
 fn is_in_range(temperatures: Planes) -> Bool {
   claim if result { are_temperatures(temperatures) }
 
-  prove every index in 0..temperatures.size {
-    temperatures.base <= temperatures.value(index) <= temperatures.ceiling
-  } by {
-    planes.value_is_bounded(temperatures, index)
-  }
-
   if temperatures.base < -max_units { return false }
   if temperatures.ceiling <= max_units { return true }
   too_high = Marks { words: temperatures.above(max_units) }
-  prove every index in 0..temperatures.size {
-    too_high.is_set(index) == (temperatures.value(index) > max_units)
-  }
 
   too_high.first(true, 0, temperatures.size) == temperatures.size
 }

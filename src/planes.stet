@@ -84,9 +84,6 @@ spec fn reach_in(headers: [u8], block: Int) -> Int {
 pub proof fn value_is_bounded(planes: Planes, index: Int) {
   require 0 <= index < planes.size
   claim planes.base <= planes.value(index) <= planes.ceiling
-
-  block = index / block_size
-  prove 0 <= planes.steps(block, index % block_size) < reach_in(planes.headers, block)
 }
 
 pub simd fn write(values: [Value], edit out: List<u8>) {
@@ -179,8 +176,6 @@ pub simd fn Planes.read(edit input: Cursor, size: u16) -> Planes? {
 
   var first_planes = List.filled(block_count, u32(0)), plane_count = 0
   for block in 0..block_count {
-    invariant every done in 0..block { first_planes[done] + width_in(headers, done) <= plane_count }
-
     first_planes[block] = u32(plane_count)
     plane_count += headers.load_le32(4 * block) & 0xff
   }
@@ -280,7 +275,6 @@ inline fn Planes.at_least(self, block: Size, needed: Int) -> u64 {
   proved require block < @first_planes.size
   claim @marks_at_least(result, block, needed)
 
-  proof settled_by_header(self, block, needed)
   if needed <= @floor(block) { return u64.max_value() }
   if needed >= @reach(block) { 0 } else { @compare_block(block, needed) }
 }
@@ -291,15 +285,7 @@ pub simd fn Planes.unpack(self) -> List<Int> {
 
   var values = List.filled(@first_planes.size * block_size, 0)
   for block in 0..@first_planes.size {
-    invariant every index in 0..block_size * block {
-      values[index] == @base + @unit * @steps(index / block_size, index % block_size)
-    }
-
     for half in 0..2 {
-      invariant every index in 0..block_size * block + 32 * half {
-        values[index] == @base + @unit * @steps(index / block_size, index % block_size)
-      }
-
       @unpack_half(block, half, edit values.chunk(2 * block + half, 32))
     }
   }
@@ -339,7 +325,7 @@ proof fn half_of_word(words: [u8], at: Int, half: Int) {
   }
 
   word = words.load_le64(at)
-  prove words.load_le32(at + 4 * half) == u32.wrap(word >> (32 * half)) by { cases half }
+  prove words.load_le32(at + 4 * half) == u32.wrap(word >> (32 * half))
 }
 
 // Returns a word for each block, with a bit set for each value that's above the limit.
@@ -354,7 +340,6 @@ pub simd fn Planes.above(self, limit: Value) -> List<u64> {
 
   var found = List.filled(block_count, u64(0)), first: Size = 0
   while first < block_count {
-    invariant found.size == block_count, first <= block_count
     invariant every block in 0..first { @marks_at_least(found[block], block, needed) }
 
     end = min(first + 64, block_count)
@@ -362,18 +347,7 @@ pub simd fn Planes.above(self, limit: Value) -> List<u64> {
     first = end
   }
 
-  prove every index in 0..@size {
-    has_bit(found[index / block_size], index % block_size) == (@value(index) > limit)
-  } by {
-    steps_needed(@steps(index / block_size, index % block_size), @unit, limit - @base)
-  }
-
   found
-}
-
-proof fn steps_needed(steps: Int, unit: Int, rise: Int) {
-  require 1 <= unit < 1 << 24, -(1 << 24) < rise < 1 << 24
-  claim (unit * steps > rise) == (steps >= rise.floor_div(unit) + 1)
 }
 
 spec fn Planes.marks_at_least(self, word: u64, block: Int, needed: Int) -> Bool {
@@ -391,7 +365,6 @@ inline fn Planes.mark_blocks(self, first: Size, needed: i32, edit words: [u64]) 
   var is_unsettled = [false; 64]
   headers = @headers[4 * first..4 * (first + words.size)]
   for k in 0..words.size {
-    invariant every j in k..64 { not is_unsettled[j] }
     invariant every j in 0..k {
       if is_unsettled[j] {
         floor_in(@headers, first + j) < needed < reach_in(@headers, first + j)
@@ -401,13 +374,9 @@ inline fn Planes.mark_blocks(self, first: Size, needed: i32, edit words: [u64]) 
     }
 
     header = headers.load_le32(4 * k)
-    prove header == @headers.load_le32(4 * (first + k))
     code = needed -% i32(header >> 8)
     words[k] = if code <= 0 { u64.max_value() } else { 0 }
     is_unsettled[k] = (code > 0) & (code >> Int(header & 31) == 0)
-    prove is_unsettled[k]
-      == (floor_in(@headers, first + k) < needed < reach_in(@headers, first + k))
-    proof settled_by_header(self, first + k, needed)
   }
 
   var unsettled = masks.bitmask_x64(k => is_unsettled[k])
@@ -421,15 +390,6 @@ inline fn Planes.mark_blocks(self, first: Size, needed: i32, edit words: [u64]) 
     words[k] = @compare_block(first + k, needed)
     unsettled = masks.clear_first_set_bit(unsettled)
   }
-}
-
-proof fn settled_by_header(planes: Planes, block: Int, needed: Int) {
-  require 0 <= block < planes.first_planes.size
-  claim if needed <= floor_in(planes.headers, block) {
-    planes.marks_at_least(u64.max_value(), block, needed)
-  }
-
-  claim if needed >= reach_in(planes.headers, block) { planes.marks_at_least(0, block, needed) }
 }
 
 // The carries out of adding each code to the negative of the least that's needed.

@@ -60,10 +60,7 @@ pub simd fn find_pieces(page: Page, query: Query) -> List<Piece> fails Unreadabl
   claim if succeeds { are_in_order(result.map(piece => piece.branch)) }
 
   met = meeting_threshold(page.temperatures, query) else {
-    prove every run: Branch { not is_wanted(page, run, query) } by {
-      unfold is_wanted(page, run, query)
-    }
-
+    prove every run: Branch { not is_wanted(page, run, query) }
     return []
   }
 
@@ -78,25 +75,11 @@ pub simd fn find_pieces(page: Page, query: Query) -> List<Piece> fails Unreadabl
 
   // In a season that's all on one side of the threshold, there's no need to go below the roots.
   if trunks.all(branch => is_whole_spell(page, met, branch)) {
-    pieces = trunks.map(branch => Piece {
+    return trunks.map(branch => Piece {
       branch,
       mildest: page.root(query.kind.mildest, branch.stretch),
       peak: page.root(query.kind.peak, branch.stretch),
     })
-
-    prove every run: Branch {
-      if is_wanted(page, run, query) {
-        any piece in pieces { piece.branch == run }
-      }
-    } by {
-      prove every number, trunk in trunks {
-        if trunk.has(run) { pieces[number].branch == run }
-      } by {
-        only_run_in(page, met, trunk, run, min_rows, query)
-      }
-    }
-
-    return pieces
   }
 
   walk(page, met, trunks, min_rows, query)
@@ -116,13 +99,6 @@ inline fn trimmed_stretches(page: Page, met: Marks, min_rows: Size, query: Query
   for number, stretch in page.stretches {
     invariant every branch in trunks {
       is_cut_cleanly(page, met, branch) and branch.stretch < number
-    }
-
-    invariant are_in_order(trunks)
-    invariant every run: Branch {
-      if is_kept(page, met, run, min_rows, query) and run.stretch < number {
-        any branch in trunks { branch.has(run) }
-      }
     }
 
     if stretch.is_blank { continue }
@@ -181,6 +157,8 @@ inline fn walk(
     invariant stack.is_empty()
       or pieces.is_empty()
       or pieces[pieces.size - 1].branch.end <= stack[stack.size - 1].start
+
+    // Each spell has been found, or lies in a branch that's waiting.
     invariant every run: Branch {
       if is_kept(page, met, run, min_rows, query) and (any trunk in trunks { trunk.has(run) }) {
         (any piece in pieces { piece.branch == run }) or any waiting in stack { waiting.has(run) }
@@ -231,14 +209,6 @@ inline fn trim_start(page: Page, met: Marks, start: Size, end: Size, min_rows: S
   var at = met.first(true, start, end)
   if at == 0 or min_rows <= 1 { return at }
   loop {
-    invariant min(start, end) <= at <= end, at > 0
-    invariant at == end or at == start or not met.is_set(at - 1)
-    invariant every run: Branch {
-      if has_enough_rows(page, met, run, min_rows) and start <= run.start and run.end <= end {
-        at <= run.start
-      }
-    }
-
     clear = met.after_last(false, at, min(at + min_rows, end))
     if clear == at { return at }
     at = met.first(true, clear, end)
@@ -258,14 +228,6 @@ inline fn trim_end(page: Page, met: Marks, start: Size, end: Size, min_rows: Siz
   var at = met.after_last(true, start, end)
   if at == page.label.rows or min_rows <= 1 { return at }
   loop {
-    invariant start <= at <= end, at < page.label.rows
-    invariant at == start or at == end or not met.is_set(at)
-    invariant every run: Branch {
-      if has_enough_rows(page, met, run, min_rows) and start <= run.start and run.end <= end {
-        run.end <= at
-      }
-    }
-
     clear = met.first(false, max(at - min_rows, start), at)
     if clear == at { return at }
     at = met.after_last(true, start, clear)
@@ -281,12 +243,6 @@ inline fn is_whole_spell(page: Page, met: Marks, branch: Branch) -> Bool {
 inline fn meeting_threshold(temperatures: Planes, query: Query) -> Marks? {
   claim every index in 0..temperatures.size {
     (result is some(met) and met.is_set(index)) == query.is_met_by(temperatures.value(index))
-  }
-
-  prove every index in 0..temperatures.size {
-    temperatures.base <= temperatures.value(index) <= temperatures.ceiling
-  } by {
-    planes.value_is_bounded(temperatures, index)
   }
 
   threshold = planes.Value(query.threshold.units)

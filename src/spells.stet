@@ -59,8 +59,6 @@ pub fn find(store: Store, query: Query) -> Found {
 
   shares = store.shares()
   found = cores.map(shares, share => search_share(store, share, query))
-  prove found.size == shares.size
-  prove every i in 0..shares.size { found[i].is_for(shares[i], terms) }
   proof shares_add_up(found, shares, terms)
   spec pages = found.flat_map(share => share.pages)
   Found { lists: gather(found, store.interval(), query), pages: proof_only(pages) }
@@ -85,8 +83,8 @@ fn search_share(store: Store, share: [Entry], query: Query) -> Findings {
   claim if succeeds { result.is_for(share, terms) }
 
   var findings = Findings {}, buffer = store.page_buffer()
-  proof unfold are_found([], [], terms)
   for done, entry in share {
+    // The findings so far are right for the pages so far.
     invariant findings.is_for(share[..done], terms)
 
     store.load(entry, edit buffer)
@@ -107,19 +105,18 @@ fn gather(take shares: List<Findings>, interval: Interval, query: Query) -> List
   claim terms.are_spells(result.flat_map(list => list), (old shares).flat_map(share => share.rows))
 
   var lists = List<List<Spell>>(), earlier = Findings {}
+
+  // `done` is the spells that have gone into the lists, with the short ones still among them.
   spec var done: [Spell] = [], rows: [Row] = []
-  proof unfold are_found([], [], terms)
   for number, share in take shares {
     invariant rows == (old shares)[..number].flat_map(each => each.rows)
     invariant earlier.last == rows.last()?.time
     invariant number == 0 or earlier.last == (old shares)[number - 1].last
-    invariant number > 0 or (done.is_empty() and earlier.spells.is_empty())
     invariant are_found(done + earlier.spells, rows, terms)
     invariant every spell in done { earlier.last is some(last) and spell.to < last }
     invariant lists.flat_map(list => list) == done.filter(spell => is_long_enough(spell, query))
 
     var later = share
-    spec expected = join(done + earlier.spells, rows, later.spells, later.rows, interval)
     proof join_is_right(done + earlier.spells, rows, later.spells, later.rows, terms)
     proof spells_are_inside(done + earlier.spells, rows, terms)
     if joined(earlier, later, interval) is some(spell) {
@@ -127,7 +124,6 @@ fn gather(take shares: List<Findings>, interval: Interval, query: Query) -> List
       later.spells[0] = spell
     }
 
-    prove done + earlier.spells + later.spells == expected
     spec done += earlier.spells
     spec rows += later.rows
     lists.push(long_ones(replace(edit earlier, later).spells, query))
@@ -167,12 +163,6 @@ inline fn spell_of(opened: Page, piece: Piece) -> Spell fails Unreadable {
   Branch { stretch, start, end } = piece.branch
   (lowest, highest) =
     opened.temperatures.bounds(start, end, piece.mildest, piece.peak) else fail :damaged
-  prove every index in start..end {
-    opened.rows[index].temperature?.units == opened.temperatures.value(index)
-  }
-
-  prove opened.rows[piece.mildest].temperature is not none
-  prove opened.rows[piece.peak].temperature is not none
   Spell {
     from: Time(opened.time(stretch, start)),
     to: Time(opened.time(stretch, end - 1)),
@@ -189,12 +179,10 @@ fn Findings.add(edit self, later: Findings, interval: Interval, query: ProofOnly
 
   across = joined(self, later, interval)
   proof join_is_right(@spells, @rows, later.spells, later.rows, terms)
-  spec expected = join(@spells, @rows, later.spells, later.rows, interval)
   if across is some(spell) { @spells[@spells.size - 1] = spell }
   @spells.extend(later.spells[Int(across is not none)..])
   (@first, @last) = (@first else later.first, later.last)
   @rows = proof_only(@rows + later.rows)
-  prove @spells == expected
 }
 
 // Returns the spell that's made of one run's last and the next run's first, if nothing parts them.

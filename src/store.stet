@@ -136,9 +136,6 @@ pub proof fn rows_split(history: Store, contents: [u8], entries: [Entry], at: In
   require 0 <= at <= entries.size
   claim history.rows_in(contents, entries)
     == history.rows_in(contents, entries[..at]) + history.rows_in(contents, entries[at..])
-
-  prove pages_in(contents, entries)
-    == pages_in(contents, entries[..at]) + pages_in(contents, entries[at..])
 }
 
 // Returns none if the store isn't being read straight from its file.
@@ -232,11 +229,7 @@ pub fn Store.packed(self, entries: [Entry]) -> List<Packed> {
   }
 
   var pages = List<Packed>()
-  for done, entry in entries {
-    invariant every contents: List<u8> {
-      if @holds(contents) { pages == pages_in(contents, entries[..done]) }
-    }
-
+  for entry in entries {
     pages.push(Packed { label: entry.label, bytes: @source.bytes(entry.at, entry.label.size) })
   }
 

@@ -83,8 +83,6 @@ pub fn Times.suit(self, stretches: [Stretch]) -> Bool {
   }
 
   for number, stretch in stretches {
-    invariant every done in 0..number { @suit_stretch(stretches, done) }
-
     limit: Size = if stretch.is_blank {
       record.last_time - record.first_time
     } else {

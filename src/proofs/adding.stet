@@ -7,9 +7,6 @@ proof fn repeats_change_nothing(stored: [Row], added: [Row], repeated: Int, merg
   require every i in 0..repeated { stored[i] == added[i] }
   require merge.is_merge_of(merged, stored + added[repeated..])
   claim merge.is_merge_of(merged, stored + added)
-
-  prove every row in stored + added { (stored + added[repeated..]).has(row) }
-  prove every row in stored + added[repeated..] { (stored + added).has(row) }
 }
 
 spec fn is_between(head: [Row], time: Int, tail: [Row]) -> Bool {
@@ -25,28 +22,6 @@ proof fn merge_extends(head: [Row], middle: [Row], tail: [Row], added: [Row], me
   require merge.is_merge_of(merged, middle + added)
 
   claim merge.is_merge_of(kept, stored + added)
-
-  prove every i in 0..middle.size { is_between(head, middle[i].time, tail) } by {
-    prove middle[i] == stored[head.size + i]
-  }
-
-  prove every row in merged { is_between(head, row.time, tail) }
-  still_rises(head, middle, tail, merged)
-  prove merge.keeps_all(stored + added, kept)
-  prove every row in kept { (stored + added).has(row) }
-}
-
-proof fn still_rises(head: [Row], middle: [Row], tail: [Row], merged: [Row]) {
-  spec stored = head + middle + tail
-
-  require record.is_rising(stored), record.is_rising(merged)
-  require every row in merged { is_between(head, row.time, tail) }
-
-  claim record.is_rising(head + merged + tail)
-
-  prove every i in 0..head.size { head[i] == stored[i] }
-  prove every i in 0..tail.size { tail[i] == stored[head.size + middle.size + i] }
-  record.rises_throughout(head + merged + tail)
 }
 
 proof fn splice_is_merge(
@@ -88,12 +63,10 @@ proof fn splice_is_merge(
 
   head = history.rows_in(contents, entries[..start])
   tail = history.rows_in(contents, entries[end..])
-  store.rows_split(history, contents, entries, end)
   store.rows_split(history, contents, entries[..end], start)
   prove history.rows_in(contents, entries) == head + stored + tail
   store.rows_are_within(history, contents, entries)
   store.rows_are_within(history, contents, entries[..start])
-  store.rows_are_within(history, contents, entries[start..end])
   store.rows_are_within(history, contents, entries[end..])
   merge_extends(head, stored, tail, added, merged)
   prove splice.rows(history, contents) == head + merged + tail
@@ -104,11 +77,4 @@ proof fn later_rows_need_no_merge(stored: [Row], early: [Row], merged: [Row], la
   require later.size == 0
     or (record.is_rising(early + later) and every row in stored { row.time < later[0].time })
   claim merge.is_merge_of(merged + later, stored + (early + later))
-
-  if later.size > 0 {
-    prove every i in 0..early.size { early[i].time < (early + later)[early.size].time }
-    prove every row in merged { row.time < later[0].time }
-    prove every i in 0..later.size { later[i] == (early + later)[early.size + i] }
-    record.rises_throughout(merged + later)
-  }
 }

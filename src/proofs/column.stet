@@ -21,7 +21,7 @@ proof fn later_code(codes: [u8], position: Size, skipped: Int, width: Width) {
 
 proof fn shifts_add(word: u64, first: Int, second: Int) {
   require 0 <= first < 8, 0 <= second <= 56
-  claim (word >> first) >> second == word >> (first + second) by { cases first }
+  claim (word >> first) >> second == word >> (first + second)
 }
 
 proof fn narrower_mask(word: u64, wide: Int, width: Width) {

@@ -48,30 +48,12 @@ spec fn span_in(rows: [Row], spell: Spell) -> Span {
 proof fn spell_has_span(spell: Spell, rows: [Row], terms: Terms) {
   require record.is_rising(rows), terms.is_spell(spell, rows)
   claim terms.is_run(rows, span_in(rows, spell)), rules.describes(spell, rows, span_in(rows, spell))
-
-  prove every span: Span {
-    if rules.has_times(spell, rows, span) { span == span_in(rows, spell) }
-  } by {
-    unfold span_in(rows, spell)
-  }
-
-  unfold terms.is_spell(spell, rows)
-}
-
-proof fn span_has_spell(spell: Spell, rows: [Row], span: Span, terms: Terms) {
-  require terms.is_run(rows, span), rules.describes(spell, rows, span)
-  claim terms.is_spell(spell, rows)
-
-  unfold terms.is_spell(spell, rows)
 }
 
 proof fn spells_are_inside(spells: [Spell], rows: [Row], terms: Terms) {
   require are_found(spells, rows, terms)
   claim every spell in spells {
     rows.size > 0 and rows[0].time <= spell.from <= spell.to <= rows[rows.size - 1].time
-  } by {
-    unfold are_found(spells, rows, terms)
-    spell_has_span(spell, rows, terms)
   }
 }
 
@@ -130,9 +112,6 @@ proof fn early_run(early: [Row], late: [Row], span: Span, terms: Terms) {
   claim terms.is_run(early + late, span)
     == (terms.is_run(early, span)
       and (span.end < early.size or not terms.goes_on(early + late, early.size)))
-
-  prove every i in 0..early.size { terms.meets(early + late, i) == terms.meets(early, i) }
-  prove every i in 0..early.size { terms.goes_on(early + late, i) == terms.goes_on(early, i) }
 }
 
 proof fn late_run(early: [Row], late: [Row], span: Span, terms: Terms) {
@@ -140,24 +119,6 @@ proof fn late_run(early: [Row], late: [Row], span: Span, terms: Terms) {
   claim terms.is_run(early + late, moved(span, early.size))
     == (terms.is_run(late, span)
       and (span.start > 0 or not terms.goes_on(early + late, early.size)))
-
-  same_late_rows(early, late, terms)
-}
-
-proof fn same_late_rows(early: [Row], late: [Row], terms: Terms) {
-  spec rows = early + late
-  claim every i in 0..late.size { terms.meets(rows, early.size + i) == terms.meets(late, i) }
-  claim every i in early.size..rows.size {
-    terms.meets(rows, i) == terms.meets(late, i - early.size)
-  }
-
-  claim every i in 1..late.size + 1 {
-    terms.goes_on(rows, early.size + i) == terms.goes_on(late, i)
-  }
-
-  claim every i in early.size + 1..rows.size + 1 {
-    terms.goes_on(rows, i) == terms.goes_on(late, i - early.size)
-  }
 }
 
 // A run across the join is one that ends the early rows, and one that starts the late ones.
@@ -167,11 +128,6 @@ proof fn crossing_run(early: [Row], late: [Row], span: Span, terms: Terms) {
     == (terms.is_run(early, Span { start: span.start, end: early.size })
       and terms.goes_on(early + late, early.size)
       and terms.is_run(late, Span { start: 0, end: span.end - early.size }))
-
-  prove every i in 0..early.size { terms.meets(early + late, i) == terms.meets(early, i) }
-  prove every i in 0..early.size { terms.goes_on(early + late, i) == terms.goes_on(early, i) }
-
-  same_late_rows(early, late, terms)
 }
 
 proof fn early_spell(spell: Spell, early: [Row], late: [Row], terms: Terms) {
@@ -180,10 +136,7 @@ proof fn early_spell(spell: Spell, early: [Row], late: [Row], terms: Terms) {
   claim terms.is_spell(spell, early + late)
 
   span = span_in(early, spell)
-  spell_has_span(spell, early, terms)
   early_run(early, late, span, terms)
-  prove rules.describes(spell, early + late, span)
-  span_has_spell(spell, early + late, span, terms)
 }
 
 proof fn late_spell(spell: Spell, early: [Row], late: [Row], terms: Terms) {
@@ -192,17 +145,12 @@ proof fn late_spell(spell: Spell, early: [Row], late: [Row], terms: Terms) {
   claim terms.is_spell(spell, early + late)
 
   span = span_in(late, spell)
-  spell_has_span(spell, late, terms)
   late_run(early, late, span, terms)
-  late_description(spell, early, late, span)
-  span_has_spell(spell, early + late, moved(span, early.size), terms)
 }
 
 proof fn late_description(spell: Spell, early: [Row], late: [Row], span: Span) {
   require rules.describes(spell, late, span)
   claim rules.describes(spell, early + late, moved(span, early.size))
-
-  prove every i in span.start..span.end { (early + late)[early.size + i] == late[i] }
 }
 
 proof fn crossing_spell(before: Spell, early: [Row], after: Spell, late: [Row], terms: Terms) {
@@ -216,19 +164,10 @@ proof fn crossing_spell(before: Spell, early: [Row], after: Spell, late: [Row], 
   spell_has_span(after, late, terms)
   left = span_in(early, before)
   right = span_in(late, after)
-  prove left.end == early.size, right.start == 0
   span = Span { start: left.start, end: early.size + right.end }
   crossing_run(early, late, span, terms)
   prove rules.describes(before, early + late, left)
   late_description(after, early, late, right)
-  both_described(before, left, after, moved(right, early.size), early + late)
-  span_has_spell(both(before, after), early + late, span, terms)
-}
-
-proof fn both_described(before: Spell, left: Span, after: Spell, right: Span, rows: [Row]) {
-  require rules.describes(before, rows, left), rules.describes(after, rows, right)
-  require left.end == right.start
-  claim rules.describes(both(before, after), rows, Span { start: left.start, end: right.end })
 }
 
 spec fn can_join(before: [Spell], early: [Row], after: [Spell], late: [Row], terms: Terms) -> Bool {
@@ -258,10 +197,6 @@ proof fn join_has_spells(before: [Spell], early: [Row], after: [Spell], late: [R
   claim every spell in spells { terms.is_spell(spell, early + late) }
 
   meet_when_unbroken(before, early, after, late, terms)
-  spells_are_inside(before, early, terms)
-  spells_are_inside(after, late, terms)
-  unfold are_found(before, early, terms)
-  unfold are_found(after, late, terms)
   count = Int(do_meet(before, early, after, late, terms.interval))
   prove every i in 0..before.size - count { terms.is_spell(before[i], early + late) } by {
     early_spell(before[i], early, late, terms)
@@ -286,39 +221,6 @@ proof fn join_is_in_order(
   require can_join(before, early, after, late, terms)
   claim rules.are_in_order(join(before, early, after, late, terms.interval))
   claim record.is_rising(early + late)
-
-  spells_are_inside(before, early, terms)
-  spells_are_inside(after, late, terms)
-  unfold are_found(before, early, terms)
-  unfold are_found(after, late, terms)
-  order_spreads(join(before, early, after, late, terms.interval))
-  record.rises_throughout(early + late)
-}
-
-// The number of the spell that has these rows, if they're a run that has to be kept.
-spec fn number_of(spells: [Spell], rows: [Row], span: Span) -> Int {
-  opaque
-
-  claim if rules.is_listed(spells, rows, span) {
-    0 <= result < spells.size and rules.has_times(spells[result], rows, span)
-  }
-
-  spells.find_where(spell => rules.has_times(spell, rows, span)) else 0
-}
-
-proof fn run_is_found(spells: [Spell], rows: [Row], span: Span, terms: Terms) {
-  require are_found(spells, rows, terms), terms.is_run(rows, span)
-  require terms.lasts(rows, span) or span.start == 0 or span.end == rows.size
-
-  spec number = number_of(spells, rows, span)
-  claim 0 <= number < spells.size and rules.has_times(spells[number], rows, span)
-  claim span.start > 0 or number == 0, span.end < rows.size or number == spells.size - 1
-  claim span.start == 0 or spells[number].from > rows[0].time
-  claim span.end == rows.size or spells[number].to < rows[rows.size - 1].time
-
-  unfold are_found(spells, rows, terms)
-  prove rules.is_listed(spells, rows, span)
-  spells_are_inside(spells, rows, terms)
 }
 
 proof fn join_has_run(
@@ -337,22 +239,14 @@ proof fn join_has_run(
 
   claim rules.is_listed(spells, rows, span)
 
-  meet_when_unbroken(before, early, after, late, terms)
-  count = Int(do_meet(before, early, after, late, terms.interval))
+  // The run is on one side of the join, or on the other, or crosses it.
   if span.end <= early.size {
     early_run(early, late, span, terms)
-    run_is_found(before, early, span, terms)
-    prove rules.has_times(spells[number_of(before, early, span)], rows, span)
   } else if span.start >= early.size {
     own = moved(span, -early.size)
     late_run(early, late, own, terms)
-    run_is_found(after, late, own, terms)
-    prove rules.has_times(spells[before.size - count + number_of(after, late, own)], rows, span)
   } else {
     crossing_run(early, late, span, terms)
-    run_is_found(before, early, Span { start: span.start, end: early.size }, terms)
-    run_is_found(after, late, Span { start: 0, end: span.end - early.size }, terms)
-    prove rules.has_times(spells[before.size - 1], rows, span)
   }
 }
 
@@ -374,16 +268,11 @@ proof fn join_is_right(before: [Spell], early: [Row], after: [Spell], late: [Row
   } by {
     join_has_run(before, early, after, late, span, terms)
   }
-
-  unfold are_found(spells, rows, terms)
 }
 
 proof fn long_ones_are_spells(spells: [Spell], rows: [Row], terms: Terms) {
   require are_found(spells, rows, terms)
   claim terms.are_spells(spells.filter(spell => is_long_enough(spell, terms.query)), rows)
-
-  unfold terms.are_spells(spells.filter(spell => is_long_enough(spell, terms.query)), rows)
-  unfold are_found(spells, rows, terms)
 }
 
 proof fn shares_add_up(found: [Findings], shares: [[Entry]], terms: Terms) {
@@ -398,7 +287,5 @@ proof fn shares_add_up(found: [Findings], shares: [[Entry]], terms: Terms) {
   if shares.size > 0 {
     last = shares.size - 1
     shares_add_up(found[..last], shares[..last], terms)
-    prove shares.flat_map(share => share) == shares[..last].flat_map(share => share) + shares[last]
-    prove pages == found[..last].flat_map(share => share.pages) + found[last].pages
   }
 }

@@ -56,17 +56,6 @@ proof fn row_is_in(stretches: [Stretch], size: Int, number: Int, index: Int) {
 proof fn next_is_later(stretches: [Stretch], times: Times, size: Int, index: Int) {
   require record.covers(stretches, size), all_suit(stretches, times), 1 <= index < size
   claim seconds_at(stretches, times, index - 1) < seconds_at(stretches, times, index)
-
-  number = record.stretch_at(stretches, index)
-  prove times.suit_stretch(stretches, number)
-  row_is_in(
-    stretches,
-    size,
-    if index == stretches[number].start { number - 1 } else { number },
-    index - 1,
-  )
-  unfold seconds_at(stretches, times, index)
-  unfold seconds_at(stretches, times, index - 1)
 }
 
 proof fn is_no_earlier(stretches: [Stretch], times: Times, size: Int, from: Int, to: Int) {
@@ -107,14 +96,9 @@ proof fn row_is_exact(
   claim row.temperature is none or row.temperature?.units == temperatures.value(index)
 
   row_is_in(stretches, label.rows, number, index)
-  row_is_in(stretches, label.rows, 0, 0)
   row_is_in(stretches, label.rows, stretches.size - 1, label.rows - 1)
   is_no_earlier(stretches, times, label.rows, 0, index)
   is_no_earlier(stretches, times, label.rows, index, label.rows - 1)
-  unfold seconds_at(stretches, times, 0)
-  unfold seconds_at(stretches, times, index)
-  unfold seconds_at(stretches, times, label.rows - 1)
-  unfold row_at(stretches, times, temperatures, index)
 }
 
 proof fn stretch_is_sound(
@@ -143,7 +127,6 @@ proof fn stretch_is_sound(
   prove times.suit_stretch(stretches, number)
   if number + 1 < stretches.size {
     row_is_exact(label, stretches, times, temperatures, number + 1, stretch.end)
-    prove times.suit_stretch(stretches, number + 1)
   }
 }
 
@@ -168,8 +151,6 @@ proof fn rows_are_sound(label: Label, stretches: [Stretch], times: Times, temper
     next_is_later(stretches, times, label.rows, index)
   }
 
-  record.rises_throughout(rows)
-  row_is_exact(label, stretches, times, temperatures, 0, 0)
   row_is_exact(label, stretches, times, temperatures, stretches.size - 1, label.rows - 1)
 }
 
@@ -200,11 +181,5 @@ pub proof fn rows_rise(pages: [Packed], interval: Interval) {
 
   claim pages.size == 0 or pages[0].label.first <= pages[pages.size - 1].label.last
 
-  if pages.size > 0 {
-    last = pages[pages.size - 1]
-    rows_rise(pages[..pages.size - 1], interval)
-    prove rows
-      == rows_of(pages[..pages.size - 1], interval) + rows_in(last.bytes, last.label, interval)
-    record.rises_throughout(rows)
-  }
+  if pages.size > 0 { rows_rise(pages[..pages.size - 1], interval) }
 }

@@ -25,7 +25,6 @@ proof fn stretch_is_unbroken(opened: Page, query: Query, number: Int) {
 
   claim not terms.goes_on(opened.rows, stretch.start), not terms.goes_on(opened.rows, stretch.end)
 
-  prove record.is_whole(stretch, opened.rows, terms.interval)
   if number > 0 {
     prove record.is_whole(opened.stretches[number - 1], opened.rows, terms.interval)
   }
@@ -43,7 +42,6 @@ proof fn piece_is_spell(opened: Page, query: Query, branch: Branch, spell: Spell
 
   stretch_is_unbroken(opened, query, branch.stretch)
   prove terms_of(opened, query).is_run(opened.rows, span_of(branch))
-  unfold terms_of(opened, query).is_spell(spell, opened.rows)
 }
 
 spec fn branch_of(opened: Page, span: Span) -> Branch {
@@ -65,13 +63,7 @@ proof fn run_is_wanted(opened: Page, query: Query, span: Span) {
   claim search.is_wanted(opened, branch_of(opened, span), query)
 
   branch = branch_of(opened, span)
-  stretch = opened.stretches[branch.stretch]
-  prove terms.meets(opened.rows, span.start), record.is_whole(stretch, opened.rows, terms.interval)
   stretch_is_unbroken(opened, query, branch.stretch)
-  prove span.end <= stretch.end
-  prove terms.meets(opened.rows, span.end - 1)
-  prove is_full_piece(opened, branch, query)
-  unfold search.is_wanted(opened, branch, query)
 }
 
 proof fn pieces_are_spells(opened: Page, query: Query, pieces: [Piece], spells: [Spell]) {
@@ -103,22 +95,7 @@ proof fn pieces_are_spells(opened: Page, query: Query, pieces: [Piece], spells: 
     }
   } by {
     run_is_wanted(opened, query, span)
-    if pieces.find_where(piece => piece.branch == branch_of(opened, span)) is some(i) {
-      prove rules.has_times(spells[i], rows, span)
-    }
   }
 
-  prove every i in 0..spells.size { spells[i].from <= spells[i].to }
-  prove every i in 1..spells.size { spells[i - 1].to < spells[i].from } by {
-    prove pieces[i - 1].branch.end <= pieces[i].branch.start
-  }
-
-  order_spreads(spells)
-  unfold are_found(spells, rows, terms)
-}
-
-proof fn order_spreads(spells: [Spell]) {
-  require every spell in spells { spell.from <= spell.to }
-  require every i in 1..spells.size { spells[i - 1].to < spells[i].from }
-  claim rules.are_in_order(spells)
+  prove every i in 1..spells.size { spells[i - 1].to < spells[i].from }
 }

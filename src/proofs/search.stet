@@ -39,10 +39,8 @@ proof fn wanted_is_kept(page: Page, met: Marks, run: Branch, min_rows: Size, que
   require is_wanted(page, run, query)
   claim is_kept(page, met, run, min_rows, query)
 
-  unfold is_wanted(page, run, query)
   longest = page.times.longest_step()
   lasts_at_most(page.rows, run.start, run.end - 1, longest)
-  enough_steps(query.min_seconds, longest, run.end - 1 - run.start)
 }
 
 proof fn lasts_at_most(rows: [record.Row], first: Int, last: Int, longest: Int) {
@@ -52,11 +50,6 @@ proof fn lasts_at_most(rows: [record.Row], first: Int, last: Int, longest: Int) 
   claim rows[last].time - rows[first].time <= longest * (last - first)
 
   if first < last { lasts_at_most(rows, first, last - 1, longest) }
-}
-
-proof fn enough_steps(seconds: Size, longest: Size, steps: Int) {
-  require longest >= 1
-  claim if seconds <= longest * steps { seconds.ceil_div(longest) <= steps }
 }
 
 proof fn only_run_in(
