@@ -135,19 +135,29 @@ inline fn Page.has_rows(self, rows: [Row]) -> Bool {
 
   if rows.size != @label.rows { return false }
   units = @temperatures.unpack()
-  for number, stretch in @stretches {
+  for number in 0..@stretches.size {
     invariant every index in 0..if number == 0 { 0 } else { @stretches[number - 1].end } {
       @rows[index] == rows[index]
     }
 
-    for index in stretch.start..stretch.end {
-      invariant every done in 0..index { @rows[done] == rows[done] }
-
-      if @row(number, index, units) != rows[index] { return false }
-    }
+    if not @has_stretch(number, rows, units) { return false }
   }
 
   true
+}
+
+// This compares the numbers as they are, which is quicker than making rows of them.
+inline fn Page.has_stretch(self, number: Size, rows: [Row], units: [Int]) -> Bool {
+  proved require number < @stretches.size, rows.size == @rows.size, units.size == @rows.size
+  proved require every index in 0..units.size { units[index] == @temperatures.value(index) }
+  claim if result {
+    every index in @stretches[number].start..@stretches[number].end { @rows[index] == rows[index] }
+  }
+
+  Stretch { start, end, is_blank } = @stretches[number]
+  if not @times.are_of(rows, number, start, end) { return false }
+  if is_blank { return rows[start..end].all(row => row.temperature is none) }
+  every index in start..end { rows[index].temperature?.units == units[index] }
 }
 
 inline fn write_parts(rows: [Row], stretches: [Stretch], interval: Interval, edit out: List<u8>) {

@@ -69,6 +69,21 @@ pub inline fn Times.get(self, stretch: Size, index: Size) -> Int {
   }
 }
 
+// Whether the rows from start up to end have the times of the stretch with this number.
+pub inline fn Times.are_of(self, rows: [Row], stretch: Size, start: Size, end: Size) -> Bool {
+  require end <= rows.size <= 1 << 16
+
+  claim result == every index in start..end { rows[index].time == @seconds(stretch, index) }
+
+  match @source {
+    :steady(origins) => {
+      origin = origins[stretch]
+      every index in start..end { rows[index].time - @interval * index == origin }
+    }
+    :uneven(times) => every index in start..end { rows[index].time == times.get(index) }
+  }
+}
+
 // No two neighbors in a stretch of readings are further apart, if the times suit the stretches.
 pub fn Times.longest_step(self) -> Size {
   claim 1 <= result, 2 * result < 3 * @interval
