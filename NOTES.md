@@ -12,6 +12,8 @@
 - **Which hour is meant when the clocks go back?** With `--local`, a time that comes twice is the
   first, unless the row above has reached that. A file that's newest first, or that starts or has a
   gap in that hour, needs offsets to be sure.
+- **What is damage?** Bytes that fail a checksum, or parts of a store that contradict each other.
+  Readings that were altered, with all that depends on them put right, can't be told from real ones.
 
 ## Rules that must always hold
 1. Every reading in a spell that I'm shown meets my threshold.
@@ -33,6 +35,8 @@
 - With `--local`, a time that the clocks skipped is refused.
 - `add` warns, and still saves, if the new rows' usual spacing doesn't suit the store's interval.
 - A search that finds nothing prints `no spells` and exits with 0.
+- Trees that don't match a page's readings only refuse a search that they'd mislead. `export`
+  doesn't use them, so it can still move the rows to a new store.
 - Bytes after the end that a store's header gives are taken for an `add` that was cut off. They're
   ignored, and the next `add` removes them.
 - `add` never changes a copy of the store that was made by a hard link.

@@ -44,9 +44,10 @@ search splits it there, trims each side to where a spell could be, and skips a s
 short. Pages are searched on every core, and spells that run from one into the next are joined.
 src/layout.stet and src/page.stet describe the file, and src/search.stet the search.
 
-Every command checks the whole store against its checksums. An `add` of later rows usually writes
-only those, and any other rewrites the store. A store from version 1, which had no pages, is
-converted each time it's read (60 ms for ten years) until an `add` saves it in the new form.
+Every command checks the whole store against its checksums, and each page's gaps against its times.
+An `add` of later rows usually writes only those, and any other rewrites the store. A store from
+version 1, which had no pages, is converted each time it's read (60 ms for ten years) until an `add`
+saves it in the new form.
 
 Ten years of readings, one a minute to a hundredth of a degree, take about 8 MB where their CSV takes
 140 MB. On four cores, with the times from bench/load.py:
@@ -58,29 +59,62 @@ Ten years of readings, one a minute to a hundredth of a degree, take about 8 MB 
 | A search | 3 to 4 ms on average | 3 to 4 MB |
 | An export to a file | 70 ms | 14 MB |
 
-A log that's out of order is sorted in memory, which at that size takes 0.7 s and 270 MB.
+A log that's out of order is sorted in memory, which at that size takes 0.7 s and 270 MB. If the
+logger's clock drifts, every row's time has to be checked, and a search takes about 5 ms. If it runs
+late and often loses readings, that's about 9 ms.
 
 ## What's proved
-- A spell that the search returns lasts as long as you asked.
-- The part of a spell that's found in a page lies within one of that page's unbroken stretches of
-  readings, whatever the trees say. Joining those parts between pages is only tested.
-- A page's rows are split into those stretches at every gap, and its readings nowhere else.
-- When rows are merged, each reading is kept unchanged, none is made up, and they end up in order.
-  Choosing which rows need merging, and keeping the rest, is only tested.
-- No input can crash the reading of the headers of a packed column or of packed temperatures.
+The rules' numbers are those in NOTES.md, and src/rules.stet says what a spell is in plain rows.
 
-**Checked on every call:** that each reading in a spell meets the threshold, and that the store's
-checksums are right. If either fails, the store is refused as damaged. A page's trees are checked to
-be balanced before they're walked.
+**Searching (rules 1 to 4).** Unless it refuses the store, `spells.find` returns exactly the spells
+in the rows of all the store's pages, whatever the trees say and however the rows are divided among
+pages and cores:
+- Every reading in a spell meets the threshold, and there's no gap or blank row inside it.
+- It can't be made longer at either end.
+- Its times, and its lowest and highest readings, are right.
+- Every spell that lasts as long as you asked is listed, once and in order, and no shorter one.
+
+The proof goes down to the packed bits of the temperatures and times. It stops before the spells are
+printed, and it doesn't say that a sound store is never refused.
+
+**Adding (rule 5).**
+- The pages that an `add` saves hold all of the store's rows and all of the log's, in order. No
+  reading is lost or changed, and none is made up. That covers the stored pages that it doesn't
+  unpack, a log's pages that skip the merge, and small pages that are joined. It starts from the
+  rows that were read from the log, and supposes that nothing else writes the file meanwhile.
+- A new store that's written while its log is being read takes another path, where less is proved:
+  that its pages are in order and don't overlap. That they have every line is only tested.
+- A merge is only refused for two readings that do disagree.
+- An `add` in place never writes over or cuts off a stored page or directory, and the header only
+  takes in new bytes once they've been synced.
+
+**Damage (rule 6).**
+- A store only opens if its header and its directories have the right checksums, or for version 1,
+  the whole file has. The pages and directories fill it from the header to its end.
+- A search only succeeds if every page has the checksum that its directory gives.
+- Whatever its bytes are, a page that opens has its rows in order, split at every gap and nowhere
+  else. No input can crash the reading of the headers of a packed column or of packed
+  temperatures.
+
+A checksum can't catch every change. Someone who alters a reading and puts the checksums right has
+made another sound store, whose spells you'd be shown.
+
+**Size (rule 7).** A page's trees of each kind take two bits a row, rounded up to eight bytes.
+
+**Checked on every call:**
+- Each page is read back as it's packed, and has to give exactly the rows that went into it. If it
+  didn't, the `add` would stop with the store unchanged. The code that packs it isn't proved, and
+  the proofs about adding rest on this check.
+- The trees that a search walks are balanced, and the readings that they give as a spell's lowest
+  and highest really are. If not, the store is refused as damaged.
 
 **Only tested:**
-- That each spell is as long as it can be, and that comparing 64 packed readings with a threshold
-  agrees with unpacking each. Two `tested` claims in src/search.stet cover these within a page.
-- That no spell is left out or repeated, that they come in order, and that their lowest and highest
-  readings are right. The search is compared with a plain scan on every six-minute record of three
-  temperatures, on generated records, and on ten years of readings.
-- That a store, or one of version 1, reads back the rows and stretches that went into it, at two
-  bits a row for each tree.
-- That a merge is refused only when two readings disagree.
+- That the parentheses are the readings' Cartesian trees, and that they're searched correctly. A
+  slip there could refuse a sound store or crash a search, but couldn't give a wrong spell.
+- That a sound store is accepted. The search is compared with a plain scan on every six-minute
+  record of three temperatures, on generated records, and on ten years of readings.
+- That the header and directories are written as they're read, with each page in its place, and that
+  a store of version 1 is converted to the same rows.
+- That `add`, `info` and `export` look at every page, and so refuse any damage.
 - That a power cut, a failing disk or a second `add` at the same time loses nothing.
-- Reading CSV, time zones, options and all that's printed.
+- Reading CSV and sharing its lines among cores, time zones, options and all that's printed.
