@@ -94,6 +94,15 @@ test "readings that turn up later close their gaps" with scenarios {
   })
 }
 
+test "a logger's code for no reading isn't a cold spell, with any number of places" with scenarios {
+  log = "2026-01-31 11:00,-127.00\n2026-01-31 12:00,-127.00\n"
+  with_house(() => {
+    expect run_command("add house - --missing -127", input: log)
+      == printed("added 0 readings, 9 in all")
+    expect run_command("find house --below -5") == printed("no spells")
+  })
+}
+
 test "rows that don't suit the interval are added with a warning" with scenarios {
   with_house(() => {
     expect run_command("add shed night.csv --every 1d") == CommandResult {
