@@ -63,8 +63,13 @@ test "a logger on local time has no gap or repeat when the clocks change" {
 }
 
 // Carries on past bad lines, and also returns how many bytes were read as similar lines.
-fn read_all(text: [u8], local: Zone, is_fast: Bool) -> (List<Row>, List<BadLine>, Int) {
-  var reader = Reader.new(["NaN", "85"], local), bad = List<BadLine>(), at = 0, fast_bytes = 0
+fn read_all(
+  text: [u8],
+  local: Zone,
+  is_fast: Bool,
+  mark: Str = "85",
+) -> (List<Row>, List<BadLine>, Int) {
+  var reader = Reader.new(["NaN", Text(mark)], local), bad = List<BadLine>(), at = 0, fast_bytes = 0
   while at < text.size {
     line = text[at..].cut('\n').0
     reader.add_line(line.strip_suffix("\r") else line) catch e { bad.push(e) }
@@ -126,4 +131,38 @@ test "similar lines are read just as they would be one at a time" (seed: u32) {
 test "lines after a quote that's never closed aren't read as rows" {
   text = "2026-01-31 12:07,4\n2026-01-31 12:11,\"8\n" + "2026-01-31 12:37,5\n".repeat(3)
   expect read_all(text, Zone.new_utc(), true) == read_all(text, Zone.new_utc(), false)
+}
+
+type Spelling = short | padded | signed | exponent
+
+fn spelled(number: Degrees, spelling: Spelling) -> Text {
+  match spelling {
+    :short => number.text().without_trailing_zeros()
+    :padded => number.text()
+    :signed => if number < 0 { "{number.text()}0" } else { "+{number.text()}" }
+    :exponent => "{number.units}e-4"
+  }
+}
+
+// It's sometimes too large to be a temperature.
+type Tenths = Int where -9999 <= it <= 9999
+
+test "a row is blank just if it has the missing number, however each is spelled" (
+  missing: Tenths,
+  mark_spelling: Spelling,
+  cells: List<(Temperature?, Spelling)>,
+) {
+  code = Degrees.units(1000 * missing)
+  var text = "", expected = List<Row>()
+  for index, (reading, spelling) in cells {
+    number: Degrees = reading else code
+    text.add("{printer.time_text(Time(index), Zone.new_utc())},{spelled(number, spelling)}\n")
+    expected.push(Row {
+      time: Time(index),
+      temperature: if number == code { none } else { reading },
+    })
+  }
+
+  (rows, bad, _) = read_all(text, Zone.new_utc(), each(false, true), spelled(code, mark_spelling))
+  expect rows == expected and bad.is_empty()
 }
