@@ -27,6 +27,8 @@
 ## Other rules
 - A temperature is in any one unit, lies strictly between -500 and 500, and has at most four decimal
   places. Anything else is refused and not rounded, unless `--missing` names it.
+- A number that `--missing` names is missing however it's written, so `-127` covers `-127.00`. Any
+  other mark has to match exactly.
 - Times are kept in whole seconds, and a fraction is dropped. A date alone means its midnight.
 - A CSV line has exactly two columns, so that a decimal comma isn't misread. Empty lines are
   skipped, and so is a first line that has neither a time nor a number.

@@ -72,7 +72,7 @@ fn Reader.add_row(edit self, line: [u8]) fails Problem {
   }
 
   seconds = @parse_time(time_cell.trim())
-  temperature = parse_temperature(temperature_cell.trim(), @missing_marks)
+  temperature = @parse_temperature(temperature_cell.trim())
   @rows.push(Row { time: seconds, temperature })
 
   // A pattern only reads rising times, so it would be wasted on a file that's newest first.
@@ -116,9 +116,10 @@ fn Reader.resolve(self, written: LocalTime) -> Moment fails Problem {
 
 fn whole_seconds(moment: Moment) -> Int { moment.micros().floor_div(1_000_000) }
 
-fn parse_temperature(text: Str, missing_marks: [Text]) -> Temperature? fails Problem {
-  if text.is_empty() or missing_marks.any(mark => mark == text) { return none }
+fn Reader.parse_temperature(self, text: Str) -> Temperature? fails Problem {
+  if text.is_empty() or @missing_marks.any(mark => mark == text) { return none }
   degrees = Degrees.read(text) else fail :bad_temperature
+  if @missing_numbers.has(degrees) { return none }
   some(Temperature.of(degrees) else fail :out_of_range)
 }
 
