@@ -157,6 +157,24 @@ test "the machine's time zone is used only when it's asked for" with scenarios {
   })
 }
 
+// Its clocks go back from 03:00 to 02:00 on 2026-10-25.
+const in_berlin = "TZ=CET-1CEST,M3.5.0,M10.5.0/3"
+
+test "a log that's newest first needs offsets in the hour that comes twice" with scenarios {
+  log = """
+    2026-10-25 03:00,4
+    2026-10-25 02:00,3
+    2026-10-25 02:00,3
+    2026-10-25 01:00,2
+    """
+
+  with_house(() => {
+    expect run_command("{in_berlin} add house - --local", input: log) == refused(
+      "line 2: the clocks showed that time twice, so give its offset, or put the rows oldest first"
+    )
+  })
+}
+
 test "an add that's refused changes nothing" with scenarios {
   with_house(() => {
     before = read_file_bytes("house")
