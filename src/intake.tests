@@ -1,4 +1,7 @@
+import random
 import system { FakeDisk }
+import ./merge
+import ./record { Degrees, Temperature }
 import ./samples { csv_of, wandering_rows }
 
 with Fs, Disk, FileInfo, FileControl = FakeDisk.new()
@@ -110,4 +113,59 @@ test "the hour that comes twice is read the same, wherever a share would begin" 
 
   rows = read("log", settings).split_after(none, 900).0
   expect rows.size == 16 and record.is_steady(rows, 900)
+}
+
+// A logger on local time, whose clocks go back by an hour or by half of one.
+data Night { local: Zone, interval: Interval, rows: List<Row> }
+
+// The logger may run a little late, and each of its readings is different.
+fn Night.new(minutes: Int, edit rng: random.Rng) -> Night {
+  rules = ["CET-1CEST,M3.5.0,M10.5.0/3", "LHST-10:30LHDT-11,M10.1.0,M4.1.0"]
+  local = zone.parse_posix(rules[rng.below(2)]) else panic("that's a zone")
+  july = 1_782_864_000
+  change = record.offset_end(july, local) + 1
+  is_summer = local.offset_at(Moment.from_seconds(july)).dst
+  back = if is_summer { change } else { record.offset_end(Time(change), local) + 1 }
+
+  interval = Interval(60 * minutes)
+  reach = 2 * interval + 3600
+  start = back - reach + rng.below(interval) * rng.below(2)
+  lateness = min(interval / 4, 300) * rng.below(2)
+  rows = List.filled_by(2 * reach / interval + 1, i => Row {
+    time: Time(start + interval * i + rng.below(lateness + 1)),
+    temperature: Temperature(Degrees.units(i)),
+  })
+
+  Night { local, interval, rows }
+}
+
+// What would be stored of a log that has these rows without their offsets, or none if it's refused.
+fn Night.stored(self, written: [Row], page_rows: PageRows) -> List<Row>? {
+  Fs.files["log"] = written.flat_map(row => {
+    line = csv_of([row], @local)
+    concat([line[..19], line[25..]])
+  })
+
+  settings = Settings { missing_marks: [], local: @local, interval: @interval, page_rows }
+  log = read("log", settings) catch BadLine(_) { return none }
+  merge.merged(log.split_after(record.last_time, @interval).0) catch _ { none }
+}
+
+type Disorder = newest_first | line_repeated | pasted_twice
+
+test "a disordered night when the clocks go back is refused, or has its true times" (
+  seed: u32,
+  disorder: Disorder,
+  page_rows: PageRows,
+) {
+  var rng = random.new(seed)
+  night = Night.new(each(1, 10, 20), edit rng)
+  at = rng.below(night.rows.size)
+  written = match disorder {
+    :newest_first => night.rows.reversed()
+    :line_repeated => night.rows[..at + 1] + night.rows[at..]
+    :pasted_twice => night.rows + night.rows
+  }
+
+  if night.stored(written, page_rows) is some(rows) { expect rows == night.rows }
 }
