@@ -10,8 +10,8 @@
 - **May the logger's interval change?** A store keeps the one that it was made with, since a longer
   one would close old gaps. To change it, or to correct a reading, export the rows to a new store.
 - **Which hour is meant when the clocks go back?** With `--local`, a time that comes twice is the
-  first, unless the row above has reached that. A file that's newest first, or that starts or has a
-  gap in that hour, needs offsets to be sure.
+  first, unless the row above has reached that. It's refused if that row is later than both, as in a
+  file that's newest first. A file that starts or has a gap in that hour needs offsets to be sure.
 - **What is damage?** Bytes that fail a checksum, or parts of a store that contradict each other.
   Readings that were altered, with all that depends on them put right, can't be told from real ones.
 

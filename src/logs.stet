@@ -11,6 +11,7 @@ pub table Problem | message: Str {
   wrong_columns   | "expected two columns, a time and a temperature"
   bad_time        | "expected a time such as 2026-01-31 06:30 or 2026-01-31T06:30:00+01:00"
   skipped_time    | "the clocks skipped that time, so the logger isn't on --local time"
+  unclear_time    | "the clocks showed that time twice, so give its offset, or put the rows oldest first"
   bad_temperature | "expected a temperature with at most four decimal places (see --missing)"
   out_of_range    | "expected a temperature between -500 and 500 (see --missing)"
 }
@@ -103,12 +104,14 @@ fn Reader.parse_time(self, text: Str) -> Time fails Problem {
 }
 
 // When the clocks go back, a time comes twice. It's the second once the rows have reached the
-// first.
+// first. If they've passed both, their order can't say which it is.
 fn Reader.resolve(self, written: LocalTime) -> Moment fails Problem {
   match @local.to_moment(written) {
     :unique(moment) => moment
     :ambiguous(first, second) => {
-      if @latest is some(latest) and latest >= whole_seconds(first) { second } else { first }
+      latest = @latest else return first
+      if latest > whole_seconds(second) { fail :unclear_time }
+      if latest >= whole_seconds(first) { second } else { first }
     }
     :skipped(_, _) => fail :skipped_time
   }
