@@ -175,6 +175,26 @@ test "a log that's newest first needs offsets in the hour that comes twice" with
   })
 }
 
+test "an hourly logger that drifts has no gap when the clocks go back" with scenarios {
+  log = """
+    2026-10-25 01:00:01,2
+    2026-10-25 02:00:02,1
+    2026-10-25 02:00:03,3
+    2026-10-25 03:00:04,4
+    """
+
+  with_house(() => {
+    name = each("house", "old")
+    write_file("old", codec.from_hex(old_house) else panic("that's hex"))
+    expect run_command("{in_berlin} add {name} - --local", input: log)
+      == printed("added 4 readings, 13 in all")
+    expect run_command("find {name} --below 5 --for 3h") == printed("""
+      from                       to                             length    lowest   highest
+      2026-10-24T23:00:01Z       2026-10-25T02:00:04Z             3h3s         1         4
+      """)
+  })
+}
+
 test "an add that's refused changes nothing" with scenarios {
   with_house(() => {
     before = read_file_bytes("house")
