@@ -118,7 +118,8 @@ test "the hour that comes twice is read the same, wherever a share would begin" 
 // A logger on local time, whose clocks go back by an hour or by half of one.
 data Night { local: Zone, interval: Interval, rows: List<Row> }
 
-// The logger may run a little late, and each of its readings is different.
+// The logger may run a little late. Its readings all differ, and at least two come before the hour
+// that's repeated.
 fn Night.new(minutes: Int, edit rng: random.Rng) -> Night {
   rules = ["CET-1CEST,M3.5.0,M10.5.0/3", "LHST-10:30LHDT-11,M10.1.0,M4.1.0"]
   local = zone.parse_posix(rules[rng.below(2)]) else panic("that's a zone")
@@ -128,7 +129,7 @@ fn Night.new(minutes: Int, edit rng: random.Rng) -> Night {
   back = if is_summer { change } else { record.offset_end(Time(change), local) + 1 }
 
   interval = Interval(60 * minutes)
-  reach = 2 * interval + 3600
+  reach = 3 * interval + 3600
   start = back - reach + rng.below(interval) * rng.below(2)
   lateness = min(interval / 4, 300) * rng.below(2)
   rows = List.filled_by(2 * reach / interval + 1, i => Row {
@@ -151,6 +152,29 @@ fn Night.stored(self, written: [Row], page_rows: PageRows) -> List<Row>? {
   merge.merged(log.split_after(record.last_time, @interval).0) catch _ { none }
 }
 
+const usual_minutes = [1, 10, 20, 30, 45, 60, 90, 120, 180, 1440]
+
+test "a steady logger keeps its true times when the clocks go back, wherever its log ends" (
+  seed: u32,
+  page_rows: PageRows,
+) {
+  var rng = random.new(seed)
+  night = Night.new(each(usual_minutes), edit rng)
+  rows = night.rows[..1 + rng.below(night.rows.size)]
+  expect night.stored(night.rows[1..], page_rows) == night.rows[1..]
+  expect night.stored(rows, page_rows) == rows
+
+  // A store's interval may be longer than its logger's.
+  expect Night { ..night, interval: Interval(6 * night.interval) }.stored(rows, page_rows) == rows
+}
+
+test "a line that's written twice isn't taken for the clocks going back" (seed: u32) {
+  var rng = random.new(seed)
+  night = Night.new(each(1, 10, 20), edit rng)
+  rows = night.rows[..1 + rng.below(night.rows.size)]
+  expect night.stored(rows.flat_map(row => [row, row]), 70) == rows
+}
+
 type Disorder = newest_first | line_repeated | pasted_twice
 
 test "a disordered night when the clocks go back is refused, or has its true times" (
@@ -159,7 +183,7 @@ test "a disordered night when the clocks go back is refused, or has its true tim
   page_rows: PageRows,
 ) {
   var rng = random.new(seed)
-  night = Night.new(each(1, 10, 20), edit rng)
+  night = Night.new(each(usual_minutes), edit rng)
   at = rng.below(night.rows.size)
   written = match disorder {
     :newest_first => night.rows.reversed()
