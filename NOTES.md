@@ -10,8 +10,11 @@
 - **May the logger's interval change?** A store keeps the one that it was made with, since a longer
   one would close old gaps. To change it, or to correct a reading, export the rows to a new store.
 - **Which hour is meant when the clocks go back?** With `--local`, a time that comes twice is the
-  first, unless the row above has reached that. It's refused if that row is later than both, as in a
-  file that's newest first. A file that starts or has a gap in that hour needs offsets to be sure.
+  first, unless the row above has passed that, or the logger's next reading isn't due until ten
+  minutes or less before the second. It's refused if the row above is later than both, as in a file
+  that's newest first. A file that starts or has a gap in that hour, or an hourly one that has a
+  line twice there, may be stored an hour out with no warning unless it has offsets. The
+  alternative is to refuse those too, along with some that are now read correctly.
 - **What is damage?** Bytes that fail a checksum, or parts of a store that contradict each other.
   Readings that were altered, with all that depends on them put right, can't be told from real ones.
 

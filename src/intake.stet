@@ -136,8 +136,12 @@ fn read_between(file: io.File, bounds: Bounds, settings: Settings) -> Share {
 
 fn read_share(take input: io.Reader, end: Int, settings: Settings) -> Share {
   var share = Share {}
-  var reader =
-    logs.Reader.new(settings.missing_marks, settings.local, is_at_start: input.position() == 0)
+  var reader = logs.Reader.new(
+    settings.missing_marks,
+    settings.local,
+    settings.interval,
+    is_at_start: input.position() == 0,
+  )
   while input.position() < end and input.read_line() is some(line) {
     reader.add_line(line) catch bad { return Share { bad } }
     input.skip(

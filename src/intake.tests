@@ -152,6 +152,12 @@ fn Night.stored(self, written: [Row], page_rows: PageRows) -> List<Row>? {
   merge.merged(log.split_after(record.last_time, @interval).0) catch _ { none }
 }
 
+fn Night.clock_stands_still(self, seconds: Time) -> Bool {
+  now = Moment.from_seconds(seconds)
+  next = Moment.from_seconds(seconds + @interval)
+  @local.offset_at(now).seconds - @local.offset_at(next).seconds == @interval
+}
+
 const usual_minutes = [1, 10, 20, 30, 45, 60, 90, 120, 180, 1440]
 
 test "a steady logger keeps its true times when the clocks go back, wherever its log ends" (
@@ -185,6 +191,10 @@ test "a disordered night when the clocks go back is refused, or has its true tim
   var rng = random.new(seed)
   night = Night.new(each(usual_minutes), edit rng)
   at = rng.below(night.rows.size)
+
+  // If the logger's next reading would show the same time, a repeated line can't be told from it.
+  if disorder is :line_repeated and night.clock_stands_still(night.rows[at].time) { return }
+
   written = match disorder {
     :newest_first => night.rows.reversed()
     :line_repeated => night.rows[..at + 1] + night.rows[at..]

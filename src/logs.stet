@@ -4,7 +4,7 @@ import csv
 import zone { LocalTime, Zone }
 import ./pattern { Pattern }
 import ./printer
-import ./record { Degrees, Row, Temperature, Time }
+import ./record { Degrees, Interval, Row, Temperature, Time }
 
 pub table Problem | message: Str {
   not_csv         | "it isn't valid CSV in UTF-8"
@@ -18,23 +18,29 @@ pub table Problem | message: Str {
 
 pub data BadLine { line_number: Int, problem: Problem }
 
+// The seconds by which a steady logger may miss the time that its next reading is due.
+const max_drift = 600
+
 pub type Reader {
   pub readonly rows: List<Row> = [],
   pub readonly line_number: Int = 0,
   missing_marks: List<Text>,
   missing_numbers: List<Degrees>,
   local: Zone,
+  interval: Interval?,
   cells: csv.LineReader,
   is_at_start: Bool,
   latest: Time? = none,
+  last_step: Size? = none,  // The seconds by which the rows' times last rose.
   pattern: Pattern? = none,
 }
 
 // An empty temperature, or one of the marks, makes a blank row. Times that have no offset are in
-// the zone.
+// the zone, and the logger's interval helps to place those that its clocks show twice.
 pub fn Reader.new(
   take missing_marks: List<Text>,
   take local: Zone,
+  interval: Interval? = none,
   is_at_start: Bool = true,
 ) -> Reader {
   missing_numbers = missing_marks.filter_map(mark => Degrees.read(mark))
@@ -42,7 +48,7 @@ pub fn Reader.new(
   // The CSV reader allows a byte-order mark on its first line, which has to be the file's.
   var cells = csv.line_reader(',')
   if not is_at_start { _ = cells.add_line(header) }
-  Reader { missing_marks, missing_numbers, local, cells, is_at_start }
+  Reader { missing_marks, missing_numbers, local, interval, cells, is_at_start }
 }
 
 pub fn Reader.add_line(edit self, line: [u8]) fails BadLine {
@@ -58,7 +64,7 @@ pub fn Reader.add_similar_lines(edit self, text: [u8]) -> Size {
   had = @rows.size
   size = usual.read(text, latest, @missing_numbers, edit @rows)
   @line_number += @rows.size - had
-  if @rows.last() is some(row) { @latest = row.time }
+  for at in max(had, @rows.size - 2)..@rows.size { @move_to(@rows[at].time) }
   size
 }
 
@@ -78,12 +84,12 @@ fn Reader.add_row(edit self, line: [u8]) fails Problem {
 
   // A pattern only reads rising times, so it would be wasted on a file that's newest first.
   is_falling = @latest is some(latest) and seconds < latest
-  @pattern = if is_falling {
-    none
-  } else {
-    Pattern.of(line, seconds, record.offset_end(seconds, @local))
-  }
+  if not is_falling { @pattern = Pattern.of(line, seconds, @local) }
+  @move_to(seconds)
+}
 
+fn Reader.move_to(edit self, seconds: Time) {
+  if @latest is some(latest) and latest < seconds { @last_step = seconds - latest }
   @latest = seconds
 }
 
@@ -103,18 +109,34 @@ fn Reader.parse_time(self, text: Str) -> Time fails Problem {
   Time.of(whole_seconds(moment)) else fail :bad_time
 }
 
-// When the clocks go back, a time comes twice. It's the second once the rows have reached the
-// first. If they've passed both, their order can't say which it is.
 fn Reader.resolve(self, written: LocalTime) -> Moment fails Problem {
   match @local.to_moment(written) {
     :unique(moment) => moment
     :ambiguous(first, second) => {
-      latest = @latest else return first
-      if latest > whole_seconds(second) { fail :unclear_time }
-      if latest >= whole_seconds(first) { second } else { first }
+      if @is_second(whole_seconds(first), whole_seconds(second)) { second } else { first }
     }
     :skipped(_, _) => fail :skipped_time
   }
+}
+
+// When the clocks go back, a time comes twice. It's the second if the rows have passed the first,
+// or if the next reading isn't due until about then. If they've passed both, their order can't say.
+fn Reader.is_second(self, first: Int, second: Int) -> Bool fails Problem {
+  latest = @latest else return false
+  if latest > second { fail :unclear_time }
+  interval = @interval else return latest >= first
+
+  // The last step is too long after a gap, and the interval is if the logger reads more often.
+  step = min(interval, @last_step else interval)
+  shift = second - first
+  slack = min(max_drift, shift / 3)
+
+  // Only a logger whose step is the clocks' shift shows one time twice. Any other repeated a line.
+  if latest == first {
+    return (step - shift).abs() < slack or (interval - shift).abs() < slack
+  }
+
+  latest > first or latest + step >= second - slack
 }
 
 fn whole_seconds(moment: Moment) -> Int { moment.micros().floor_div(1_000_000) }

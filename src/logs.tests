@@ -62,6 +62,26 @@ test "a logger on local time has no gap or repeat when the clocks change" {
   expect rows.map(row => row.time - rows[0].time) == [0, 3600, 7200, 10_800]
 }
 
+// The minutes from the first of a night's rows to each of them, or none if they're refused.
+fn minutes_apart(every_minutes: Int, clocks: Str) -> List<Int>? {
+  var reader = Reader.new([], berlin(), Interval(60 * every_minutes))
+  for clock in clocks.words() {
+    reader.add_line("2026-10-25 {clock},7") catch _ { return none }
+  }
+
+  reader.rows.map(row => (row.time - reader.rows[0].time) / 60)
+}
+
+test minutes_apart {
+  120, "01:00 02:00 04:00"            => [0, 120, 240]
+  90, "00:50 02:20 02:20 02:50"       => [0, 90, 90, 180]
+  60, "03:00 02:00"                   => none
+  60, "01:00 01:45 02:00 02:00"       => [0, 45, 60, 120]
+  10, "00:40 01:50 02:00 02:10"       => [0, 70, 80, 90]
+  10, "01:50 02:00 02:10 05:00"       => [0, 10, 20, 250]
+  60, "00:50 01:45 02:05 02:40 02:10" => [0, 55, 75, 110, 140]
+}
+
 // Carries on past bad lines, and also returns how many bytes were read as similar lines.
 fn read_all(
   text: [u8],
@@ -69,7 +89,10 @@ fn read_all(
   is_fast: Bool,
   mark: Str = "85",
 ) -> (List<Row>, List<BadLine>, Int) {
-  var reader = Reader.new(["NaN", Text(mark)], local), bad = List<BadLine>(), at = 0, fast_bytes = 0
+  var reader = Reader.new(["NaN", Text(mark)], local, 3600)
+  var bad = List<BadLine>()
+  var at = 0
+  var fast_bytes = 0
   while at < text.size {
     line = text[at..].cut('\n').0
     reader.add_line(line.strip_suffix("\r") else line) catch e { bad.push(e) }

@@ -5,6 +5,7 @@
 // sure of to that reader, so it never has to refuse one.
 
 import time
+import zone { Zone }
 import ./record { Degrees, Row, Temperature, Time }
 
 const each_byte: u64 = 0x0101_0101_0101_0101
@@ -30,8 +31,8 @@ pub type Pattern {
   until: Time,
 }
 
-// The line's time is `seconds`, and the logger's clock isn't put forward or back up to `until`.
-pub fn Pattern.of(line: [u8], seconds: Time, until: Time) -> Pattern? {
+// The line's time is `seconds`.
+pub fn Pattern.of(line: [u8], seconds: Time, local: Zone) -> Pattern? {
   if line.size < clock_at + 6 or time.Date.parse(line[..10]) is none { return none }
   if line[10] is not ('T' | ' ') { return none }
 
@@ -45,8 +46,16 @@ pub fn Pattern.of(line: [u8], seconds: Time, until: Time) -> Pattern? {
     suffix: after_clock[..suffix_size].load_le64_padded(),
     suffix_size,
     midnight: seconds - (try clock_seconds(line[clock_at..].load_le64_padded(), mask(clock_size))),
-    until,
+    until: unrepeated_end(seconds, local),
   }
+}
+
+// The last second before the clocks next change, or before the times that they'll then show again.
+fn unrepeated_end(seconds: Time, local: Zone) -> Time {
+  now = Moment.from_seconds(seconds)
+  change = local.next_change(now) else return record.last_time
+  repeated = max(local.offset_at(now).seconds - local.offset_at(change).seconds, 0)
+  max(change.seconds() - 1 - repeated, seconds)
 }
 
 // Reads lines for as long as they match, their times rise from `after`, and their temperatures

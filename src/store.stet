@@ -55,9 +55,9 @@ spec fn Store.is_checked(self, file: [u8]) -> Bool {
   (@layout.header.is_of(file) and @layout.has_directories_of(file)) or legacy.is_intact(file)
 }
 
-// Returns none if the header doesn't say, for whatever reason, which opening the store will find.
+// Returns none if the store can't be opened, for whatever reason, which adding to it will find.
 pub fn peek_interval(path: Path) -> Interval? {
-  (Header.read(try io.open(path).read_exact(0, header_size))?.interval) catch _ { none }
+  Store.open(path).interval() catch _ { none }
 }
 
 pub fn Store.of_file(take file: io.File) -> Store {
