@@ -147,7 +147,9 @@ test "similar lines are read just as they would be one at a time" (seed: u32) {
   for local in [Zone.new_utc(), berlin()] {
     (rows, bad, fast_bytes) = read_all(text, local, true)
     expect (rows, bad, 0) == read_all(text, local, false)
-    expect fast_bytes > 0
+
+    // A quote that's smudged in may make every later line bad.
+    expect fast_bytes > 0 or text.first_items(1000).has('"')
   }
 }
 
