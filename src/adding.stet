@@ -18,6 +18,8 @@ pub data Outcome { had: Size, total: Size, interval: Interval }
 pub fn add(path: Path, log: Log, asked: Interval?) -> Outcome {
   proved require log.is_sound()
 
+  claim if succeeds { add_to returned _ or saving.create returned true }
+
   // A new store has a merge of the log's rows, even if they came packed and needed none.
   claim before saving.create(_, pages, interval) {
     merge.is_merge_of(page.rows_of(pages, interval), log.rows())

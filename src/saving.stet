@@ -123,9 +123,18 @@ fn append(path: Path, file: io.File, was: Header, pages: [Packed]) {
   // A spare header is only cut off once the real one has been committed.
   claim before io.File.resize(_, size) { last commit(_, header) returned _ and header.end == size }
 
-  // The header only takes in new bytes once they're synced.
-  claim before commit(_, header) {
-    header == was or after io.File.write_at(_, _, _) returned _ { io.File.sync returned _ }
+  // The header only changes once a batch has been written after the old end, and synced.
+  claim before io.File.write_at(_, at, bytes) {
+    at >= was.end
+      or bytes == was.bytes()
+      or ((any io.File.write_at(_, start, _) returned _ { start == was.end })
+        and after io.File.write_at(_, _, _) returned _ { io.File.sync returned _ })
+  }
+
+  // When it succeeds, a header has been written, and nothing is left unsynced.
+  claim if succeeds {
+    (last io.File.write_at(_, at, _) returned _ and at == 0)
+      and after io.File.write_at(_, _, _) returned _ { io.File.sync returned _ }
   }
 
   // An unfinished add's bytes may end in the only sound header, so that's put in place first.
