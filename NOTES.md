@@ -1,6 +1,10 @@
 # Notes
 
 ## Open questions
+- **Is a last line with no line ending complete?** It's taken to be, as CSV allows. But if the
+  logger has only written `2` of `21.5`, then 2 is stored for good, and the finished log is refused
+  for disagreeing with it. The alternative is to leave such a line out with a warning, which would
+  hold back the last reading of every file that's written without a final line ending.
 - **How long is a spell?** It's taken to run from its first reading to its last, so that no time is
   counted that the sensor didn't see. Three hourly readings make a spell of 2h, and one makes 0s.
 - **What is a gap?** A row with no temperature, or two rows that are one and a half intervals or

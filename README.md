@@ -35,6 +35,11 @@ A gap is a row with no temperature, or a wait of one and a half intervals or mor
 in UTC, and read as UTC unless they have an offset. With `--local`, the machine's time zone is used
 for both. The exit code is 1 if a command is refused, and 2 for a wrong command line.
 
+A stored reading can't be corrected, so take care with two kinds of log:
+- One that's still being written may end in half a number, which would be stored as it stands.
+- With `--local` and no offsets, the hour that comes twice in autumn is worked out from the rows
+  above it. They should be oldest first, start before that hour, and have no gap in it.
+
 ## How it works
 A store is cut into pages of up to 16,384 rows, which is eleven days at one a minute. A page has the
 packed times and temperatures, and two Cartesian trees, each written as one pair of parentheses for
@@ -85,12 +90,13 @@ printed, and it doesn't say that a sound store is never refused.
 - A new store that's written while its log is being read takes another path, where less is proved:
   that its pages are in order and don't overlap. That they have every line is only tested.
 - A merge is only refused for two readings that do disagree.
-- An `add` in place never writes over or cuts off a stored page or directory, and the header only
-  takes in new bytes once they've been synced.
+- An `add` in place never writes over or cuts off a stored page or directory. It only changes the
+  header after it has written and synced bytes beyond them, and it leaves no write unsynced when it
+  succeeds. That those bytes are the new pages is only tested.
 
 **Damage (rule 6).**
 - A store only opens if its header and its directories have the right checksums, or for version 1,
-  the whole file has. The pages and directories fill it from the header to its end.
+  the whole file has. The pages and directories fill it up to the end that the header gives.
 - A search only succeeds if every page has the checksum that its directory gives.
 - Whatever its bytes are, a page that opens has its rows in order, split at every gap and nowhere
   else. No input can crash the reading of the headers of a packed column or of packed
