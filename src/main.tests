@@ -39,6 +39,12 @@ fn with_house(scene: fn()) {
 
 fn printed(text: Str) -> CommandResult { CommandResult { stdout: "{text}\n" } }
 
+fn left_out(line_number: Int, text: Str) -> CommandResult {
+  warning =
+    "line {line_number} is unfinished, so it's left out (use --finished if the log is complete)"
+  CommandResult { ..printed(text), stderr: "spells: warning: {warning}\n" }
+}
+
 fn refused(message: Str) -> CommandResult {
   CommandResult { exit_code: 1, stderr: "spells: {message}\n" }
 }
@@ -192,6 +198,45 @@ test "an hourly logger that drifts has no gap when the clocks go back" with scen
       from                       to                             length    lowest   highest
       2026-10-24T23:00:01Z       2026-10-25T02:00:04Z             3h3s         1         4
       """)
+  })
+}
+
+test "half a number isn't stored, so the log can be added again when it's whole" with scenarios {
+  log = "time,temperature\n2026-01-31 00:00,21.25\n2026-01-31 01:00,21\n2026-01-31 02:00,2"
+  scenarios.run(main, autostart: false, () => {
+    write_file("log.csv", log)
+    expect run_command("add house log.csv --every 1h") == left_out(4, "added 2 readings, 2 in all")
+    expect run_command("add house -", input: log + "1.5\n2026-01-31 03:00,22\n")
+      == printed("added 2 readings, 4 in all")
+    expect run_command("find house --below 5") == printed("no spells")
+    expect run_command("add house -", input: "2026-01-31 04:00,20\r\n2026-01-31 0")
+      == left_out(2, "added 1 reading, 5 in all")
+    expect run_command("add house - --finished", input: "2026-01-31 05:00,19.5")
+      == printed("added 1 reading, 6 in all")
+    expect run_command("export house") == printed("""
+      time,temperature
+      2026-01-31T00:00:00Z,21.25
+      2026-01-31T01:00:00Z,21
+      2026-01-31T02:00:00Z,21.5
+      2026-01-31T03:00:00Z,22
+      2026-01-31T04:00:00Z,20
+      2026-01-31T05:00:00Z,19.5
+      """)
+  })
+}
+
+test "lines that end in a carriage return alone aren't taken for one unfinished line"
+    with scenarios {
+  log = each(
+    "time,temperature\r2026-01-31 11:00,17\r2026-01-31 12:00,16\r",
+    "2026-01-31 11:00,17\r2026-01-31 12:00,16",
+    "\"2026-01-31 11:00\",\"17\"\r\"2026-01-31 12:00\",\"16\"\r",
+  )
+
+  with_house(() => {
+    write_file("log.csv", log)
+    command = each("add house -", "add house - --finished", "add shed log.csv --every 1h")
+    expect run_command(command, input: log) == refused("line 1: it isn't valid CSV in UTF-8")
   })
 }
 
