@@ -2,7 +2,7 @@ import random
 import system { FakeDisk }
 import ./merge
 import ./record { Degrees, Temperature }
-import ./samples { csv_of, wandering_rows }
+import ./samples { GoodLog, csv_of, wandering_rows }
 
 with Fs, Disk, FileInfo, FileControl = FakeDisk.new()
 
@@ -61,6 +61,27 @@ test "a log reads the same however it's shared out" (
       expect early + later == expected and later.all(row => row.time > 1000)
       expect later.is_empty() or record.is_in_order(expected)
     }
+  }
+}
+
+test "wherever a good log is cut off, and however it's shared out, it has its complete lines" (
+  seed: u32,
+  share_size: ShareSize,
+  page_rows: PageRows,
+) {
+  good = GoodLog.new(seed, 5)
+  bytes = good.bytes()
+  settings = Settings {
+    missing_marks: [],
+    local: Zone.new_utc(),
+    interval: 60,
+    share_size: share_size % 200 + 1,
+    page_rows,
+  }
+
+  for size in 0..=bytes.size {
+    Fs.files["log"] = bytes[..size]
+    expect read("log", settings).split_after(record.last_time, 60).0 == good.cut(size).0
   }
 }
 

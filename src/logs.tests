@@ -1,5 +1,5 @@
 import random
-import ./samples { csv_of }
+import ./samples { csv_of, pick }
 
 fn parsed(text: Str, local: Zone) -> List<Row> {
   var reader = Reader.new(["NaN", "-127"], local)
@@ -103,11 +103,6 @@ fn read_all(
   }
 
   (reader.rows, bad, fast_bytes)
-}
-
-fn pick(choices: Str, edit rng: random.Rng) -> Text {
-  all = choices.split('|').list()
-  all[rng.below(all.size)]
 }
 
 // A day in one style, whose clock sometimes goes back, with a few bytes overwritten.

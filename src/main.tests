@@ -5,7 +5,7 @@ import server/scenarios {
   write_file,
 }
 
-import ./samples { csv_of, wandering_rows }
+import ./samples { GoodLog, csv_of, wandering_rows }
 
 // The reading for 04:00 was lost, and the one for 07:00 is blank.
 const night = """
@@ -222,6 +222,38 @@ test "half a number isn't stored, so the log can be added again when it's whole"
       2026-01-31T04:00:00Z,20
       2026-01-31T05:00:00Z,19.5
       """)
+  })
+}
+
+fn added(count: Int, total: Int) -> Text {
+  "added {count.with_noun("reading", "readings")}, {total} in all"
+}
+
+fn readings_in(rows: [Row]) -> Int { rows.count(row => row.temperature is not none) }
+
+test "a log that's cut off adds its complete lines, warns of the rest, and can be added whole" (
+  seed: u32,
+  place: u16,
+) with scenarios {
+  good = GoodLog.new(seed, 8)
+  log = good.bytes()
+  size = Int(place) % (log.size + 1)
+  (rows, unfinished) = good.cut(size)
+  (first, all) = (readings_in(rows), readings_in(good.rows()))
+  command = "add shed {each("log.csv", "-")} --every 1m"
+
+  scenarios.run(main, autostart: false, () => {
+    // The second time, the store is already there.
+    write_file("log.csv", log[..size])
+    for message in [added(first, first), added(0, first)] {
+      expect run_command(command, input: log[..size])
+        == if unfinished is some(number) { left_out(number, message) } else { printed(message) }
+      expect run_command("export shed").stdout.bytes == concat([logs.header, csv_of(rows)])
+    }
+
+    write_file("log.csv", log)
+    expect run_command(command, input: log) == printed(added(all - first, all))
+    expect run_command("export shed").stdout.bytes == concat([logs.header, csv_of(good.rows())])
   })
 }
 

@@ -5,7 +5,7 @@ import random
 import zone { Zone }
 import ./logs
 import ./page { Label, Packed }
-import ./record { Degrees, Row, Temperature }
+import ./record { Degrees, Row, Temperature, Time }
 
 // Readings about a minute apart that wander by half a degree. One in `odds` is blank, and as many
 // are lost.
@@ -33,4 +33,57 @@ pub fn csv_of(rows: [Row], local: Zone = Zone.new_utc()) -> List<u8> {
   var writer = logs.Writer.new(0, local)
   for row in rows { writer.add(row) }
   writer.finish()
+}
+
+// A line with its ending, and the row that it was written from.
+pub data Line { text: List<u8>, row: Row? = none }
+
+// A log that should be accepted, of a reading each minute.
+pub data GoodLog { mark: List<u8>, lines: List<Line> }
+
+pub fn GoodLog.new(seed: Int, row_count: Size) -> GoodLog {
+  var rng = random.new(seed), lines = List<Line>()
+  ending = pick("\n|\r\n", edit rng)
+  if rng.below(2) == 0 {
+    header = pick("time,temperature|\"Time\",\"Heat,\r°C\"", edit rng)
+    lines.push(Line { text: concat([header, ending]) })
+  }
+
+  for minute, wandering in wandering_rows(seed, row_count, 10) {
+    row = Row { ..wandering, time: Time(60 * minute) }
+    plain = csv_of([row]).utf8_lossy().trim_suffix("\n")
+    text = if rng.below(6) == 0 { " {plain.replace(",", ",\"")}\"" } else { plain }
+    lines.push(Line { text: concat([text, ending]), row })
+    if rng.below(6) == 0 {
+      lines.push(Line { text: concat([pick("| \t", edit rng), ending]) })
+    }
+  }
+
+  GoodLog { mark: if rng.below(4) == 0 { [0xef, 0xbb, 0xbf] } else { [] }, lines }
+}
+
+pub fn GoodLog.bytes(self) -> List<u8> { @mark + @lines.flat_map(line => line.text) }
+
+pub fn GoodLog.rows(self) -> List<Row> { @lines.filter_map(line => line.row) }
+
+// The rows of the lines that are complete in the log's first bytes, and the number of a line that
+// they cut off, unless they have only white space of it.
+pub fn GoodLog.cut(self, size: Size) -> (List<Row>, Int?) {
+  if 0 < size < @mark.size { return ([], 1) }
+  var rows = List<Row>(), left = max(size - @mark.size, 0)
+  for index, line in @lines {
+    if left < line.text.size {
+      return (rows, if line.text[..left].trim().is_empty() { none } else { index + 1 })
+    }
+
+    if line.row is some(row) { rows.push(row) }
+    left -= line.text.size
+  }
+
+  (rows, none)
+}
+
+pub fn pick(choices: Str, edit rng: random.Rng) -> Text {
+  all = choices.split('|').list()
+  all[rng.below(all.size)]
 }
