@@ -1,10 +1,6 @@
 # Notes
 
 ## Open questions
-- **Is a last line with no line ending complete?** It's taken to be, as CSV allows. But if the
-  logger has only written `2` of `21.5`, then 2 is stored for good, and the finished log is refused
-  for disagreeing with it. The alternative is to leave such a line out with a warning, which would
-  hold back the last reading of every file that's written without a final line ending.
 - **How long is a spell?** It's taken to run from its first reading to its last, so that no time is
   counted that the sensor didn't see. Three hourly readings make a spell of 2h, and one makes 0s.
 - **What is a gap?** A row with no temperature, or two rows that are one and a half intervals or
@@ -30,6 +26,9 @@
 5. A reading that I've stored is never lost or changed, even if the power fails while I add more.
 6. A damaged store is refused, and never gives me wrong spells.
 7. Each tree takes two bits for each reading.
+8. Wherever a good log is cut off, an `add` without `--finished` stores exactly the rows of its
+   complete lines, and the whole log can be added afterwards.
+9. A line that has a reading is never dropped without a warning or a refusal.
 
 ## Other rules
 - A temperature is in any one unit, lies strictly between -500 and 500, and has at most four decimal
@@ -39,6 +38,9 @@
 - Times are kept in whole seconds, and a fraction is dropped. A date alone means its midnight.
 - A CSV line has exactly two columns, so that a decimal comma isn't misread. Empty lines are
   skipped, and so is a first line that has neither a time nor a number.
+- An unfinished last line that's only white space gets no warning.
+- Lines that end in a carriage return alone are refused, even with `--finished`. A last line that
+  stops between its CR and its LF is just unfinished.
 - One bad line, or two different temperatures for one time, refuses the whole `add`.
 - A reading replaces a blank row of the same time, and a blank row never replaces a reading.
 - With `--local`, a time that the clocks skipped is refused.

@@ -26,7 +26,7 @@ The reading for 04:00 is missing, so that night has two cold spells:
 
 | Command | What it does |
 |-|-|
-| `add STORE CSV` | Adds `time,temperature` rows from a file, or from standard input for `-`. They may be in any order, and may repeat stored ones. A new store needs `--every`, the logger's interval. `--missing NaN` names what the logger writes for no reading |
+| `add STORE CSV` | Adds `time,temperature` rows from a file, or from standard input for `-`. They may be in any order, and may repeat stored ones. A new store needs `--every`, the logger's interval. `--missing NaN` names what the logger writes for no reading. `--finished` says that the log is complete |
 | `find STORE` | Lists the spells `--below` or `--above` a temperature. With `--for 4h`, only those that last that long from their first reading to their last |
 | `info STORE` | Says what the store holds, and in how many bits |
 | `export STORE` | Prints the rows as CSV |
@@ -35,10 +35,13 @@ A gap is a row with no temperature, or a wait of one and a half intervals or mor
 in UTC, and read as UTC unless they have an offset. With `--local`, the machine's time zone is used
 for both. The exit code is 1 if a command is refused, and 2 for a wrong command line.
 
-A stored reading can't be corrected, so take care with two kinds of log:
-- One that's still being written may end in half a number, which would be stored as it stands.
-- With `--local` and no offsets, the hour that comes twice in autumn is worked out from the rows
-  above it. They should be oldest first, start before that hour, and have no gap in it.
+You can add from a log that's still being written. A last line with no line ending (LF or CRLF) may
+be half a number, so it's left out with a warning, and a later `add` picks it up. If the log is
+complete, `--finished` reads that line too.
+
+A stored reading can't be corrected, so take care with `--local` and no offsets. The hour that comes
+twice in autumn is worked out from the rows above it. They should be oldest first, start before that
+hour, and have no gap in it.
 
 ## How it works
 A store is cut into pages of up to 16,384 rows, which is eleven days at one a minute. A page has the
@@ -123,4 +126,6 @@ made another sound store, whose spells you'd be shown.
   a store of version 1 is converted to the same rows.
 - That `add`, `info` and `export` look at every page, and so refuse any damage.
 - That a power cut, a failing disk or a second `add` at the same time loses nothing.
+- That a log which is cut off gives just its complete lines, and that no reading is dropped silently
+  (rules 8 and 9). Generated logs are cut at every byte.
 - Reading CSV and sharing its lines among cores, time zones, options and all that's printed.

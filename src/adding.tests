@@ -105,8 +105,8 @@ test "logs that are cut into any shares and pages leave the store as a plain lis
   var expected = List<Row>()
   for visit in visits {
     Fs.files["log"] = csv_of(visit.rows())
-    total = creating.create("store", "log", settings, 60)
-      else (add("store", intake.read("log", settings), 60).total catch Conflict(_) { none })
+    total = creating.create("store", "log", settings, 60)?.readings
+      else (add("store", intake.read("log", settings).0, 60).total catch Conflict(_) { none })
 
     after = plainly_added(expected, visit.rows())
     expect total == after.map(rows => rows.count(row => row.temperature is not none))

@@ -6,9 +6,11 @@ import ./intake { Settings }
 import ./layout { Header, header_size }
 import ./record { Interval }
 
-// Returns how many readings it saved. Returns none, with nothing changed, unless the store's name
-// is free and the log is a file that `intake.stream` accepts.
-pub fn create(path: Path, csv: Path, settings: Settings, interval: Interval) -> Size? {
+pub data Created { readings: Size, unfinished_line: Int? }
+
+// Returns none, with nothing changed, unless the store's name is free and the log is a file that
+// `intake.stream` accepts.
+pub fn create(path: Path, csv: Path, settings: Settings, interval: Interval) -> Created? {
   is_possible = (io.stat_no_follow(path) is none and io.stat(csv)?.kind is some(:file)) catch _ {
     false
   }
@@ -20,12 +22,12 @@ pub fn create(path: Path, csv: Path, settings: Settings, interval: Interval) -> 
   :ok(folder) = Disk.open_to_change(:path(path)) else return none
   :ok(handle) = Disk.draft(folder, name.bytes, :nothing, none) else return none
   draft = io.File.of(handle, path.display())
-  readings = fill(draft, csv, settings, interval) catch failure {
+  created = fill(draft, csv, settings, interval) catch failure {
     _ = Disk.unlink(draft.handle)
     fail failure
   }
 
-  if readings is none {
+  if created is none {
     _ = Disk.unlink(draft.handle)
     return none
   }
@@ -37,11 +39,11 @@ pub fn create(path: Path, csv: Path, settings: Settings, interval: Interval) -> 
     else => fail draft.error(:busy)
   }
 
-  readings
+  created
 }
 
-fn fill(draft: io.File, csv: Path, settings: Settings, interval: Interval) -> Size? {
-  labels = try intake.stream(
+fn fill(draft: io.File, csv: Path, settings: Settings, interval: Interval) -> Created? {
+  (labels, unfinished_line) = try intake.stream(
     io.open(csv),
     settings,
     (at, bytes) => draft.write_at(header_size + at, bytes),
@@ -51,5 +53,5 @@ fn fill(draft: io.File, csv: Path, settings: Settings, interval: Interval) -> Si
   draft.write_at(header.end - directory.size, directory)
   draft.write_at(0, header.bytes())
   draft.sync()
-  labels.sum(label => Int(label.readings))
+  Created { readings: labels.sum(label => Int(label.readings)), unfinished_line }
 }

@@ -8,11 +8,13 @@ import ./page { Label, Packed, max_rows }
 import ./record { Interval, Row, Time }
 
 const max_shares = 32
+const byte_order_mark = "\u{feff}"
 
 pub data Settings {
   missing_marks: List<Text>,
   local: Zone,
-  interval: Interval?,  // What the store is expected to have. Without one, nothing is packed.
+  interval: Interval?,        // What the store is expected to have. Without one, nothing is packed.
+  is_finished: Bool = false,  // If it isn't, a last line with no ending is left out.
   share_size: Size = 1 << 20,
   page_rows: page.RowCount = max_rows,
 }
@@ -52,17 +54,19 @@ spec fn rows_of(pieces: [Piece], interval: Interval?) -> [Row] {
   })
 }
 
-// Some of a log's lines. The number of a bad line counts from the first of them.
+// Some of a log's lines. The number of a bad or unfinished line counts from the first of them.
 data Share {
   pieces: List<Piece> = [],
   line_count: Int = 0,
   suitable_steps: Int = 0,
   bad: BadLine? = none,
+  unfinished_line: Int? = none,
 }
 
-// Reads standard input if there's no path.
-pub fn read(path: Path?, settings: Settings) -> Log {
-  claim if succeeds { result.is_sound() }
+// Reads standard input if there's no path. Also returns the number of a line that was left out as
+// unfinished.
+pub fn read(path: Path?, settings: Settings) -> (Log, Int?) {
+  claim if succeeds { result.0.is_sound() }
 
   file = if path is some(name) {
     io.open(name)
@@ -82,15 +86,15 @@ data CantStayPacked {}
 
 data Progress { tally: Tally = Tally {}, size: Size = 0 }
 
-// Passes each page to `write`, with the size of those before it, and returns their labels. Gives up
-// and returns none if the log can't stay packed.
+// Passes each page to `write`, with the size of those before it, and returns their labels and the
+// number of any unfinished line. Gives up and returns none if the log can't stay packed.
 pub fn stream(
   file: io.File,
   settings: Settings,
   write: concurrent fn(Size, [u8]) fails io.Error,
-) -> List<Label>? {
+) -> (List<Label>, Int?)? {
   // The pages are in order and don't overlap, so a merge would have left their rows as they are.
-  claim if succeeds and result is some(labels) { are_in_order(labels) }
+  claim if succeeds and result is some((labels, _)) { are_in_order(labels) }
 
   done = cores.fold(
     share_bounds(file, settings),
@@ -110,7 +114,7 @@ pub fn stream(
     return none
   }
 
-  if done.tally.can_stay_packed() { done.tally.labels } else { none }
+  if done.tally.can_stay_packed() { (done.tally.labels, done.tally.unfinished_line) } else { none }
 }
 
 // A share has the lines that begin from start up to end, in a file that had this size.
@@ -142,7 +146,12 @@ fn read_share(take input: io.Reader, end: Int, settings: Settings) -> Share {
     settings.interval,
     is_at_start: input.position() == 0,
   )
-  while input.position() < end and input.read_line() is some(line) {
+  while input.position() < end and read_line(edit input) is some((line, has_ending)) {
+    if not (has_ending or settings.is_finished) {
+      share.unfinished_line = reader.leave_out(line) catch bad { return Share { bad } }
+      break
+    }
+
     reader.add_line(line) catch bad { return Share { bad } }
     input.skip(
       reader.add_similar_lines(input.buffered().first_items(max(end - input.position(), 0)))
@@ -163,6 +172,16 @@ fn read_share(take input: io.Reader, end: Int, settings: Settings) -> Share {
   share
 }
 
+// Like `input.read_line`, but also says whether the line had an ending.
+fn read_line(edit input: io.Reader) -> (List<u8>, Bool)? {
+  start = input.position()
+  var line = try input.read_until('\n')
+  has_ending = input.position() > start + line.size
+  if has_ending and line.ends_with("\r") { line.truncate(line.size - 1) }
+  if start == 0 and line.starts_with(byte_order_mark) { line.remove_range(0, byte_order_mark.size) }
+  (line, has_ending)
+}
+
 simd fn Share.add(edit self, rows: [Row], expected: Interval?) {
   claim rows_of(@pieces, expected) == rows_of(old @pieces, expected) + rows
 
@@ -179,6 +198,7 @@ type Tally {
   is_packed_in_order: Bool = true,
   labels: List<Label> = [],
   line_count: Int = 0,
+  unfinished_line: Int? = none,
   row_count: Int = 0,
   suitable_steps: Int = 0,
 }
@@ -203,6 +223,7 @@ fn Tally.add(edit self, share: Share) fails BadLine {
     fail BadLine { ..bad, line_number: @line_count + bad.line_number }
   }
 
+  if share.unfinished_line is some(number) { @unfinished_line = @line_count + number }
   @line_count += share.line_count
   @suitable_steps += share.suitable_steps
   for done, piece in share.pieces {
@@ -225,10 +246,10 @@ fn Tally.add(edit self, share: Share) fails BadLine {
 // If most of the steps suit the interval, so does the median one.
 fn Tally.can_stay_packed(self) -> Bool { @is_packed_in_order and 2 * @suitable_steps > @row_count }
 
-fn join(take shares: List<Share>, settings: Settings) -> Log {
+fn join(take shares: List<Share>, settings: Settings) -> (Log, Int?) {
   spec all = (old shares).flat_map(share => share.pieces)
   claim if succeeds {
-    result.is_sound() and result.rows() == rows_of(all, settings.interval)
+    result.0.is_sound() and result.0.rows() == rows_of(all, settings.interval)
   }
 
   var tally = Tally {}, pieces = List<Piece>()
@@ -241,7 +262,7 @@ fn join(take shares: List<Share>, settings: Settings) -> Log {
   }
 
   if settings.interval is some(interval) and tally.can_stay_packed() {
-    return :packed(into_pages(pieces, proof_only(interval)), interval)
+    return (:packed(into_pages(pieces, proof_only(interval)), interval), tally.unfinished_line)
   }
 
   var rows = List<Row>()
@@ -255,7 +276,7 @@ fn join(take shares: List<Share>, settings: Settings) -> Log {
     }
   }
 
-  :loose(rows)
+  (:loose(rows), tally.unfinished_line)
 }
 
 fn into_pages(take pieces: List<Piece>, interval: ProofOnly<Interval>) -> List<Packed> {

@@ -52,7 +52,7 @@ test "a log reads the same however it's shared out" (
   }
 
   for guess in [60, 600] {
-    log = read("log", Settings { ..settings, interval: guess })
+    (log, _) = read("log", Settings { ..settings, interval: guess })
     for interval in [60, 600] {
       expect log.unexpected_spacing(interval) == record.unexpected_spacing(expected, interval)
       (early, pages) = log.split_after(1000, interval)
@@ -81,7 +81,8 @@ test "wherever a good log is cut off, and however it's shared out, it has its co
 
   for size in 0..=bytes.size {
     Fs.files["log"] = bytes[..size]
-    expect read("log", settings).split_after(record.last_time, 60).0 == good.cut(size).0
+    (log, unfinished_line) = read("log", settings)
+    expect (log.split_after(record.last_time, 60).0, unfinished_line) == good.cut(size)
   }
 }
 
@@ -106,7 +107,7 @@ test "a log is streamed, line for line, unless it has a row out of order" (
   expect (labels is none) == (repeated is not none)
 
   var unread = Fs.files["out"][..], streamed = List<Row>()
-  pages = labels else return
+  (pages, _) = labels else return
   for label in pages {
     Packed { label, bytes: unread[..label.size] }.add_rows_to(edit streamed, 60)
     unread = unread[label.size..]
@@ -132,7 +133,7 @@ test "the hour that comes twice is read the same, wherever a share would begin" 
     share_size: share_size % 200 + 1,
   }
 
-  rows = read("log", settings).split_after(none, 900).0
+  rows = read("log", settings).0.split_after(none, 900).0
   expect rows.size == 16 and record.is_steady(rows, 900)
 }
 
@@ -169,7 +170,7 @@ fn Night.stored(self, written: [Row], page_rows: PageRows) -> List<Row>? {
   })
 
   settings = Settings { missing_marks: [], local: @local, interval: @interval, page_rows }
-  log = read("log", settings) catch BadLine(_) { return none }
+  (log, _) = read("log", settings) catch BadLine(_) { return none }
   merge.merged(log.split_after(record.last_time, @interval).0) catch _ { none }
 }
 

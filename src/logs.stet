@@ -57,6 +57,26 @@ pub fn Reader.add_line(edit self, line: [u8]) fails BadLine {
   @add_row(line) catch problem { fail BadLine { line_number: @line_number, problem } }
 }
 
+// Leaves out a last line that has no ending. Returns its number, unless it's only white space.
+pub fn Reader.leave_out(edit self, line: [u8]) -> Int? fails BadLine {
+  @line_number += 1
+  if line.trim().is_empty() { return none }
+  if is_several_lines(line) {
+    fail BadLine { line_number: @line_number, problem: :not_csv }
+  }
+
+  @line_number
+}
+
+// A log whose lines end in a carriage return alone comes as one line, which will never be finished.
+// But a carriage return may also be inside quotes, or be the first half of the line's ending.
+fn is_several_lines(line: [u8]) -> Bool {
+  text = line.utf8_lossy()
+  so_far = text.trim_suffix("\r")
+  var cells = csv.line_reader(',')
+  so_far.has('\r') and cells.add_line(so_far) is :invalid(_)
+}
+
 // A faster way to add the lines at the start of the text that look like the last one, if any do.
 // Returns how many bytes they take.
 pub fn Reader.add_similar_lines(edit self, text: [u8]) -> Size {

@@ -32,6 +32,7 @@ type Command =
 data Add {
   interval: Every?,     // how often the logger takes a reading, such as 10m. A new store needs this
   missing: List<Text>,  // what the logger writes when it has no temperature, such as NaN
+  finished: Bool,       // the log is complete, so read its last line even if it has no line ending
 }
 
 data Find {
@@ -102,22 +103,36 @@ fn run(options: Options) {
 fn add(path: Path, csv: Path?, options: Add, local: Zone) {
   asked = options.interval.map(length => Interval(length.seconds()))
   interval = asked else store.peek_interval(path)
-  settings = intake.Settings { missing_marks: options.missing, local, interval }
-  if (csv, asked) is (some(file), some(chosen))
-      and creating.create(path, file, settings, chosen) is some(total) {
-    return Console.print(report.added_message(total, total))
+  settings = intake.Settings {
+    missing_marks: options.missing,
+    local,
+    interval,
+    is_finished: options.finished,
   }
 
-  log = intake.read(csv, settings)
+  if (csv, asked) is (some(file), some(chosen))
+      and creating.create(path, file, settings, chosen) is some(created) {
+    warn_if_left_out(created.unfinished_line)
+    return Console.print(report.added_message(created.readings, created.readings))
+  }
+
+  (log, unfinished_line) = intake.read(csv, settings)
   outcome = adding.add(path, log, asked) catch merge.Conflict(conflict) {
     fail Refusal { message: report.conflict_message(conflict, local) }
   }
 
+  warn_if_left_out(unfinished_line)
   if log.unexpected_spacing(outcome.interval) is some(seconds) {
     io.print_error("spells: warning: {report.spacing_warning(seconds, outcome.interval)}")
   }
 
   Console.print(report.added_message(outcome.total - outcome.had, outcome.total))
+}
+
+fn warn_if_left_out(unfinished_line: Int?) {
+  if unfinished_line is some(number) {
+    io.print_error("spells: warning: {report.unfinished_warning(number)}")
+  }
 }
 
 fn Find.query(self) -> Query {

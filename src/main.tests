@@ -54,7 +54,7 @@ test "what's added is exported, once" with scenarios {
     expect run_command("export house") == CommandResult { stdout: night }
     expect run_command("add house -", input: night) == printed("added 0 readings, 9 in all")
     expect run_command("add house later.csv") == printed("added 1 reading, 10 in all")
-    expect run_command("add house - --missing -127", input: "2026-01-31 12:00,-127")
+    expect run_command("add house - --missing -127", input: "2026-01-31 12:00,-127\n")
       == printed("added 0 readings, 10 in all")
     expect run_command("export house").stdout
       == night + "2026-01-31T11:00:00Z,21\n2026-01-31T12:00:00Z,\n"
@@ -153,7 +153,7 @@ test "a store of version 1 is searched, exported and added to" with scenarios {
 
 test "the machine's time zone is used only when it's asked for" with scenarios {
   with_house(() => {
-    expect run_command("TZ=JST-9 add shed - --every 1h --local", input: "2026-01-31 09:00,3")
+    expect run_command("TZ=JST-9 add shed - --every 1h --local", input: "2026-01-31 09:00,3\n")
       == printed("added 1 reading, 1 in all")
     expect run_command("TZ=JST-9 export shed")
       == printed("time,temperature\n2026-01-31T00:00:00Z,3")
@@ -172,6 +172,7 @@ test "a log that's newest first needs offsets in the hour that comes twice" with
     2026-10-25 02:00,3
     2026-10-25 02:00,3
     2026-10-25 01:00,2
+
     """
 
   with_house(() => {
@@ -187,6 +188,7 @@ test "an hourly logger that drifts has no gap when the clocks go back" with scen
     2026-10-25 02:00:02,1
     2026-10-25 02:00:03,3
     2026-10-25 03:00:04,4
+
     """
 
   with_house(() => {
@@ -257,11 +259,32 @@ test "a log that's cut off adds its complete lines, warns of the rest, and can b
   })
 }
 
+test "with --finished, a last line with no ending is read like any other" with scenarios {
+  with_house(() => {
+    write_file("log.csv", "2026-01-31 11:00,17\n2026-01-31 12:00,16")
+    expect run_command("add shed log.csv --every 1h --finished") == printed(added(2, 2))
+    expect run_command("add house log.csv --finished") == printed(added(2, 11))
+    expect run_command("add house - --finished", input: "2026-01-31 13:00,15\n2026-01-31 1")
+      == refused("line 2: expected two columns, a time and a temperature")
+    expect run_command("add house - --finished", input: "2026-01-31 13:00,15\r")
+      == refused("line 1: it isn't valid CSV in UTF-8")
+  })
+}
+
+test "an unfinished line is left out whatever it holds" (half: List<u8>) with scenarios {
+  line = half.filter(byte => byte is not ('\r' | '\n'))
+  with_house(() => {
+    expect run_command("add house -", input: concat(["2026-01-31 11:00,17\n", line]))
+      == if line.trim().is_empty() { printed(added(1, 10)) } else { left_out(2, added(1, 10)) }
+  })
+}
+
 test "lines that end in a carriage return alone aren't taken for one unfinished line"
     with scenarios {
   log = each(
     "time,temperature\r2026-01-31 11:00,17\r2026-01-31 12:00,16\r",
     "2026-01-31 11:00,17\r2026-01-31 12:00,16",
+    "time,rain (\")\r2026-01-31 11:00,17\r2026-01-31 12:00,16\r",
     "\"2026-01-31 11:00\",\"17\"\r\"2026-01-31 12:00\",\"16\"\r",
   )
 
@@ -275,9 +298,9 @@ test "lines that end in a carriage return alone aren't taken for one unfinished 
 test "an add that's refused changes nothing" with scenarios {
   with_house(() => {
     before = read_file_bytes("house")
-    expect run_command("add house -", input: "2026-02-01 00:00,7\n2026-01-31 01:00,9")
+    expect run_command("add house -", input: "2026-02-01 00:00,7\n2026-01-31 01:00,9\n")
       == refused("two readings disagree about 2026-01-31T01:00:00Z: 4.5 and 9")
-    expect run_command("add house -", input: "2026-02-01 00:00,7\n2026-02-01 01:00")
+    expect run_command("add house -", input: "2026-02-01 00:00,7\n2026-02-01 01:00\n")
       == refused("line 2: expected two columns, a time and a temperature")
     expect run_command("add house later.csv --every 2h")
       == refused("the store was made with --every 1h")

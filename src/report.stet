@@ -108,6 +108,10 @@ pub fn spacing_warning(seconds: Size, interval: Interval) -> Text {
   "these rows are about {spacing} apart, but gaps are judged by --every {length_text(interval)}"
 }
 
+pub fn unfinished_warning(line_number: Int) -> Text {
+  "line {line_number} is unfinished, so it's left out (use --finished if the log is complete)"
+}
+
 pub fn conflict_message(conflict: Conflict, local: Zone) -> Text {
   readings = "{temperature_text(conflict.first)} and {temperature_text(conflict.second)}"
   "two readings disagree about {time_text(conflict.time, local)}: {readings}"

@@ -13,11 +13,12 @@ COUNT = 3652 * DAY_ROWS
 HOUR = 3600
 
 
-def run(*arguments, given=""):
-    return subprocess.run(
-        [os.environ["PROGRAM"], *arguments],
-        input=given, stdout=subprocess.PIPE, text=True, check=True, timeout=60,
-    ).stdout
+def run(*arguments, given="", warning=""):
+    done = subprocess.run(
+        [os.environ["PROGRAM"], *arguments], input=given, capture_output=True, text=True, timeout=60,
+    )
+    assert done.returncode == 0 and warning in done.stderr, done.stderr
+    return done.stdout
 
 
 def stamp(seconds):
@@ -67,12 +68,14 @@ for source in [greenhouse, steady_rise]:
     store, rows = source.__name__, list(source())
     lines = [f"{stamp(seconds)},{degrees:.9g}\n" for seconds, degrees in rows]
 
-    # The later years go in first, and the two files overlap.
+    # The later years go in first, and the two files overlap. Both end in half a line.
     daily_start = len(lines) - 40 * DAY_ROWS
     with open("later.csv", "w") as log:
-        log.writelines(lines[400_000:daily_start])
-    run("add", store, "later.csv", "--every", "5m")
-    run("add", store, "-", given="".join(lines[:500_000]))
+        log.writelines([*lines[400_000:daily_start], lines[daily_start][:22]])
+    half = daily_start - 400_000 + 1
+    run("add", store, "later.csv", "--every", "5m", warning=f"line {half} is unfinished")
+    earlier = "".join(lines[:500_000]) + lines[500_000][:12]
+    run("add", store, "-", given=earlier, warning="line 500001 is unfinished")
 
     # Then each day's file repeats the day before. A backup by a hard link has to stay as it was.
     os.link(store, f"{store}.backup")
