@@ -295,6 +295,19 @@ test "lines that end in a carriage return alone aren't taken for one unfinished 
   })
 }
 
+test "a header needn't be UTF-8, but a reading must be" with scenarios {
+  header = concat(["time,temperature (", [0xb0], "C)\r\n"])
+  marked = concat(["2026-01-31 12:00,16", [0xb0], "\r\n"])
+  with_house(() => {
+    expect run_command("add house -", input: concat([header, "2026-01-31 11:00,17\r\n"]))
+      == printed("added 1 reading, 10 in all")
+    expect run_command("add house -", input: marked)
+      == refused("line 1: it isn't valid CSV in UTF-8")
+    expect run_command("add house -", input: header + each(marked, header))
+      == refused("line 2: it isn't valid CSV in UTF-8")
+  })
+}
+
 test "an add that's refused changes nothing" with scenarios {
   with_house(() => {
     before = read_file_bytes("house")
