@@ -86,6 +86,35 @@ test "wherever a good log is cut off, and however it's shared out, it has its co
   }
 }
 
+type HighByte = u8 where it >= 128
+
+test "bytes that aren't UTF-8 refuse a reading's line, even the first" (
+  seed: u32,
+  share_size: ShareSize,
+  byte: HighByte,
+) {
+  var rng = random.new(seed)
+  good = GoodLog.new(seed, 3)
+  settings = Settings { missing_marks: [], local: Zone.new_utc(), interval: 60, share_size }
+  for index, line in good.lines {
+    if line.row is none { continue }
+    for start in 0..line.text.trim_end().size {
+      // A byte in each cell may leave neither a time nor a number, as in a header.
+      var spoiled = copy good
+      edit text = spoiled.lines[index].text
+      text.insert(text.trim_end().size - rng.below(2), byte)
+      text.insert(start, byte)
+      Fs.files["log"] = spoiled.bytes()
+      _ = read("log", settings) catch BadLine(bad) {
+        expect bad.line_number == index + 1
+        continue
+      }
+
+      panic("the bad line was missed")
+    }
+  }
+}
+
 test "a log is streamed, line for line, unless it has a row out of order" (
   share_size: ShareSize,
   page_rows: PageRows,

@@ -45,8 +45,7 @@ pub fn GoodLog.new(seed: Int, row_count: Size) -> GoodLog {
   var rng = random.new(seed), lines = List<Line>()
   ending = pick("\n|\r\n", edit rng)
   if rng.below(2) == 0 {
-    header = pick("time,temperature|\"Time\",\"Heat,\r°C\"", edit rng)
-    lines.push(Line { text: concat([header, ending]) })
+    lines.push(Line { text: concat([header(edit rng), ending]) })
   }
 
   for minute, wandering in wandering_rows(seed, row_count, 10) {
@@ -60,6 +59,18 @@ pub fn GoodLog.new(seed: Int, row_count: Size) -> GoodLog {
   }
 
   GoodLog { mark: if rng.below(4) == 0 { [0xef, 0xbb, 0xbf] } else { [] }, lines }
+}
+
+// Each ? becomes a byte that isn't ASCII, as a letter or a sign is in a Windows code page.
+fn header(edit rng: random.Rng) -> List<u8> {
+  forms =
+    "time,temperature|\"Time\",\"Heat,\r°C\"|time,temperature (?C)|\"?poque\",\"?C\"|????,??? 1"
+  var text = pick(forms, edit rng).into_bytes()
+  for edit byte in text {
+    if byte == '?' { byte = u8(128 + rng.below(128)) }
+  }
+
+  text
 }
 
 pub fn GoodLog.bytes(self) -> List<u8> { @mark + @lines.flat_map(line => line.text) }
