@@ -92,10 +92,15 @@ pub fn Reader.drop_rows(edit self, count: Size) { @rows.remove_range(0, count) }
 
 fn Reader.add_row(edit self, line: [u8]) fails Problem {
   @pattern = none  // A bad line may leave a quote open.
-  if @cells.add_line(line) is not :row { fail :not_csv }
+
+  // Only a header may have bytes that aren't UTF-8.
+  is_first = @is_at_start and @line_number == 1
+  found = if is_first { @cells.add_line(line.utf8_lossy()) } else { @cells.add_line(line) }
+  if found is not :row { fail :not_csv }
   [time_cell, temperature_cell] = @cells.row else fail :wrong_columns
-  if @is_at_start and @line_number == 1 and is_header(time_cell.trim(), temperature_cell.trim()) {
-    return
+  if is_first {
+    if is_header(time_cell.trim(), temperature_cell.trim()) { return }
+    if line.utf8() is none { fail :not_csv }
   }
 
   seconds = @parse_time(time_cell.trim())
@@ -113,9 +118,13 @@ fn Reader.move_to(edit self, seconds: Time) {
   @latest = seconds
 }
 
-// Both cells are looked at, so that a first reading with a mistake in it isn't passed over.
+// Both cells are looked at, so that a first reading with a mistake in it isn't passed over. Nor is
+// one whose time is among bytes that weren't UTF-8, or among the zeros of UTF-16.
 fn is_header(first: Str, second: Str) -> Bool {
-  first.get(0) is not some('0'..='9') and Degrees.read(second) is none
+  legible = first.replace("\u{fffd}", "").replace("\0", "")
+  first.get(0) is not some('0'..='9')
+    and zone.parse_iso8601(legible.trim()) is none
+    and Degrees.read(second) is none
 }
 
 fn Reader.parse_time(self, text: Str) -> Time fails Problem {

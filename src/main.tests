@@ -308,6 +308,13 @@ test "a header needn't be UTF-8, but a reading must be" with scenarios {
   })
 }
 
+test "a reading in UTF-16 isn't taken for a header" with scenarios {
+  line = concat([[0xfe, 0xff], "2026-01-31 11:00,17\n".bytes.flat_map(byte => [0, byte])])
+  with_house(() => {
+    expect run_command("add house -", input: line) == refused("line 1: it isn't valid CSV in UTF-8")
+  })
+}
+
 test "an add that's refused changes nothing" with scenarios {
   with_house(() => {
     before = read_file_bytes("house")
