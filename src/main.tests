@@ -315,6 +315,16 @@ test "a reading in UTF-16 isn't taken for a header" with scenarios {
   })
 }
 
+test "the header may follow empty lines, but there's only one" with scenarios {
+  log = "\n\r\ntime,temperature\n2026-01-31 11:00,18\n"
+  bad_time = logs.Problem.bad_time.message
+  with_house(() => {
+    expect run_command("add house -", input: log) == printed("added 1 reading, 10 in all")
+    expect run_command("add house -", input: log + log) == refused("line 7: {bad_time}")
+    expect run_command("add house -", input: "\ntime,heat\n" + log) == refused("line 5: {bad_time}")
+  })
+}
+
 test "an add that's refused changes nothing" with scenarios {
   with_house(() => {
     before = read_file_bytes("house")
