@@ -86,6 +86,35 @@ test "wherever a good log is cut off, and however it's shared out, it has its co
   }
 }
 
+test "a header is refused just if a line above it isn't empty, however they're shared out" (
+  seed: u32,
+  share_size: ShareSize,
+) {
+  good = GoodLog.new(seed, 3)
+  settings = Settings {
+    missing_marks: [],
+    local: Zone.new_utc(),
+    interval: 60,
+    share_size: share_size % 20 + 1,
+  }
+
+  first = good.lines.find_where(line => not line.text.trim().is_empty()) else panic("it has rows")
+  for index in first + 1..=good.lines.size {
+    var doubled = copy good
+    doubled.lines.insert(index, samples.Line { text: logs.header.bytes })
+    Fs.files["log"] = doubled.bytes()
+    expect refused_line(settings) == index + 1
+  }
+
+  Fs.files["log"] = good.bytes()
+  expect refused_line(settings) is none
+}
+
+fn refused_line(settings: Settings) -> Int? {
+  _ = read("log", settings) catch BadLine(bad) { return bad.line_number }
+  none
+}
+
 type HighByte = u8 where it >= 128
 
 test "bytes that aren't UTF-8 refuse a reading's line, even the first" (
@@ -105,12 +134,7 @@ test "bytes that aren't UTF-8 refuse a reading's line, even the first" (
       text.insert(text.trim_end().size - rng.below(2), byte)
       text.insert(start, byte)
       Fs.files["log"] = spoiled.bytes()
-      _ = read("log", settings) catch BadLine(bad) {
-        expect bad.line_number == index + 1
-        continue
-      }
-
-      panic("the bad line was missed")
+      expect refused_line(settings) == index + 1
     }
   }
 }

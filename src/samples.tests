@@ -44,6 +44,7 @@ pub data GoodLog { mark: List<u8>, lines: List<Line> }
 pub fn GoodLog.new(seed: Int, row_count: Size) -> GoodLog {
   var rng = random.new(seed), lines = List<Line>()
   ending = pick("\n|\r\n", edit rng)
+  while rng.below(2) == 0 { lines.push(empty_line(ending, edit rng)) }
   if rng.below(2) == 0 {
     lines.push(Line { text: concat([header(edit rng), ending]) })
   }
@@ -53,12 +54,14 @@ pub fn GoodLog.new(seed: Int, row_count: Size) -> GoodLog {
     plain = csv_of([row]).utf8_lossy().trim_suffix("\n")
     text = if rng.below(6) == 0 { " {plain.replace(",", ",\"")}\"" } else { plain }
     lines.push(Line { text: concat([text, ending]), row })
-    if rng.below(6) == 0 {
-      lines.push(Line { text: concat([pick("| \t", edit rng), ending]) })
-    }
+    if rng.below(6) == 0 { lines.push(empty_line(ending, edit rng)) }
   }
 
   GoodLog { mark: if rng.below(4) == 0 { [0xef, 0xbb, 0xbf] } else { [] }, lines }
+}
+
+fn empty_line(ending: Str, edit rng: random.Rng) -> Line {
+  Line { text: concat([pick("| \t", edit rng), ending]) }
 }
 
 // Each ? becomes a byte that isn't ASCII, as a letter or a sign is in a Windows code page.
