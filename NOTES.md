@@ -37,8 +37,8 @@
   other mark has to match exactly.
 - Times are kept in whole seconds, and a fraction is dropped. A date alone means its midnight.
 - A CSV line has exactly two columns, so that a decimal comma isn't misread. Empty lines are
-  skipped, and so is a first line that has neither a time nor a number. Only that header may
-  have bytes that aren't UTF-8.
+  skipped, but count in line numbers. The first other line is skipped as a header if it has neither
+  a time nor a number. Only that header may have bytes that aren't UTF-8.
 - An unfinished last line that's only white space gets no warning.
 - Lines that end in a carriage return alone are refused, even with `--finished`. A last line that
   stops between its CR and its LF is just unfinished.

@@ -128,7 +128,25 @@ fn share_bounds(file: io.File, settings: Settings) -> List<Bounds> {
   has_one_offset = record.offset_end(record.first_time, settings.local) == record.last_time
   size = Size(stat.size)
   count = if has_one_offset { (size / settings.share_size).clamp(1, max_shares) } else { 1 }
-  List.filled_by(count, i => Bounds { start: size * i / count, end: size * (i + 1) / count, size })
+
+  // Only the first share looks for a header, so it has to reach the line where one could be.
+  least = if count > 1 { first_line_end(file, size) } else { 0 }
+  ends = List.filled_by(count, i => max(size * (i + 1) / count, least))
+  List.filled_by(count, i => Bounds {
+    start: if i == 0 { 0 } else { ends[i - 1] },
+    end: ends[i],
+    size,
+  })
+}
+
+// Where the first line that isn't empty ends.
+fn first_line_end(file: io.File, size: Size) -> Size {
+  var input = file.reader(0, size)
+  while input.read_line() is some(line) {
+    if not line.trim().is_empty() { break }
+  }
+
+  input.position()
 }
 
 fn read_between(file: io.File, bounds: Bounds, settings: Settings) -> Share {

@@ -29,7 +29,7 @@ pub type Reader {
   local: Zone,
   interval: Interval?,
   cells: csv.LineReader,
-  is_at_start: Bool,
+  is_at_start: Bool,  // Whether all of the log's lines so far have been empty.
   latest: Time? = none,
   last_step: Size? = none,  // The seconds by which the rows' times last rose.
   pattern: Pattern? = none,
@@ -94,7 +94,7 @@ fn Reader.add_row(edit self, line: [u8]) fails Problem {
   @pattern = none  // A bad line may leave a quote open.
 
   // Only a header may have bytes that aren't UTF-8.
-  is_first = @is_at_start and @line_number == 1
+  is_first = replace(edit @is_at_start, false)
   found = if is_first { @cells.add_line(line.utf8_lossy()) } else { @cells.add_line(line) }
   if found is not :row { fail :not_csv }
   [time_cell, temperature_cell] = @cells.row else fail :wrong_columns
