@@ -1,22 +1,7 @@
 # Notes
 
 ## Open questions
-- **How long is a spell?** It's taken to run from its first reading to its last, so that no time is
-  counted that the sensor didn't see. Three hourly readings make a spell of 2h, and one makes 0s.
-- **What is a gap?** A row with no temperature, or two rows that are one and a half intervals or
-  more apart. So one lost reading is a gap, and a logger that runs a little late isn't.
-- **Does a reading of exactly the threshold meet it?** No: 5.0 is neither below 5 nor above 5.
-- **What is a spell's "depth"?** It's taken to be the threshold that all of its readings pass.
-- **May the logger's interval change?** A store keeps the one that it was made with, since a longer
-  one would close old gaps. To change it, or to correct a reading, export the rows to a new store.
-- **Which hour is meant when the clocks go back?** With `--local`, a time that comes twice is the
-  first, unless the row above has passed that, or the logger's next reading isn't due until ten
-  minutes or less before the second. It's refused if the row above is later than both, as in a file
-  that's newest first. A file that starts or has a gap in that hour, or an hourly one that has a
-  line twice there, may be stored an hour out with no warning unless it has offsets. The
-  alternative is to refuse those too, along with some that are now read correctly.
-- **What is damage?** Bytes that fail a checksum, or parts of a store that contradict each other.
-  Readings that were altered, with all that depends on them put right, can't be told from real ones.
+None.
 
 ## Rules that must always hold
 1. Every reading in a spell that I'm shown meets my threshold.
@@ -31,6 +16,14 @@
 9. A line that has a reading is never dropped without a warning or a refusal.
 
 ## Other rules
+- A spell runs from its first reading to its last, so that no time is counted that the sensor didn't
+  see. Three hourly readings make a spell of 2h, and one makes 0s.
+- A gap is a row with no temperature, or two rows that are one and a half intervals or more apart.
+  So one lost reading is a gap, and a logger that runs a little late isn't.
+- A reading of exactly the threshold doesn't meet it: 5.0 is neither below 5 nor above 5.
+- A spell's "depth" is the threshold that all of its readings pass.
+- A store keeps the interval that it was made with, since a longer one would close old gaps. To
+  change it, or to correct a reading, export the rows to a new store.
 - A temperature is in any one unit, lies strictly between -500 and 500, and has at most four decimal
   places. Anything else is refused and not rounded, unless `--missing` names it.
 - A number that `--missing` names is missing however it's written, so `-127` covers `-127.00`. Any
@@ -45,8 +38,13 @@
 - One bad line, or two different temperatures for one time, refuses the whole `add`.
 - A reading replaces a blank row of the same time, and a blank row never replaces a reading.
 - With `--local`, a time that the clocks skipped is refused.
+- With `--local`, a time that comes twice is the first, unless the row above has passed that, or the
+  logger's next reading isn't due until ten minutes or less before the second. It's refused if the
+  row above is later than both, as in a file that's newest first.
 - `add` warns, and still saves, if the new rows' usual spacing doesn't suit the store's interval.
 - A search that finds nothing prints `no spells` and exits with 0.
+- Damage is bytes that fail a checksum, or parts of a store that contradict each other. Readings
+  that were altered, with all that depends on them put right, can't be told from real ones.
 - Trees that don't match a page's readings only refuse a search that they'd mislead. `export`
   doesn't use them, so it can still move the rows to a new store.
 - Bytes after the end that a store's header gives are taken for an `add` that was cut off. They're

@@ -41,7 +41,15 @@ complete, `--finished` reads that line too.
 
 A stored reading can't be corrected, so take care with `--local` and no offsets. The hour that comes
 twice in autumn is worked out from the rows above it. They should be oldest first, start before that
-hour, and have no gap in it.
+hour, and have no gap in it. A log that starts or has a gap there, or an hourly one that has a line
+twice there, may be stored an hour out with no warning.
+
+To combine two stores, export one and add it to the other:
+
+    tmp/spells export tmp/shed | tmp/spells add tmp/house -
+
+Don't join the files, as with `cat`. Bytes after a store's end are ignored, so only the first store
+would be read, and the next `add` would remove the second.
 
 ## How it works
 A store is cut into pages of up to 16,384 rows, which is eleven days at one a minute. A page has the
