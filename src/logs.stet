@@ -99,8 +99,13 @@ fn Reader.add_row(edit self, line: [u8]) fails Problem {
   if found is not :row { fail :not_csv }
   [time_cell, temperature_cell] = @cells.row else fail :wrong_columns
   if is_first {
-    if is_header(time_cell.trim(), temperature_cell.trim()) { return }
-    if line.utf8() is none { fail :not_csv }
+    is_utf8 = line.utf8() is not none
+    if is_header(time_cell.trim(), temperature_cell.trim())
+        and (is_utf8 or not hides_time(time_cell)) {
+      return
+    }
+
+    if not is_utf8 { fail :not_csv }
   }
 
   seconds = @parse_time(time_cell.trim())
@@ -118,13 +123,15 @@ fn Reader.move_to(edit self, seconds: Time) {
   @latest = seconds
 }
 
-// Both cells are looked at, so that a first reading with a mistake in it isn't passed over. Nor is
-// one whose time is among bytes that weren't UTF-8, or among the zeros of UTF-16.
+// Both cells are looked at, so that a first reading with a mistake in it isn't passed over.
 fn is_header(first: Str, second: Str) -> Bool {
-  legible = first.replace("\u{fffd}", "").replace("\0", "")
-  first.get(0) is not some('0'..='9')
-    and zone.parse_iso8601(legible.trim()) is none
-    and Degrees.read(second) is none
+  first.get(0) is not some('0'..='9') and Degrees.read(second) is none
+}
+
+// A reading that's in UTF-16, or has stray bytes in both its cells, would pass for a header.
+fn hides_time(cell: Str) -> Bool {
+  legible = cell.bytes.filter(byte => byte is ' '..='~').utf8_lossy()
+  zone.parse_iso8601(legible.trim()) is not none
 }
 
 fn Reader.parse_time(self, text: Str) -> Time fails Problem {

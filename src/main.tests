@@ -308,8 +308,12 @@ test "a header needn't be UTF-8, but a reading must be" with scenarios {
   })
 }
 
-test "a reading in UTF-16 isn't taken for a header" with scenarios {
-  line = concat([[0xfe, 0xff], "2026-01-31 11:00,17\n".bytes.flat_map(byte => [0, byte])])
+test "a reading in UTF-16, or among stray bytes, isn't taken for a header" with scenarios {
+  line = each(
+    concat([[0xfe, 0xff], "2026-01-31 11:00,17\n".bytes.flat_map(byte => [0, byte])]),
+    concat([[0xef, 0xb0, 0xbb, 0xbf], "2026-01-31 11:00,17", [0xb0], "\n"]),
+  )
+
   with_house(() => {
     expect run_command("add house -", input: line) == refused("line 1: it isn't valid CSV in UTF-8")
   })
