@@ -14,6 +14,9 @@ None.
 8. Wherever a good log is cut off, an `add` without `--finished` stores exactly the rows of its
    complete lines, and the whole log can be added afterwards.
 9. A line that has a reading is never dropped without a warning or a refusal.
+10. By day, month or year, the `time` column of `totals` adds up exactly to the lengths of the
+    spells that `find` lists, and `readings` to their readings.
+11. A period's `time` is never more than its `recorded`, which never includes any part of a gap.
 
 ## Other rules
 - A spell runs from its first reading to its last, so that no time is counted that the sensor didn't
@@ -43,6 +46,15 @@ None.
   row above is later than both, as in a file that's newest first.
 - `add` warns, and still saves, if the new rows' usual spacing doesn't suit the store's interval.
 - A search that finds nothing prints `no spells` and exits with 0.
+- `totals` has a line for each period that includes any moment from the store's first row to its
+  last, blank rows too. If there's none, it prints just the heading and exits with 0.
+- A period includes its start, and not its end. A spell that ends just as a period starts counts
+  there, with one reading and no time. One that only passes through counts too, with no readings.
+- With `--local`, a day starts when the clocks first show its date, and lasts until the next one
+  starts, even if they go back over midnight. A date that they skip has no line.
+- A season that ends on `02-28` leaves out a leap day. One can't start on `02-29`.
+- A period can start just outside the years 0 to 9999, and is then named like `-0001-11-01` or
+  `10000-01`.
 - Damage is bytes that fail a checksum, or parts of a store that contradict each other. Readings
   that were altered, with all that depends on them put right, can't be told from real ones.
 - Trees that don't match a page's readings only refuse a search that they'd mislead. `export`
