@@ -1,0 +1,108 @@
+const utc = "UTC0"
+const berlin = "CET-1CEST,M3.5.0,M10.5.0/3"
+
+// In 2026, its clocks go from midnight to 01:00 on 03-08, and from 01:00 to midnight on 11-01.
+const havana = "CST5CDT,M3.2.0/0,M11.1.0/1"
+
+// In 2026, its clocks go back from 00:01 on 11-01 to 23:01 the day before.
+const st_johns = "NST3:30NDT,M3.2.0/0:01,M11.1.0/0:01"
+
+const zones = [utc, berlin, havana, st_johns, "LMT3:30:52", "FAR-24", "FAR24"]
+
+fn zone_of(rule: Str) -> Zone { zone.parse_posix(rule) else panic("that's a zone") }
+
+fn at(text: Str) -> Time {
+  Time((time.parse(text) else panic("that's a time")).seconds())
+}
+
+// Each period's name and its hours.
+fn listed(first: Str, last: Str, unit: Unit, local: Zone = Zone.new_utc()) -> List<Text> {
+  between(at(first), at(last), unit, local)
+    .map(period => "{unit.name_of(period)} {F64(period.end - period.start) / 3600.0}h")
+}
+
+test "a period includes its start, and not its end" {
+  expect listed("2026-01-31T00:00:00Z", "2026-01-31T23:59:59Z", :day) == ["2026-01-31 24h"]
+  expect listed("2024-01-31T23:59:59Z", "2024-03-01T00:00:00Z", :month)
+    == ["2024-01 744h", "2024-02 696h", "2024-03 744h"]
+  expect listed("2023-12-31T23:59:59Z", "2024-01-01T00:00:00Z", :year)
+    == ["2023 8760h", "2024 8784h"]
+}
+
+test "a local day has 23 or 25 hours when the clocks change" {
+  expect listed("2026-03-28T22:59:59Z", "2026-03-29T22:00:00Z", :day, zone_of(berlin))
+    == ["2026-03-28 24h", "2026-03-29 23h", "2026-03-30 24h"]
+  expect listed("2026-10-24T22:00:00Z", "2026-10-25T22:59:59Z", :day, zone_of(berlin))
+    == ["2026-10-25 25h"]
+}
+
+test "a day starts when the clocks first show its date, even if midnight is skipped or repeated" {
+  expect listed("2026-03-08T04:59:59Z", "2026-03-08T05:00:00Z", :day, zone_of(havana))
+    == ["2026-03-07 24h", "2026-03-08 23h"]
+  expect listed("2026-11-01T03:59:59Z", "2026-11-01T04:00:00Z", :day, zone_of(havana))
+    == ["2026-10-31 24h", "2026-11-01 25h"]
+
+  // The clocks show 23:30 on 10-31 for the second time.
+  expect listed("2026-11-01T03:00:00Z", "2026-11-01T03:00:00Z", :day, zone_of(st_johns))
+    == ["2026-11-01 25h"]
+}
+
+fn samoa() -> Zone {
+  jump = Moment.from_seconds(at("2011-12-30T10:00:00Z"))
+  Zone.from_changes(zone.Offset { seconds: -10 * 3600, name: "-10" }, [
+    (jump, zone.Offset { seconds: 14 * 3600, name: "+14" }),
+  ])
+}
+
+test "a date that the clocks skip isn't a period" {
+  expect listed("2011-12-30T09:59:59Z", "2011-12-30T10:00:00Z", :day, samoa())
+    == ["2011-12-29 24h", "2011-12-31 24h"]
+}
+
+test "a local period can be outside the years 0 to 9999" {
+  expect listed("0000-01-01T00:00:00Z", "0000-01-01T05:00:00Z", :day, zone_of(havana))
+    == ["-0001-12-31 24h", "0000-01-01 24h"]
+  expect listed("9999-12-31T22:59:59Z", "9999-12-31T23:00:00Z", :month, zone_of(berlin))
+    == ["9999-12 744h", "10000-01 744h"]
+}
+
+test "days, months and years follow on from the first moment to the last" (
+  first: Time,
+  minutes: u16,
+  unit: Unit,
+) {
+  last = min(first + 600 * Int(minutes), record.last_time)
+  for rule in zones {
+    found = between(first, last, unit, zone_of(rule))
+    expect found[0].start <= first < found[0].end
+    expect found[found.size - 1].start <= last < found[found.size - 1].end
+    for i in 1..found.size { expect found[i].start == found[i - 1].end }
+  }
+}
+
+test "a period starts as the clocks turn to its name" (seconds: i32, unit: Unit) {
+  pattern = match unit {
+    :day => "%F"
+    :month => "%Y-%m"
+    :year => "%Y"
+  }
+
+  for rule in zones {
+    local = zone_of(rule)
+    for period in between(seconds, Int(seconds) + 400 * day_seconds, unit, local) {
+      name = unit.name_of(period)
+      expect local.format(pattern, Moment.from_seconds(period.start)) == name
+      expect local.format(pattern, Moment.from_seconds(period.start - 1)) < name
+      expect local.format(pattern, Moment.from_seconds(period.end - 1)) == name
+    }
+  }
+}
+
+test "the days at the ends of the calendar have 24 hours in any zone" {
+  first = each(record.first_time, record.last_time - 3 * day_seconds)
+  for rule in zones {
+    for period in between(first, first + 3 * day_seconds, :day, zone_of(rule)) {
+      expect period.end - period.start == day_seconds
+    }
+  }
+}
