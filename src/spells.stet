@@ -43,25 +43,49 @@ spec fn are_found(spells: [Spell], rows: [Row], terms: Terms) -> Bool {
 // The spells come in several lists, since there may be too many to be worth copying into one.
 pub type Found { pub readonly lists: List<List<Spell>>, pages: ProofOnly<List<Packed>> }
 
+spec fn Found.is_for(self, store: Store, query: Query) -> Bool {
+  terms = Terms { query, interval: store.interval() }
+
+  // Every page in the store's directory was read, and had the checksum that's listed there. The
+  // spells are just those that the rules call for, in the rows of those pages.
+  are_pages_of(@pages, store.layout.entries)
+    and terms.are_spells(@lists.flat_map(list => list), page.rows_of(@pages, terms.interval))
+}
+
 pub fn find(store: Store, query: Query) -> Found {
+  claim if succeeds { result.is_for(store, query) }
+
+  (found, _) = find_noting(store, query, (_, _) => true)
+  found
+}
+
+// Also returns a note of each page, so that a caller who wants more than the spells needn't read
+// the store again. A page's pieces have all that it holds of the spells, and may have short ones.
+pub fn find_noting<T: Copy + Owned>(
+  store: Store,
+  query: Query,
+  note: pure fn(Page, [Piece]) -> T,
+) -> (Found, List<T>) {
   spec terms = Terms { query, interval: store.interval() }
-
-  // Every page in the store's directory was read, and had the checksum that's listed there.
-  claim if succeeds { are_pages_of(result.pages, store.layout.entries) }
-
-  // The spells are just those that the rules call for, in the rows of those pages.
-  claim if succeeds {
-    terms.are_spells(
-      result.lists.flat_map(list => list),
-      page.rows_of(result.pages, terms.interval),
-    )
-  }
+  claim if succeeds { result.0.is_for(store, query) }
 
   shares = store.shares()
-  found = cores.map(shares, share => search_share(store, share, query))
+  searched = cores.map(shares, share => {
+    var notes = List<T>()
+    findings =
+      search_share(store, share, query, (opened, pieces) => notes.push(note(opened, pieces)))
+    (findings, notes)
+  })
+
+  var found = List<Findings>(), notes = List<T>()
+  for (findings, noted) in take searched {
+    found.push(findings)
+    notes.append(noted)
+  }
+
   proof shares_add_up(found, shares, terms)
   spec pages = found.flat_map(share => share.pages)
-  Found { lists: gather(found, store.interval(), query), pages: proof_only(pages) }
+  (Found { lists: gather(found, store.interval(), query), pages: proof_only(pages) }, notes)
 }
 
 spec fn are_pages_of(pages: [Packed], entries: [Entry]) -> Bool {
@@ -77,7 +101,7 @@ spec fn Findings.is_for(self, share: [Entry], terms: Terms) -> Bool {
     and @last == share.last()?.label.last
 }
 
-fn search_share(store: Store, share: [Entry], query: Query) -> Findings {
+fn search_share(store: Store, share: [Entry], query: Query, visit: fn(Page, [Piece])) -> Findings {
   spec terms = Terms { query, interval: store.interval() }
   proved require layout.are_in_order(share)
   claim if succeeds { result.is_for(share, terms) }
@@ -90,7 +114,7 @@ fn search_share(store: Store, share: [Entry], query: Query) -> Findings {
     store.load(entry, edit buffer)
     bytes = buffer[..entry.label.size]
     opened = Page.open(bytes, entry.label, store.interval())
-    findings.add(search_page(opened, query), store.interval(), proof_only(query))
+    findings.add(search_page(opened, query, visit), store.interval(), proof_only(query))
     findings.pages = proof_only(findings.pages + [Packed { label: entry.label, bytes }])
   }
 
@@ -140,13 +164,15 @@ fn long_ones(take spells: List<Spell>, query: Query) -> List<Spell> {
   spells.into_filtered(spell => spell.to - spell.from >= query.min_seconds)
 }
 
-simd fn search_page(opened: Page, query: Query) -> Findings fails Unreadable {
+simd fn search_page(opened: Page, query: Query, visit: fn(Page, [Piece])) -> Findings
+    fails Unreadable {
   spec terms = Terms { query, interval: opened.times.interval }
   claim if succeeds { result.rows == opened.rows and result.are_right(terms) }
 
   pieces = search.find_pieces(opened, query)
   spells = pieces.map(piece => spell_of(opened, piece))
   proof pieces_are_spells(opened, query, pieces, spells)
+  visit(opened, pieces)
   Findings {
     first: opened.label.first,
     last: opened.label.last,

@@ -85,9 +85,18 @@ test "a spell that runs through several cores' shares is listed once" (
   rows = wandering_rows(seed, 60, 20)
   history = store_of(page.pack_all(rows, 60, page_rows + 1))
   query = Query { kind, threshold: 0, min_seconds: 120 * min_minutes }
-  shares =
-    history.layout.entries.chunks(share_pages + 1).map(share => search_share(history, share, query))
+  shares = history.layout.entries.chunks(share_pages + 1)
+    .map(share => search_share(history, share, query, (_, _) => {}))
   expect gather(shares, 60, query).flatten() == scanned(rows, query)
+}
+
+test "each page is noted in order, with its pieces" {
+  history = store_of(page.pack_all(readings([1, 9, 1, 1, 1, 9, 9]), 60, 3))
+  query = Query { kind: :cold, threshold: 5, min_seconds: 0 }
+  (found, notes) =
+    find_noting(history, query, (opened, pieces) => (opened.label.first, pieces.size))
+  expect found.lists.flatten().size == 2
+  expect notes == [(0, 2), (180, 1), (360, 0)]
 }
 
 test "a forged store is refused or searched, and never crashes the search" {
@@ -98,7 +107,7 @@ test "a forged store is refused or searched, and never crashes the search" {
     opened = Page.open(changed.bytes, changed.label, 60) catch _ { continue }
     for kind in Kind.all {
       query = Query { kind, threshold: 0, min_seconds: 0 }
-      _ = search_page(opened, query) catch :damaged { continue }
+      _ = search_page(opened, query, (_, _) => {}) catch :damaged { continue }
       for piece in search.find_pieces(opened, query) {
         expect piece.branch.start <= piece.peak < piece.branch.end <= packed.label.rows
       }
