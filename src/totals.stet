@@ -1,0 +1,133 @@
+// Totals a store's spells by period, from one search and the notes that it takes of each page.
+
+import zone { Zone }
+import ./page { Page }
+import ./periods { Period, Scheme }
+import ./record { Interval, Time }
+import ./runs { Run }
+import ./search { Branch, Piece, Query }
+import ./spells
+import ./store { Store }
+
+pub data Total { period: Period, spells: Size, readings: Readings, time: Size, recorded: Size }
+  where time <= recorded
+
+// How many readings there are, and the times of the first and the last.
+pub data Readings { count: Size = 0, first: Time? = none, last: Time? = none }
+
+// The readings of a piece that are in the period with this number.
+data Portion { period: Size, first: Time, last: Time, count: Size }
+
+// `unbroken` is a page's stretches of readings. Its rows go from `first` to `last`.
+data Note { first: Time, last: Time, unbroken: List<Run>, portions: List<Portion> }
+
+pub fn of_store(store: Store, query: Query, scheme: Scheme, local: Zone) -> List<Total> {
+  entries = store.layout.entries
+  if entries.is_empty() { return [] }
+
+  among =
+    periods.between(entries[0].label.first, entries[entries.size - 1].label.last, scheme, local)
+  (found, notes) =
+    spells.find_noting(store, query, (opened, pieces) => note_of(opened, pieces, among))
+  listed = found.lists.flat_map(list => list.map(spell => Run { from: spell.from, to: spell.to }))
+
+  in_spells = runs.divide(listed, among)
+  recorded = runs.divide(unbroken_runs(notes, store.interval()), among)
+  readings = count_readings(notes, listed, among.size)
+  List.filled_by(among.size, i => Total {
+    period: among[i],
+    spells: in_spells[i].runs,
+    readings: readings[i],
+    time: in_spells[i].seconds,
+    recorded: recorded[i].seconds,
+  })
+}
+
+fn note_of(opened: Page, pieces: [Piece], among: [Period]) -> Note {
+  var unbroken = List<Run>()
+  for number, stretch in opened.stretches {
+    if stretch.is_blank { continue }
+    unbroken.push(Run {
+      from: Time(opened.time(number, stretch.start)),
+      to: Time(opened.time(number, stretch.end - 1)),
+    })
+  }
+
+  portions = portions_of(opened, pieces, among)
+  Note { first: opened.label.first, last: opened.label.last, unbroken, portions }
+}
+
+// Cuts the pieces where periods start and end, and leaves out what's between two seasons.
+fn portions_of(opened: Page, pieces: [Piece], among: [Period]) -> List<Portion> {
+  var portions = List<Portion>()
+  var number = among.partition_point(period => period.end <= opened.label.first)
+  for piece in pieces {
+    var rest = piece.branch
+    while rest.start < rest.end and among.get(number) is some(period) {
+      start = first_row_from(opened, rest, period.start)
+      end = first_row_from(opened, rest, period.end)
+      if start < end {
+        portions.push(Portion {
+          period: number,
+          first: Time(opened.time(rest.stretch, start)),
+          last: Time(opened.time(rest.stretch, end - 1)),
+          count: end - start,
+        })
+      }
+
+      rest.start = end
+      if end < rest.end { number += 1 }
+    }
+  }
+
+  portions
+}
+
+// The branch's first row that isn't earlier than this, or its end.
+fn first_row_from(opened: Page, branch: Branch, seconds: Int) -> Size {
+  require branch.start < branch.end
+
+  // Most pieces lie within one period.
+  if opened.time(branch.stretch, branch.start) >= seconds { return branch.start }
+  if opened.time(branch.stretch, branch.end - 1) < seconds { return branch.end }
+
+  var earlier = branch.start, later = branch.end - 1
+  while later - earlier > 1 {
+    middle = (earlier + later) / 2
+    if opened.time(branch.stretch, middle) < seconds { earlier = middle } else { later = middle }
+  }
+
+  later
+}
+
+// Joins the stretches that go on from one page's last row to the next one's first.
+fn unbroken_runs(notes: [Note], interval: Interval) -> List<Run> {
+  var unbroken = List<Run>()
+  for number, note in notes {
+    goes_on = (unbroken.last(), note.unbroken.first()) is (some(before), some(after))
+      and before.to == notes[number - 1].last
+      and after.from == note.first
+      and not record.is_gap(after.from - before.to, interval)
+    if goes_on { unbroken[unbroken.size - 1].to = note.unbroken[0].to }
+    unbroken.extend(note.unbroken[Int(goes_on)..])
+  }
+
+  unbroken
+}
+
+// A portion only counts if its spell turned out to be long enough to be listed.
+fn count_readings(notes: [Note], listed: [Run], period_count: Size) -> List<Readings> {
+  var counts = List.filled(period_count, Readings {}), next: Size = 0
+  for note in notes {
+    for portion in note.portions {
+      while next < listed.size and listed[next].to < portion.first { next += 1 }
+      if next == listed.size or portion.first < listed[next].from { continue }
+
+      edit readings = counts[portion.period]
+      readings.count += portion.count
+      (readings.first, readings.last) = (readings.first else portion.first, portion.last)
+    }
+  }
+
+  counts
+}
