@@ -9,6 +9,7 @@ import ./intake
 import ./logs
 import ./merge
 import ./page
+import ./periods { Scheme, Season, Unit }
 import ./printer { length_text }
 import ./record { Interval, Row, Temperature }
 import ./report
@@ -16,6 +17,7 @@ import ./search { Query }
 import ./spells
 import ./store { Store }
 import ./saving
+import ./totals
 
 // Stores a greenhouse's temperatures, and finds unbroken warm or cold spells in them.
 data Options {
@@ -25,9 +27,10 @@ data Options {
 
 type Command =
   | add(store: cli.File, csv: cli.FileOrDash, Add)  // add time,temperature rows to a store
-  | find(store: cli.File, Find)                     // list the spells above or below a temperature
-  | info(store: cli.File)                           // say what a store holds, and in how many bits
-  | export(store: cli.File)                         // print the store's rows as CSV
+  | find(store: cli.File, Find)  // list the spells above or below a temperature
+  | totals(store: cli.File, Find, Totals)  // total those spells by day, month, year or season
+  | info(store: cli.File)  // say what a store holds, and in how many bits
+  | export(store: cli.File)  // print the store's rows as CSV
 
 data Add {
   interval: Every?,     // how often the logger takes a reading, such as 10m. A new store needs this
@@ -41,6 +44,12 @@ data Find {
   length: Length = 0s,  // the least time from a spell's first reading to its last, such as 4h
 } where (below is none) != (above is none), "give either --below or --above"
 
+data Totals {
+  unit: Unit?,      // print a line for each day, month or year
+  season: Season?,  // print a line for these dates of each year, such as 11-01..02-29
+  csv: Bool,        // separate the columns by commas, and give lengths in seconds
+} where (unit is none) != (season is none), "give either --by or --season"
+
 type Length = Duration where it >= 0s, "can't be negative"
 
 type Every = Duration
@@ -52,6 +61,8 @@ Add is cli.Cli { interval as "--every TIME", missing as "--missing TEXT" }
 Find is cli.Cli {
   below as "--below DEGREES", above as "--above DEGREES", length as "--for TIME"
 }
+
+Totals is cli.Cli { unit as "--by", season as "--season MM-DD..MM-DD" }
 
 // The command couldn't be done, for a reason that the user can mend.
 data Refusal { message: Text }
@@ -95,6 +106,7 @@ fn run(options: Options) {
   match options.command {
     :add(file, csv, how) => add(file.path(), csv.path(), how, local)
     :find(file, wanted) => find(file.path(), wanted.query(), local)
+    :totals(file, wanted, how) => total(file.path(), wanted.query(), how, local)
     :info(file) => Console.print(report.description(Store.open(file.path()), local))
     :export(file) => export.print_rows(Store.open(file.path()), local)
   }
@@ -153,4 +165,16 @@ fn Find.query(self) -> Query {
 fn find(path: Path, query: Query, local: Zone) {
   found = spells.find(Store.open(path), query)
   io.with_stdout(print => report.print_spells(found.lists, local, print))
+}
+
+fn total(path: Path, query: Query, options: Totals, local: Zone) {
+  scheme: Scheme = if options.unit is some(unit) {
+    :by(unit)
+  } else {
+    :season(options.season else never)
+  }
+
+  found = totals.of_store(Store.open(path), query, scheme, local)
+  style: report.Style = if options.csv { :csv } else { :aligned }
+  io.with_stdout(print => report.print_totals(found, scheme, style, local, print))
 }

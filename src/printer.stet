@@ -118,12 +118,27 @@ inline fn unsigned_word(units: u64) -> Word {
 
 // Writes a length of time as the options accept it, such as 2d3h15m, padded to the width.
 pub inline fn put_length(seconds: Size, width: Size, edit out: [u8], at: Size) -> Size {
+  put_days_and(seconds / day, seconds % day, width, edit out, at)
+}
+
+// The same, but never in days, such as 51h15m.
+pub inline fn put_hours(seconds: Size, width: Size, edit out: [u8], at: Size) -> Size {
+  put_days_and(0, seconds, width, edit out, at)
+}
+
+inline fn put_days_and(
+  day_count: Size,
+  seconds: Size,
+  width: Size,
+  edit out: [u8],
+  at: Size,
+) -> Size {
   require width <= 16
 
-  days = unit_word(seconds / day, 'd')
-  hours = unit_word(seconds / 3600 % 24, 'h')
+  days = unit_word(day_count, 'd')
+  hours = unit_word(seconds / 3600, 'h')
   minutes = unit_word(seconds / 60 % 60, 'm')
-  rest = if seconds == 0 {
+  rest = if day_count == 0 and seconds == 0 {
     Word { bytes: '0' | ('s' << 8), size: 2 }
   } else {
     unit_word(seconds % 60, 's')
@@ -140,7 +155,8 @@ pub inline fn put_length(seconds: Size, width: Size, edit out: [u8], at: Size) -
   end
 }
 
-// It's empty for a count of 0. No two Times are 10,000,000 days apart.
+// It's empty for a count of 0. No two Times are 10,000,000 days apart, and no period has as many
+// hours.
 inline fn unit_word(count: Size, letter: u8) -> Word {
   if count >= 100 {
     text = "{count}{Char(letter)}"
@@ -151,6 +167,27 @@ inline fn unit_word(count: Size, letter: u8) -> Word {
     bytes: (pair(count) | (u64(letter) << 16)) >> (8 * Int(count < 10)),
     size: 2 * Int(count > 0) + Int(count >= 10),
   }
+}
+
+pub inline fn put_text(text: Str, edit out: [u8], at: Size) -> Size {
+  out[at..at + text.size].copy_from(text)
+  at + text.size
+}
+
+// Puts spaces in front to fill the width.
+pub inline fn put_count(count: Size, width: WordSize, edit out: [u8], at: Size) -> Size {
+  var digits = 1, rest = count
+  while rest >= 10 { (digits, rest) = (digits + 1, rest / 10) }
+
+  end = at + max(digits, width)
+  out.store_le64(at, spaces)
+  rest = count
+  for edit digit in reverse out[end - digits..end] {
+    digit = '0' + u8(rest % 10)
+    rest /= 10
+  }
+
+  end
 }
 
 pub fn time_text(seconds: Time, local: Zone) -> Text {

@@ -74,3 +74,17 @@ test "any length is written as a plain loop would" (from: Time, to: Time, short:
       == plain_length_text(seconds).pad_start(10)
   }
 }
+
+fn hours_text(seconds: Size) -> Text { text_of((edit out) => put_hours(seconds, 0, edit out, 0)) }
+
+test hours_text {
+  0          => "0s"
+  86_400     => "24h"
+  86_401     => "24h1s"
+  4_500_600  => "1250h10m"
+  31_622_399 => "8783h59m59s"
+}
+
+test "any count is written as the library would" (count: Size, width: WordSize) {
+  expect text_of((edit out) => put_count(count, width, edit out, 0)) == "{count}".pad_start(width)
+}

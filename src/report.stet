@@ -4,17 +4,19 @@ import zone { Zone }
 import ./merge { Conflict }
 import ./page { Page }
 import ./parens
+import ./periods { Scheme }
 import ./printer { Calendar, length_text, temperature_text, time_text, time_width }
 import ./record { Interval, Row, Time }
 import ./spells { Spell }
 import ./store { Store }
+import ./totals { Total }
 
 const heading =
   "from                       to                             length    lowest   highest\n"
 
 const buffer_size = 32 * 1024
 
-// More than the longest line of the table, with what's overwritten after it.
+// More than the longest line of either table, with what's overwritten after it.
 const line_room = 128
 
 pub simd fn print_spells<E>(lists: [List<Spell>], local: Zone, print: fn([u8]) fails E) {
@@ -48,6 +50,72 @@ inline fn put_spell(spell: Spell, edit calendar: Calendar, edit line: [u8]) -> S
 
   line[end] = '\n'
   end + 1
+}
+
+pub type Style = aligned | csv
+
+table totals_heading(style: Style) -> Str {
+  :aligned => "period        spells  readings         time     recorded  first                      last\n"
+  :csv     => "period,spells,readings,time,recorded,first,last\n"
+}
+
+pub fn print_totals<E>(
+  totals: [Total],
+  scheme: Scheme,
+  style: Style,
+  local: Zone,
+  print: fn([u8]) fails E,
+) {
+  print(totals_heading(style))
+  var calendar = Calendar.new(local), line = [u8(0); line_room]
+  for total in totals {
+    name = scheme.name_of(total.period)
+    end = match style {
+      :aligned => put_aligned(name, total, edit calendar, edit line)
+      :csv => put_csv(name, total, edit calendar, edit line)
+    }
+
+    line[end] = '\n'
+    print(line[..end + 1])
+  }
+}
+
+fn put_aligned(name: Str, total: Total, edit calendar: Calendar, edit line: [u8]) -> Size {
+  line[..10].fill(' ')
+  var end = max(printer.put_text(name, edit line, 0), 10)
+  for count in [total.spells, total.readings.count] {
+    line[end..end + 2].fill(' ')
+    end = printer.put_count(count, 8, edit line, end + 2)
+  }
+
+  for seconds in [total.time, total.recorded] {
+    line[end..end + 2].fill(' ')
+    end = printer.put_hours(seconds, 11, edit line, end + 2)
+  }
+
+  line[end..end + 2 + time_width].fill(' ')
+  _ = put_time(total.readings.first, "-", edit calendar, edit line, end + 2)
+  put_time(total.readings.last, "-", edit calendar, edit line, end + 2 + time_width)
+}
+
+fn put_csv(name: Str, total: Total, edit calendar: Calendar, edit line: [u8]) -> Size {
+  var end = printer.put_text(name, edit line, 0)
+  for number in [total.spells, total.readings.count, total.time, total.recorded] {
+    line[end] = ','
+    end = printer.put_count(number, 0, edit line, end + 1)
+  }
+
+  for seconds in [total.readings.first, total.readings.last] {
+    line[end] = ','
+    end = put_time(seconds, "", edit calendar, edit line, end + 1)
+  }
+
+  end
+}
+
+fn put_time(time: Time?, missing: Str, edit calendar: Calendar, edit line: [u8], at: Size) -> Size {
+  if time is some(seconds) { return calendar.put(seconds, edit line, at) }
+  printer.put_text(missing, edit line, at)
 }
 
 pub fn description(store: Store, local: Zone) -> Text {
