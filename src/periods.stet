@@ -9,6 +9,9 @@ const day_seconds = 86_400
 // The calendar repeats every 400 years.
 const cycle_days = 146_097
 
+// The last is for the year 10000.
+const two_digits: List<Text> = List.filled_by(101, n => n.zero_pad(2))
+
 pub type Scheme = by(Unit) | season(Season)
 pub type Unit = day | month | year
 
@@ -97,14 +100,26 @@ fn Unit.next(self, date: Date) -> Date {
   }
 }
 
+// Ten years have thousands of days, so this makes no text but the name.
 pub fn Scheme.name_of(self, period: Period) -> Text {
   Date { year, month, day } = period.first_day
-  digits = if year < 0 { "-{(-year).zero_pad(4)}" } else { year.zero_pad(4) }
-  match self {
-    :by(:year) => digits
-    :by(:month) => "{digits}-{month.zero_pad(2)}"
-    :by(:day) | :season(_) => "{digits}-{month.zero_pad(2)}-{day.zero_pad(2)}"
+  var name = ""
+  name.reserve(11)
+  if year < 0 { name.push('-') }
+  name.add(two_digits[year.abs() / 100])
+  name.add(two_digits[year.abs() % 100])
+  parts = match self {
+    :by(:year) => 0
+    :by(:month) => 1
+    :by(:day) | :season(_) => 2
   }
+
+  for number in [Int(month), Int(day)][..parts] {
+    name.push('-')
+    name.add(two_digits[number])
+  }
+
+  name
 }
 
 // When the clocks first show this date, or a later one.

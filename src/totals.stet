@@ -45,6 +45,7 @@ pub fn of_store(store: Store, query: Query, scheme: Scheme, local: Zone) -> List
 
 fn note_of(opened: Page, pieces: [Piece], among: [Period]) -> Note {
   var unbroken = List<Run>()
+  unbroken.reserve(opened.stretches.size)
   for number, stretch in opened.stretches {
     if stretch.is_blank { continue }
     unbroken.push(Run {
@@ -60,6 +61,7 @@ fn note_of(opened: Page, pieces: [Piece], among: [Period]) -> Note {
 // Cuts the pieces where periods start and end, and leaves out what's between two seasons.
 fn portions_of(opened: Page, pieces: [Piece], among: [Period]) -> List<Portion> {
   var portions = List<Portion>()
+  portions.reserve(pieces.size)
   var number = among.partition_point(period => period.end <= opened.label.first)
   for piece in pieces {
     var rest = piece.branch
@@ -84,7 +86,7 @@ fn portions_of(opened: Page, pieces: [Piece], among: [Period]) -> List<Portion> 
 }
 
 // The branch's first row that isn't earlier than this, or its end.
-fn first_row_from(opened: Page, branch: Branch, seconds: Int) -> Size {
+inline fn first_row_from(opened: Page, branch: Branch, seconds: Int) -> Size {
   require branch.start < branch.end
 
   // Most pieces lie within one period.
@@ -103,6 +105,7 @@ fn first_row_from(opened: Page, branch: Branch, seconds: Int) -> Size {
 // Joins the stretches that go on from one page's last row to the next one's first.
 fn unbroken_runs(notes: [Note], interval: Interval) -> List<Run> {
   var unbroken = List<Run>()
+  unbroken.reserve(notes.sum(note => note.unbroken.size))
   for number, note in notes {
     goes_on = (unbroken.last(), note.unbroken.first()) is (some(before), some(after))
       and before.to == notes[number - 1].last
