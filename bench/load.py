@@ -3,7 +3,8 @@
     python3 bench/load.py FOLDER PROGRAM...
 
 The CSV files are made in FOLDER the first time. Each program adds the ten years, then 30 days one
-at a time, then runs 200 searches and an export. All that they print has to agree.
+at a time, then runs 200 searches, totals each by day and by month, and exports. All that they print
+has to agree.
 """
 import hashlib
 import math
@@ -60,6 +61,8 @@ def phases(sensor):
         "first add": [["add", sensor, f"{sensor}.csv", "--every", "1m"]],
         "30 adds": [["add", sensor, f"{sensor}-{n}.csv"] for n in range(LATER_DAYS)],
         "200 finds": searches,
+        "200 totals by day": [["totals", *search[1:], "--by", "day"] for search in searches],
+        "200 totals by month": [["totals", *search[1:], "--by", "month"] for search in searches],
         "export": [["export", sensor]],
     }
 

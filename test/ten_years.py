@@ -1,5 +1,6 @@
 #!/usr/bin/env python3
-"""Runs the built program on ten years of readings, and compares its spells with a plain scan."""
+"""Runs the built program on ten years of readings, and compares what it finds with a plain scan."""
+import bisect
 import math
 import os
 import random
@@ -11,6 +12,9 @@ INTERVAL = 300
 DAY_ROWS = 288
 COUNT = 3652 * DAY_ROWS
 HOUR = 3600
+
+os.environ["TZ"] = "CET-1CEST,M3.5.0,M10.5.0/3"
+time.tzset()
 
 
 def run(*arguments, given="", warning=""):
@@ -42,7 +46,7 @@ def steady_rise():
     return ((START + slot * INTERVAL, slot / 10_000) for slot in range(COUNT))
 
 
-def scan(rows, meets, min_seconds):
+def spells_in(rows, meets, min_seconds):
     runs, previous = [], None
     for seconds, degrees in rows:
         if not meets(degrees):
@@ -53,15 +57,63 @@ def scan(rows, meets, min_seconds):
         runs[-1].append((seconds, degrees))
         previous = seconds
 
-    for times, degrees in (zip(*readings) for readings in runs):
-        if times[-1] - times[0] >= min_seconds:
-            yield stamp(times[0]), stamp(times[-1]), min(degrees), max(degrees)
+    return [readings for readings in runs if readings[-1][0] - readings[0][0] >= min_seconds]
+
+
+def scan(rows, meets, min_seconds):
+    for times, degrees in (zip(*readings) for readings in spells_in(rows, meets, min_seconds)):
+        yield stamp(times[0]), stamp(times[-1]), min(degrees), max(degrees)
 
 
 def listed(store, side, threshold, min_seconds):
     for line in run("find", store, side, str(threshold), "--for", f"{min_seconds}s").splitlines()[1:]:
         first, last, _, lowest, highest = line.split()
         yield first, last, float(lowest), float(highest)
+
+
+def midnight(year, month=1, day=1):
+    """A day or a month past the end carries into the next."""
+    return int(time.mktime((year, month, day, 0, 0, 0, 0, 0, -1)))
+
+
+# For each option, the form of a period's name, and where the nth period starts and ends.
+PERIODS = {
+    "--by=day": ("%F", lambda n: (midnight(2016, 1, 1 + n), midnight(2016, 1, 2 + n))),
+    "--by=month": ("%Y-%m", lambda n: (midnight(2016, 1 + n), midnight(2016, 2 + n))),
+    "--by=year": ("%Y", lambda n: (midnight(2016 + n), midnight(2017 + n))),
+    "--season=11-01..02-29": ("%F", lambda n: (midnight(2016 + n, 11), midnight(2017 + n, 3))),
+}
+
+
+def local_stamp(seconds):
+    text = time.strftime("%FT%T%z", time.localtime(seconds))
+    return f"{text[:-2]}:{text[-2:]}"
+
+
+def lengths_in(ends, start, end):
+    return [min(b, end) - max(a, start) for a, b in ends if a < end and b >= start]
+
+
+def check_totals(store, rows, threshold, min_seconds):
+    spells = spells_in(rows, lambda degrees: degrees < threshold, min_seconds)
+    times = [seconds for readings in spells for seconds, _ in readings]
+    ends = [(readings[0][0], readings[-1][0]) for readings in spells]
+    unbroken = [(part[0][0], part[-1][0]) for part in spells_in(rows, lambda _: True, 0)]
+    for option, (form, bounds) in PERIODS.items():
+        expected = ["period,spells,readings,time,recorded,first,last"]
+        for start, end in map(bounds, range(4100)):
+            if start <= rows[-1][0] and end > rows[0][0]:
+                lengths = lengths_in(ends, start, end)
+                counted = times[bisect.bisect_left(times, start):bisect.bisect_left(times, end)]
+                expected.append(",".join(map(str, [
+                    time.strftime(form, time.localtime(start)), len(lengths), len(counted),
+                    sum(lengths), sum(lengths_in(unbroken, start, end)),
+                    *([local_stamp(counted[0]), local_stamp(counted[-1])] if counted else ["", ""]),
+                ])))
+
+        query = [f"--below={threshold}", f"--for={min_seconds}s"]
+        printed = run("totals", store, *query, option, "--local", "--csv")
+        assert printed.splitlines() == expected, (store, option)
 
 
 for source in [greenhouse, steady_rise]:
@@ -98,3 +150,5 @@ for source in [greenhouse, steady_rise]:
         expected = list(scan(rows, lambda degrees: sign * degrees > sign * threshold, min_seconds))
         assert expected
         assert list(listed(store, side, threshold, min_seconds)) == expected, (store, side, threshold)
+
+    check_totals(store, rows, 7, HOUR)
