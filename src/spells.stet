@@ -77,13 +77,17 @@ pub fn find_noting<T: Copy + Owned>(
     (findings, notes)
   })
 
+  spec all_found = searched.map(pair => pair.0)
+  proof shares_add_up(all_found, shares, terms)
   var found = List<Findings>(), notes = List<T>()
-  for (findings, noted) in take searched {
+  for done, (findings, noted) in take searched {
+    invariant found == all_found[..done]
+
     found.push(findings)
     notes.append(noted)
   }
 
-  proof shares_add_up(found, shares, terms)
+  prove found == all_found
   spec pages = found.flat_map(share => share.pages)
   (Found { lists: gather(found, store.interval(), query), pages: proof_only(pages) }, notes)
 }
