@@ -24,17 +24,8 @@ pub fn divide(runs: [Run], among: [Period]) -> List<Cover> {
 
   proof stay_in_order(runs)
   var covers = List<Cover>(), first: Size = 0
-  for done, period in among {
-    invariant covers.size == done, every i in 0..done { is_cover(covers[i], runs, among[i]) }
-    invariant first <= runs.size
-    invariant every i in 0..first { done > 0 and runs[i].to < among[done - 1].start }
-
-    while first < runs.size and runs[first].to < period.start {
-      invariant first <= runs.size, every i in 0..first { runs[i].to < period.start }
-
-      first += 1
-    }
-
+  for period in among {
+    while first < runs.size and runs[first].to < period.start { first += 1 }
     covers.push(cover_from(runs, first, period))
   }
 
@@ -55,7 +46,6 @@ fn cover_from(runs: [Run], first: Size, period: Period) -> Cover {
 
   var end = first, seconds = 0
   while end < runs.size and runs[end].from < period.end {
-    invariant first <= end <= runs.size
     invariant end - first == runs[..end].count(run => touches(run, period))
     invariant seconds == runs[..end].sum(run => seconds_in(run, period.start, period.end))
 

@@ -81,6 +81,7 @@ pub fn find_noting<T: Copy + Owned>(
   proof shares_add_up(all_found, shares, terms)
   var found = List<Findings>(), notes = List<T>()
   for done, (findings, noted) in take searched {
+    // The findings are moved out of the pairs unchanged, since there may be too many to copy.
     invariant found == all_found[..done]
 
     found.push(findings)
