@@ -24,16 +24,32 @@ The reading for 04:00 is missing, so that night has two cold spells:
     2026-01-31T01:00:00Z       2026-01-31T03:00:00Z               2h     -1.25       4.5
     2026-01-31T05:00:00Z       2026-01-31T06:00:00Z               1h         1         3
 
+To add them up:
+
+    tmp/spells totals tmp/house --below 5 --by day
+
+    period        spells  readings         time     recorded  first                      last
+    2026-01-31         2         5           3h           5h  2026-01-31T01:00:00Z       2026-01-31T06:00:00Z
+
 | Command | What it does |
 |-|-|
 | `add STORE CSV` | Adds `time,temperature` rows from a file, or from standard input for `-`. They may be in any order, and may repeat stored ones. A new store needs `--every`, the logger's interval. `--missing NaN` names what the logger writes for no reading. `--finished` says that the log is complete |
 | `find STORE` | Lists the spells `--below` or `--above` a temperature. With `--for 4h`, only those that last that long from their first reading to their last |
+| `totals STORE` | Totals the spells that `find` would list, `--by day`, `month` or `year`, or for a `--season 11-01..02-29` of each year. `--csv` prints CSV, with lengths in seconds |
 | `info STORE` | Says what the store holds, and in how many bits |
 | `export STORE` | Prints the rows as CSV |
 
 A gap is a row with no temperature, or a wait of one and a half intervals or more. Times are printed
 in UTC, and read as UTC unless they have an offset. With `--local`, the machine's time zone is used
 for both. The exit code is 1 if a command is refused, and 2 for a wrong command line.
+
+`totals` has a line for each period from the store's first row to its last. `spells` counts those
+with any moment in the period, so one spell can count in several, and `--for` judges it whole.
+`readings` and `time` are the part of them that's in the period, and `first` and `last` are the
+times of those readings. `recorded` is how much of the period the sensor covered with no gap, so you
+can tell a mild month from one when it was off. A season includes both of its dates and is named by
+the first, and one that ends on `02-29` runs to the end of February in every year. With `--local`,
+days follow the machine's clocks, and may have 23 or 25 hours.
 
 You can add from a log that's still being written. A last line with no line ending (LF or CRLF) may
 be half a number, so it's left out with a warning, and a later `add` picks it up. If the log is
@@ -59,6 +75,7 @@ a branch's warmest reading is below the threshold, the whole branch is a cold sp
 search splits it there, trims each side to where a spell could be, and skips a side that's too
 short. Pages are searched on every core, and spells that run from one into the next are joined.
 src/layout.stet and src/page.stet describe the file, and src/search.stet the search.
+`totals` runs the same search, and notes each page's readings and gaps as it goes (src/totals.stet).
 
 Every command checks the whole store against its checksums, and each page's gaps against its times.
 An `add` of later rows usually writes only those, and any other rewrites the store. A store from
@@ -73,11 +90,13 @@ Ten years of readings, one a minute to a hundredth of a degree, take about 8 MB 
 | Adding them to a new store, from a file that's in order | 80 ms | 11 MB |
 | Adding one more day | 4 ms | 4 MB |
 | A search | 3 to 4 ms on average | 3 to 4 MB |
+| Totals by month | 3 to 4 ms on average | 4 to 6 MB |
+| Totals by day, which is 3,652 lines | 5 to 6 ms on average | 4 to 6 MB |
 | An export to a file | 70 ms | 14 MB |
 
 A log that's out of order is sorted in memory, which at that size takes 0.7 s and 270 MB. If the
 logger's clock drifts, every row's time has to be checked, and a search takes about 5 ms. If it runs
-late and often loses readings, that's about 9 ms.
+late and often loses readings, that's about 9 ms, and totals take about 13 ms.
 
 ## What's proved
 The rules' numbers are those in NOTES.md, and src/rules.stet says what a spell is in plain rows.
@@ -92,6 +111,12 @@ pages and cores:
 
 The proof goes down to the packed bits of the temperatures and times. It stops before the spells are
 printed, and it doesn't say that a sound store is never refused.
+
+**Totals (part of rule 10).** The search that `totals` runs has the same proof. Given those spells
+and the periods, `runs.divide` gives each period exactly the number of spells that touch it, and the
+seconds of them that lie in it. If the periods follow on from before the first spell to after the
+last, those seconds add up to the spells' lengths. Working out the periods, and carrying the numbers
+to their columns, is only tested.
 
 **Adding (rule 5).**
 - The pages that an `add` saves hold all of the store's rows and all of the log's, in order. No
@@ -124,6 +149,8 @@ made another sound store, whose spells you'd be shown.
   the proofs about adding rest on this check.
 - The trees that a search walks are balanced, and the readings that they give as a spell's lowest
   and highest really are. If not, the store is refused as damaged.
+- A period's `time` is no more than its `recorded` (rule 11). If it were, `totals` would stop before
+  printing anything.
 
 **Only tested:**
 - That the parentheses are the readings' Cartesian trees, and that they're searched correctly. A
@@ -136,4 +163,7 @@ made another sound store, whose spells you'd be shown.
 - That a power cut, a failing disk or a second `add` at the same time loses nothing.
 - That a log which is cut off gives just its complete lines, and that no reading is dropped silently
   (rules 8 and 9). Generated logs are cut at every byte.
+- That the `readings`, `first` and `last` of `totals` are right, and that `recorded` has no part of
+  a gap (rules 10 and 11). They're compared with a plain count on every six-row record around one
+  midnight, on generated records in several zones, and on ten years of readings.
 - Reading CSV and sharing its lines among cores, time zones, options and all that's printed.
