@@ -70,13 +70,7 @@ pub fn find_noting<T: Copy + Owned>(
   claim if succeeds { result.0.is_for(store, query) }
 
   shares = store.shares()
-  searched = cores.map(shares, share => {
-    var notes = List<T>()
-    findings =
-      search_share(store, share, query, (opened, pieces) => notes.push(note(opened, pieces)))
-    (findings, notes)
-  })
-
+  searched = cores.map(shares, share => note_share(store, share, query, note))
   spec all_found = searched.map(pair => pair.0)
   proof shares_add_up(all_found, shares, terms)
   var found = List<Findings>(), notes = List<T>()
@@ -104,6 +98,22 @@ spec fn Findings.is_for(self, share: [Entry], terms: Terms) -> Bool {
     and @rows == page.rows_of(@pages, terms.interval)
     and @first == share.first()?.label.first
     and @last == share.last()?.label.last
+}
+
+fn note_share<T: Copy + Owned>(
+  store: Store,
+  share: [Entry],
+  query: Query,
+  note: pure fn(Page, [Piece]) -> T,
+) -> (Findings, List<T>) {
+  proved require layout.are_in_order(share)
+  claim if succeeds {
+    result.0.is_for(share, Terms { query, interval: store.interval() })
+  }
+
+  var notes = List<T>()
+  findings = search_share(store, share, query, (opened, pieces) => notes.push(note(opened, pieces)))
+  (findings, notes)
 }
 
 fn search_share(store: Store, share: [Entry], query: Query, visit: fn(Page, [Piece])) -> Findings {
