@@ -1,13 +1,17 @@
 # Notes
 
 ## Open questions
-None.
+- Should `--since` and `--until` cut a spell that crosses them? Searching "just the readings" in the
+  range would, but rule 2 and SPEC.md say that a spell is as long as it can be, and the request for
+  those options didn't lift that. So such a spell is listed whole, and `--for` judges it whole.
+  Cutting it would need an exception to rules 2 and 4.
 
 ## Rules that must always hold
 1. Every reading in a spell that I'm shown meets my threshold.
 2. A spell is as long as it can be: the reading on each side fails the threshold, or is missing.
 3. A gap always ends a spell, so missing hours never count as warm or cold.
-4. I'm shown every spell that lasts as long as I asked, once and in order, and no shorter one.
+4. I'm shown every spell that lasts as long as I asked, and has a reading in my range if I gave one,
+   once and in order, and no other.
 5. A reading that I've stored is never lost or changed, even if the power fails while I add more.
 6. A damaged store is refused, and never gives me wrong spells.
 7. Each tree takes two bits for each reading.
@@ -17,6 +21,9 @@ None.
 10. By day, month or year, the `time` column of `totals` adds up exactly to the lengths of the
     spells that `find` lists, and `readings` to their readings.
 11. A period's `time` is never more than its `recorded`, which never includes any part of a gap.
+12. With neither `--since` nor `--until`, or with a range that takes in the whole store, `find` lists
+    all of the store's spells that last long enough.
+13. A spell that's over before `--since`, or that starts at `--until` or later, is never listed.
 
 ## Other rules
 - A spell runs from its first reading to its last, so that no time is counted that the sensor didn't
@@ -46,6 +53,11 @@ None.
   row above is later than both, as in a file that's newest first.
 - `add` warns, and still saves, if the new rows' usual spacing doesn't suit the store's interval.
 - A search that finds nothing prints `no spells` and exits with 0.
+- A range that falls between two readings has no spells, even if both readings are in one.
+- `--since` and `--until` drop a fraction of a second, as a log's times do, before they're compared.
+- With `--local`, a date alone in `--since` or `--until` is the start of that day, even if the clocks
+  skip its midnight. If they skip the whole date, it's the start of the next. A time of day that
+  comes twice is the first, and one that they skip, even `00:00`, is a wrong command line.
 - `totals` has a line for each period that includes any moment from the store's first row to its
   last, blank rows too. If there's none, it prints just the heading and exits with 0.
 - A period includes its start, and not its end. A spell that ends just as a period starts counts
@@ -59,6 +71,7 @@ None.
   that were altered, with all that depends on them put right, can't be told from real ones.
 - Trees that don't match a page's readings only refuse a search that they'd mislead. `export`
   doesn't use them, so it can still move the rows to a new store.
+- Damage that would refuse a search of the whole store refuses it in any range too.
 - Bytes after the end that a store's header gives are taken for an `add` that was cut off. They're
   ignored, and the next `add` removes them.
 - `add` never changes a copy of the store that was made by a hard link.
