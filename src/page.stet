@@ -20,6 +20,7 @@ import ./cartesian { Extreme, Forest }
 import ./marks { Marks }
 import ./parens
 import ./planes { Planes }
+import ./ranges { Range }
 import ./record { Degrees, Interval, Row, Stretch, Temperature, Time }
 import ./timing { Times }
 
@@ -306,6 +307,39 @@ pub fn Page.fewest_rows_for(self, seconds: Size) -> Size {
 
 // The time of a row that's in the stretch with this number.
 pub inline fn Page.time(self, stretch: Size, index: Size) -> Int { @times.get(stretch, index) }
+
+// The first of a stretch's rows from start up to end that isn't earlier than this, or else end.
+pub inline fn Page.first_row_from(
+  self,
+  stretch: Size,
+  start: Size,
+  end: Size,
+  seconds: Int,
+) -> Size {
+  require start < end
+
+  // The rows are usually all on one side.
+  if @time(stretch, start) >= seconds { return start }
+  if @time(stretch, end - 1) < seconds { return end }
+
+  var earlier = start, later = end - 1
+  while later - earlier > 1 {
+    middle = (earlier + later) / 2
+    if @time(stretch, middle) < seconds { earlier = middle } else { later = middle }
+  }
+
+  later
+}
+
+pub fn Page.has_row_in(self, range: Range) -> Bool {
+  if not range.overlaps(@label.first, @label.last) { return false }
+  for number, stretch in @stretches {
+    index = @first_row_from(number, stretch.start, stretch.end, range.since)
+    if index < stretch.end { return range.has(@time(number, index)) }
+  }
+
+  false
+}
 
 pub inline fn checked_time(seconds: Int) -> Time fails Unreadable {
   Time.of(seconds) else fail :damaged

@@ -42,6 +42,18 @@ test "reading a page back notices any change to a row" {
   }
 }
 
+test "a page has a row in a range exactly if one of its times is in it" {
+  rows = wandering_rows(5, 40, 8, each(0, 4))
+  packed = pack(rows, 60)
+  opened = Page.open(packed.bytes, packed.label, 60)
+  for since in -70..packed.label.last + 70 {
+    for seconds in [1, 2, 59, 60, 130, 10_000] {
+      until = since + seconds
+      expect opened.has_row_in(Range { since, until }) == rows.any(row => since <= row.time < until)
+    }
+  }
+}
+
 test "a page that doesn't match its label is refused" {
   packed = pack(wandering_rows(1, 10, 100), 60)
   label = packed.label

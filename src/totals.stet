@@ -5,7 +5,7 @@ import ./page { Page }
 import ./periods { Period, Scheme }
 import ./record { Interval, Time }
 import ./runs { Run }
-import ./search { Branch, Piece, Query }
+import ./search { Piece, Query }
 import ./spells
 import ./store { Store }
 
@@ -66,8 +66,8 @@ fn portions_of(opened: Page, pieces: [Piece], among: [Period]) -> List<Portion> 
   for piece in pieces {
     var rest = piece.branch
     while rest.start < rest.end and among.get(number) is some(period) {
-      start = first_row_from(opened, rest, period.start)
-      end = first_row_from(opened, rest, period.end)
+      start = opened.first_row_from(rest.stretch, rest.start, rest.end, period.start)
+      end = opened.first_row_from(rest.stretch, rest.start, rest.end, period.end)
       if start < end {
         portions.push(Portion {
           period: number,
@@ -83,23 +83,6 @@ fn portions_of(opened: Page, pieces: [Piece], among: [Period]) -> List<Portion> 
   }
 
   portions
-}
-
-// The branch's first row that isn't earlier than this, or its end.
-inline fn first_row_from(opened: Page, branch: Branch, seconds: Int) -> Size {
-  require branch.start < branch.end
-
-  // Most pieces lie within one period.
-  if opened.time(branch.stretch, branch.start) >= seconds { return branch.start }
-  if opened.time(branch.stretch, branch.end - 1) < seconds { return branch.end }
-
-  var earlier = branch.start, later = branch.end - 1
-  while later - earlier > 1 {
-    middle = (earlier + later) / 2
-    if opened.time(branch.stretch, middle) < seconds { earlier = middle } else { later = middle }
-  }
-
-  later
 }
 
 // Joins the stretches that go on from one page's last row to the next one's first.
