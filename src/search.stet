@@ -14,6 +14,7 @@ import ./cartesian { Extreme, Forest }
 import ./marks { Marks }
 import ./page { Page, Unreadable }
 import ./planes { Planes }
+import ./ranges { Range }
 import ./record { Temperature }
 
 pub table Kind | mildest: Extreme | peak: Extreme {
@@ -21,7 +22,9 @@ pub table Kind | mildest: Extreme | peak: Extreme {
   cold         | :highest         | :lowest
 }
 
-pub data Query { kind: Kind, threshold: Temperature, min_seconds: Size }
+// Only the spells that have a reading in the range are wanted. They may reach beyond it by any
+// amount, so pages are searched without regard to it, and spells.stet chooses among the spells.
+pub data Query { kind: Kind, threshold: Temperature, min_seconds: Size, range: Range = Range {} }
 
 // The rows from start up to end, in the stretch with that number.
 pub data Branch { stretch: Size, start: Size, end: Size }

@@ -18,6 +18,7 @@ type Findings {
   first: Time? = none,
   last: Time? = none,
   spells: List<Spell> = [],
+  has_row_in_range: Bool = false,
   rows: ProofOnly<List<Row>> = proof_only([]),
   pages: ProofOnly<List<Packed>> = proof_only([]),
 }
@@ -136,12 +137,16 @@ fn search_share(store: Store, share: [Entry], query: Query, visit: fn(Page, [Pie
   findings
 }
 
-// Moves each spell that runs from one share into the next to the later one, and drops short ones.
+// Moves each spell that runs from one share into the next to the later one, and drops those that
+// weren't asked for.
 fn gather(take shares: List<Findings>, interval: Interval, query: Query) -> List<List<Spell>> {
   spec terms = Terms { query, interval }
   proved require every share in shares { share.are_right(terms) and share.rows.size > 0 }
   proved require every i in 1..shares.size { is_before(shares[i - 1].rows, shares[i].rows) }
   claim terms.are_spells(result.flat_map(list => list), (old shares).flat_map(share => share.rows))
+
+  // If the range has any row, then each spell that overlaps it has a reading in it.
+  if not shares.any(share => share.has_row_in_range) { return [] }
 
   var lists = List<List<Spell>>(), earlier = Findings {}
 
@@ -165,18 +170,20 @@ fn gather(take shares: List<Findings>, interval: Interval, query: Query) -> List
 
     spec done += earlier.spells
     spec rows += later.rows
-    lists.push(long_ones(replace(edit earlier, later).spells, query))
+    lists.push(chosen_ones(replace(edit earlier, later).spells, query))
   }
 
   proof long_ones_are_spells(done + earlier.spells, rows, terms)
-  lists.push(long_ones(earlier.spells, query))
+  lists.push(chosen_ones(earlier.spells, query))
   lists
 }
 
-fn long_ones(take spells: List<Spell>, query: Query) -> List<Spell> {
+fn chosen_ones(take spells: List<Spell>, query: Query) -> List<Spell> {
   claim result == (old spells).filter(spell => is_long_enough(spell, query))
 
-  spells.into_filtered(spell => spell.to - spell.from >= query.min_seconds)
+  spells.into_filtered(spell => {
+    spell.to - spell.from >= query.min_seconds and query.range.overlaps(spell.from, spell.to)
+  })
 }
 
 simd fn search_page(opened: Page, query: Query, visit: fn(Page, [Piece])) -> Findings
@@ -192,6 +199,7 @@ simd fn search_page(opened: Page, query: Query, visit: fn(Page, [Piece])) -> Fin
     first: opened.label.first,
     last: opened.label.last,
     spells,
+    has_row_in_range: opened.has_row_in(query.range),
     rows: proof_only(opened.rows),
   }
 }
@@ -223,6 +231,7 @@ fn Findings.add(edit self, later: Findings, interval: Interval, query: ProofOnly
   if across is some(spell) { @spells[@spells.size - 1] = spell }
   @spells.extend(later.spells[Int(across is not none)..])
   (@first, @last) = (@first else later.first, later.last)
+  @has_row_in_range = @has_row_in_range or later.has_row_in_range
   @rows = proof_only(@rows + later.rows)
 }
 

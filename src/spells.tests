@@ -1,5 +1,6 @@
 import crc
 import ./page { Label, Packed, RowCount }
+import ./ranges { Range }
 import ./record { Degrees, Row }
 import ./samples { forged, wandering_rows }
 import ./search { Kind }
@@ -26,7 +27,11 @@ fn scanned(rows: [Row], query: Query) -> List<Spell> {
     is_in_spell = meets
   }
 
-  found.filter(spell => spell.to - spell.from >= query.min_seconds)
+  searched = rows.filter(row => query.range.since <= row.time < query.range.until)
+  found.filter(spell => {
+    spell.to - spell.from >= query.min_seconds
+      and searched.any(row => spell.from <= row.time <= spell.to)
+  })
 }
 
 fn store_of(pages: [Packed]) -> Store { Store.of_bytes(store.encode(pages, 60)) }
@@ -88,6 +93,50 @@ test "a spell that runs through several cores' shares is listed once" (
   shares = history.layout.entries.chunks(share_pages + 1)
     .map(share => search_share(history, share, query, (_, _) => {}))
   expect gather(shares, 60, query).flatten() == scanned(rows, query)
+}
+
+test "every range of a short record agrees with a plain scan" (
+  seed: u32,
+  page_rows: Level,
+  min_minutes: Level,
+  kind: Kind,
+) {
+  rows = wandering_rows(seed, 8, 6, 0)
+  history = store_of(page.pack_all(rows, 60, page_rows + 1))
+
+  // Each end is at a row, or a second to either side of one.
+  ends = rows.flat_map(row => [row.time - 1, row.time, row.time + 1])
+  for at, since in ends {
+    for until in ends[at + 1..] {
+      range = Range { since, until }
+      query = Query { kind, threshold: 0, min_seconds: 60 * min_minutes, range }
+      expect find(history, query).lists.flatten() == scanned(rows, query)
+    }
+  }
+}
+
+test "a spell is listed whole, however few of its shares are in the range" (
+  seed: u32,
+  share_pages: Level,
+  start: u16,
+  seconds: u8,
+  kind: Kind,
+) {
+  rows = wandering_rows(seed, 60, 20)
+  history = store_of(page.pack_all(rows, 60, 3))
+  since = Int(start) % 4000
+  range = Range { since, until: since + 1 + seconds }
+  query = Query { kind, threshold: 0, min_seconds: 120, range }
+  shares = history.layout.entries.chunks(share_pages + 1)
+    .map(share => search_share(history, share, query, (_, _) => {}))
+  expect gather(shares, 60, query).flatten() == scanned(rows, query)
+}
+
+test "with no range, even the first and last seconds of the calendar are searched" {
+  time: Time = each(record.first_time, record.last_time)
+  history = store_of([page.pack([Row { time, temperature: 1 }], 60)])
+  expect find(history, Query { kind: :cold, threshold: 5, min_seconds: 0 }).lists.flatten()
+    == [Spell { from: time, to: time, lowest: 1, highest: 1 }]
 }
 
 test "each page is noted in order, with its pieces" {
