@@ -4,7 +4,7 @@ import csv
 import zone { LocalTime, Zone }
 import ./pattern { Pattern }
 import ./printer
-import ./record { Degrees, Interval, Row, Temperature, Time }
+import ./record { Degrees, Interval, Row, Temperature, Time, whole_seconds }
 
 pub table Problem | message: Str {
   not_csv         | "it isn't valid CSV in UTF-8"
@@ -174,8 +174,6 @@ fn Reader.is_second(self, first: Int, second: Int) -> Bool fails Problem {
 
   latest > first or latest + step >= second - slack
 }
-
-fn whole_seconds(moment: Moment) -> Int { moment.micros().floor_div(1_000_000) }
 
 fn Reader.parse_temperature(self, text: Str) -> Temperature? fails Problem {
   if text.is_empty() or @missing_marks.any(mark => mark == text) { return none }

@@ -23,6 +23,8 @@ pub data Row { time: Time, temperature: Temperature? }
 // The rows from start up to end: either readings with no gap among them, or all blank.
 pub data Stretch { start: Size, end: Size, is_blank: Bool } where start < end
 
+pub fn whole_seconds(moment: Moment) -> Int { moment.micros().floor_div(1_000_000) }
+
 // The last second before the zone's clocks next change.
 pub fn offset_end(seconds: Time, local: Zone) -> Time {
   change = local.next_change(Moment.from_seconds(seconds)) else return last_time
