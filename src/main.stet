@@ -11,6 +11,7 @@ import ./merge
 import ./page
 import ./periods { Scheme, Season, Unit }
 import ./printer { length_text }
+import ./ranges { Bound, Range }
 import ./record { Interval, Row, Temperature }
 import ./report
 import ./search { Query }
@@ -27,7 +28,7 @@ data Options {
 
 type Command =
   | add(store: cli.File, csv: cli.FileOrDash, Add)  // add time,temperature rows to a store
-  | find(store: cli.File, Find)  // list the spells above or below a temperature
+  | find(store: cli.File, Find, Ends)  // list the spells above or below a temperature
   | totals(store: cli.File, Find, Totals)  // total those spells by day, month, year or season
   | info(store: cli.File)  // say what a store holds, and in how many bits
   | export(store: cli.File)  // print the store's rows as CSV
@@ -43,6 +44,11 @@ data Find {
   above: Temperature?,  // list warm spells, with every reading above this
   length: Length = 0s,  // the least time from a spell's first reading to its last, such as 4h
 } where (below is none) != (above is none), "give either --below or --above"
+
+data Ends {
+  since: Bound?,  // list spells with a reading at or after this, such as 2026-01-31 06:30
+  until: Bound?,  // list spells with a reading before this. One that crosses either is listed whole
+}
 
 data Totals {
   unit: Unit?,      // print a line for each day, month or year
@@ -62,6 +68,7 @@ Find is cli.Cli {
   below as "--below DEGREES", above as "--above DEGREES", length as "--for TIME"
 }
 
+Ends is cli.Cli { since as "--since WHEN", until as "--until WHEN" }
 Totals is cli.Cli { unit as "--by", season as "--season MM-DD..MM-DD" }
 
 // The command couldn't be done, for a reason that the user can mend.
@@ -82,6 +89,7 @@ fn main() -> u8 {
         "the store was made with --every {length_text(stored)}"
       logs.BadLine(bad) => "line {bad.line_number}: {bad.problem.message}"
       page.Unreadable(reason) => "can't use the store: {reason.message}"
+      ranges.BadRange(bad) => return cli.report(cli.invalid("spells", bad.message))
       zone.UnknownZone(unknown) => "{unknown}"
     }
 
@@ -105,7 +113,8 @@ fn run(options: Options) {
   local = if options.local { zone.local(system.time_zone()) } else { Zone.new_utc() }
   match options.command {
     :add(file, csv, how) => add(file.path(), csv.path(), how, local)
-    :find(file, wanted) => find(file.path(), wanted.query(), local)
+    :find(file, wanted, ends) =>
+      find(file.path(), wanted.query(ranges.between(ends.since, ends.until, local)), local)
     :totals(file, wanted, how) => total(file.path(), wanted.query(), how, local)
     :info(file) => Console.print(report.description(Store.open(file.path()), local))
     :export(file) => export.print_rows(Store.open(file.path()), local)
@@ -147,7 +156,7 @@ fn warn_if_left_out(unfinished_line: Int?) {
   }
 }
 
-fn Find.query(self) -> Query {
+fn Find.query(self, range: Range = Range {}) -> Query {
   claim if @below is some(threshold) {
     result.kind is :cold and result.threshold == threshold
   } else {
@@ -156,10 +165,11 @@ fn Find.query(self) -> Query {
 
   // A whole number of seconds is enough exactly if it's at least the length that was asked for.
   claim 1_000_000 * (result.min_seconds - 1) < @length.micros() <= 1_000_000 * result.min_seconds
+  claim result.range == range
 
   min_seconds = @length.micros().ceil_div(1_000_000)
-  if @below is some(threshold) { return Query { kind: :cold, threshold, min_seconds } }
-  Query { kind: :warm, threshold: @above else never, min_seconds }
+  if @below is some(threshold) { return Query { kind: :cold, threshold, min_seconds, range } }
+  Query { kind: :warm, threshold: @above else never, min_seconds, range }
 }
 
 fn find(path: Path, query: Query, local: Zone) {
