@@ -3,8 +3,8 @@
     python3 bench/load.py FOLDER PROGRAM...
 
 The CSV files are made in FOLDER the first time. Each program adds the ten years, then 30 days one
-at a time, then runs 200 searches, totals each by day and by month, and exports. All that they print
-has to agree.
+at a time, then runs 200 searches, repeats each in one month and in a range that has all the rows,
+totals each by day and by month, and exports. All that they print has to agree.
 """
 import hashlib
 import math
@@ -18,6 +18,8 @@ DAYS = 3652
 LATER_DAYS = 30
 NOISE = {"noisy": 0.25, "smooth": 0}
 LENGTHS = [None, "10m", "1h", "4h", "12h", "1d", "3d"]
+ONE_MONTH = ["--since=2026-01-01", "--until=2026-02-01"]
+ALL_YEARS = ["--since=2000-01-01", "--until=2100-01-01"]
 
 
 def days(noise):
@@ -61,6 +63,8 @@ def phases(sensor):
         "first add": [["add", sensor, f"{sensor}.csv", "--every", "1m"]],
         "30 adds": [["add", sensor, f"{sensor}-{n}.csv"] for n in range(LATER_DAYS)],
         "200 finds": searches,
+        "200 finds in a month": [[*search, *ONE_MONTH] for search in searches],
+        "200 finds in all years": [[*search, *ALL_YEARS] for search in searches],
         "200 totals by day": [["totals", *search[1:], "--by", "day"] for search in searches],
         "200 totals by month": [["totals", *search[1:], "--by", "month"] for search in searches],
         "export": [["export", sensor]],

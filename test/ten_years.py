@@ -65,8 +65,9 @@ def scan(rows, meets, min_seconds):
         yield stamp(times[0]), stamp(times[-1]), min(degrees), max(degrees)
 
 
-def listed(store, side, threshold, min_seconds):
-    for line in run("find", store, side, str(threshold), "--for", f"{min_seconds}s").splitlines()[1:]:
+def listed(store, side, threshold, min_seconds, *options):
+    query = [side, str(threshold), "--for", f"{min_seconds}s"]
+    for line in run("find", store, *query, *options).splitlines()[1:]:
         first, last, _, lowest, highest = line.split()
         yield first, last, float(lowest), float(highest)
 
@@ -116,6 +117,28 @@ def check_totals(store, rows, threshold, min_seconds):
         assert printed.splitlines() == expected, (store, option)
 
 
+def check_ranges(store, rows, threshold, min_seconds):
+    spells = spells_in(rows, lambda degrees: degrees < threshold, min_seconds)
+    longest = max(spells, key=len)
+    middle = longest[len(longest) // 2][0]
+    for options, since, until in [
+        (["--since=2019-01-01", "--until=2019-02-01"], midnight(2019), midnight(2019, 2)),
+        (["--since=2018-03-01"], midnight(2018, 3), math.inf),
+        (["--until=2018-03-01"], -math.inf, midnight(2018, 3)),
+        (["--since=2000-01-01", "--until=2100-01-01"], -math.inf, math.inf),
+        # Deep inside a spell, the first of these has one reading, and the second has none.
+        ([f"--since={stamp(middle)}", f"--until={stamp(middle + 1)}"], middle, middle + 1),
+        ([f"--since={stamp(middle + 1)}", f"--until={stamp(middle + 99)}"], middle + 1, middle + 99),
+    ]:
+        expected = [
+            (local_stamp(times[0]), local_stamp(times[-1]), min(degrees), max(degrees))
+            for times, degrees in (zip(*readings) for readings in spells)
+            if any(since <= seconds < until for seconds in times)
+        ]
+        found = list(listed(store, "--below", threshold, min_seconds, *options, "--local"))
+        assert found == expected, (store, options)
+
+
 for source in [greenhouse, steady_rise]:
     store, rows = source.__name__, list(source())
     lines = [f"{stamp(seconds)},{degrees:.9g}\n" for seconds, degrees in rows]
@@ -152,3 +175,4 @@ for source in [greenhouse, steady_rise]:
         assert list(listed(store, side, threshold, min_seconds)) == expected, (store, side, threshold)
 
     check_totals(store, rows, 7, HOUR)
+    check_ranges(store, rows, 7, HOUR)
