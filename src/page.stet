@@ -318,6 +318,10 @@ pub inline fn Page.first_row_from(
 ) -> Size {
   require start < end
 
+  claim start <= result <= end
+  claim result == start or @times.seconds(stretch, result - 1) < seconds
+  claim result == end or @times.seconds(stretch, result) >= seconds
+
   // The rows are usually all on one side.
   if @time(stretch, start) >= seconds { return start }
   if @time(stretch, end - 1) < seconds { return end }
@@ -332,8 +336,14 @@ pub inline fn Page.first_row_from(
 }
 
 pub fn Page.has_row_in(self, range: Range) -> Bool {
+  claim result == any row in @rows { range.since <= row.time < range.until }
+
   if not range.overlaps(@label.first, @label.last) { return false }
   for number, stretch in @stretches {
+    invariant every i in 0..if number == 0 { 0 } else { @stretches[number - 1].end } {
+      @rows[i].time < range.since
+    }
+
     index = @first_row_from(number, stretch.start, stretch.end, range.since)
     if index < stretch.end { return range.has(@time(number, index)) }
   }

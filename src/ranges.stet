@@ -1,7 +1,7 @@
 // The range of time that a search is limited to.
 
 import zone { ParsedTime, Zone }
-import ./record { whole_seconds }
+import ./record { Time, whole_seconds }
 
 // The seconds from `since` up to `until`. Unless they're given, it has every time that a row can.
 pub data Range { since: Int = record.first_time, until: Int = record.last_time + 1 }
@@ -35,6 +35,14 @@ pub Bound is FromText {
 
 // A bound that has no offset is in the zone.
 pub fn between(since: Bound?, until: Bound?, local: Zone) -> Range fails BadRange {
+  // An end that isn't given leaves out no row.
+  claim every seconds: Time {
+    if succeeds {
+      (since is not none or result.since <= seconds)
+        and (until is not none or seconds < result.until)
+    }
+  }
+
   var range = Range {}
   if since is some(bound) { range.since = bound.seconds(local) else fail :skipped_since }
   if until is some(bound) { range.until = bound.seconds(local) else fail :skipped_until }

@@ -1,7 +1,6 @@
 import time
 import ./logs
 import ./periods
-import ./record { Time }
 
 const berlin = "CET-1CEST,M3.5.0,M10.5.0/3"
 

@@ -1,4 +1,5 @@
-// What a search has to return, in terms of plain rows. These are rules 1 to 4 of NOTES.md.
+// What a search has to return, in terms of plain rows. These are rules 1 to 4, 12 and 13 of
+// NOTES.md.
 
 import ./record { Interval, Row }
 import ./search { Query }
@@ -10,17 +11,35 @@ pub spec data Terms { query: Query, interval: Interval }
 // The rows from start up to end.
 pub spec data Span { start: Int, end: Int }
 
-// Whether these are all the spells in the rows that last long enough, once each and in order.
+// Whether these are all the spells in the rows that last long enough and have a reading in the
+// range, once each and in order.
 pub spec fn Terms.are_spells(self, spells: [Spell], rows: [Row]) -> Bool {
   opaque
 
   (every spell in spells {
-    @is_spell(spell, rows) and spell.to - spell.from >= @query.min_seconds
+    @is_spell(spell, rows)
+      and spell.to - spell.from >= @query.min_seconds
+      and @is_in_range(rows, spell.from, spell.to)
   })
     and (every span: Span {
-      if @is_run(rows, span) and @lasts(rows, span) { is_listed(spells, rows, span) }
+      if @is_run(rows, span)
+          and @lasts(rows, span)
+          and @is_in_range(rows, rows[span.start].time, rows[span.end - 1].time) {
+        is_listed(spells, rows, span)
+      }
     })
     and are_in_order(spells)
+}
+
+// Rule 12: a range that has every row asks for just the spells that last long enough.
+pub proof fn whole_range_drops_nothing(terms: Terms, spells: [Spell], rows: [Row], span: Span) {
+  require every row in rows {
+    terms.query.range.since <= row.time < terms.query.range.until
+  }
+
+  require record.is_rising(rows), terms.are_spells(spells, rows)
+  require terms.is_run(rows, span), terms.lasts(rows, span)
+  claim is_listed(spells, rows, span)
 }
 
 pub spec fn Terms.is_spell(self, spell: Spell, rows: [Row]) -> Bool {
@@ -54,6 +73,13 @@ pub spec fn Terms.goes_on(self, rows: [Row], index: Int) -> Bool {
 pub spec fn Terms.lasts(self, rows: [Row], span: Span) -> Bool {
   0 <= span.start < span.end <= rows.size
     and rows[span.end - 1].time - rows[span.start].time >= @query.min_seconds
+}
+
+// Whether any of the rows from one time to the other is in the range.
+pub spec fn Terms.is_in_range(self, rows: [Row], from: Int, to: Int) -> Bool {
+  any row in rows {
+    from <= row.time <= to and @query.range.since <= row.time < @query.range.until
+  }
 }
 
 // Whether the spell has the times of the rows, and their lowest and highest readings.

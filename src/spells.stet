@@ -24,7 +24,14 @@ type Findings {
 }
 
 spec fn Findings.are_right(self, terms: Terms) -> Bool {
-  @first == @rows.first()?.time and @last == @rows.last()?.time and are_found(@spells, @rows, terms)
+  @first == @rows.first()?.time
+    and @last == @rows.last()?.time
+    and are_found(@spells, @rows, terms)
+    and @has_row_in_range == reaches_range(@rows, terms.query)
+}
+
+spec fn reaches_range(rows: [Row], query: Query) -> Bool {
+  any row in rows { query.range.since <= row.time < query.range.until }
 }
 
 spec fn are_found(spells: [Spell], rows: [Row], terms: Terms) -> Bool {
@@ -55,6 +62,13 @@ spec fn Found.is_for(self, store: Store, query: Query) -> Bool {
 
 pub fn find(store: Store, query: Query) -> Found {
   claim if succeeds { result.is_for(store, query) }
+
+  // Rule 13.
+  claim if succeeds {
+    every spell in result.lists.flat_map(list => list) {
+      spell.to >= query.range.since and spell.from < query.range.until
+    }
+  }
 
   (found, _) = find_noting(store, query, (_, _) => true)
   found
@@ -146,11 +160,16 @@ fn gather(take shares: List<Findings>, interval: Interval, query: Query) -> List
   claim terms.are_spells(result.flat_map(list => list), (old shares).flat_map(share => share.rows))
 
   // If the range has any row, then each spell that overlaps it has a reading in it.
-  if not shares.any(share => share.has_row_in_range) { return [] }
+  if not shares.any(share => share.has_row_in_range) {
+    proof missed_range_has_no_spells(shares, terms)
+    return []
+  }
+
+  prove reaches_range(shares.flat_map(share => share.rows), query)
 
   var lists = List<List<Spell>>(), earlier = Findings {}
 
-  // `done` is the spells that have gone into the lists, with the short ones still among them.
+  // `done` is the spells that have gone into the lists, with those that were dropped among them.
   spec var done: [Spell] = [], rows: [Row] = []
   for number, share in take shares {
     invariant rows == (old shares)[..number].flat_map(each => each.rows)
@@ -158,7 +177,7 @@ fn gather(take shares: List<Findings>, interval: Interval, query: Query) -> List
     invariant number == 0 or earlier.last == (old shares)[number - 1].last
     invariant are_found(done + earlier.spells, rows, terms)
     invariant every spell in done { earlier.last is some(last) and spell.to < last }
-    invariant lists.flat_map(list => list) == done.filter(spell => is_long_enough(spell, query))
+    invariant lists.flat_map(list => list) == done.filter(spell => is_chosen(spell, query))
 
     var later = share
     proof join_is_right(done + earlier.spells, rows, later.spells, later.rows, terms)
@@ -173,13 +192,13 @@ fn gather(take shares: List<Findings>, interval: Interval, query: Query) -> List
     lists.push(chosen_ones(replace(edit earlier, later).spells, query))
   }
 
-  proof long_ones_are_spells(done + earlier.spells, rows, terms)
+  proof chosen_ones_are_spells(done + earlier.spells, rows, terms)
   lists.push(chosen_ones(earlier.spells, query))
   lists
 }
 
 fn chosen_ones(take spells: List<Spell>, query: Query) -> List<Spell> {
-  claim result == (old spells).filter(spell => is_long_enough(spell, query))
+  claim result == (old spells).filter(spell => is_chosen(spell, query))
 
   spells.into_filtered(spell => {
     spell.to - spell.from >= query.min_seconds and query.range.overlaps(spell.from, spell.to)

@@ -2,8 +2,10 @@
 
 part of spells
 
-spec fn is_long_enough(spell: Spell, query: Query) -> Bool {
+spec fn is_chosen(spell: Spell, query: Query) -> Bool {
   spell.to - spell.from >= query.min_seconds
+    and query.range.since <= spell.to
+    and spell.from < query.range.until
 }
 
 spec fn is_before(early: [Row], late: [Row]) -> Bool {
@@ -270,9 +272,29 @@ proof fn join_is_right(before: [Spell], early: [Row], after: [Spell], late: [Row
   }
 }
 
-proof fn long_ones_are_spells(spells: [Spell], rows: [Row], terms: Terms) {
-  require are_found(spells, rows, terms)
-  claim terms.are_spells(spells.filter(spell => is_long_enough(spell, terms.query)), rows)
+// One of the spell's ends is in the range, or else the spell has all the rows that are.
+proof fn overlap_has_reading(spell: Spell, rows: [Row], terms: Terms) {
+  require record.is_rising(rows), terms.is_spell(spell, rows), reaches_range(rows, terms.query)
+  require terms.query.range.since <= spell.to, spell.from < terms.query.range.until
+  claim terms.is_in_range(rows, spell.from, spell.to)
+
+  spell_has_span(spell, rows, terms)
+}
+
+proof fn chosen_ones_are_spells(spells: [Spell], rows: [Row], terms: Terms) {
+  require are_found(spells, rows, terms), reaches_range(rows, terms.query)
+  claim terms.are_spells(spells.filter(spell => is_chosen(spell, terms.query)), rows)
+
+  prove every spell in spells {
+    if is_chosen(spell, terms.query) { terms.is_in_range(rows, spell.from, spell.to) }
+  } by {
+    overlap_has_reading(spell, rows, terms)
+  }
+}
+
+proof fn missed_range_has_no_spells(shares: [Findings], terms: Terms) {
+  require every share in shares { not reaches_range(share.rows, terms.query) }
+  claim terms.are_spells([], shares.flat_map(share => share.rows))
 }
 
 proof fn shares_add_up(found: [Findings], shares: [[Entry]], terms: Terms) {
