@@ -160,11 +160,7 @@ fn gather(take shares: List<Findings>, interval: Interval, query: Query) -> List
   claim terms.are_spells(result.flat_map(list => list), (old shares).flat_map(share => share.rows))
 
   // If the range has any row, then each spell that overlaps it has a reading in it.
-  if not shares.any(share => share.has_row_in_range) {
-    proof missed_range_has_no_spells(shares, terms)
-    return []
-  }
-
+  if not shares.any(share => share.has_row_in_range) { return [] }
   prove reaches_range(shares.flat_map(share => share.rows), query)
 
   var lists = List<List<Spell>>(), earlier = Findings {}

@@ -272,7 +272,8 @@ proof fn join_is_right(before: [Spell], early: [Row], after: [Spell], late: [Row
   }
 }
 
-// One of the spell's ends is in the range, or else the spell has all the rows that are.
+// The prover can do without this, but it's why comparing times is enough: one of the spell's ends
+// is in the range, or else the spell has all the rows that are.
 proof fn overlap_has_reading(spell: Spell, rows: [Row], terms: Terms) {
   require record.is_rising(rows), terms.is_spell(spell, rows), reaches_range(rows, terms.query)
   require terms.query.range.since <= spell.to, spell.from < terms.query.range.until
@@ -290,11 +291,6 @@ proof fn chosen_ones_are_spells(spells: [Spell], rows: [Row], terms: Terms) {
   } by {
     overlap_has_reading(spell, rows, terms)
   }
-}
-
-proof fn missed_range_has_no_spells(shares: [Findings], terms: Terms) {
-  require every share in shares { not reaches_range(share.rows, terms.query) }
-  claim terms.are_spells([], shares.flat_map(share => share.rows))
 }
 
 proof fn shares_add_up(found: [Findings], shares: [[Entry]], terms: Terms) {
