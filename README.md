@@ -34,7 +34,7 @@ To add them up:
 | Command | What it does |
 |-|-|
 | `add STORE CSV` | Adds `time,temperature` rows from a file, or from standard input for `-`. They may be in any order, and may repeat stored ones. A new store needs `--every`, the logger's interval. `--missing NaN` names what the logger writes for no reading. `--finished` says that the log is complete |
-| `find STORE` | Lists the spells `--below` or `--above` a temperature. With `--for 4h`, only those that last that long from their first reading to their last |
+| `find STORE` | Lists the spells `--below` or `--above` a temperature. With `--for 4h`, only those that last that long from their first reading to their last. With `--since` or `--until`, only those that have a reading in that range |
 | `totals STORE` | Totals the spells that `find` would list, `--by day`, `month` or `year`, or for a `--season 11-01..02-29` of each year. `--csv` prints CSV, with lengths in seconds |
 | `info STORE` | Says what the store holds, and in how many bits |
 | `export STORE` | Prints the rows as CSV |
@@ -42,6 +42,15 @@ To add them up:
 A gap is a row with no temperature, or a wait of one and a half intervals or more. Times are printed
 in UTC, and read as UTC unless they have an offset. With `--local`, the machine's time zone is used
 for both. The exit code is 1 if a command is refused, and 2 for a wrong command line.
+
+To see one month's spells:
+
+    tmp/spells find tmp/house --below 5 --since 2026-01-01 --until 2026-02-01
+
+A reading at exactly `--since` is in the range, and one at exactly `--until` isn't. You can give
+either alone. Each takes a time in any form that a log may have, such as `"2026-07-14 06:00"`, and a
+date alone means the start of that day. A spell that crosses an end of the range isn't cut there: it's
+listed with its real start, end, lowest and highest, and `--for` judges it whole.
 
 `totals` has a line for each period from the store's first row to its last. `spells` counts those
 with any moment in the period, so one spell can count in several, and `--for` judges it whole.
@@ -75,6 +84,7 @@ a branch's warmest reading is below the threshold, the whole branch is a cold sp
 search splits it there, trims each side to where a spell could be, and skips a side that's too
 short. Pages are searched on every core, and spells that run from one into the next are joined.
 src/layout.stet and src/page.stet describe the file, and src/search.stet the search.
+A search in a range reads every page too, and then keeps the spells that have a reading in it.
 `totals` runs the same search, and notes each page's readings and gaps as it goes (src/totals.stet).
 
 Every command checks the whole store against its checksums, and each page's gaps against its times.
@@ -89,7 +99,7 @@ Ten years of readings, one a minute to a hundredth of a degree, take about 8 MB 
 |-|-|-|
 | Adding them to a new store, from a file that's in order | 80 ms | 11 MB |
 | Adding one more day | 4 ms | 4 MB |
-| A search | 3 to 4 ms on average | 3 to 4 MB |
+| A search, of them all or in a range | 3 to 4 ms on average | 3 to 4 MB |
 | Totals by month | 3 to 4 ms on average | 4 to 6 MB |
 | Totals by day, which is 3,652 lines | 5 to 6 ms on average | 4 to 6 MB |
 | An export to a file | 70 ms | 14 MB |
@@ -101,16 +111,19 @@ late and often loses readings, that's about 9 ms, and totals take about 13 ms.
 ## What's proved
 The rules' numbers are those in NOTES.md, and src/rules.stet says what a spell is in plain rows.
 
-**Searching (rules 1 to 4).** Unless it refuses the store, `spells.find` returns exactly the spells
-in the rows of all the store's pages, whatever the trees say and however the rows are divided among
-pages and cores:
+**Searching (rules 1 to 4, 12 and 13).** Unless it refuses the store, `spells.find` returns exactly
+the spells asked for in the rows of all the store's pages, whatever the trees say and however the rows
+are divided among pages and cores:
 - Every reading in a spell meets the threshold, and there's no gap or blank row inside it.
 - It can't be made longer at either end.
 - Its times, and its lowest and highest readings, are right.
-- Every spell that lasts as long as you asked is listed, once and in order, and no shorter one.
+- Every spell that lasts as long as you asked and has a reading in the range is listed, once and in
+  order, and no other. So none is over before the range, or starts at its end or later.
+- A range that has every row leaves out no spell, and an end that you don't give leaves out no row.
 
 The proof goes down to the packed bits of the temperatures and times. It stops before the spells are
-printed, and it doesn't say that a sound store is never refused.
+printed, and it doesn't say that a sound store is never refused. Turning what you write after
+`--since` and `--until` into times is only tested.
 
 **Totals (part of rule 10).** The search that `totals` runs has the same proof. Given those spells
 and the periods, `runs.divide` gives each period exactly the number of spells that touch it, and the
@@ -156,7 +169,7 @@ made another sound store, whose spells you'd be shown.
 - That the parentheses are the readings' Cartesian trees, and that they're searched correctly. A
   slip there could refuse a sound store or crash a search, but couldn't give a wrong spell.
 - That a sound store is accepted. The search is compared with a plain scan on every six-minute
-  record of three temperatures, on generated records, and on ten years of readings.
+  record of three temperatures, on generated records and ranges, and on ten years of readings.
 - That the header and directories are written as they're read, with each page in its place, and that
   a store of version 1 is converted to the same rows.
 - That `add`, `info` and `export` look at every page, and so refuse any damage.
