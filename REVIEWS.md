@@ -29,8 +29,8 @@ These are as README.md or NOTES.md describes them, but could hurt a user. I saw 
    also happens with none of those, if the logger is late or was restarted. In London on 2026-10-25:
    - With `--every 1h`, take `00:00`, `01:00`, `01:15` and `02:15`, where the third is 15 minutes
      late. It's stored as 00:15Z and not 01:15Z, which makes a gap and ends a spell.
-   - With `--every 2h`, take `00:00`, `00:10`, `01:10` and `03:10`, after a restart at 00:10. The
-     third is stored as 00:10Z and not 01:10Z, with the same effect.
+   - With `--every 2h`, take rows from 16:00 the day before until `00:00`, a restart at `00:10`,
+     and then `01:10` and `03:10`. `01:10` is stored as 00:10Z and not 01:10Z, with the same effect.
 3. **After `cat a b > c` of two stores,** `c` reads as just `a`, and the next `add` erases `b`'s
    bytes. No command warns of it.
 4. **A first line with a bad time and a bad temperature is taken for a header,** despite rule 9. So
