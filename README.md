@@ -110,6 +110,8 @@ late and often loses readings, that's about 9 ms, and totals take about 13 ms.
 
 ## What's proved
 The rules' numbers are those in NOTES.md, and src/rules.stet says what a spell is in plain rows.
+The proofs start once your log and your options have been read, and stop before anything is printed.
+So reading a threshold, a length, or a time after `--since` or `--until` is only tested.
 
 **Searching (rules 1 to 4, 12 and 13).** Unless it refuses the store, `spells.find` returns exactly
 the spells asked for in the rows of all the store's pages, whatever the trees say and however the rows
@@ -121,9 +123,8 @@ are divided among pages and cores:
   order, and no other. So none is over before the range, or starts at its end or later.
 - A range that has every row leaves out no spell, and an end that you don't give leaves out no row.
 
-The proof goes down to the packed bits of the temperatures and times. It stops before the spells are
-printed, and it doesn't say that a sound store is never refused. Turning what you write after
-`--since` and `--until` into times is only tested.
+The proof goes down to the packed bits of the temperatures and times. It doesn't say that a sound
+store is never refused, or that a search never crashes.
 
 **Totals (part of rule 10).** The search that `totals` runs has the same proof. Given those spells
 and the periods, `runs.divide` gives each period exactly the number of spells that touch it, and the
@@ -131,36 +132,41 @@ seconds of them that lie in it. If the periods follow on from before the first s
 last, those seconds add up to the spells' lengths. Working out the periods, and carrying the numbers
 to their columns, is only tested.
 
-**Adding (rule 5).**
-- The pages that an `add` saves hold all of the store's rows and all of the log's, in order. No
-  reading is lost or changed, and none is made up. That covers the stored pages that it doesn't
-  unpack, a log's pages that skip the merge, and small pages that are joined. It starts from the
-  rows that were read from the log, and supposes that nothing else writes the file meanwhile.
-- A new store that's written while its log is being read takes another path, where less is proved:
-  that its pages are in order and don't overlap. That they have every line is only tested.
-- A merge is only refused for two readings that do disagree.
-- An `add` in place never writes over or cuts off a stored page or directory. It only changes the
-  header after it has written and synced bytes beyond them, and it leaves no write unsynced when it
-  succeeds. That those bytes are the new pages is only tested.
+**Adding (part of rule 5).** These suppose that nothing else writes the file meanwhile.
+- The pages that an `add` sets out to save hold all of the store's rows and all those read from the
+  log, in order. No reading is lost or changed, and none is made up.
+- The usual first `add`, from a named file that's in order, takes a faster path. There it's only
+  proved that the pages are in order and don't overlap. That they have every row is only tested.
+- If an `add` is refused because two readings disagree, they really do.
+- When an `add` appends to the file, it never writes over or cuts off a stored page, or the directory
+  that lists it. It syncs what it appended before it changes the header, and all its writes are
+  synced when it succeeds.
 
-**Damage (rule 6).**
+It isn't proved that the file ends up holding those pages, with a header that leads to them all. That
+is only tested, as is surviving a power cut.
+
+**Damage (part of rule 6).**
 - A store only opens if its header and its directories have the right checksums, or for version 1,
-  the whole file has. The pages and directories fill it up to the end that the header gives.
+  the whole file has. After an `add` that was cut off, the header may be the spare one that it left.
+  The pages and directories fill the store up to the end that the header gives.
 - A search only succeeds if every page has the checksum that its directory gives.
 - Whatever its bytes are, a page that opens has its rows in order, split at every gap and nowhere
-  else. No input can crash the reading of the headers of a packed column or of packed
-  temperatures.
+  else.
+- No bytes can crash the code that finds a page's blocks of packed numbers. That isn't proved for
+  the rest of reading a store.
 
 A checksum can't catch every change. Someone who alters a reading and puts the checksums right has
 made another sound store, whose spells you'd be shown.
 
-**Size (rule 7).** A page's trees of each kind take two bits a row, rounded up to eight bytes.
+**Size (rule 7).** In each page, the parentheses of each kind of tree take two bits a row, rounded up
+to eight bytes. Blank rows count too. That leaves out a byte or two for where a tree's root is, which
+is stored again after every gap.
 
 **Checked on every call:**
 - Each page is read back as it's packed, and has to give exactly the rows that went into it. If it
   didn't, the `add` would stop with the store unchanged. The code that packs it isn't proved, and
   the proofs about adding rest on this check.
-- The trees that a search walks are balanced, and the readings that they give as a spell's lowest
+- The parentheses that a search walks pair up, and the readings that they give as a spell's lowest
   and highest really are. If not, the store is refused as damaged.
 - A period's `time` is no more than its `recorded` (rule 11). If it were, `totals` would stop before
   printing anything.
@@ -172,7 +178,7 @@ made another sound store, whose spells you'd be shown.
   record of three temperatures, on generated records and ranges, and on ten years of readings.
 - That the header and directories are written as they're read, with each page in its place, and that
   a store of version 1 is converted to the same rows.
-- That `add`, `info` and `export` look at every page, and so refuse any damage.
+- That `add`, `info` and `export` check every page, as a search does.
 - That a power cut, a failing disk or a second `add` at the same time loses nothing.
 - That a log which is cut off gives just its complete lines, and that no reading is dropped silently
   (rules 8 and 9). Generated logs are cut at every byte.
