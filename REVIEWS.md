@@ -52,3 +52,54 @@ that already existed.
 - Symbolic and hard links, pipes, a store as its own log, a full standard output, about 36,000
   rounds of `add`s at once, and 400 `add`s that were sent SIGKILL at a random moment.
 - Not tried: a real power cut, stores of version 1, and stores with forged checksums.
+
+## 2027-01-08, of 1778cd8
+A second review, of what the first didn't try. One bug, which loses readings without warning. I saw
+no panic and no wrong spell.
+
+### Bug: two `add`s at once lose readings, if the store is of version 1 or has a torn header
+This store has one reading, and was written by version 1 of the program (ffb5204):
+
+    echo U1BFTExTAZAcAQKAmOqXDQEAoP4KAQACAAAAAAAAAAIAAAAAAAAANjVw0w== | base64 -d > house
+    echo '2026-01-31 01:00,1' > a.csv
+    echo '2026-01-31 02:00,2' > b.csv
+    spells add house a.csv & spells add house b.csv; wait
+    spells export house
+
+- **Right answer:** three rows, for 00:00, 01:00 and 02:00. Rule 5 says that a stored reading is
+  never lost, and README.md says that "a second `add` at the same time loses nothing".
+- **What it did:** both printed `added 1 reading, 2 in all` and exited with 0, and the export had
+  only one of the two new readings. That happened in 147 of 200 tries. With the same store in
+  today's form it happened in none, nor did it with version 1 of the program.
+- **With ten years of readings** in a store of version 1, two `add`s of a day each lost one of the
+  days in 18 of 20 tries, and in 14 of 20 if they started 30 ms apart.
+
+The same happens after a power cut has torn a store's header, so that it's read by its spare. Making
+`house` like this lost a reading in 155 of 200 tries:
+
+    echo '2026-01-31 00:00,9' | spells add whole - --every 1h
+    (head -c 23 whole; head -c 4 /dev/zero; tail -c +28 whole; head -c 27 whole) > house
+
+Either store is only at risk until one `add` has finished. So `spells add house /dev/null`, run by
+itself, avoids the bug.
+
+### For the owner to decide
+Nothing new. The four points of the review above still stand, and so does its bug, since the code
+hasn't changed.
+
+### What I tried
+- 400 stores of up to 40,000 rows, made by version 1 of the program. Both versions gave the same
+  rows, spells and gaps, and an `add` of earlier or later rows kept them all.
+- Six kinds of `add`, at each of 286 calls on their files in all: killed there, given a disk error or
+  a full disk there, or held there while an `export` and another `add` ran. Only the bug above lost
+  anything. A rewrite that's stopped can leave a hidden `.house.*.saving~` beside the store, which an
+  `add` that appends doesn't remove.
+- 857 files that a power cut could leave during an append, built by hand. Each had the old rows or
+  the new ones, and took another `add`.
+- 24,000 stores of both versions, with bytes changed and their checksums put right. Nothing panicked
+  or hung. `find` and `export` both accepted 8,339, and then the spells were those of the rows.
+- A log that grew to a million rows in pieces that ended anywhere, while two loops added it and a
+  third ran `totals`. Every answer was consistent, and the store ended with every reading.
+- 110 million rows, standard input that's partly read or closed, dangling and looping links, odd
+  file names, a store's mode and owner, 12 settings of `TZ`, and the rarer forms of ISO 8601.
+- Not tried: a real power cut, a network file system, and a user who isn't root.
