@@ -362,6 +362,21 @@ test "two commands at once act as if one ran after the other" with scenarios {
   with_house(() => check_concurrent("add house later.csv", other, reads: ["export house"]))
 }
 
+// A power cut has spoiled the header's checksum, and left the spare header at the end.
+fn torn(whole: [u8]) -> List<u8> {
+  concat([whole[..23], [0, 0, 0, 0], whole[27..], whole[..27]])
+}
+
+test "two adds at once keep each other's rows in a store of version 1, or a torn one"
+    with scenarios {
+  with_house(() => {
+    version_1 = codec.from_hex(old_house) else panic("that's hex")
+    whole = read_file_bytes("house") else panic("there's a house")
+    write_file("house", each(version_1, torn(whole)))
+    check_concurrent("add house later.csv", "add house found.csv", reads: ["export house"])
+  })
+}
+
 test "whatever fails as a store is made, it's whole or it's missing" with scenarios {
   log = each("night.csv", "found.csv")  // Only the first is in order.
   with_house(() => check_all_or_nothing("add shed {log} --every 1h", reads: ["export shed"]))
