@@ -45,7 +45,7 @@ pub fn add(path: Path, log: Log, asked: Interval?) -> Outcome {
 }
 
 fn add_to(path: Path, history: Store, log: Log, asked: Interval?) -> Outcome {
-  proved require log.is_sound()
+  proved require log.is_sound(), history.keeps_file_open()
 
   // What's saved is a merge of all the store's rows and all the log's.
   claim if succeeds { saving.apply returned _ }

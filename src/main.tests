@@ -1,10 +1,12 @@
 // These tests run the real main on a simulated machine.
 import codec
+import file_details
 import server/scenarios {
-  CommandResult, check_all_or_nothing, check_concurrent, read_file, read_file_bytes, run_command,
-  write_file,
+  CommandResult, check_all_or_nothing, check_concurrent, main_host, read_file, read_file_bytes,
+  run_command, write_file,
 }
 
+import tasks
 import ./samples { GoodLog, csv_of, wandering_rows }
 
 // The reading for 04:00 was lost, and the one for 07:00 is blank.
@@ -480,6 +482,63 @@ test "an add in place and another command act as if one ran after the other" wit
 
   set_time_limit(300s)
   with_barn(_ => check_concurrent(first, second, reads: ["info barn"]))
+}
+
+type Form = small | large | version_1 | torn | cut_off | hard_link | symbolic_link
+
+// Makes the store `shed`. A large one has room for one add in place.
+fn make_shed(form: Form) {
+  whole = read_file_bytes("house") else panic("there's a house")
+  match form {
+    :small => write_file("shed", whole)
+    :large => {
+      rows = List.filled_by(2 * page.max_rows, hour => Row { time: 3600 * hour, temperature: 1 })
+      write_file("shed", store.encode(page.pack_all(rows, 3600), 3600))
+    }
+    :version_1 => write_file("shed", codec.from_hex(old_house) else panic("that's hex"))
+    :torn => write_file("shed", torn(whole))
+    :cut_off => write_file("shed", whole + List.filled(99, u8(7)))
+    :hard_link | :symbolic_link => main_host().edit_disk(disk => {
+      with Fs, Disk, FileInfo, FileControl = edit disk {
+        if form is :hard_link {
+          file_details.make_hard_link("house", "shed")
+        } else {
+          file_details.make_symlink("house", "shed")
+        }
+      } catch e {
+        panic("{e}")
+      }
+    })
+  }
+}
+
+// A log of one row is read whole before anything is saved, and a longer one may be streamed.
+type LogSize = Int where 1 <= it <= 3
+
+test "adds at once all succeed and keep all their readings, whatever form the store is in" (
+  sizes: [LogSize; 4],
+) with scenarios {
+  form = each(Form.all)
+  february = 1_769_904_000
+  texts = List.filled_by(sizes.size, number => csv_of(List.filled_by(sizes[number], hour => Row {
+    time: february + 86_400 * number + 3600 * hour,
+    temperature: Temperature(number),
+  })))
+
+  with_house(() => {
+    make_shed(form)
+    had = run_command("export shed").stdout
+    for number, text in texts { write_file("{number}.csv", text) }
+    answers = simulate(
+      only: [],
+      () => tasks.map_index(texts.size, number => run_command("add shed {number}.csv --every 1h")),
+    )
+    for number, answer in answers {
+      expect answer.exit_code == 0 and answer.stdout.starts_with("added {sizes[number]} reading")
+    }
+
+    expect run_command("export shed").stdout.bytes == concat([had, texts.flatten()])
+  })
 }
 
 const three_nights = """

@@ -54,6 +54,7 @@ pub fn create(path: Path, pages: [Packed], interval: Interval) -> Bool {
 // Makes the splice, and adds the later pages at the end. The store has to come from `open_in_turn`.
 pub fn apply(path: Path, history: Store, take splice: Splice, later: [Packed]) {
   proved require splice.start <= splice.end <= history.layout.entries.size
+  proved require history.keeps_file_open()  // Or this run's turn would be over.
 
   // Either every stored page stays and the new ones follow, or the file is replaced by all the
   // rows.

@@ -62,6 +62,7 @@ pub fn peek_interval(path: Path) -> Interval? {
 
 pub fn Store.of_file(take file: io.File) -> Store {
   claim never uses files except [files.read]
+  claim if succeeds { result.keeps_file_open() }
   claim every contents: List<u8> {
     if succeeds and io.holds(old file.name, contents) { result.is_checked(contents) }
   }
@@ -137,6 +138,9 @@ pub proof fn rows_split(history: Store, contents: [u8], entries: [Entry], at: In
   claim history.rows_in(contents, entries)
     == history.rows_in(contents, entries[..at]) + history.rows_in(contents, entries[at..])
 }
+
+// A lock ends when its file is closed, so this says whether one lasts as long as the store.
+pub spec fn Store.keeps_file_open(self) -> Bool { @source is :file(_) }
 
 // Returns none if the store isn't being read straight from its file.
 pub fn Store.file(self) -> read io.File? {
