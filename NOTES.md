@@ -24,6 +24,8 @@
 12. With neither `--since` nor `--until`, or with a range that takes in the whole store, `find` lists
     all of the store's spells that last long enough.
 13. A spell that's over before `--since`, or that starts at `--until` or later, is never listed.
+14. Every reading that an `add` reports as added is in the store afterwards, whatever other adds ran
+    meanwhile, and whatever form the store was in.
 
 ## Other rules
 - A spell runs from its first reading to its last, so that no time is counted that the sensor didn't

@@ -4,12 +4,13 @@ import io
 import ./page { Unreadable }
 
 // The bytes are in memory if they came through a pipe, had a torn header, or were of version 1.
-pub type Source = file(io.File) | memory(List<u8>)
+// The file that they came from is still kept, since closing it would end an add's lock.
+pub type Source = file(io.File) | memory(bytes: List<u8>, origin: io.File?)
 
 // Whether every read so far has agreed with these being the file's bytes.
 pub spec fn Source.holds(self, contents: [u8]) -> Bool {
   match self {
-    :memory(bytes) => bytes == contents
+    :memory(bytes, _) => bytes == contents
     :file(file) => io.holds(file.name, contents)
   }
 }
@@ -31,7 +32,7 @@ pub fn Source.read(self, at: Size, edit into: [u8]) {
   }
 
   match self {
-    :memory(bytes) => into.copy_from(bytes[at..at + into.size])
+    :memory(bytes, _) => into.copy_from(bytes[at..at + into.size])
     :file(file) => if file.read_at(at, edit into) < into.size { fail Unreadable.damaged }
   }
 }

@@ -75,23 +75,23 @@ pub fn Store.of_file(take file: io.File) -> Store {
     }
   }
 
-  Store.of_bytes(file.read_all())
+  Store.of_bytes(file.read_all(), file)
 }
 
-pub fn Store.of_bytes(take bytes: List<u8>) -> Store {
+pub fn Store.of_bytes(take bytes: List<u8>, take origin: io.File? = none) -> Store {
   claim if succeeds { result.is_checked(old bytes) }
 
   file_size = bytes.size
   if (Header.read(bytes) else Header.read_spare(bytes.last_items(header_size), file_size))
       is some(header) {
     if header.end > file_size { fail Unreadable.damaged }
-    return Store.of(header, :memory(bytes), header.end)
+    return Store.of(header, :memory(bytes, origin), header.end)
   }
 
   (pages, interval) = legacy.read_as_pages(bytes.take())
   converted = encode(pages, interval)
   header = Header.read(converted) else panic("it has just been written")
-  Store.of(header, :memory(converted), file_size)
+  Store.of(header, :memory(converted, origin), file_size)
 }
 
 fn Store.of(header: Header, take bytes: Source, file_size: Size) -> Store {
@@ -140,7 +140,7 @@ pub proof fn rows_split(history: Store, contents: [u8], entries: [Entry], at: In
 }
 
 // A lock ends when its file is closed, so this says whether one lasts as long as the store.
-pub spec fn Store.keeps_file_open(self) -> Bool { @source is :file(_) }
+pub spec fn Store.keeps_file_open(self) -> Bool { @source is :file(_) | :memory(_, some(_)) }
 
 // Returns none if the store isn't being read straight from its file.
 pub fn Store.file(self) -> read io.File? {
