@@ -394,6 +394,17 @@ test "two commands that both make the store keep each other's rows" with scenari
   )
 }
 
+test "six adds that make the store at once all succeed" with scenarios {
+  scenarios.run(main, autostart: false, () => {
+    for hour in 0..6 { write_file("{hour}.csv", "2026-01-31 0{hour}:00,1\n") }
+    answers = simulate(
+      only: [],
+      () => tasks.map_index(6, hour => run_command("add shed {hour}.csv --every 1h")),
+    )
+    for total in 1..=6 { expect answers.has(printed(added(1, total))) }
+  })
+}
+
 // The store `barn` has all but the last 20 rows, and is just large enough for one add in place.
 fn with_barn(scene: fn([Row])) {
   rows = wandering_rows(4, 2 * page.max_rows + 20, 5000, 0)
