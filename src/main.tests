@@ -495,12 +495,22 @@ test "an add in place and another command act as if one ran after the other" wit
   with_barn(_ => check_concurrent(first, second, reads: ["info barn"]))
 }
 
-type Form = small | large | version_1 | torn | cut_off | hard_link | symbolic_link
+type Form =
+  | missing
+  | small
+  | large
+  | version_1
+  | torn
+  | cut_off
+  | hard_link
+  | symbolic_link
+  | dangling_link
 
-// Makes the store `shed`. A large one has room for one add in place.
+// Sets up the store `shed`. A large one has room for one add in place.
 fn make_shed(form: Form) {
   whole = read_file_bytes("house") else panic("there's a house")
   match form {
+    :missing => {}
     :small => write_file("shed", whole)
     :large => {
       rows = List.filled_by(2 * page.max_rows, hour => Row { time: 3600 * hour, temperature: 1 })
@@ -509,18 +519,24 @@ fn make_shed(form: Form) {
     :version_1 => write_file("shed", codec.from_hex(old_house) else panic("that's hex"))
     :torn => write_file("shed", torn(whole))
     :cut_off => write_file("shed", whole + List.filled(99, u8(7)))
-    :hard_link | :symbolic_link => main_host().edit_disk(disk => {
-      with Fs, Disk, FileInfo, FileControl = edit disk {
-        if form is :hard_link {
-          file_details.make_hard_link("house", "shed")
-        } else {
-          file_details.make_symlink("house", "shed")
-        }
-      } catch e {
-        panic("{e}")
-      }
-    })
+    :hard_link => link_shed("house", is_hard: true)
+    :symbolic_link => link_shed("house")
+    :dangling_link => link_shed("nothing")
   }
+}
+
+fn link_shed(target: Path, is_hard: Bool = false) {
+  main_host().edit_disk(disk => {
+    with Fs, Disk, FileInfo, FileControl = edit disk {
+      if is_hard {
+        file_details.make_hard_link(target, "shed")
+      } else {
+        file_details.make_symlink(target, "shed")
+      }
+    } catch e {
+      panic("{e}")
+    }
+  })
 }
 
 // A log of one row is read whole before anything is saved, and a longer one may be streamed.
@@ -538,7 +554,7 @@ test "adds at once all succeed and keep all their readings, whatever form the st
 
   with_house(() => {
     make_shed(form)
-    had = run_command("export shed").stdout
+    had = run_command("export shed").stdout.trim_prefix(logs.header)
     for number, text in texts { write_file("{number}.csv", text) }
     answers = simulate(
       only: [],
@@ -548,7 +564,7 @@ test "adds at once all succeed and keep all their readings, whatever form the st
       expect answer.exit_code == 0 and answer.stdout.starts_with("added {sizes[number]} reading")
     }
 
-    expect run_command("export shed").stdout.bytes == concat([had, texts.flatten()])
+    expect run_command("export shed").stdout.bytes == concat([logs.header, had, texts.flatten()])
   })
 }
 
