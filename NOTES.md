@@ -26,6 +26,7 @@
 13. A spell that's over before `--since`, or that starts at `--until` or later, is never listed.
 14. Every reading that an `add` reports as added is in the store afterwards, whatever other adds ran
     meanwhile, and whatever form the store was in.
+15. An `add` is never refused just because others are running.
 
 ## Other rules
 - A spell runs from its first reading to its last, so that no time is counted that the sensor didn't

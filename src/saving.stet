@@ -165,7 +165,14 @@ fn commit(file: io.File, header: Header) {
 }
 
 fn rewrite(path: Path, pages: [Packed], interval: Interval) {
-  io.save_with(path, add => store.write(pages, interval, add))
+  io.save_with(
+    path,
+    add => store.write(pages, interval, add),
+  ) catch io.Error { reason: :busy, .. } {
+    // Another run set out to make the store, and holds its name until it sees that it's too late.
+    // An update waits for that. It's only the second choice, as it has both files in memory.
+    io.update(path, _ => store.encode(pages, interval))
+  }
 }
 
 fn join_small_pages(take pages: List<Packed>, interval: Interval) -> List<Packed> {
