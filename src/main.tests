@@ -120,6 +120,30 @@ test "rows that don't suit the interval are added with a warning" with scenarios
   })
 }
 
+fn spaced(spacing: Str, text: Str) -> CommandResult {
+  warning = "these rows are about {spacing} apart, but gaps are judged by --every 10m"
+  CommandResult { ..printed(text), stderr: "spells: warning: {warning}\n" }
+}
+
+fn lines_at(clocks: Str, degrees: Str) -> Text {
+  clocks.words().map(clock => "2026-01-31 {clock},{degrees}\n").join("")
+}
+
+test "a growing log's spacing is judged by its new rows" with scenarios {
+  mild = lines_at("00:00 00:10 00:20 00:30 00:40 00:50", "9")
+  frost = lines_at("01:00 01:30 02:00 02:30 03:00", "-2")
+  (thaw, back) = (lines_at("03:20", "-1"), lines_at("03:30", "0.5"))
+  scenarios.run(main, autostart: false, () => {
+    expect run_command("add house - --every 10m", input: logs.header + mild) == printed(added(6, 6))
+    expect run_command("add house -", input: logs.header + mild + frost)
+      == spaced("30m", added(5, 11))
+    expect run_command("add house -", input: logs.header + mild + frost + thaw)
+      == spaced("20m", added(1, 12))
+    expect run_command("add house -", input: logs.header + frost + thaw + back)
+      == printed(added(1, 13))
+  })
+}
+
 test "info describes a store, even an empty one" with scenarios {
   with_house(() => {
     expect run_command("info house") == printed("""
