@@ -115,3 +115,56 @@ test "logs that are cut into any shares and pages leave the store as a plain lis
     expect history.rows(history.layout.entries) == expected
   }
 }
+
+// Some rows that are each this many half minutes after the last. Only 2 suits the interval of 60.
+data Run { half_minutes: HalfMinutes, count: Minute, is_stored: Bool }
+
+type HalfMinutes = Int where 1 <= it <= 4
+type Runs = List<Run> where it.size <= 4
+
+// The shortest step that at least half of them are no longer than.
+fn middle_of(steps: [Int]) -> Int? {
+  steps.filter(step => 2 * steps.count(other => other <= step) >= steps.size).min()
+}
+
+test "the spacing that's warned of is that of the new rows, however the log overlaps the store" (
+  runs: Runs,
+  steady: [Minute; 2],
+  flaw: Flaw,
+  share_size: ShareSize,
+  page_rows: PageRows,
+) {
+  // With steady rows at its ends, a log may be packed though its new rows don't suit.
+  first = Run { half_minutes: 2, count: steady[0], is_stored: true }
+  last = Run { half_minutes: 2, count: steady[1], is_stored: false }
+  var rows = List<Row>(), stored = List<Row>(), steps = List<Int>(), time: Time = 0
+  for run in [first] + runs + each([], [last]) {
+    for _ in 0..run.count {
+      time += 30 * run.half_minutes
+      if run.is_stored {
+        stored.push(Row { time, temperature: if flaw is :blank { none } else { 1 } })
+      } else if not rows.is_empty() {
+        steps.push(30 * run.half_minutes)
+      }
+
+      rows.push(Row { time, temperature: if flaw is :odd { none } else { 1 } })
+    }
+  }
+
+  if flaw is :repeated { rows = rows + rows }
+  if flaw is :backward { rows.reverse() }
+  Fs.files["store"] = store.encode(page.pack_all(stored, 60, page_rows), 60)
+  Fs.files["log"] = csv_of(rows)
+  settings = intake.Settings {
+    missing_marks: [],
+    local: Zone.new_utc(),
+    interval: 60,
+    share_size,
+    page_rows,
+  }
+
+  (log, _) = intake.read("log", settings)
+  _ = add("store", log, none)
+  usual = middle_of(steps)
+  expect log.unexpected_spacing(60) == if usual == 60 { none } else { usual }
+}
