@@ -27,6 +27,7 @@
 14. Every reading that an `add` reports as added is in the store afterwards, whatever other adds ran
     meanwhile, and whatever form the store was in.
 15. An `add` is never refused just because others are running.
+16. Rows that the store already has never outvote the new ones in the spacing warning.
 
 ## Other rules
 - A spell runs from its first reading to its last, so that no time is counted that the sensor didn't
@@ -54,7 +55,11 @@
 - With `--local`, a time that comes twice is the first, unless the row above has passed that, or the
   logger's next reading isn't due until ten minutes or less before the second. It's refused if the
   row above is later than both, as in a file that's newest first.
-- `add` warns, and still saves, if the new rows' usual spacing doesn't suit the store's interval.
+- `add` warns, and still saves, if the new rows' usual spacing doesn't suit the store's interval. A
+  row is new if the store had no row at its time, not even a blank one. With the log's rows in order
+  of time, each time once, each new row but the log's first has a step from the log's row before it.
+  The usual spacing is the middle step by length, or the shorter of two middles. With no steps
+  there's no warning.
 - A search that finds nothing prints `no spells` and exits with 0.
 - A range that falls between two readings has no spells, even if both readings are in one.
 - `--since` and `--until` drop a fraction of a second, as a log's times do, before they're compared.

@@ -12,8 +12,8 @@ import ./store { Store }
 // A store's interval never changes, since a longer one would close gaps in its older rows.
 pub type WrongInterval = needed | differs(stored: Interval)
 
-// The store's readings before and after.
-pub data Outcome { had: Size, total: Size, interval: Interval }
+// The store's readings before and after, and the new rows' spacing if it doesn't suit the interval.
+pub data Outcome { had: Size, total: Size, interval: Interval, unexpected_spacing: Size? }
 
 pub fn add(path: Path, log: Log, asked: Interval?) -> Outcome {
   proved require log.is_sound()
@@ -36,10 +36,12 @@ pub fn add(path: Path, log: Log, asked: Interval?) -> Outcome {
 
     // With no stored time to split at, the log comes as all rows or all pages.
     (rows, later) = log.split_after(none, interval)
-    merged = page.pack_all(merge.merged(rows), interval)
-    pages = if later.is_empty() { merged[..] } else { later }
+    merged = merge.merged(rows)
+    packed = page.pack_all(merged, interval)
+    pages = if later.is_empty() { packed[..] } else { later }
     if saving.create(path, pages, interval) {
-      return Outcome { had: 0, total: reading_count(pages), interval }
+      unexpected_spacing = log.unexpected_spacing(merged, later, [], interval)
+      return Outcome { had: 0, total: reading_count(pages), interval, unexpected_spacing }
     }
   }
 }
@@ -59,12 +61,12 @@ fn add_to(path: Path, history: Store, log: Log, asked: Interval?) -> Outcome {
   if asked is not none and asked != interval { fail WrongInterval.differs(interval) }
 
   entries = history.layout.entries
-  (splice, later) = changes_for(history, log)
+  (splice, later, unexpected_spacing) = changes_for(history, log)
   had = history.reading_count()
   replaced = entries[splice.start..splice.end].sum(entry => Int(entry.label.readings))
   total = had - replaced + reading_count(splice.pages) + reading_count(later)
   saving.apply(path, history, splice, later)
-  Outcome { had, total, interval }
+  Outcome { had, total, interval, unexpected_spacing }
 }
 
 fn reading_count(pages: [Packed]) -> Size { pages.sum(packed => Int(packed.label.readings)) }
@@ -85,8 +87,8 @@ spec fn saves_both(
     )
 }
 
-// Returns a splice, and the log's own pages that can go after it.
-fn changes_for(history: Store, log: Log) -> (Splice, [Packed]) {
+// Returns a splice, the log's own pages that can go after it, and any unexpected spacing.
+fn changes_for(history: Store, log: Log) -> (Splice, [Packed], Size?) {
   proved require log.is_sound()
   claim if succeeds {
     result.0.start <= result.0.end <= history.layout.entries.size
@@ -99,7 +101,7 @@ fn changes_for(history: Store, log: Log) -> (Splice, [Packed]) {
   }
 
   (rows, later) = log.split_after(history.layout.entries.last()?.label.last, history.interval())
-  splice = splice_for(history, rows)
+  (splice, overlapped) = splice_for(history, rows)
   prove every contents: List<u8> {
     if history.holds(contents) { saves_both(history, contents, log, splice, later) }
   } by {
@@ -110,18 +112,19 @@ fn changes_for(history: Store, log: Log) -> (Splice, [Packed]) {
     later_rows_need_no_merge(stored, rows, splice.rows(history, contents), later_rows)
   }
 
-  (splice, later)
+  (splice, later, log.unexpected_spacing(rows, later, overlapped, history.interval()))
 }
 
-fn splice_for(history: Store, added: [Row]) -> Splice {
+// Also returns the stored rows of the pages that the added ones overlap.
+fn splice_for(history: Store, added: [Row]) -> (Splice, List<Row>) {
   spec all = history.layout.entries
-  claim if succeeds { result.start <= result.end <= all.size }
+  claim if succeeds { result.0.start <= result.0.end <= all.size }
 
   // The store ends up with a merge of all its rows and the added ones, though few were unpacked.
   claim never uses files except [files.read]
   claim every contents: List<u8> {
     if succeeds and history.holds(contents) {
-      merge.is_merge_of(result.rows(history, contents), history.rows_in(contents, all) + added)
+      merge.is_merge_of(result.0.rows(history, contents), history.rows_in(contents, all) + added)
     }
   }
 
@@ -150,7 +153,7 @@ fn splice_for(history: Store, added: [Row]) -> Splice {
     )
   }
 
-  splice
+  (splice, stored)
 }
 
 // Returns the rows to pack, and whether they go after all the store's, or in place of these.

@@ -19,7 +19,7 @@ fn rows_of(given: [(Minute, Cell)], may_disagree: Bool) -> List<Row> {
 }
 
 fn spliced(history: Store, added: [Row]) -> List<Row> {
-  splice = splice_for(history, added)
+  (splice, _) = splice_for(history, added)
   var rows = history.rows(history.layout.entries[..splice.start])
   for packed in splice.pages { packed.add_rows_to(edit rows, 60) }
   rows + history.rows(history.layout.entries[splice.end..])
@@ -163,8 +163,7 @@ test "the spacing that's warned of is that of the new rows, however the log over
     page_rows,
   }
 
-  (log, _) = intake.read("log", settings)
-  _ = add("store", log, none)
+  outcome = add("store", intake.read("log", settings).0, none)
   usual = middle_of(steps)
-  expect log.unexpected_spacing(60) == if usual == 60 { none } else { usual }
+  expect outcome.unexpected_spacing == if usual == 60 { none } else { usual }
 }

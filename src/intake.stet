@@ -20,11 +20,12 @@ pub data Settings {
 }
 
 // A log stays packed only if its rows are in order, and their usual spacing suits the interval.
-pub type Log = packed(List<Packed>, Interval) | loose(List<Row>)
+// No more than `odd_rows` of them lack a step that suits it.
+pub type Log = packed(List<Packed>, Interval, odd_rows: Int) | loose(List<Row>)
 
 pub spec fn Log.rows(self) -> [Row] {
   match self {
-    :packed(pages, interval) => page.rows_of(pages, interval)
+    :packed(pages, interval, _) => page.rows_of(pages, interval)
     :loose(rows) => rows
   }
 }
@@ -32,7 +33,7 @@ pub spec fn Log.rows(self) -> [Row] {
 // Packed pages may be saved with no merge, so they have to be in order already.
 pub spec fn Log.is_sound(self) -> Bool {
   match self {
-    :packed(pages, _) => page.are_in_order(pages)
+    :packed(pages, _, _) => page.are_in_order(pages)
     :loose(_) => true
   }
 }
@@ -280,7 +281,8 @@ fn join(take shares: List<Share>, settings: Settings) -> (Log, Int?) {
   }
 
   if settings.interval is some(interval) and tally.can_stay_packed() {
-    return (:packed(into_pages(pieces, proof_only(interval)), interval), tally.unfinished_line)
+    pages = into_pages(pieces, proof_only(interval))
+    return (:packed(pages, interval, tally.row_count - tally.suitable_steps), tally.unfinished_line)
   }
 
   var rows = List<Row>()
@@ -322,7 +324,7 @@ pub fn Log.split_after(self, time: Time?, interval: Interval) -> (List<Row>, [Pa
 
   match self {
     :loose(rows) => (rows, [])
-    :packed(pages, own) => {
+    :packed(pages, own, _) => {
       count = pages.partition_point(
         packed => own != interval or (time is some(limit) and packed.label.first <= limit)
       )
@@ -339,7 +341,20 @@ pub fn Log.split_after(self, time: Time?, interval: Interval) -> (List<Row>, [Pa
   }
 }
 
-pub fn Log.unexpected_spacing(self, interval: Interval) -> Size? {
-  if self is :loose(rows) { return record.unexpected_spacing(rows, interval) }
-  record.unexpected_spacing(@split_after(none, interval).0, interval)
+// Like `record.unexpected_spacing`, for a log that has been split after the store's last row.
+pub fn Log.unexpected_spacing(
+  self,
+  take rows: List<Row>,
+  later: [Packed],
+  stored: [Row],
+  interval: Interval,
+) -> Size? {
+  // The later rows are all new, and needn't be unpacked if enough of them suit to outvote the rest.
+  if self is :packed(_, _, odd_rows)
+      and later.sum(packed => Int(packed.label.rows)) > 2 * odd_rows {
+    return none
+  }
+
+  for packed in later { packed.add_rows_to(edit rows, interval) }
+  record.unexpected_spacing(rows, stored, interval)
 }

@@ -54,8 +54,9 @@ test "a log reads the same however it's shared out" (
   for guess in [60, 600] {
     (log, _) = read("log", Settings { ..settings, interval: guess })
     for interval in [60, 600] {
-      expect log.unexpected_spacing(interval) == record.unexpected_spacing(expected, interval)
       (early, pages) = log.split_after(1000, interval)
+      expect log.unexpected_spacing(early, pages, [], interval)
+        == record.unexpected_spacing(expected, [], interval)
       var later = List<Row>()
       for packed in pages { packed.add_rows_to(edit later, interval) }
       expect early + later == expected and later.all(row => row.time > 1000)

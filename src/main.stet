@@ -143,7 +143,7 @@ fn add(path: Path, csv: Path?, options: Add, local: Zone) {
   }
 
   warn_if_left_out(unfinished_line)
-  if log.unexpected_spacing(outcome.interval) is some(seconds) {
+  if outcome.unexpected_spacing is some(seconds) {
     io.print_error("spells: warning: {report.spacing_warning(seconds, outcome.interval)}")
   }
 

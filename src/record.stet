@@ -83,19 +83,31 @@ pub fn longest_step(interval: Interval) -> Size {
   interval + interval.ceil_div(2) - 1
 }
 
-// Returns the median time between rows, if it shows that the interval is wrong for them: either
-// they'd mostly have gaps between them, or a lost one wouldn't leave a gap. Rows may be in any
-// order.
-pub fn unexpected_spacing(rows: [Row], interval: Interval) -> Size? {
-  var times = rows.map(row => row.time)
-  times.sort()
-  times.dedup()
-  if times.size < 2 { return none }
+// Returns the median step of a log's new rows, if it shows that the interval is wrong for them:
+// either they'd mostly have gaps between them, or a lost one wouldn't leave a gap. The log may be
+// in any order, but the stored rows have to be oldest first.
+pub fn unexpected_spacing(log: [Row], stored: [Row], interval: Interval) -> Size? {
+  var steps = new_steps(log, stored)
+  if steps.is_empty() { return none }
 
-  var steps = List.filled_by(times.size - 1, i => times[i + 1] - times[i])
   steps.sort()
   median = steps[(steps.size - 1) / 2]
   if suits(median, interval) { none } else { median }
+}
+
+// The seconds to each of the log's times that isn't stored, from the log's time before it.
+fn new_steps(log: [Row], stored: [Row]) -> List<Int> {
+  var times = log.map(row => row.time)
+  times.sort()
+  times.dedup()
+
+  var steps = List<Int>(), at = 0
+  for i in 1..times.size {
+    while at < stored.size and stored[at].time < times[i] { at += 1 }
+    if stored.get(at)?.time != times[i] { steps.push(times[i] - times[i - 1]) }
+  }
+
+  steps
 }
 
 pub fn count_suitable_steps(rows: [Row], interval: Interval) -> Int {
