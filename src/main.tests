@@ -347,6 +347,21 @@ test "a reading in UTF-16, or among stray bytes, isn't taken for a header" with 
   })
 }
 
+test "a first reading with a mistake in each cell is refused, and a header with digits isn't"
+    with scenarios {
+  bad_time = logs.Problem.bad_time.message
+  scenarios.run(main, autostart: false, () => {
+    for (log, answer) in [
+      ("Sat 31 Jan 06:00,21.5C\n", refused("line 1: {bad_time}")),
+      ("\nJan 31 2026,-.5 deg\n2026-01-31 04:00,3\n", refused("line 2: {bad_time}")),
+      ("time,28-0316a2797cff\n2026-01-31 03:40,1\n", printed(added(1, 1))),
+      ("Time (GMT+00:00),Temp (°C) #2\n2026-01-31 03:50,2\n", printed(added(1, 2))),
+    ] {
+      expect run_command("add house - --every 10m", input: log) == answer
+    }
+  })
+}
+
 test "the header may follow empty lines, but there's only one" with scenarios {
   log = "\n\r\ntime,temperature\n2026-01-31 11:00,18\n"
   bad_time = logs.Problem.bad_time.message
