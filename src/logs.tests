@@ -46,6 +46,28 @@ test problem_in {
   "time,heat\n\n2026-01-31,-999" => (3, :out_of_range)
 }
 
+// Any text that can stand in a cell without quotes.
+fn in_cell(text: Str) -> Text {
+  text.bytes.filter(byte => byte is not (',' | '"' | '\r' | '\n')).utf8_lossy()
+}
+
+test "a line that looks like a reading is as much of a problem first as later" (
+  words: [Text; 3],
+  day: u8,
+  degrees: u8,
+) {
+  time_cell = "{in_cell(words[0])}{day}{in_cell(words[1])}"
+  temperature_cell = "{each("", "-", "+")}{each("", ".")}{degrees}{in_cell(words[2])}"
+  for line in [" {time_cell}, {temperature_cell}", "\"{time_cell}\",\"{temperature_cell}\""] {
+    expect problem_in(line)?.1 == problem_in(header + line)?.1
+  }
+}
+
+test "a header may have digits, unless both of its cells look like a reading's" {
+  line = each("time,28-0316", "time,-.5 deg", "GMT+1,probe 2", "GMT+1,", "GMT+1,-", "GMT+1,.-5")
+  expect parsed(line, Zone.new_utc()).is_empty()
+}
+
 test "a row that's written reads back" (row: Row) {
   written = csv_of([row], each(Zone.new_utc(), berlin())).utf8_lossy()
   expect parsed(header + written, Zone.new_utc()) == [row]
