@@ -17,7 +17,8 @@
 7. Each tree takes two bits for each reading.
 8. Wherever a good log is cut off, an `add` without `--finished` stores exactly the rows of its
    complete lines, and the whole log can be added afterwards.
-9. A line that has a reading is never dropped without a warning or a refusal.
+9. A line that has a reading is never dropped without a warning or a refusal, unless it's a bad
+   first line that passes for a header by the rule in README.md.
 10. By day, month or year, the `time` column of `totals` adds up exactly to the lengths of the
     spells that `find` lists, and `readings` to their readings.
 11. A period's `time` is never more than its `recorded`, which never includes any part of a gap.
@@ -44,8 +45,8 @@
   other mark has to match exactly.
 - Times are kept in whole seconds, and a fraction is dropped. A date alone means its midnight.
 - A CSV line has exactly two columns, so that a decimal comma isn't misread. Empty lines are
-  skipped, but count in line numbers. The first other line is skipped as a header if it has neither
-  a time nor a number. Only that header may have bytes that aren't UTF-8.
+  skipped, but count in line numbers. The first other line may be a header, by the rule in
+  README.md. Only that header may have bytes that aren't UTF-8.
 - An unfinished last line that's only white space gets no warning.
 - Lines that end in a carriage return alone are refused, even with `--finished`. A last line that
   stops between its CR and its LF is just unfinished.

@@ -60,6 +60,15 @@ can tell a mild month from one when it was off. A season includes both of its da
 the first, and one that ends on `02-29` runs to the end of February in every year. With `--local`,
 days follow the machine's clocks, and may have 23 or 25 hours.
 
+A log's first line that isn't empty is skipped as a header, unless one of these makes it a row:
+- Its first cell begins with a digit.
+- Its second cell is a number.
+- Its first cell has a digit anywhere, and its second begins with a digit, after any `+` or `-` and
+  any decimal point.
+
+So `Sat 31 Jan 06:00,21.5C` is refused, as on any other line, and `time,28-0316a2797cff` is a header.
+A bad first line that escapes this rule, such as `Saturday,21.5C`, is skipped without a warning.
+
 You can add from a log that's still being written. A last line with no line ending (LF or CRLF) may
 be half a number, so it's left out with a warning, and a later `add` picks it up. If the log is
 complete, `--finished` reads that line too.

@@ -125,7 +125,14 @@ fn Reader.move_to(edit self, seconds: Time) {
 
 // Both cells are looked at, so that a first reading with a mistake in it isn't passed over.
 fn is_header(first: Str, second: Str) -> Bool {
-  first.get(0) is not some('0'..='9') and Degrees.read(second) is none
+  first.get(0) is not some('0'..='9')
+    and Degrees.read(second) is none
+    and not (first.bytes.any(byte => byte.is_digit()) and starts_with_number(second))
+}
+
+fn starts_with_number(cell: Str) -> Bool {
+  unsigned = cell.strip_prefix("-") else cell.trim_prefix("+")
+  unsigned.trim_prefix(".").get(0) is some('0'..='9')
 }
 
 // A reading that's in UTF-16, or has stray bytes in both its cells, would pass for a header.
