@@ -279,3 +279,18 @@ test "a disordered night when the clocks go back is refused, or has its true tim
 
   if night.stored(written, page_rows) is some(rows) { expect rows == night.rows }
 }
+
+test "a packed log's later rows are judged exactly, even if only just half of them suit" {
+  (steady, slow) = (each(0..10), each(1..10))
+  rows = List.filled_by(30 + steady + slow, i => Row {
+    time: 60 * (i + max(i - 29 - steady, 0)),
+    temperature: 1,
+  })
+
+  Fs.files["log"] = csv_of(rows)
+  settings = Settings { missing_marks: [], local: Zone.new_utc(), interval: 60, page_rows: 30 }
+  (log, _) = read("log", settings)
+  (stored, later) = log.split_after(rows[29].time, 60)
+  expect not later.is_empty()
+  expect log.unexpected_spacing(stored, later, stored, 60) == if slow > steady { 120 } else { none }
+}
