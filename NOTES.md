@@ -1,11 +1,5 @@
 # Notes
 
-## Open questions
-- Should `--since` and `--until` cut a spell that crosses them? Searching "just the readings" in the
-  range would, but rule 2 and SPEC.md say that a spell is as long as it can be, and the request for
-  those options didn't lift that. So such a spell is listed whole, and `--for` judges it whole.
-  Cutting it would need an exception to rules 2 and 4.
-
 ## Rules that must always hold
 1. Every reading in a spell that I'm shown meets my threshold.
 2. A spell is as long as it can be: the reading on each side fails the threshold, or is missing.

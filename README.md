@@ -71,12 +71,14 @@ A bad first line that escapes this rule, such as `Saturday,21.5C`, is skipped wi
 
 You can add from a log that's still being written. A last line with no line ending (LF or CRLF) may
 be half a number, so it's left out with a warning, and a later `add` picks it up. If the log is
-complete, `--finished` reads that line too.
+complete, `--finished` reads that line too. You're also warned if the usual spacing of the rows that
+are new to the store doesn't suit its interval. Several adds may run at once, and each waits its turn.
 
 A stored reading can't be corrected, so take care with `--local` and no offsets. The hour that comes
 twice in autumn is worked out from the rows above it. They should be oldest first, start before that
 hour, and have no gap in it. A log that starts or has a gap there, or an hourly one that has a line
-twice there, may be stored an hour out with no warning.
+twice there, may be stored an hour out with no warning. So may the log of a logger that's late or
+restarted there.
 
 To combine two stores, export one and add it to the other:
 
@@ -150,6 +152,8 @@ to their columns, is only tested.
 - When an `add` appends to the file, it never writes over or cuts off a stored page, or the directory
   that lists it. It syncs what it appended before it changes the header, and all its writes are
   synced when it succeeds.
+- Whatever form a store is in, an `add` keeps the file that it read open until it has saved, as its
+  lock needs. That the lock is taken, and keeps other adds out, is only tested.
 
 It isn't proved that the file ends up holding those pages, with a header that leads to them all. That
 is only tested, as is surviving a power cut.
@@ -188,9 +192,12 @@ is stored again after every gap.
 - That the header and directories are written as they're read, with each page in its place, and that
   a store of version 1 is converted to the same rows.
 - That `add`, `info` and `export` check every page, as a search does.
-- That a power cut, a failing disk or a second `add` at the same time loses nothing.
+- That a power cut or a failing disk loses nothing.
+- That adds which run at once all succeed and keep all their readings (rules 14 and 15). Four are run
+  in many simulated orders on each form of store, and on a missing one, and six are run for real.
 - That a log which is cut off gives just its complete lines, and that no reading is dropped silently
-  (rules 8 and 9). Generated logs are cut at every byte.
+  unless it passes for a header (rules 8 and 9). Generated logs are cut at every byte.
+- That the spacing warning goes by the new rows (rule 16), on generated logs that overlap the store.
 - That the `readings`, `first` and `last` of `totals` are right, and that `recorded` has no part of
   a gap (rules 10 and 11). They're compared with a plain count on every six-row record around one
   midnight, on generated records in several zones, and on ten years of readings.
