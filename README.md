@@ -72,7 +72,7 @@ A bad first line that escapes this rule, such as `Saturday,21.5C`, is skipped wi
 You can add from a log that's still being written. A last line with no line ending (LF or CRLF) may
 be half a number, so it's left out with a warning, and a later `add` picks it up. If the log is
 complete, `--finished` reads that line too. You're also warned if the usual spacing of the rows that
-are new to the store doesn't suit its interval. Several adds may run at once, and each waits its turn.
+are new to the store doesn't suit its interval. Adds may run at once, and each waits its turn.
 
 A stored reading can't be corrected, so take care with `--local` and no offsets. The hour that comes
 twice in autumn is worked out from the rows above it. They should be oldest first, start before that

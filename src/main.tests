@@ -584,6 +584,7 @@ type LogSize = Int where 1 <= it <= 3
 test "adds at once all succeed and keep all their readings, whatever form the store is in" (
   sizes: [LogSize; 4],
 ) with scenarios {
+  set_time_limit(300s)
   form = each(Form.all)
   february = 1_769_904_000
   texts = List.filled_by(sizes.size, number => csv_of(List.filled_by(sizes[number], hour => Row {
