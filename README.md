@@ -124,7 +124,7 @@ The rules' numbers are those in NOTES.md, and src/rules.stet says what a spell i
 The proofs start once your log and your options have been read, and stop before anything is printed.
 So reading a threshold, a length, or a time after `--since` or `--until` is only tested.
 
-**Searching (rules 1 to 4, 12 and 13).** Unless it refuses the store, `spells.find` returns exactly
+**Searching (rules 1 to 4).** Unless it refuses the store, `spells.find` returns exactly
 the spells asked for in the rows of all the store's pages, whatever the trees say and however the rows
 are divided among pages and cores:
 - Every reading in a spell meets the threshold, and there's no gap or blank row inside it.
@@ -193,11 +193,11 @@ is stored again after every gap.
   a store of version 1 is converted to the same rows.
 - That `add`, `info` and `export` check every page, as a search does.
 - That a power cut or a failing disk loses nothing.
-- That adds which run at once all succeed and keep all their readings (rules 14 and 15). Four are run
+- That adds which run at once all succeed and keep all their readings (rules 5 and 12). Four are run
   in many simulated orders on each form of store, and on a missing one, and six are run for real.
 - That a log which is cut off gives just its complete lines, and that no reading is dropped silently
   unless it passes for a header (rules 8 and 9). Generated logs are cut at every byte.
-- That the spacing warning goes by the new rows (rule 16), on generated logs that overlap the store.
+- That the spacing warning goes by the new rows (rule 13), on generated logs that overlap the store.
 - That the `readings`, `first` and `last` of `totals` are right, and that `recorded` has no part of
   a gap (rules 10 and 11). They're compared with a plain count on every six-row record around one
   midnight, on generated records in several zones, and on ten years of readings.

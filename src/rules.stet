@@ -1,5 +1,4 @@
-// What a search has to return, in terms of plain rows. These are rules 1 to 4, 12 and 13 of
-// NOTES.md.
+// What a search has to return, in terms of plain rows. These are rules 1 to 4 of NOTES.md.
 
 import ./record { Interval, Row }
 import ./search { Query }
@@ -31,7 +30,7 @@ pub spec fn Terms.are_spells(self, spells: [Spell], rows: [Row]) -> Bool {
     and are_in_order(spells)
 }
 
-// Rule 12: a range that has every row asks for just the spells that last long enough.
+// Part of rule 4: a range that has every row asks for just the spells that last long enough.
 pub proof fn whole_range_drops_nothing(terms: Terms, spells: [Spell], rows: [Row], span: Span) {
   require every row in rows {
     terms.query.range.since <= row.time < terms.query.range.until

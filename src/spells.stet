@@ -63,7 +63,7 @@ spec fn Found.is_for(self, store: Store, query: Query) -> Bool {
 pub fn find(store: Store, query: Query) -> Found {
   claim if succeeds { result.is_for(store, query) }
 
-  // Rule 13.
+  // Part of rule 4.
   claim if succeeds {
     every spell in result.lists.flat_map(list => list) {
       spell.to >= query.range.since and spell.from < query.range.until
