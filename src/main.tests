@@ -63,6 +63,62 @@ test "what's added is exported, once" with scenarios {
   })
 }
 
+test "a log that's out of order and uneven is stored, searched and mended" with scenarios {
+  log = """
+    time,temperature
+    2026-02-01 00:00,2
+    2026-01-31 22:00,-9
+    2026-02-01T00:00:00+01:00,1
+    2026-02-01 01:00,-127.00
+    2026-02-01 02:00,3.0625
+    2026-02-01 03:29:59,4
+    2026-02-01 04:59:59,4.5
+
+    """
+
+  scenarios.run(main, autostart: false, () => {
+    write_file("log.csv", log)
+    expect run_command("add house log.csv --every 1h --missing -127") == printed(added(6, 6))
+    expect run_command(
+      "find house --below 5 --for 1h --since 2026-02-01 --until '2026-02-01 03:00'"
+    )
+      == printed("""
+        from                       to                             length    lowest   highest
+        2026-01-31T22:00:00Z       2026-02-01T00:00:00Z               2h        -9         2
+        2026-02-01T02:00:00Z       2026-02-01T03:29:59Z         1h29m59s    3.0625         4
+        """)
+
+    expect run_command("find house --below 5 --since 2026-01-31T22:00:01 --until 2026-01-31T23:00")
+      == printed("no spells")
+    expect run_command("info house") == printed("""
+      readings    6, every 1h
+      blank rows  1
+      gaps        2
+      from        2026-01-31T22:00:00Z
+      to          2026-02-01T04:59:59Z
+      each tree   8 bytes, 9.14 bits a row
+      whole file  180 bytes, 205.71 bits a row
+      """)
+
+    expect run_command("add house -", input: "2026-02-01 06:00,7\n2026-01-31 23:00,1.5\n")
+      == refused("two readings disagree about 2026-01-31T23:00:00Z: 1 and 1.5")
+    expect run_command("add house - --every 2h", input: "2026-02-01 07:00,8\n")
+      == refused("the store was made with --every 1h")
+    expect run_command("add house -", input: "2026-02-01 01:00,2.50\n2026-02-01 02:00,\n")
+      == printed(added(1, 7))
+    expect run_command("export house") == printed("""
+      time,temperature
+      2026-01-31T22:00:00Z,-9
+      2026-01-31T23:00:00Z,1
+      2026-02-01T00:00:00Z,2
+      2026-02-01T01:00:00Z,2.5
+      2026-02-01T02:00:00Z,3.0625
+      2026-02-01T03:29:59Z,4
+      2026-02-01T04:59:59Z,4.5
+      """)
+  })
+}
+
 test "a lost reading and a blank one each end a spell" with scenarios {
   with_house(() => {
     expect run_command("find house --below 5") == printed("""
