@@ -2,7 +2,8 @@
 
 part proofs/adding
 
-import ./intake { Log }
+import ./creating
+import ./intake { Log, Settings }
 import ./merge
 import ./page { Packed }
 import ./record { Interval, Row, Time }
@@ -12,10 +13,36 @@ import ./store { Store }
 // A store's interval never changes, since a longer one would close gaps in its older rows.
 pub type WrongInterval = needed | differs(stored: Interval)
 
-// The store's readings before and after, and the new rows' spacing if it doesn't suit the interval.
-pub data Outcome { had: Size, total: Size, interval: Interval, unexpected_spacing: Size? }
+// All that an add has to tell the user. `added` and `total` count readings.
+pub data Outcome {
+  added: Int,
+  total: Size,
+  interval: Interval,
+  unfinished_line: Int?,
+  unexpected_spacing: Size?,  // The new rows' usual step, if it doesn't suit the interval.
+}
 
-pub fn add(path: Path, log: Log, asked: Interval?) -> Outcome {
+// Reads standard input if there's no CSV file. `asked` is the interval that the user gave.
+pub fn add(path: Path, csv: Path?, settings: Settings, asked: Interval?) -> Outcome {
+  if (csv, asked) is (some(file), some(interval))
+      and creating.create(path, file, settings, interval) is some(streamed) {
+    total = streamed.labels.sum(label => Int(label.readings))
+
+    // A log is only streamed if most of its steps suit the interval, and all of a new store's rows
+    // are new. So its spacing never needs a warning.
+    return Outcome {
+      added: total,
+      total,
+      interval,
+      unfinished_line: streamed.unfinished_line,
+      unexpected_spacing: none,
+    }
+  }
+
+  add_log(path, intake.read(csv, settings), asked)
+}
+
+fn add_log(path: Path, log: Log, asked: Interval?) -> Outcome {
   proved require log.is_sound()
 
   claim if succeeds { add_to returned _ or saving.create returned true }
@@ -41,7 +68,14 @@ pub fn add(path: Path, log: Log, asked: Interval?) -> Outcome {
     pages = if later.is_empty() { packed[..] } else { later }
     if saving.create(path, pages, interval) {
       unexpected_spacing = log.unexpected_spacing(merged, later, [], interval)
-      return Outcome { had: 0, total: reading_count(pages), interval, unexpected_spacing }
+      total = reading_count(pages)
+      return Outcome {
+        added: total,
+        total,
+        interval,
+        unfinished_line: log.unfinished_line,
+        unexpected_spacing,
+      }
     }
   }
 }
@@ -66,7 +100,13 @@ fn add_to(path: Path, history: Store, log: Log, asked: Interval?) -> Outcome {
   replaced = entries[splice.start..splice.end].sum(entry => Int(entry.label.readings))
   total = had - replaced + reading_count(splice.pages) + reading_count(later)
   saving.apply(path, history, splice, later)
-  Outcome { had, total, interval, unexpected_spacing }
+  Outcome {
+    added: total - had,
+    total,
+    interval,
+    unfinished_line: log.unfinished_line,
+    unexpected_spacing,
+  }
 }
 
 fn reading_count(pages: [Packed]) -> Size { pages.sum(packed => Int(packed.label.readings)) }

@@ -1,6 +1,5 @@
 import system { FakeDisk }
 import zone { Zone }
-import ./creating
 import ./merge { Conflict }
 import ./record { Temperature }
 import ./samples { csv_of }
@@ -105,8 +104,7 @@ test "logs that are cut into any shares and pages leave the store as a plain lis
   var expected = List<Row>()
   for visit in visits {
     Fs.files["log"] = csv_of(visit.rows())
-    total = creating.create("store", "log", settings, 60)?.readings
-      else (add("store", intake.read("log", settings).0, 60).total catch Conflict(_) { none })
+    total = add("store", "log", settings, 60).total catch Conflict(_) { none }
 
     after = plainly_added(expected, visit.rows())
     expect total == after.map(rows => rows.count(row => row.temperature is not none))
@@ -163,7 +161,7 @@ test "the spacing that's warned of is that of the new rows, however the log over
     page_rows,
   }
 
-  outcome = add("store", intake.read("log", settings).0, none)
+  outcome = add("store", "log", settings, none)
   usual = middle_of(steps)
   expect outcome.unexpected_spacing == if usual == 60 { none } else { usual }
 }

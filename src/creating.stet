@@ -2,15 +2,13 @@
 
 import io
 import system { Disk, OpenFile }
-import ./intake { Settings }
+import ./intake { Settings, Streamed }
 import ./layout { Header, header_size }
 import ./record { Interval }
 
-pub data Created { readings: Size, unfinished_line: Int? }
-
 // Returns none, with nothing changed, unless the store's name is free and the log is a file that
 // `intake.stream` accepts.
-pub fn create(path: Path, csv: Path, settings: Settings, interval: Interval) -> Created? {
+pub fn create(path: Path, csv: Path, settings: Settings, interval: Interval) -> Streamed? {
   is_possible = (io.stat_no_follow(path) is none and io.stat(csv)?.kind is some(:file)) catch _ {
     false
   }
@@ -22,12 +20,12 @@ pub fn create(path: Path, csv: Path, settings: Settings, interval: Interval) -> 
   :ok(folder) = Disk.open_to_change(:path(path)) else return none
   :ok(handle) = Disk.draft(folder, name.bytes, :nothing, none) else return none
   draft = io.File.of(handle, path.display())
-  created = fill(draft, csv, settings, interval) catch failure {
+  streamed = fill(draft, csv, settings, interval) catch failure {
     _ = Disk.unlink(draft.handle)
     fail failure
   }
 
-  if created is none {
+  if streamed is none {
     _ = Disk.unlink(draft.handle)
     return none
   }
@@ -39,19 +37,19 @@ pub fn create(path: Path, csv: Path, settings: Settings, interval: Interval) -> 
     else => fail draft.error(:busy)
   }
 
-  created
+  streamed
 }
 
-fn fill(draft: io.File, csv: Path, settings: Settings, interval: Interval) -> Created? {
-  (labels, unfinished_line) = try intake.stream(
+fn fill(draft: io.File, csv: Path, settings: Settings, interval: Interval) -> Streamed? {
+  streamed = try intake.stream(
     io.open(csv),
     settings,
     (at, bytes) => draft.write_at(header_size + at, bytes),
   )
   var header = Header { interval }
-  directory = header.add_batch(labels)
+  directory = header.add_batch(streamed.labels)
   draft.write_at(header.end - directory.size, directory)
   draft.write_at(0, header.bytes())
   draft.sync()
-  Created { readings: labels.sum(label => Int(label.readings)), unfinished_line }
+  streamed
 }

@@ -19,12 +19,15 @@ pub data Settings {
   page_rows: page.RowCount = max_rows,
 }
 
+// `unfinished_line` is the number of a last line that was left out, since it had no ending.
+pub data Log { body: Body, unfinished_line: Int? }
+
 // A log stays packed only if its rows are in order, and their usual spacing suits the interval.
 // No more than `odd_rows` of them lack a step that suits it.
-pub type Log = packed(List<Packed>, Interval, odd_rows: Int) | loose(List<Row>)
+pub type Body = packed(List<Packed>, Interval, odd_rows: Int) | loose(List<Row>)
 
 pub spec fn Log.rows(self) -> [Row] {
-  match self {
+  match @body {
     :packed(pages, interval, _) => page.rows_of(pages, interval)
     :loose(rows) => rows
   }
@@ -32,7 +35,7 @@ pub spec fn Log.rows(self) -> [Row] {
 
 // Packed pages may be saved with no merge, so they have to be in order already.
 pub spec fn Log.is_sound(self) -> Bool {
-  match self {
+  match @body {
     :packed(pages, _, _) => page.are_in_order(pages)
     :loose(_) => true
   }
@@ -64,10 +67,9 @@ data Share {
   unfinished_line: Int? = none,
 }
 
-// Reads standard input if there's no path. Also returns the number of a line that was left out as
-// unfinished.
-pub fn read(path: Path?, settings: Settings) -> (Log, Int?) {
-  claim if succeeds { result.0.is_sound() }
+// Reads standard input if there's no path.
+pub fn read(path: Path?, settings: Settings) -> Log {
+  claim if succeeds { result.is_sound() }
 
   file = if path is some(name) {
     io.open(name)
@@ -87,15 +89,18 @@ data CantStayPacked {}
 
 data Progress { tally: Tally = Tally {}, size: Size = 0 }
 
-// Passes each page to `write`, with the size of those before it, and returns their labels and the
-// number of any unfinished line. Gives up and returns none if the log can't stay packed.
+// What's kept of a log whose pages have been written out.
+pub data Streamed { labels: List<Label>, unfinished_line: Int? }
+
+// Passes each page to `write`, with the size of those before it. Gives up and returns none if the
+// log can't stay packed.
 pub fn stream(
   file: io.File,
   settings: Settings,
   write: concurrent fn(Size, [u8]) fails io.Error,
-) -> (List<Label>, Int?)? {
+) -> Streamed? {
   // The pages are in order and don't overlap, so a merge would have left their rows as they are.
-  claim if succeeds and result is some((labels, _)) { are_in_order(labels) }
+  claim if succeeds and result is some(streamed) { are_in_order(streamed.labels) }
 
   done = cores.fold(
     share_bounds(file, settings),
@@ -115,7 +120,8 @@ pub fn stream(
     return none
   }
 
-  if done.tally.can_stay_packed() { (done.tally.labels, done.tally.unfinished_line) } else { none }
+  if not done.tally.can_stay_packed() { return none }
+  Streamed { labels: done.tally.labels, unfinished_line: done.tally.unfinished_line }
 }
 
 // A share has the lines that begin from start up to end, in a file that had this size.
@@ -165,13 +171,13 @@ fn read_share(take input: io.Reader, end: Int, settings: Settings) -> Share {
     settings.interval,
     is_at_start: input.position() == 0,
   )
-  while input.position() < end and read_line(edit input) is some((line, has_ending)) {
-    if not (has_ending or settings.is_finished) {
-      share.unfinished_line = reader.leave_out(line) catch bad { return Share { bad } }
+  while input.position() < end and read_line(edit input) is some(line) {
+    if not (line.has_ending or settings.is_finished) {
+      share.unfinished_line = reader.leave_out(line.text) catch bad { return Share { bad } }
       break
     }
 
-    reader.add_line(line) catch bad { return Share { bad } }
+    reader.add_line(line.text) catch bad { return Share { bad } }
     input.skip(
       reader.add_similar_lines(input.buffered().first_items(max(end - input.position(), 0)))
     )
@@ -191,14 +197,16 @@ fn read_share(take input: io.Reader, end: Int, settings: Settings) -> Share {
   share
 }
 
+data Line { text: List<u8>, has_ending: Bool }
+
 // Like `input.read_line`, but also says whether the line had an ending.
-fn read_line(edit input: io.Reader) -> (List<u8>, Bool)? {
+fn read_line(edit input: io.Reader) -> Line? {
   start = input.position()
-  var line = try input.read_until('\n')
-  has_ending = input.position() > start + line.size
-  if has_ending and line.ends_with("\r") { line.truncate(line.size - 1) }
-  if start == 0 and line.starts_with(byte_order_mark) { line.remove_range(0, byte_order_mark.size) }
-  (line, has_ending)
+  var text = try input.read_until('\n')
+  has_ending = input.position() > start + text.size
+  if has_ending and text.ends_with("\r") { text.truncate(text.size - 1) }
+  if start == 0 and text.starts_with(byte_order_mark) { text.remove_range(0, byte_order_mark.size) }
+  Line { text, has_ending }
 }
 
 simd fn Share.add(edit self, rows: [Row], expected: Interval?) {
@@ -265,10 +273,10 @@ fn Tally.add(edit self, share: Share) fails BadLine {
 // If most of the steps suit the interval, so does the median one.
 fn Tally.can_stay_packed(self) -> Bool { @is_packed_in_order and 2 * @suitable_steps > @row_count }
 
-fn join(take shares: List<Share>, settings: Settings) -> (Log, Int?) {
+fn join(take shares: List<Share>, settings: Settings) -> Log {
   spec all = (old shares).flat_map(share => share.pieces)
   claim if succeeds {
-    result.0.is_sound() and result.0.rows() == rows_of(all, settings.interval)
+    result.is_sound() and result.rows() == rows_of(all, settings.interval)
   }
 
   var tally = Tally {}, pieces = List<Piece>()
@@ -282,7 +290,8 @@ fn join(take shares: List<Share>, settings: Settings) -> (Log, Int?) {
 
   if settings.interval is some(interval) and tally.can_stay_packed() {
     pages = into_pages(pieces, proof_only(interval))
-    return (:packed(pages, interval, tally.row_count - tally.suitable_steps), tally.unfinished_line)
+    odd_rows = tally.row_count - tally.suitable_steps
+    return Log { body: :packed(pages, interval, odd_rows), unfinished_line: tally.unfinished_line }
   }
 
   var rows = List<Row>()
@@ -296,7 +305,7 @@ fn join(take shares: List<Share>, settings: Settings) -> (Log, Int?) {
     }
   }
 
-  (:loose(rows), tally.unfinished_line)
+  Log { body: :loose(rows), unfinished_line: tally.unfinished_line }
 }
 
 fn into_pages(take pieces: List<Piece>, interval: ProofOnly<Interval>) -> List<Packed> {
@@ -322,7 +331,7 @@ pub fn Log.split_after(self, time: Time?, interval: Interval) -> (List<Row>, [Pa
       and (if time is some(limit) { limit < result.1[0].label.first } else { result.0.is_empty() })
   }
 
-  match self {
+  match @body {
     :loose(rows) => (rows, [])
     :packed(pages, own, _) => {
       count = pages.partition_point(
@@ -350,7 +359,7 @@ pub fn Log.unexpected_spacing(
   interval: Interval,
 ) -> Size? {
   // The later rows are all new, and needn't be unpacked if enough of them suit to outvote the rest.
-  if self is :packed(_, _, odd_rows)
+  if @body is :packed(_, _, odd_rows)
       and later.sum(packed => Int(packed.label.rows)) > 2 * odd_rows {
     return none
   }

@@ -52,7 +52,7 @@ test "a log reads the same however it's shared out" (
   }
 
   for guess in [60, 600] {
-    (log, _) = read("log", Settings { ..settings, interval: guess })
+    log = read("log", Settings { ..settings, interval: guess })
     for interval in [60, 600] {
       (early, pages) = log.split_after(1000, interval)
       expect log.unexpected_spacing(early, pages, [], interval)
@@ -82,8 +82,8 @@ test "wherever a good log is cut off, and however it's shared out, it has its co
 
   for size in 0..=bytes.size {
     Fs.files["log"] = bytes[..size]
-    (log, unfinished_line) = read("log", settings)
-    expect (log.split_after(record.last_time, 60).0, unfinished_line) == good.cut(size)
+    log = read("log", settings)
+    expect (log.split_after(record.last_time, 60).0, log.unfinished_line) == good.cut(size)
   }
 }
 
@@ -157,12 +157,12 @@ test "a log is streamed, line for line, unless it has a row out of order" (
   }
 
   out = io.open_to_write("out")
-  labels = stream(io.open("log"), settings, (at, bytes) => out.write_at(at, bytes))
-  expect (labels is none) == (repeated is not none)
+  written = stream(io.open("log"), settings, (at, bytes) => out.write_at(at, bytes))
+  expect (written is none) == (repeated is not none)
 
   var unread = Fs.files["out"][..], streamed = List<Row>()
-  (pages, _) = labels else return
-  for label in pages {
+  labels = written?.labels else return
+  for label in labels {
     Packed { label, bytes: unread[..label.size] }.add_rows_to(edit streamed, 60)
     unread = unread[label.size..]
   }
@@ -187,7 +187,7 @@ test "the hour that comes twice is read the same, wherever a share would begin" 
     share_size: share_size % 200 + 1,
   }
 
-  rows = read("log", settings).0.split_after(none, 900).0
+  rows = read("log", settings).split_after(none, 900).0
   expect rows.size == 16 and record.is_steady(rows, 900)
 }
 
@@ -224,7 +224,7 @@ fn Night.stored(self, written: [Row], page_rows: PageRows) -> List<Row>? {
   })
 
   settings = Settings { missing_marks: [], local: @local, interval: @interval, page_rows }
-  (log, _) = read("log", settings) catch BadLine(_) { return none }
+  log = read("log", settings) catch BadLine(_) { return none }
   merge.merged(log.split_after(record.last_time, @interval).0) catch _ { none }
 }
 
@@ -289,7 +289,7 @@ test "a packed log's later rows are judged exactly, even if only just half of th
 
   Fs.files["log"] = csv_of(rows)
   settings = Settings { missing_marks: [], local: Zone.new_utc(), interval: 60, page_rows: 30 }
-  (log, _) = read("log", settings)
+  log = read("log", settings)
   (stored, later) = log.split_after(rows[29].time, 60)
   expect not later.is_empty()
   expect log.unexpected_spacing(stored, later, stored, 60) == if slow > steady { 120 } else { none }

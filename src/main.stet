@@ -131,29 +131,12 @@ fn add(path: Path, csv: Path?, options: Add, local: Zone) {
     is_finished: options.finished,
   }
 
-  if (csv, asked) is (some(file), some(chosen))
-      and creating.create(path, file, settings, chosen) is some(created) {
-    warn_if_left_out(created.unfinished_line)
-    return Console.print(report.added_message(created.readings, created.readings))
-  }
-
-  (log, unfinished_line) = intake.read(csv, settings)
-  outcome = adding.add(path, log, asked) catch merge.Conflict(conflict) {
+  outcome = adding.add(path, csv, settings, asked) catch merge.Conflict(conflict) {
     fail Refusal { message: report.conflict_message(conflict, local) }
   }
 
-  warn_if_left_out(unfinished_line)
-  if outcome.unexpected_spacing is some(seconds) {
-    io.print_error("spells: warning: {report.spacing_warning(seconds, outcome.interval)}")
-  }
-
-  Console.print(report.added_message(outcome.total - outcome.had, outcome.total))
-}
-
-fn warn_if_left_out(unfinished_line: Int?) {
-  if unfinished_line is some(number) {
-    io.print_error("spells: warning: {report.unfinished_warning(number)}")
-  }
+  for warning in report.warnings(outcome) { io.print_error("spells: warning: {warning}") }
+  Console.print(report.added_message(outcome))
 }
 
 fn Find.query(self, range: Range = Range {}) -> Query {

@@ -1,6 +1,7 @@
 // What the commands print for a person to read.
 
 import zone { Zone }
+import ./adding { Outcome }
 import ./merge { Conflict }
 import ./page { Page }
 import ./parens
@@ -167,16 +168,26 @@ fn size_text(bytes: Size, rows: Size) -> Text {
   "{bytes.with_commas()} bytes, {(8.0 * F64(bytes) / F64(rows)).to_fixed(2)} bits a row"
 }
 
-pub fn added_message(added: Int, total: Int) -> Text {
-  "added {added.with_noun("reading", "readings")}, {total.with_commas()} in all"
+pub fn added_message(outcome: Outcome) -> Text {
+  "added {outcome.added.with_noun("reading", "readings")}, {outcome.total.with_commas()} in all"
 }
 
-pub fn spacing_warning(seconds: Size, interval: Interval) -> Text {
+pub fn warnings(outcome: Outcome) -> List<Text> {
+  var lines = List<Text>()
+  if outcome.unfinished_line is some(number) { lines.push(unfinished_warning(number)) }
+  if outcome.unexpected_spacing is some(seconds) {
+    lines.push(spacing_warning(seconds, outcome.interval))
+  }
+
+  lines
+}
+
+fn spacing_warning(seconds: Size, interval: Interval) -> Text {
   spacing = length_text(seconds)
   "these rows are about {spacing} apart, but gaps are judged by --every {length_text(interval)}"
 }
 
-pub fn unfinished_warning(line_number: Int) -> Text {
+fn unfinished_warning(line_number: Int) -> Text {
   "line {line_number} is unfinished, so it's left out (use --finished if the log is complete)"
 }
 
