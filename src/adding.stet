@@ -3,40 +3,31 @@
 part proofs/adding
 
 import ./creating
-import ./intake { Log, Settings }
+import ./intake { Log, Settings, Streamed }
+import ./layout { Entry }
 import ./merge
 import ./page { Packed }
 import ./record { Interval, Row, Time }
 import ./saving { Splice }
+import ./spacing { Mismatch }
 import ./store { Store }
 
 // A store's interval never changes, since a longer one would close gaps in its older rows.
 pub type WrongInterval = needed | differs(stored: Interval)
 
 // All that an add has to tell the user. `added` and `total` count readings.
-pub data Outcome {
-  added: Int,
-  total: Size,
-  interval: Interval,
-  unfinished_line: Int?,
-  unexpected_spacing: Size?,  // The new rows' usual step, if it doesn't suit the interval.
-}
+pub data Outcome { added: Int, total: Size, unfinished_line: Int?, mismatch: Mismatch? }
 
 // Reads standard input if there's no CSV file. `asked` is the interval that the user gave.
 pub fn add(path: Path, csv: Path?, settings: Settings, asked: Interval?) -> Outcome {
   if (csv, asked) is (some(file), some(interval))
       and creating.create(path, file, settings, interval) is some(streamed) {
-    total = streamed.labels.sum(label => Int(label.readings))
+    Streamed { labels, unfinished_line } = streamed
+    total = labels.sum(label => Int(label.readings))
 
     // A log is only streamed if most of its steps suit the interval, and all of a new store's rows
     // are new. So its spacing never needs a warning.
-    return Outcome {
-      added: total,
-      total,
-      interval,
-      unfinished_line: streamed.unfinished_line,
-      unexpected_spacing: none,
-    }
+    return Outcome { added: total, total, unfinished_line, mismatch: none }
   }
 
   add_log(path, intake.read(csv, settings), asked)
@@ -62,20 +53,14 @@ fn add_log(path: Path, log: Log, asked: Interval?) -> Outcome {
     interval = asked else fail WrongInterval.needed
 
     // With no stored time to split at, the log comes as all rows or all pages.
-    (rows, later) = log.split_after(none, interval)
-    merged = merge.merged(rows)
-    packed = page.pack_all(merged, interval)
-    pages = if later.is_empty() { packed[..] } else { later }
+    var split = log.split_after(none, interval)
+    split.early = merge.merged(split.early.take())
+    packed = page.pack_all(split.early, interval)
+    pages = if split.later.is_empty() { packed[..] } else { split.later }
     if saving.create(path, pages, interval) {
-      unexpected_spacing = log.unexpected_spacing(merged, later, [], interval)
       total = reading_count(pages)
-      return Outcome {
-        added: total,
-        total,
-        interval,
-        unfinished_line: log.unfinished_line,
-        unexpected_spacing,
-      }
+      mismatch = split.spacing_mismatch([])
+      return Outcome { added: total, total, unfinished_line: log.unfinished_line, mismatch }
     }
   }
 }
@@ -94,19 +79,9 @@ fn add_to(path: Path, history: Store, log: Log, asked: Interval?) -> Outcome {
   interval = history.interval()
   if asked is not none and asked != interval { fail WrongInterval.differs(interval) }
 
-  entries = history.layout.entries
-  (splice, later, unexpected_spacing) = changes_for(history, log)
-  had = history.reading_count()
-  replaced = entries[splice.start..splice.end].sum(entry => Int(entry.label.readings))
-  total = had - replaced + reading_count(splice.pages) + reading_count(later)
+  Plan { splice, later, outcome } = plan_for(history, log)
   saving.apply(path, history, splice, later)
-  Outcome {
-    added: total - had,
-    total,
-    interval,
-    unfinished_line: log.unfinished_line,
-    unexpected_spacing,
-  }
+  outcome
 }
 
 fn reading_count(pages: [Packed]) -> Size { pages.sum(packed => Int(packed.label.readings)) }
@@ -127,45 +102,70 @@ spec fn saves_both(
     )
 }
 
-// Returns a splice, the log's own pages that can go after it, and any unexpected spacing.
-fn changes_for(history: Store, log: Log) -> (Splice, [Packed], Size?) {
+// A splice and the log's own pages to save after it, and what to report once they're saved.
+data Plan { splice: Splice, later: [Packed], outcome: Outcome }
+
+fn plan_for(history: Store, log: Log) -> Plan {
   proved require log.is_sound()
+  claim never uses files except [files.read]
   claim if succeeds {
-    result.0.start <= result.0.end <= history.layout.entries.size
+    result.splice.start <= result.splice.end <= history.layout.entries.size
   }
 
   claim every contents: List<u8> {
     if succeeds and history.holds(contents) {
-      saves_both(history, contents, log, result.0, result.1)
+      saves_both(history, contents, log, result.splice, result.later)
     }
   }
 
-  (rows, later) = log.split_after(history.layout.entries.last()?.label.last, history.interval())
-  (splice, overlapped) = splice_for(history, rows)
+  entries = history.layout.entries
+  split = log.split_after(entries.last()?.label.last, history.interval())
+  overlap = overlap_with(history, split.early)
+  splice = splice_for(history, overlap, split.early)
+  later = split.later
   prove every contents: List<u8> {
     if history.holds(contents) { saves_both(history, contents, log, splice, later) }
   } by {
-    stored = history.rows_in(contents, history.layout.entries)
+    stored = history.rows_in(contents, entries)
     later_rows = page.rows_of(later, history.interval())
-    store.rows_are_within(history, contents, history.layout.entries)
+    store.rows_are_within(history, contents, entries)
     if later.size > 0 { page.rows_rise(later, history.interval()) }
-    later_rows_need_no_merge(stored, rows, splice.rows(history, contents), later_rows)
+    later_rows_need_no_merge(stored, split.early, splice.rows(history, contents), later_rows)
   }
 
-  (splice, later, log.unexpected_spacing(rows, later, overlapped, history.interval()))
+  replaced = entries[splice.start..splice.end].sum(entry => Int(entry.label.readings))
+  added = reading_count(splice.pages) + reading_count(later) - replaced
+  outcome = Outcome {
+    added,
+    total: history.reading_count() + added,
+    unfinished_line: log.unfinished_line,
+    mismatch: split.spacing_mismatch(overlap.rows),
+  }
+
+  Plan { splice, later, outcome }
 }
 
-// Also returns the stored rows of the pages that the added ones overlap.
-fn splice_for(history: Store, added: [Row]) -> (Splice, List<Row>) {
-  spec all = history.layout.entries
-  claim if succeeds { result.0.start <= result.0.end <= all.size }
+// The store's pages from start up to end, which added rows from `earliest` to `latest` fall among,
+// and the rows of those pages.
+data Overlap { earliest: Time, latest: Time, start: Size, end: Size, rows: List<Row> }
 
-  // The store ends up with a merge of all its rows and the added ones, though few were unpacked.
-  claim never uses files except [files.read]
+// Whether every other page is before or after all of the added rows.
+spec fn Overlap.is_for(self, entries: [Entry], added: [Row]) -> Bool {
+  @start <= @end <= entries.size
+    and (every row in added { @earliest <= row.time <= @latest })
+    and (@start == 0 or entries[@start - 1].label.last < @earliest)
+    and (@end == entries.size or entries[@end].label.first > @latest)
+}
+
+spec fn Overlap.has_rows_of(self, history: Store, contents: [u8]) -> Bool {
+  @start <= @end <= history.layout.entries.size
+    and @rows == history.rows_in(contents, history.layout.entries[@start..@end])
+}
+
+fn overlap_with(history: Store, added: [Row]) -> Overlap {
+  claim if succeeds { result.is_for(history.layout.entries, added) }
   claim every contents: List<u8> {
-    if succeeds and history.holds(contents) {
-      merge.is_merge_of(result.0.rows(history, contents), history.rows_in(contents, all) + added)
-    }
+    if succeeds and history.holds(contents) { result.has_rows_of(history, contents) }
   }
 
   entries = history.layout.entries
@@ -173,50 +173,67 @@ fn splice_for(history: Store, added: [Row]) -> (Splice, List<Row>) {
   latest = added.max_by(row => row.time)?.time else record.last_time
   start = entries.partition_point(entry => entry.label.last < earliest)
   end = entries.partition_point(entry => entry.label.first <= latest)
+  Overlap { earliest, latest, start, end, rows: history.rows(entries[start..end]) }
+}
 
-  stored = history.rows(entries[start..end])
-  (fresh, is_appended) = merge_with(stored, added, earliest, end == entries.size)
-  pages = page.pack_all(fresh, history.interval())
-  splice = if is_appended {
-    Splice { start: entries.size, end: entries.size, pages }
+fn splice_for(history: Store, overlap: Overlap, added: [Row]) -> Splice {
+  spec all = history.layout.entries
+  proved require overlap.is_for(all, added)
+  claim if succeeds { result.start <= result.end <= all.size }
+
+  // The store ends up with a merge of all its rows and the added ones, though few were unpacked.
+  claim every contents: List<u8> {
+    if succeeds and overlap.has_rows_of(history, contents) {
+      merge.is_merge_of(result.rows(history, contents), history.rows_in(contents, all) + added)
+    }
+  }
+
+  page_count = history.layout.entries.size
+  fresh = merge_with(overlap.rows, added, overlap.earliest, overlap.end == page_count)
+  pages = page.pack_all(fresh.rows, history.interval())
+  splice = if fresh.is_appended {
+    Splice { start: page_count, end: page_count, pages }
   } else {
-    Splice { start, end, pages }
+    Splice { start: overlap.start, end: overlap.end, pages }
   }
 
   prove every contents: List<u8> {
-    if history.holds(contents) {
+    if overlap.has_rows_of(history, contents) {
       merge.is_merge_of(splice.rows(history, contents), history.rows_in(contents, all) + added)
     }
   } by {
-    splice_is_merge(
-      history, contents, added, earliest, latest, start, end, fresh, is_appended, splice,
+    splice_is_merge(history, contents, added, overlap, fresh, splice)
+  }
+
+  splice
+}
+
+// The rows to pack, and whether they go after all the store's, or in place of those overlapped.
+data Fresh { rows: List<Row>, is_appended: Bool }
+
+fn merge_with(stored: [Row], added: [Row], earliest: Time, is_at_end: Bool) -> Fresh {
+  proved require every row in added { earliest <= row.time }
+  claim if succeeds and record.is_rising(stored) {
+    merge.is_merge_of(
+      if result.is_appended { stored + result.rows } else { result.rows },
+      stored + added,
     )
   }
 
-  (splice, stored)
-}
-
-// Returns the rows to pack, and whether they go after all the store's, or in place of these.
-fn merge_with(stored: [Row], added: [Row], earliest: Time, is_at_end: Bool) -> (List<Row>, Bool) {
-  proved require every row in added { earliest <= row.time }
-  claim if succeeds and record.is_rising(stored) {
-    merge.is_merge_of(if result.1 { stored + result.0 } else { result.0 }, stored + added)
-  }
-
-  claim if succeeds and result.1 { is_at_end or result.0.is_empty() }
+  claim if succeeds and result.is_appended { is_at_end or result.rows.is_empty() }
 
   untouched = stored.partition_point(row => row.time < earliest)
-  overlap = stored[untouched..]
+  touched = stored[untouched..]
 
   // Without the rows that only repeat stored ones, there's usually nothing to sort.
-  repeated = overlap.common_prefix(added).size
-  merged = merge.merged(overlap + added[repeated..])
-  proof if record.is_rising(stored) { repeats_change_nothing(overlap, added, repeated, merged) }
+  repeated = touched.common_prefix(added).size
+  merged = merge.merged(touched + added[repeated..])
+  proof if record.is_rising(stored) { repeats_change_nothing(touched, added, repeated, merged) }
 
   // Usually a log only repeats some rows and adds later ones, so every stored page can stay.
-  if merged.starts_with(overlap) and (is_at_end or merged.size == overlap.size) {
-    return (merged[overlap.size..], true)
+  if merged.starts_with(touched) and (is_at_end or merged.size == touched.size) {
+    return Fresh { rows: merged[touched.size..], is_appended: true }
   }
 
-  (stored[..untouched] + merged, false)
+  Fresh { rows: stored[..untouched] + merged, is_appended: false }
 }

@@ -18,7 +18,7 @@ fn rows_of(given: [(Minute, Cell)], may_disagree: Bool) -> List<Row> {
 }
 
 fn spliced(history: Store, added: [Row]) -> List<Row> {
-  (splice, _) = splice_for(history, added)
+  splice = splice_for(history, overlap_with(history, added), added)
   var rows = history.rows(history.layout.entries[..splice.start])
   for packed in splice.pages { packed.add_rows_to(edit rows, 60) }
   rows + history.rows(history.layout.entries[splice.end..])
@@ -163,5 +163,5 @@ test "the spacing that's warned of is that of the new rows, however the log over
 
   outcome = add("store", "log", settings, none)
   usual = middle_of(steps)
-  expect outcome.unexpected_spacing == if usual == 60 { none } else { usual }
+  expect outcome.mismatch?.usual_step == if usual == 60 { none } else { usual }
 }

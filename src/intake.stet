@@ -6,6 +6,7 @@ import zone { Zone }
 import ./logs { BadLine }
 import ./page { Label, Packed, max_rows }
 import ./record { Interval, Row, Time }
+import ./spacing
 
 const max_shares = 32
 const byte_order_mark = "\u{feff}"
@@ -19,16 +20,19 @@ pub data Settings {
   page_rows: page.RowCount = max_rows,
 }
 
-// `unfinished_line` is the number of a last line that was left out, since it had no ending.
-pub data Log { body: Body, unfinished_line: Int? }
+// A log's rows, and what was noticed as they were read.
+pub data Log {
+  body: Body,
+  suitable_steps: Int,    // At least this many rows follow another by a step that suits.
+  unfinished_line: Int?,  // The number of a last line that was left out, since it had no ending.
+}
 
 // A log stays packed only if its rows are in order, and their usual spacing suits the interval.
-// No more than `odd_rows` of them lack a step that suits it.
-pub type Body = packed(List<Packed>, Interval, odd_rows: Int) | loose(List<Row>)
+pub type Body = packed(List<Packed>, Interval) | loose(List<Row>)
 
 pub spec fn Log.rows(self) -> [Row] {
   match @body {
-    :packed(pages, interval, _) => page.rows_of(pages, interval)
+    :packed(pages, interval) => page.rows_of(pages, interval)
     :loose(rows) => rows
   }
 }
@@ -36,7 +40,7 @@ pub spec fn Log.rows(self) -> [Row] {
 // Packed pages may be saved with no merge, so they have to be in order already.
 pub spec fn Log.is_sound(self) -> Bool {
   match @body {
-    :packed(pages, _, _) => page.are_in_order(pages)
+    :packed(pages, _) => page.are_in_order(pages)
     :loose(_) => true
   }
 }
@@ -213,7 +217,7 @@ simd fn Share.add(edit self, rows: [Row], expected: Interval?) {
   claim rows_of(@pieces, expected) == rows_of(old @pieces, expected) + rows
 
   if expected is some(interval) and record.is_in_order(rows) {
-    @suitable_steps += record.count_suitable_steps(rows, interval)
+    @suitable_steps += spacing.count_suitable_steps(rows, interval)
     @pieces.push(:packed(page.pack(rows, interval)))
   } else {
     @pieces.push(:loose(rows))
@@ -270,8 +274,9 @@ fn Tally.add(edit self, share: Share) fails BadLine {
   }
 }
 
-// If most of the steps suit the interval, so does the median one.
-fn Tally.can_stay_packed(self) -> Bool { @is_packed_in_order and 2 * @suitable_steps > @row_count }
+fn Tally.can_stay_packed(self) -> Bool {
+  @is_packed_in_order and spacing.mostly_suit(@suitable_steps, @row_count)
+}
 
 fn join(take shares: List<Share>, settings: Settings) -> Log {
   spec all = (old shares).flat_map(share => share.pieces)
@@ -288,10 +293,10 @@ fn join(take shares: List<Share>, settings: Settings) -> Log {
     pieces.append(take share.pieces)
   }
 
+  Tally { suitable_steps, unfinished_line, .. } = tally
   if settings.interval is some(interval) and tally.can_stay_packed() {
     pages = into_pages(pieces, proof_only(interval))
-    odd_rows = tally.row_count - tally.suitable_steps
-    return Log { body: :packed(pages, interval, odd_rows), unfinished_line: tally.unfinished_line }
+    return Log { body: :packed(pages, interval), suitable_steps, unfinished_line }
   }
 
   var rows = List<Row>()
@@ -305,7 +310,7 @@ fn join(take shares: List<Share>, settings: Settings) -> Log {
     }
   }
 
-  Log { body: :loose(rows), unfinished_line: tally.unfinished_line }
+  Log { body: :loose(rows), suitable_steps, unfinished_line }
 }
 
 fn into_pages(take pieces: List<Piece>, interval: ProofOnly<Interval>) -> List<Packed> {
@@ -321,49 +326,61 @@ fn into_pages(take pieces: List<Piece>, interval: ProofOnly<Interval>) -> List<P
   pages
 }
 
-// Returns rows and then pages of that interval, which together are the log. Every row up to the
-// time is among the former.
-pub fn Log.split_after(self, time: Time?, interval: Interval) -> (List<Row>, [Packed]) {
-  claim if succeeds { result.0 + page.rows_of(result.1, interval) == @rows() }
-  claim if succeeds and @is_sound() and result.1.size > 0 {
+// A log that's been cut where a store ends. The early rows have to be merged with the store's, but
+// the later pages, which are of this interval, can be saved as they are.
+pub data Split {
+  early: List<Row>,
+  later: [Packed],
+  interval: Interval,
+  suits_interval: Bool,  // If true, the spacing suits it whichever early rows are already stored.
+}
+
+// Every row up to the time is among the early ones.
+pub fn Log.split_after(self, time: Time?, interval: Interval) -> Split {
+  claim if succeeds {
+    result.early + page.rows_of(result.later, interval) == @rows()
+  }
+
+  claim if succeeds and @is_sound() and result.later.size > 0 {
     record.is_rising(@rows())
-      and page.are_in_order(result.1)
-      and (if time is some(limit) { limit < result.1[0].label.first } else { result.0.is_empty() })
+      and page.are_in_order(result.later)
+      and (if time is some(limit) {
+        limit < result.later[0].label.first
+      } else {
+        result.early.is_empty()
+      })
   }
 
   match @body {
-    :loose(rows) => (rows, [])
-    :packed(pages, own, _) => {
+    :loose(rows) => Split { early: rows, later: [], interval, suits_interval: false }
+    :packed(pages, own) => {
       count = pages.partition_point(
         packed => own != interval or (time is some(limit) and packed.label.first <= limit)
       )
-      var rows = List<Row>()
+      var early = List<Row>()
       for done, packed in pages[..count] {
-        invariant rows == page.rows_of(pages[..done], own)
+        invariant early == page.rows_of(pages[..done], own)
 
-        packed.add_rows_to(edit rows, own)
+        packed.add_rows_to(edit early, own)
       }
 
+      // The later rows are all new. They outvote the rest if most of them would suit even with all
+      // of the log's unsuitable steps counted against them.
+      later = pages[count..]
+      later_rows = later.sum(packed => Int(packed.label.rows))
+      suits_interval = spacing.mostly_suit(@suitable_steps - early.size, later_rows)
+
       proof if page.are_in_order(pages) { page.rows_rise(pages, own) }
-      (rows, pages[count..])
+      Split { early, later, interval, suits_interval }
     }
   }
 }
 
-// Like `record.unexpected_spacing`, for a log that has been split after the store's last row.
-pub fn Log.unexpected_spacing(
-  self,
-  take rows: List<Row>,
-  later: [Packed],
-  stored: [Row],
-  interval: Interval,
-) -> Size? {
-  // The later rows are all new, and needn't be unpacked if enough of them suit to outvote the rest.
-  if @body is :packed(_, _, odd_rows)
-      and later.sum(packed => Int(packed.label.rows)) > 2 * odd_rows {
-    return none
-  }
+// `stored` has to include every stored row that the early ones overlap.
+pub fn Split.spacing_mismatch(take self, stored: [Row]) -> spacing.Mismatch? {
+  if @suits_interval { return none }
 
-  for packed in later { packed.add_rows_to(edit rows, interval) }
-  record.unexpected_spacing(rows, stored, interval)
+  var rows = @early.take()
+  for packed in @later { packed.add_rows_to(edit rows, @interval) }
+  spacing.mismatch(rows, stored, @interval)
 }

@@ -3,6 +3,7 @@ import system { FakeDisk }
 import ./merge
 import ./record { Degrees, Temperature }
 import ./samples { GoodLog, csv_of, wandering_rows }
+import ./spacing
 
 with Fs, Disk, FileInfo, FileControl = FakeDisk.new()
 
@@ -54,13 +55,12 @@ test "a log reads the same however it's shared out" (
   for guess in [60, 600] {
     log = read("log", Settings { ..settings, interval: guess })
     for interval in [60, 600] {
-      (early, pages) = log.split_after(1000, interval)
-      expect log.unexpected_spacing(early, pages, [], interval)
-        == record.unexpected_spacing(expected, [], interval)
+      split = log.split_after(1000, interval)
       var later = List<Row>()
-      for packed in pages { packed.add_rows_to(edit later, interval) }
-      expect early + later == expected and later.all(row => row.time > 1000)
+      for packed in split.later { packed.add_rows_to(edit later, interval) }
+      expect split.early + later == expected and later.all(row => row.time > 1000)
       expect later.is_empty() or record.is_in_order(expected)
+      expect split.spacing_mismatch([]) == spacing.mismatch(expected, [], interval)
     }
   }
 }
@@ -83,7 +83,7 @@ test "wherever a good log is cut off, and however it's shared out, it has its co
   for size in 0..=bytes.size {
     Fs.files["log"] = bytes[..size]
     log = read("log", settings)
-    expect (log.split_after(record.last_time, 60).0, log.unfinished_line) == good.cut(size)
+    expect (log.split_after(record.last_time, 60).early, log.unfinished_line) == good.cut(size)
   }
 }
 
@@ -187,7 +187,7 @@ test "the hour that comes twice is read the same, wherever a share would begin" 
     share_size: share_size % 200 + 1,
   }
 
-  rows = read("log", settings).split_after(none, 900).0
+  rows = read("log", settings).split_after(none, 900).early
   expect rows.size == 16 and record.is_steady(rows, 900)
 }
 
@@ -225,7 +225,7 @@ fn Night.stored(self, written: [Row], page_rows: PageRows) -> List<Row>? {
 
   settings = Settings { missing_marks: [], local: @local, interval: @interval, page_rows }
   log = read("log", settings) catch BadLine(_) { return none }
-  merge.merged(log.split_after(record.last_time, @interval).0) catch _ { none }
+  merge.merged(log.split_after(record.last_time, @interval).early) catch _ { none }
 }
 
 fn Night.clock_stands_still(self, seconds: Time) -> Bool {
@@ -290,7 +290,7 @@ test "a packed log's later rows are judged exactly, even if only just half of th
   Fs.files["log"] = csv_of(rows)
   settings = Settings { missing_marks: [], local: Zone.new_utc(), interval: 60, page_rows: 30 }
   log = read("log", settings)
-  (stored, later) = log.split_after(rows[29].time, 60)
-  expect not later.is_empty()
-  expect log.unexpected_spacing(stored, later, stored, 60) == if slow > steady { 120 } else { none }
+  split = log.split_after(rows[29].time, 60)
+  expect not split.later.is_empty()
+  expect split.spacing_mismatch(rows[..30])?.usual_step == if slow > steady { 120 } else { none }
 }

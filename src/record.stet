@@ -83,46 +83,6 @@ pub fn longest_step(interval: Interval) -> Size {
   interval + interval.ceil_div(2) - 1
 }
 
-// Returns the median step of a log's new rows, if it shows that the interval is wrong for them:
-// either they'd mostly have gaps between them, or a lost one wouldn't leave a gap. The log may be
-// in any order, but the stored rows have to be oldest first.
-pub fn unexpected_spacing(log: [Row], stored: [Row], interval: Interval) -> Size? {
-  var steps = new_steps(log, stored)
-  if steps.is_empty() { return none }
-
-  steps.sort()
-  median = steps[(steps.size - 1) / 2]
-  if suits(median, interval) { none } else { median }
-}
-
-// The seconds to each of the log's times that isn't stored, from the log's time before it.
-fn new_steps(log: [Row], stored: [Row]) -> List<Int> {
-  var times = log.map(row => row.time)
-  times.sort()
-  times.dedup()
-
-  var steps = List<Int>(), at = 0
-  for i in 1..times.size {
-    while at < stored.size and stored[at].time < times[i] { at += 1 }
-    if stored.get(at)?.time != times[i] { steps.push(times[i] - times[i - 1]) }
-  }
-
-  steps
-}
-
-pub fn count_suitable_steps(rows: [Row], interval: Interval) -> Int {
-  var count = 0
-  for i in 1..rows.size {
-    count += Int(suits(rows[i].time - rows[i - 1].time, interval))
-  }
-
-  count
-}
-
-fn suits(seconds: Int, interval: Interval) -> Bool {
-  (not is_gap(seconds, interval)) & is_gap(2 * seconds, interval)
-}
-
 // Whether each row is later than all those before it.
 pub spec fn is_rising(rows: [Row]) -> Bool {
   every j in 0..rows.size {

@@ -23,16 +23,3 @@ test "a blank row ends a stretch, however close its neighbors are" {
     Stretch { start: 3, end: 4, is_blank: false },
   ]
 }
-
-test "an interval that doesn't suit the rows is noticed" {
-  rows = [reading(9000), reading(0), reading(0), reading(1200), reading(600)]
-  expect unexpected_spacing(rows, [], each(401, 600, 800)) is none
-  expect unexpected_spacing(rows, [], each(400, 801)) == 600
-  expect unexpected_spacing([reading(0)], [], 60) is none
-}
-
-test "a stored row that the log lacks doesn't shorten a step, or give its first row one" {
-  stored = [reading(0), reading(660)]
-  expect unexpected_spacing([reading(600), reading(720)], stored, 60) == 120
-  expect unexpected_spacing([reading(600)], stored, 60) is none
-}

@@ -8,6 +8,7 @@ import ./parens
 import ./periods { Scheme }
 import ./printer { Calendar, length_text, temperature_text, time_text, time_width }
 import ./record { Interval, Row, Time }
+import ./spacing { Mismatch }
 import ./spells { Spell }
 import ./store { Store }
 import ./totals { Total }
@@ -175,16 +176,13 @@ pub fn added_message(outcome: Outcome) -> Text {
 pub fn warnings(outcome: Outcome) -> List<Text> {
   var lines = List<Text>()
   if outcome.unfinished_line is some(number) { lines.push(unfinished_warning(number)) }
-  if outcome.unexpected_spacing is some(seconds) {
-    lines.push(spacing_warning(seconds, outcome.interval))
-  }
-
+  if outcome.mismatch is some(mismatch) { lines.push(spacing_warning(mismatch)) }
   lines
 }
 
-fn spacing_warning(seconds: Size, interval: Interval) -> Text {
-  spacing = length_text(seconds)
-  "these rows are about {spacing} apart, but gaps are judged by --every {length_text(interval)}"
+fn spacing_warning(mismatch: Mismatch) -> Text {
+  (step, interval) = (length_text(mismatch.usual_step), length_text(mismatch.interval))
+  "these rows are about {step} apart, but gaps are judged by --every {interval}"
 }
 
 fn unfinished_warning(line_number: Int) -> Text {

@@ -28,30 +28,24 @@ proof fn splice_is_merge(
   history: Store,
   contents: [u8],
   added: [Row],
-  earliest: Int,
-  latest: Int,
-  start: Size,
-  end: Size,
-  fresh: [Row],
-  is_appended: Bool,
+  overlap: Overlap,
+  fresh: Fresh,
   splice: Splice,
 ) {
   spec entries = history.layout.entries
   spec interval = history.layout.header.interval
+  spec start = overlap.start
+  spec end = overlap.end
+  spec stored = overlap.rows
+  spec merged = if fresh.is_appended { stored + fresh.rows } else { fresh.rows }
 
-  require start <= end <= entries.size, every row in added { earliest <= row.time <= latest }
-  require start == 0 or entries[start - 1].label.last < earliest
-  require end == entries.size or entries[end].label.first > latest
-
-  spec stored = history.rows_in(contents, entries[start..end])
-  spec merged = if is_appended { stored + fresh } else { fresh }
-
+  require overlap.is_for(entries, added), overlap.has_rows_of(history, contents)
   require if record.is_rising(stored) { merge.is_merge_of(merged, stored + added) }
-  require page.rows_of(splice.pages, interval) == fresh
-  require if is_appended {
+  require page.rows_of(splice.pages, interval) == fresh.rows
+  require if fresh.is_appended {
     splice.start == entries.size
       and splice.end == entries.size
-      and (end == entries.size or fresh.is_empty())
+      and (end == entries.size or fresh.rows.is_empty())
   } else {
     splice.start == start and splice.end == end
   }
