@@ -19,6 +19,7 @@ import ./spells
 import ./store { Store }
 import ./saving
 import ./totals
+import ./unbroken
 
 // Stores a greenhouse's temperatures, and finds unbroken warm or cold spells in them.
 data Options {
@@ -116,7 +117,7 @@ fn run(options: Options) {
     :find(file, wanted, ends) =>
       find(file.path(), wanted.query(ranges.between(ends.since, ends.until, local)), local)
     :totals(file, wanted, how) => total(file.path(), wanted.query(), how, local)
-    :info(file) => Console.print(report.description(Store.open(file.path()), local))
+    :info(file) => describe(file.path(), local)
     :export(file) => export.print_rows(Store.open(file.path()), local)
   }
 }
@@ -170,4 +171,9 @@ fn total(path: Path, query: Query, options: Totals, local: Zone) {
   found = totals.of_store(Store.open(path), query, scheme, local)
   style: report.Style = if options.csv { :csv } else { :aligned }
   io.with_stdout(print => report.print_totals(found, scheme, style, local, print))
+}
+
+fn describe(path: Path, local: Zone) {
+  history = Store.open(path)
+  Console.print(report.description(history, unbroken.count(history), local))
 }

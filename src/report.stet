@@ -3,11 +3,10 @@
 import zone { Zone }
 import ./adding { Outcome }
 import ./merge { Conflict }
-import ./page { Page }
 import ./parens
 import ./periods { Scheme }
 import ./printer { Calendar, length_text, temperature_text, time_text, time_width }
-import ./record { Interval, Row, Time }
+import ./record { Time }
 import ./spacing { Mismatch }
 import ./spells { Spell }
 import ./store { Store }
@@ -120,8 +119,8 @@ fn put_time(time: Time?, missing: Str, edit calendar: Calendar, edit line: [u8],
   printer.put_text(missing, edit line, at)
 }
 
-pub fn description(store: Store, local: Zone) -> Text {
-  unbroken = count_unbroken(store)
+// `unbroken` is how many unbroken stretches of readings the store has.
+pub fn description(store: Store, unbroken: Int, local: Zone) -> Text {
   entries = store.layout.entries
   rows = store.row_count()
   readings = store.reading_count()
@@ -138,31 +137,6 @@ pub fn description(store: Store, local: Zone) -> Text {
   lines.push("each tree   {size_text(tree_size, rows)}")
   lines.push("whole file  {size_text(store.file_size, rows)}")
   lines.join("\n")
-}
-
-// A page's stretches of readings, and the times of its first and last rows if those are readings.
-data Outline { unbroken: Size, first: Time?, last: Time? }
-
-fn outline_of(page: Page) -> Outline {
-  Outline {
-    unbroken: page.stretches.count(stretch => not stretch.is_blank),
-    first: if page.stretches[0].is_blank { none } else { page.label.first },
-    last: if page.stretches[page.stretches.size - 1].is_blank { none } else { page.label.last },
-  }
-}
-
-// A stretch that goes on from one page into the next counts once.
-fn count_unbroken(store: Store) -> Int {
-  shares = store.scan(List<Outline>(), (edit share, page) => share.push(outline_of(page)))
-  var count = 0, latest: Time? = none
-  for outline in shares.flatten() {
-    goes_on = (latest, outline.first) is (some(before), some(after))
-      and not record.is_gap(after - before, store.interval())
-    count += outline.unbroken - Int(goes_on)
-    latest = outline.last
-  }
-
-  count
 }
 
 fn size_text(bytes: Size, rows: Size) -> Text {

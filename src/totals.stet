@@ -3,11 +3,12 @@
 import zone { Zone }
 import ./page { Page }
 import ./periods { Period, Scheme }
-import ./record { Interval, Time }
+import ./record { Time }
 import ./runs { Run }
 import ./search { Piece, Query }
 import ./spells
 import ./store { Store }
+import ./unbroken { Outline }
 
 pub data Total { period: Period, spells: Size, readings: Readings, time: Size, recorded: Size }
   where time <= recorded
@@ -18,8 +19,8 @@ pub data Readings { count: Size = 0, first: Time? = none, last: Time? = none }
 // The readings of a piece that are in the period with this number.
 data Portion { period: Size, first: Time, last: Time, count: Size }
 
-// `unbroken` is a page's stretches of readings. Its rows go from `first` to `last`.
-data Note { first: Time, last: Time, unbroken: List<Run>, portions: List<Portion> }
+// What's kept of each page as it's searched.
+data Note { outline: Outline<List<Run>>, portions: List<Portion> }
 
 pub fn of_store(store: Store, query: Query, scheme: Scheme, local: Zone) -> List<Total> {
   entries = store.layout.entries
@@ -32,8 +33,10 @@ pub fn of_store(store: Store, query: Query, scheme: Scheme, local: Zone) -> List
   listed = found.lists.flat_map(list => list.map(spell => Run { from: spell.from, to: spell.to }))
 
   in_spells = runs.divide(listed, among)
-  recorded = runs.divide(unbroken_runs(notes, store.interval()), among)
   readings = count_readings(notes, listed, among.size)
+  var outlines = List<Outline<List<Run>>>()
+  for note in take notes { outlines.push(take note.outline) }
+  recorded = runs.divide(unbroken.joined(outlines, store.interval()), among)
   List.filled_by(among.size, i => Total {
     period: among[i],
     spells: in_spells[i].runs,
@@ -44,18 +47,7 @@ pub fn of_store(store: Store, query: Query, scheme: Scheme, local: Zone) -> List
 }
 
 fn note_of(opened: Page, pieces: [Piece], among: [Period]) -> Note {
-  var unbroken = List<Run>()
-  unbroken.reserve(opened.stretches.size)
-  for number, stretch in opened.stretches {
-    if stretch.is_blank { continue }
-    unbroken.push(Run {
-      from: Time(opened.time(number, stretch.start)),
-      to: Time(opened.time(number, stretch.end - 1)),
-    })
-  }
-
-  portions = portions_of(opened, pieces, among)
-  Note { first: opened.label.first, last: opened.label.last, unbroken, portions }
+  Note { outline: unbroken.runs_in(opened), portions: portions_of(opened, pieces, among) }
 }
 
 // Cuts the pieces where periods start and end, and leaves out what's between two seasons.
@@ -83,22 +75,6 @@ fn portions_of(opened: Page, pieces: [Piece], among: [Period]) -> List<Portion> 
   }
 
   portions
-}
-
-// Joins the stretches that go on from one page's last row to the next one's first.
-fn unbroken_runs(notes: [Note], interval: Interval) -> List<Run> {
-  var unbroken = List<Run>()
-  unbroken.reserve(notes.sum(note => note.unbroken.size))
-  for number, note in notes {
-    goes_on = (unbroken.last(), note.unbroken.first()) is (some(before), some(after))
-      and before.to == notes[number - 1].last
-      and after.from == note.first
-      and not record.is_gap(after.from - before.to, interval)
-    if goes_on { unbroken[unbroken.size - 1].to = note.unbroken[0].to }
-    unbroken.extend(note.unbroken[Int(goes_on)..])
-  }
-
-  unbroken
 }
 
 // A portion only counts if its spell turned out to be long enough to be listed.
