@@ -2,6 +2,7 @@
 
 import csv
 import zone { LocalTime, Zone }
+import ./first_line
 import ./pattern { Pattern }
 import ./printer
 import ./record { Degrees, Interval, Row, Temperature, Time, whole_seconds }
@@ -28,7 +29,7 @@ pub type Reader {
   missing_numbers: List<Degrees>,
   local: Zone,
   interval: Interval?,
-  cells: csv.LineReader,
+  splitter: csv.LineReader,
   is_at_start: Bool,  // Whether all of the log's lines so far have been empty.
   latest: Time? = none,
   last_step: Size? = none,  // The seconds by which the rows' times last rose.
@@ -46,15 +47,22 @@ pub fn Reader.new(
   missing_numbers = missing_marks.filter_map(mark => Degrees.read(mark))
 
   // The CSV reader allows a byte-order mark on its first line, which has to be the file's.
-  var cells = csv.line_reader(',')
-  if not is_at_start { _ = cells.add_line(header) }
-  Reader { missing_marks, missing_numbers, local, interval, cells, is_at_start }
+  var splitter = csv.line_reader(',')
+  if not is_at_start { _ = splitter.add_line(header) }
+  Reader { missing_marks, missing_numbers, local, interval, splitter, is_at_start }
 }
 
 pub fn Reader.add_line(edit self, line: [u8]) fails BadLine {
   @line_number += 1
   if line.trim().is_empty() { return }
-  @add_row(line) catch problem { fail BadLine { line_number: @line_number, problem } }
+
+  @pattern = none  // A bad line may leave a quote open.
+  is_first = replace(edit @is_at_start, false)
+  found = (if is_first { @read_first_line(line) } else { @read_row(line) }) catch problem {
+    fail BadLine { line_number: @line_number, problem }
+  }
+
+  if found is some(row) { @add_row(row, line) }
 }
 
 // Leaves out a last line that has no ending. Returns its number, unless it's only white space.
@@ -73,8 +81,8 @@ pub fn Reader.leave_out(edit self, line: [u8]) -> Int? fails BadLine {
 fn is_several_lines(line: [u8]) -> Bool {
   text = line.utf8_lossy()
   so_far = text.trim_suffix("\r")
-  var cells = csv.line_reader(',')
-  so_far.has('\r') and cells.add_line(so_far) is :invalid(_)
+  var splitter = csv.line_reader(',')
+  so_far.has('\r') and splitter.add_line(so_far) is :invalid(_)
 }
 
 // A faster way to add the lines at the start of the text that look like the last one, if any do.
@@ -90,32 +98,41 @@ pub fn Reader.add_similar_lines(edit self, text: [u8]) -> Size {
 
 pub fn Reader.drop_rows(edit self, count: Size) { @rows.remove_range(0, count) }
 
-fn Reader.add_row(edit self, line: [u8]) fails Problem {
-  @pattern = none  // A bad line may leave a quote open.
+// Returns none for a header, which is the only line that may have bytes that aren't UTF-8.
+fn Reader.read_first_line(edit self, line: [u8]) -> Row? fails Problem {
+  is_utf8 = line.utf8() is not none
+  @split(line.utf8_lossy())
+  cells = @cells()
+  if first_line.is_header(cells.time, cells.temperature, is_utf8) { return none }
+  if not is_utf8 { fail :not_csv }
+  @parse_row(cells)
+}
 
-  // Only a header may have bytes that aren't UTF-8.
-  is_first = replace(edit @is_at_start, false)
-  found = if is_first { @cells.add_line(line.utf8_lossy()) } else { @cells.add_line(line) }
-  if found is not :row { fail :not_csv }
-  [time_cell, temperature_cell] = @cells.row else fail :wrong_columns
-  if is_first {
-    is_utf8 = line.utf8() is not none
-    if is_header(time_cell.trim(), temperature_cell.trim())
-        and (is_utf8 or not hides_time(time_cell)) {
-      return
-    }
+fn Reader.read_row(edit self, line: [u8]) -> Row fails Problem {
+  @split(line)
+  @parse_row(@cells())
+}
 
-    if not is_utf8 { fail :not_csv }
-  }
+fn Reader.split(edit self, line: [u8]) fails Problem {
+  if @splitter.add_line(line) is not :row { fail :not_csv }
+}
 
-  seconds = @parse_time(time_cell.trim())
-  temperature = @parse_temperature(temperature_cell.trim())
-  @rows.push(Row { time: seconds, temperature })
+data Cells { time: Str, temperature: Str }
+
+// The cells of the line that was last split.
+fn Reader.cells(self) -> Cells fails Problem {
+  [time, temperature] = @splitter.row else fail :wrong_columns
+  Cells { time: time.trim(), temperature: temperature.trim() }
+}
+
+// The row was read from the line.
+fn Reader.add_row(edit self, row: Row, line: [u8]) {
+  @rows.push(row)
 
   // A pattern only reads rising times, so it would be wasted on a file that's newest first.
-  is_falling = @latest is some(latest) and seconds < latest
-  if not is_falling { @pattern = Pattern.of(line, seconds, @local) }
-  @move_to(seconds)
+  is_falling = @latest is some(latest) and row.time < latest
+  if not is_falling { @pattern = Pattern.of(line, row.time, @local) }
+  @move_to(row.time)
 }
 
 fn Reader.move_to(edit self, seconds: Time) {
@@ -123,22 +140,8 @@ fn Reader.move_to(edit self, seconds: Time) {
   @latest = seconds
 }
 
-// Both cells are looked at, so that a first reading with a mistake in it isn't passed over.
-fn is_header(first: Str, second: Str) -> Bool {
-  first.get(0) is not some('0'..='9')
-    and Degrees.read(second) is none
-    and not (first.bytes.any(byte => byte.is_digit()) and starts_with_number(second))
-}
-
-fn starts_with_number(cell: Str) -> Bool {
-  unsigned = cell.strip_prefix("-") else cell.trim_prefix("+")
-  unsigned.trim_prefix(".").get(0) is some('0'..='9')
-}
-
-// A reading that's in UTF-16, or has stray bytes in both its cells, would pass for a header.
-fn hides_time(cell: Str) -> Bool {
-  legible = cell.bytes.filter(byte => byte is ' '..='~').utf8_lossy()
-  zone.parse_iso8601(legible.trim()) is not none
+fn Reader.parse_row(self, cells: Cells) -> Row fails Problem {
+  Row { time: @parse_time(cells.time), temperature: @parse_temperature(cells.temperature) }
 }
 
 fn Reader.parse_time(self, text: Str) -> Time fails Problem {
