@@ -4,7 +4,6 @@ import csv
 import zone { LocalTime, Zone }
 import ./first_line
 import ./pattern { Pattern }
-import ./printer
 import ./record { Degrees, Interval, Row, Temperature, Time, whole_seconds }
 
 pub table Problem | message: Str {
@@ -18,6 +17,9 @@ pub table Problem | message: Str {
 }
 
 pub data BadLine { line_number: Int, problem: Problem }
+
+// The usual header, and the one that an export has.
+pub const header = "time,temperature\n"
 
 // The seconds by which a steady logger may miss the time that its next reading is due.
 const max_drift = 600
@@ -190,35 +192,4 @@ fn Reader.parse_temperature(self, text: Str) -> Temperature? fails Problem {
   degrees = Degrees.read(text) else fail :bad_temperature
   if @missing_numbers.has(degrees) { return none }
   some(Temperature.of(degrees) else fail :out_of_range)
-}
-
-pub const header = "time,temperature\n"
-
-// A time with its offset, a comma, the longest temperature and a newline.
-const max_line_size = 36
-const usual_line_size = 27
-
-// Writes the lines that a Reader would read as the same rows.
-pub type Writer { calendar: printer.Calendar, buffer: List<u8>, size: Size = 0 }
-
-pub fn Writer.new(expected_rows: Size, local: Zone) -> Writer {
-  buffer = List.filled(expected_rows * usual_line_size + max_line_size, u8(0))
-  Writer { calendar: printer.Calendar.new(local), buffer }
-}
-
-pub inline fn Writer.add(edit self, row: Row) {
-  if @size + max_line_size > @buffer.size { @buffer.grow_by(@size / 4 + max_line_size, 0) }
-
-  edit line = @buffer[@size..@size + max_line_size]
-  var end = @calendar.put(row.time, edit line, 0)
-  line[end] = ','
-  end += 1
-  if row.temperature is some(degrees) { end = printer.put_temperature(degrees, 0, edit line, end) }
-  line[end] = '\n'
-  @size += end + 1
-}
-
-pub fn Writer.finish(take self) -> List<u8> {
-  @buffer.truncate(@size)
-  @buffer
 }

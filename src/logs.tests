@@ -1,4 +1,5 @@
 import random
+import ./printer
 import ./samples { csv_of, pick }
 
 fn parsed(text: Str, local: Zone) -> List<Row> {

@@ -3,7 +3,7 @@
 import crc
 import random
 import zone { Zone }
-import ./logs
+import ./export
 import ./page { Label, Packed }
 import ./record { Degrees, Row, Temperature, Time }
 
@@ -30,7 +30,7 @@ pub fn forged(packed: Packed, bit: Size) -> Packed {
 }
 
 pub fn csv_of(rows: [Row], local: Zone = Zone.new_utc()) -> List<u8> {
-  var writer = logs.Writer.new(0, local)
+  var writer = export.Writer.new(0, local)
   for row in rows { writer.add(row) }
   writer.finish()
 }
