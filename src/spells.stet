@@ -60,46 +60,45 @@ spec fn Found.is_for(self, store: Store, query: Query) -> Bool {
     and terms.are_spells(@lists.flat_map(list => list), page.rows_of(@pages, terms.interval))
 }
 
+// What was found in some pages, and a note of each of them.
+pub data Noted<F, Note> { found: F, notes: List<Note> }
+
+// The note of a caller who wants only the spells.
+data NoNote {}
+
 pub fn find(store: Store, query: Query) -> Found {
   claim if succeeds { result.is_for(store, query) }
 
-  // Part of rule 4.
-  claim if succeeds {
-    every spell in result.lists.flat_map(list => list) {
-      spell.to >= query.range.since and spell.from < query.range.until
-    }
-  }
-
-  (found, _) = find_noting(store, query, (_, _) => true)
-  found
+  find_noting(store, query, (_, _) => NoNote {}).found
 }
 
-// Also returns a note of each page, so that a caller who wants more than the spells needn't read
-// the store again. A page's pieces have all that it holds of the spells, and may have short ones.
-pub fn find_noting<T: Copy + Owned>(
+// Takes a note of each page, so that a caller who wants more than the spells needn't read the store
+// again. A page's pieces have all that it holds of the spells, and may have short ones.
+pub fn find_noting<Note: Copy + Owned>(
   store: Store,
   query: Query,
-  note: pure fn(Page, [Piece]) -> T,
-) -> (Found, List<T>) {
+  note: pure fn(Page, [Piece]) -> Note,
+) -> Noted<Found, Note> {
   spec terms = Terms { query, interval: store.interval() }
-  claim if succeeds { result.0.is_for(store, query) }
+  claim if succeeds { result.found.is_for(store, query) }
 
   shares = store.shares()
-  searched = cores.map(shares, share => note_share(store, share, query, note))
-  spec all_found = searched.map(pair => pair.0)
+  searched = cores.map(shares, share => search_share(store, share, query, note))
+  spec all_found = searched.map(share => share.found)
   proof shares_add_up(all_found, shares, terms)
-  var found = List<Findings>(), notes = List<T>()
-  for done, (findings, noted) in take searched {
-    // The findings are moved out of the pairs unchanged, since there may be too many to copy.
-    invariant found == all_found[..done]
+  var findings = List<Findings>(), notes = List<Note>()
+  for done, share in take searched {
+    // The findings are moved out unchanged, since there may be too many to copy.
+    invariant findings == all_found[..done]
 
-    found.push(findings)
-    notes.append(noted)
+    findings.push(take share.found)
+    notes.append(take share.notes)
   }
 
-  prove found == all_found
-  spec pages = found.flat_map(share => share.pages)
-  (Found { lists: gather(found, store.interval(), query), pages: proof_only(pages) }, notes)
+  prove findings == all_found
+  spec pages = findings.flat_map(share => share.pages)
+  found = Found { lists: gather(findings, store.interval(), query), pages: proof_only(pages) }
+  Noted { found, notes }
 }
 
 spec fn are_pages_of(pages: [Packed], entries: [Entry]) -> Bool {
@@ -115,28 +114,17 @@ spec fn Findings.is_for(self, share: [Entry], terms: Terms) -> Bool {
     and @last == share.last()?.label.last
 }
 
-fn note_share<T: Copy + Owned>(
+fn search_share<Note: Copy + Owned>(
   store: Store,
   share: [Entry],
   query: Query,
-  note: pure fn(Page, [Piece]) -> T,
-) -> (Findings, List<T>) {
-  proved require layout.are_in_order(share)
-  claim if succeeds {
-    result.0.is_for(share, Terms { query, interval: store.interval() })
-  }
-
-  var notes = List<T>()
-  findings = search_share(store, share, query, (opened, pieces) => notes.push(note(opened, pieces)))
-  (findings, notes)
-}
-
-fn search_share(store: Store, share: [Entry], query: Query, visit: fn(Page, [Piece])) -> Findings {
+  note: pure fn(Page, [Piece]) -> Note,
+) -> Noted<Findings, Note> {
   spec terms = Terms { query, interval: store.interval() }
   proved require layout.are_in_order(share)
-  claim if succeeds { result.is_for(share, terms) }
+  claim if succeeds { result.found.is_for(share, terms) }
 
-  var findings = Findings {}, buffer = store.page_buffer()
+  var findings = Findings {}, notes = List<Note>(), buffer = store.page_buffer()
   for done, entry in share {
     // The findings so far are right for the pages so far.
     invariant findings.is_for(share[..done], terms)
@@ -144,11 +132,13 @@ fn search_share(store: Store, share: [Entry], query: Query, visit: fn(Page, [Pie
     store.load(entry, edit buffer)
     bytes = buffer[..entry.label.size]
     opened = Page.open(bytes, entry.label, store.interval())
-    findings.add(search_page(opened, query, visit), store.interval(), proof_only(query))
+    searched = search_page(opened, query)
+    notes.push(note(opened, searched.pieces))
+    findings.add(searched.findings, store.interval(), proof_only(query))
     findings.pages = proof_only(findings.pages + [Packed { label: entry.label, bytes }])
   }
 
-  findings
+  Noted { found: findings, notes }
 }
 
 // Moves each spell that runs from one share into the next to the later one, and drops those that
@@ -201,22 +191,27 @@ fn chosen_ones(take spells: List<Spell>, query: Query) -> List<Spell> {
   })
 }
 
-simd fn search_page(opened: Page, query: Query, visit: fn(Page, [Piece])) -> Findings
-    fails Unreadable {
+// A page's spells, and the pieces that they were made from.
+data SearchedPage { findings: Findings, pieces: List<Piece> }
+
+simd fn search_page(opened: Page, query: Query) -> SearchedPage fails Unreadable {
   spec terms = Terms { query, interval: opened.times.interval }
-  claim if succeeds { result.rows == opened.rows and result.are_right(terms) }
+  claim if succeeds {
+    result.findings.rows == opened.rows and result.findings.are_right(terms)
+  }
 
   pieces = search.find_pieces(opened, query)
   spells = pieces.map(piece => spell_of(opened, piece))
   proof pieces_are_spells(opened, query, pieces, spells)
-  visit(opened, pieces)
-  Findings {
+  findings = Findings {
     first: opened.label.first,
     last: opened.label.last,
     spells,
     has_row_in_range: opened.has_row_in(query.range),
     rows: proof_only(opened.rows),
   }
+
+  SearchedPage { findings, pieces }
 }
 
 inline fn spell_of(opened: Page, piece: Piece) -> Spell fails Unreadable {

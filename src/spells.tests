@@ -80,6 +80,13 @@ test "long records agree with a plain scan" (
   }
 }
 
+// Searches as `find` would a store large enough to be shared among cores.
+fn found_in_shares(history: Store, share_pages: Size, query: Query) -> List<Spell> {
+  shares = history.layout.entries.chunks(share_pages)
+    .map(share => search_share(history, share, query, (_, _) => NoNote {}).found)
+  gather(shares, 60, query).flatten()
+}
+
 test "a spell that runs through several cores' shares is listed once" (
   seed: u32,
   page_rows: Level,
@@ -90,9 +97,7 @@ test "a spell that runs through several cores' shares is listed once" (
   rows = wandering_rows(seed, 60, 20)
   history = store_of(page.pack_all(rows, 60, page_rows + 1))
   query = Query { kind, threshold: 0, min_seconds: 120 * min_minutes }
-  shares = history.layout.entries.chunks(share_pages + 1)
-    .map(share => search_share(history, share, query, (_, _) => {}))
-  expect gather(shares, 60, query).flatten() == scanned(rows, query)
+  expect found_in_shares(history, share_pages + 1, query) == scanned(rows, query)
 }
 
 test "every range of a short record agrees with a plain scan" (
@@ -127,9 +132,7 @@ test "a spell is listed whole, however few of its shares are in the range" (
   since = Int(start) % 4000
   range = Range { since, until: since + 1 + seconds }
   query = Query { kind, threshold: 0, min_seconds: 120, range }
-  shares = history.layout.entries.chunks(share_pages + 1)
-    .map(share => search_share(history, share, query, (_, _) => {}))
-  expect gather(shares, 60, query).flatten() == scanned(rows, query)
+  expect found_in_shares(history, share_pages + 1, query) == scanned(rows, query)
 }
 
 test "with no range, even the first and last seconds of the calendar are searched" {
@@ -142,7 +145,7 @@ test "with no range, even the first and last seconds of the calendar are searche
 test "each page is noted in order, with its pieces" {
   history = store_of(page.pack_all(readings([1, 9, 1, 1, 1, 9, 9]), 60, 3))
   query = Query { kind: :cold, threshold: 5, min_seconds: 0 }
-  (found, notes) =
+  Noted { found, notes } =
     find_noting(history, query, (opened, pieces) => (opened.label.first, pieces.size))
   expect found.lists.flatten().size == 2
   expect notes == [(0, 2), (180, 1), (360, 0)]
@@ -156,7 +159,7 @@ test "a forged store is refused or searched, and never crashes the search" {
     opened = Page.open(changed.bytes, changed.label, 60) catch _ { continue }
     for kind in Kind.all {
       query = Query { kind, threshold: 0, min_seconds: 0 }
-      _ = search_page(opened, query, (_, _) => {}) catch :damaged { continue }
+      _ = search_page(opened, query) catch :damaged { continue }
       for piece in search.find_pieces(opened, query) {
         expect piece.branch.start <= piece.peak < piece.branch.end <= packed.label.rows
       }

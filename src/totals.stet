@@ -6,7 +6,7 @@ import ./periods { Period, Scheme }
 import ./record { Time }
 import ./runs { Run }
 import ./search { Piece, Query }
-import ./spells
+import ./spells { Noted }
 import ./store { Store }
 import ./unbroken { Outline }
 
@@ -28,7 +28,7 @@ pub fn of_store(store: Store, query: Query, scheme: Scheme, local: Zone) -> List
 
   among =
     periods.between(entries[0].label.first, entries[entries.size - 1].label.last, scheme, local)
-  (found, notes) =
+  Noted { found, notes } =
     spells.find_noting(store, query, (opened, pieces) => note_of(opened, pieces, among))
   listed = found.lists.flat_map(list => list.map(spell => Run { from: spell.from, to: spell.to }))
 
