@@ -40,6 +40,7 @@ pub type Planes {
 // What the format above means. Every way of reading a value is proved to agree with this.
 pub spec fn Planes.value(self, index: Int) -> Int {
   require 0 <= index < @size
+  claim @base <= result <= @ceiling
 
   @base + @unit * @steps(index / block_size, index % block_size)
 }
@@ -79,11 +80,6 @@ spec fn reach_in(headers: [u8], block: Int) -> Int {
   require 0 <= block, 4 * block + 4 <= headers.size
 
   floor_in(headers, block) + (1 << width_in(headers, block))
-}
-
-pub proof fn value_is_bounded(planes: Planes, index: Int) {
-  require 0 <= index < planes.size
-  claim planes.base <= planes.value(index) <= planes.ceiling
 }
 
 pub simd fn write(values: [Value], edit out: List<u8>) {
@@ -183,14 +179,6 @@ pub simd fn Planes.read(edit input: Cursor, size: u16) -> Planes? {
   words = input.bytes(8 * plane_count) catch _ { return none }
   ceiling = base + unit * (Int(top) - 1)
   Planes { size, base, ceiling, unit, headers, first_planes, words }
-}
-
-pub inline fn Planes.get(self, index: Size) -> Int {
-  require index < @size
-
-  claim result == @value(index)
-
-  @base + @unit * @steps_at(index)
 }
 
 inline fn Planes.steps_at(self, index: Size) -> Int {

@@ -18,7 +18,8 @@ fn check_packing(values: [Value]) {
   expect input.is_at_end()
   expect planes.unpack() == values.map(value => Int(value))
   for index, value in values {
-    expect planes.get(index) == value and planes.base <= value <= planes.ceiling
+    expect planes.bounds(index, index + 1, index, index) == (Int(value), Int(value))
+    expect planes.base <= value <= planes.ceiling
   }
 
   for near in values.first_items(5) + [planes.base, (1 << 23) - 1] {

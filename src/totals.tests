@@ -17,7 +17,7 @@ fn is_unbroken(before: Row, after: Row) -> Bool {
     and after.time - before.time < 9 * hour
 }
 
-// The ticket's words, for the spells that `find` lists.
+// A period's columns as README.md describes them, for the spells that `find` lists.
 fn plain_total(rows: [Row], listed: [Spell], period: Period) -> Total {
   within = rows.filter(row => period.start <= row.time < period.end)
   counted = within.filter(row => listed.any(spell => spell.from <= row.time <= spell.to))
