@@ -1,5 +1,6 @@
 import random
 import system { FakeDisk }
+import ./calendars { berlin, zone_of }
 import ./merge
 import ./record { Degrees, Temperature }
 import ./samples { GoodLog, csv_of, wandering_rows }
@@ -173,7 +174,6 @@ test "a log is streamed, line for line, unless it has a row out of order" (
 test "the hour that comes twice is read the same, wherever a share would begin" (
   share_size: ShareSize,
 ) {
-  berlin = zone.parse_posix("CET-1CEST,M3.5.0,M10.5.0/3") else panic("that's a zone")
   var text = ""
   for hour in ["01", "02", "02", "03"] {
     for minute in ["00", "15", "30", "45"] { text.add("2026-10-25 {hour}:{minute},7\n") }
@@ -182,7 +182,7 @@ test "the hour that comes twice is read the same, wherever a share would begin" 
   Fs.files["log"] = text.bytes
   settings = Settings {
     missing_marks: [],
-    local: berlin,
+    local: zone_of(berlin),
     interval: none,
     share_size: share_size % 200 + 1,
   }
@@ -197,8 +197,8 @@ data Night { local: Zone, interval: Interval, rows: List<Row> }
 // The logger may run a little late. Its readings all differ, and at least two come before the hour
 // that's repeated.
 fn Night.new(minutes: Int, edit rng: random.Rng) -> Night {
-  rules = ["CET-1CEST,M3.5.0,M10.5.0/3", "LHST-10:30LHDT-11,M10.1.0,M4.1.0"]
-  local = zone.parse_posix(rules[rng.below(2)]) else panic("that's a zone")
+  rules = [berlin, "LHST-10:30LHDT-11,M10.1.0,M4.1.0"]
+  local = zone_of(rules[rng.below(2)])
   july = 1_782_864_000
   change = record.offset_end(july, local) + 1
   is_summer = local.offset_at(Moment.from_seconds(july)).dst

@@ -1,4 +1,5 @@
 import random
+import ./calendars { berlin, zone_of }
 import ./printer
 import ./samples { csv_of, pick }
 
@@ -29,7 +30,7 @@ test "a header, quotes, spaces, offsets and blank rows" {
 }
 
 fn problem_in(text: Str) -> (Int, Problem)? {
-  _ = parsed(text, berlin()) catch e { return (e.line_number, e.problem) }
+  _ = parsed(text, zone_of(berlin)) catch e { return (e.line_number, e.problem) }
   none
 }
 
@@ -70,24 +71,20 @@ test "a header may have digits, unless both of its cells look like a reading's" 
 }
 
 test "a row that's written reads back" (row: Row) {
-  written = csv_of([row], each(Zone.new_utc(), berlin())).utf8_lossy()
+  written = csv_of([row], each(Zone.new_utc(), zone_of(berlin))).utf8_lossy()
   expect parsed(header + written, Zone.new_utc()) == [row]
-}
-
-fn berlin() -> Zone {
-  zone.parse_posix("CET-1CEST,M3.5.0,M10.5.0/3") else panic("that's a zone")
 }
 
 test "a logger on local time has no gap or repeat when the clocks change" {
   (date, hours) =
     each(("2026-03-29", ["00", "01", "03", "04"]), ("2026-10-25", ["01", "02", "02", "03"]))
-  rows = parsed(hours.map(hour => "{date} {hour}:30,7").join("\n"), berlin())
+  rows = parsed(hours.map(hour => "{date} {hour}:30,7").join("\n"), zone_of(berlin))
   expect rows.map(row => row.time - rows[0].time) == [0, 3600, 7200, 10_800]
 }
 
 // The minutes from the first of a night's rows to each of them, or none if they're refused.
 fn minutes_apart(every_minutes: Int, clocks: Str) -> List<Int>? {
-  var reader = Reader.new([], berlin(), Interval(60 * every_minutes))
+  var reader = Reader.new([], zone_of(berlin), Interval(60 * every_minutes))
   for clock in clocks.words() {
     reader.add_line("2026-10-25 {clock},7") catch _ { return none }
   }
@@ -162,7 +159,7 @@ fn smudged_day(edit rng: random.Rng) -> List<u8> {
 test "similar lines are read just as they would be one at a time" (seed: u32) {
   var rng = random.new(seed)
   text = smudged_day(edit rng) + smudged_day(edit rng)
-  for local in [Zone.new_utc(), berlin()] {
+  for local in [Zone.new_utc(), zone_of(berlin)] {
     (rows, bad, fast_bytes) = read_all(text, local, true)
     expect (rows, bad, 0) == read_all(text, local, false)
 

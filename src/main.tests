@@ -7,6 +7,7 @@ import server/scenarios {
 }
 
 import tasks
+import ./calendars { berlin }
 import ./samples { GoodLog, csv_of, wandering_rows }
 
 // The reading for 04:00 was lost, and the one for 07:00 is blank.
@@ -247,9 +248,6 @@ test "the machine's time zone is used only when it's asked for" with scenarios {
   })
 }
 
-// Its clocks go back from 03:00 to 02:00 on 2026-10-25.
-const in_berlin = "TZ=CET-1CEST,M3.5.0,M10.5.0/3"
-
 test "a log that's newest first needs offsets in the hour that comes twice" with scenarios {
   log = """
     2026-10-25 03:00,4
@@ -260,7 +258,7 @@ test "a log that's newest first needs offsets in the hour that comes twice" with
     """
 
   with_house(() => {
-    expect run_command("{in_berlin} add house - --local", input: log) == refused(
+    expect run_command("TZ={berlin} add house - --local", input: log) == refused(
       "line 2: the clocks showed that time twice, so give its offset, or put the rows oldest first"
     )
   })
@@ -278,7 +276,7 @@ test "an hourly logger that drifts has no gap when the clocks go back" with scen
   with_house(() => {
     name = each("house", "old")
     write_file("old", codec.from_hex(old_house) else panic("that's hex"))
-    expect run_command("{in_berlin} add {name} - --local", input: log)
+    expect run_command("TZ={berlin} add {name} - --local", input: log)
       == printed("added 4 readings, 13 in all")
     expect run_command("find {name} --below 5 --for 3h") == printed("""
       from                       to                             length    lowest   highest
@@ -797,7 +795,7 @@ fn add_cold_days(name: Str, start: Int) {
 test "with --local, a day has 23 or 25 hours when the clocks change" with scenarios {
   scenarios.run(main, autostart: false, () => {
     add_cold_days("spring", 1_774_652_400)
-    expect run_command("{in_berlin} totals spring --below 5 --by day --local") == printed("""
+    expect run_command("TZ={berlin} totals spring --below 5 --by day --local") == printed("""
       period        spells  readings         time     recorded  first                      last
       2026-03-28         1        24          24h          24h  2026-03-28T00:00:00+01:00  2026-03-28T23:00:00+01:00
       2026-03-29         1        23          23h          23h  2026-03-29T00:00:00+01:00  2026-03-29T23:00:00+02:00
@@ -806,7 +804,7 @@ test "with --local, a day has 23 or 25 hours when the clocks change" with scenar
       """)
 
     add_cold_days("autumn", 1_792_792_800)
-    command = "{in_berlin} totals autumn --below 5 --season 10-25..10-25 --csv"
+    command = "TZ={berlin} totals autumn --below 5 --season 10-25..10-25 --csv"
     expect run_command("{command} --local").stdout.lines()[1..]
       == ["2026-10-25,1,25,90000,90000,2026-10-25T00:00:00+02:00,2026-10-25T23:00:00+01:00"]
     expect run_command(command).stdout.lines()[1..]
@@ -919,8 +917,8 @@ test "a bad range is a wrong command line, even if there's no store" with scenar
     expect_wrong("{command} --since 2026-02-01 --until 2026-01-31", "--since")
     expect_wrong("{command} --until 2026-02-30", "--until")
     expect_wrong("{command} --since yesterday", "--since")
-    expect_wrong("{in_berlin} {command} --local --since 2026-03-29T02:30", "--since")
-    expect_wrong("{in_berlin} {command} --local --until 2026-03-29T02:30", "--until")
+    expect_wrong("TZ={berlin} {command} --local --since 2026-03-29T02:30", "--since")
+    expect_wrong("TZ={berlin} {command} --local --until 2026-03-29T02:30", "--until")
   })
 }
 
@@ -960,7 +958,7 @@ test "with --local, a range follows the machine's clocks" with scenarios {
       ("--since 2026-10-25T02:30", "45"),
       ("--since 2026-03-29T02:30", "12345"),
     ] {
-      found = run_command("{in_berlin} find house --below 9 {options}")
+      found = run_command("TZ={berlin} find house --below 9 {options}")
       expect found.stdout.lines()[1..].map(line => line.words().list()[3]).join("") == lowest
     }
   })

@@ -1,19 +1,6 @@
-const utc = "UTC0"
-const berlin = "CET-1CEST,M3.5.0,M10.5.0/3"
-
-// In 2026, its clocks go from midnight to 01:00 on 03-08, and from 01:00 to midnight on 11-01.
-const havana = "CST5CDT,M3.2.0/0,M11.1.0/1"
-
-// In 2026, its clocks go back from 00:01 on 11-01 to 23:01 the day before.
-const st_johns = "NST3:30NDT,M3.2.0/0:01,M11.1.0/0:01"
+import ./calendars { at, berlin, havana, samoa, season, st_johns, utc, zone_of }
 
 const zones = [utc, berlin, havana, st_johns, "LMT3:30:52", "FAR-24", "FAR24"]
-
-fn zone_of(rule: Str) -> Zone { zone.parse_posix(rule) else panic("that's a zone") }
-
-fn at(text: Str) -> Time {
-  Time((time.parse(text) else panic("that's a time")).seconds())
-}
 
 // Each period's name and its hours.
 fn listed(first: Str, last: Str, scheme: Scheme, local: Zone = Zone.new_utc()) -> List<Text> {
@@ -45,13 +32,6 @@ test "a day starts when the clocks first show its date, even if midnight is skip
   // The clocks show 23:30 on 10-31 for the second time.
   expect listed("2026-11-01T03:00:00Z", "2026-11-01T03:00:00Z", :by(:day), zone_of(st_johns))
     == ["2026-11-01 25h"]
-}
-
-fn samoa() -> Zone {
-  jump = Moment.from_seconds(at("2011-12-30T10:00:00Z"))
-  Zone.from_changes(zone.Offset { seconds: -10 * 3600, name: "-10" }, [
-    (jump, zone.Offset { seconds: 14 * 3600, name: "+14" }),
-  ])
 }
 
 test "a date that the clocks skip isn't a period" {
@@ -106,8 +86,6 @@ test "the days at the ends of the calendar have 24 hours in any zone" {
     }
   }
 }
-
-fn season(text: Str) -> Scheme { :season(Season.read(text) else panic("that's a season")) }
 
 test "a season runs from the start of its first date to the end of its second" {
   (first, last) = ("2023-01-01T00:00:00Z", "2024-12-31T23:59:59Z")

@@ -1,3 +1,5 @@
+import ./calendars { berlin, utc, zone_of }
+
 fn plain_time_text(seconds: Time, local: Zone) -> Text {
   moment = Moment.from_seconds(seconds)
   minutes = time.Offset.of(local.offset_at(moment).seconds / 60) else 0
@@ -16,13 +18,11 @@ fn plain_length_text(seconds: Size) -> Text {
   text
 }
 
-const zones = [
-  "UTC0", "CET-1CEST,M3.5.0,M10.5.0/3", "GMT0BST,M3.5.0/1,M10.5.0", "LMT3:30:52", "FAR-24",
-]
+const zones = [utc, berlin, "GMT0BST,M3.5.0/1,M10.5.0", "LMT3:30:52", "FAR-24"]
 
 fn check_times(times: [Time]) {
   for rule in zones {
-    local = zone.parse_posix(rule) else panic("that's a zone")
+    local = zone_of(rule)
     var calendar = Calendar.new(local), out = [u8(0); time_width]
     for seconds in times {
       expected = plain_time_text(seconds, local)

@@ -1,23 +1,11 @@
-import time
+import ./calendars { at, berlin, havana, samoa, st_johns, utc, zone_of }
 import ./logs
 import ./periods
 
-const berlin = "CET-1CEST,M3.5.0,M10.5.0/3"
-
-// In 2026, its clocks go from midnight to 01:00 on 03-08, and from 01:00 to midnight on 11-01.
-const havana = "CST5CDT,M3.2.0/0,M11.1.0/1"
-
-// In 2026, its clocks go back from 00:01 on 11-01 to 23:01 the day before.
-const st_johns = "NST3:30NDT,M3.2.0/0:01,M11.1.0/0:01"
-
-fn zone_of(rule: Str) -> Zone { zone.parse_posix(rule) else panic("that's a zone") }
-
 fn bound(text: Str) -> Bound { Bound.read(text) else panic("that's a bound") }
 
-fn at(text: Str) -> Int { (time.parse(text) else panic("that's a time")).seconds() }
-
 test "a bound is read as a log's time is" {
-  local = zone_of(each("UTC0", berlin))
+  local = zone_of(each(utc, berlin))
   for text in [
     "2026-01-31",
     "20260131",
@@ -73,8 +61,8 @@ test "a date alone is allowed when its midnight is skipped, but 00:00 isn't" {
 }
 
 test "a date and the next are the ends of that day in totals" {
-  local = zone_of(each("UTC0", berlin, havana, st_johns))
-  (first, last) = (Time(at("2026-01-01T12:00:00Z")), Time(at("2026-12-31T12:00:00Z")))
+  local = zone_of(each(utc, berlin, havana, st_johns))
+  (first, last) = (at("2026-01-01T12:00:00Z"), at("2026-12-31T12:00:00Z"))
   names = periods.Scheme.by(:day)
   days = periods.between(first, last, names, local)
   for i in 1..days.size {
@@ -85,13 +73,9 @@ test "a date and the next are the ends of that day in totals" {
 
 test "a date that the clocks skip starts when the next one does" {
   jump = at("2011-12-30T10:00:00Z")
-  samoa = Zone.from_changes(zone.Offset { seconds: -10 * 3600, name: "-10" }, [
-    (Moment.from_seconds(jump), zone.Offset { seconds: 14 * 3600, name: "+14" }),
-  ])
-
-  expect between(bound("2011-12-29"), bound("2011-12-30"), samoa)
+  expect between(bound("2011-12-29"), bound("2011-12-30"), samoa())
     == Range { since: jump - 86_400, until: jump }
-  expect bound("2011-12-30 12:00").seconds(samoa) is none
+  expect bound("2011-12-30 12:00").seconds(samoa()) is none
 }
 
 test "the ends have to be in order once they're placed" {

@@ -1,3 +1,4 @@
+import ./calendars { zone_of }
 import ./periods { Date, Period }
 import ./totals { Readings }
 
@@ -27,7 +28,7 @@ test "the widest totals fill their columns, and leave nothing behind for the nex
     Total { period, spells: 0, readings: Readings {}, time: 0, recorded: 0 },
   ]
 
-  tokyo = zone.parse_posix("JST-9") else panic("that's a zone")
+  tokyo = zone_of("JST-9")
   var out = List<u8>()
   for style in Style.all {
     print_totals(totals, :by(:year), style, tokyo, bytes => out.extend(bytes))

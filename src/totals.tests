@@ -1,5 +1,6 @@
 import random
-import ./periods { Season, Unit }
+import ./calendars { berlin, season, st_johns, utc, zone_of }
+import ./periods { Unit }
 import ./record { Degrees, Row }
 import ./search { Kind }
 import ./spells { Spell }
@@ -63,8 +64,6 @@ fn check(rows: [Row], history: Store, query: Query, scheme: Scheme, local: Zone)
   }
 }
 
-fn season(text: Str) -> Scheme { :season(Season.read(text) else panic("that's a season")) }
-
 test "every record of six times around midnight agrees with a plain count" {
   set_time_limit(120s)
   page_rows: page.RowCount = each(1, 2, 6)
@@ -122,8 +121,8 @@ test "long records agree with a plain count, in any zone and by any period" (
   rows = drawn_rows(seed, Time(starts[seed % 4]), is_steady)
   history = store_of(rows, 1 + page_rows * page_rows)
   query = Query { kind, threshold: 0, min_seconds: hour * min_hours }
-  for rule in ["UTC0", "CET-1CEST,M3.5.0,M10.5.0/3", "NST3:30NDT,M3.2.0/0:01,M11.1.0/0:01"] {
-    local = zone.parse_posix(rule) else panic("that's a zone")
+  for rule in [utc, berlin, st_johns] {
+    local = zone_of(rule)
     for unit in Unit.all { check(rows, history, query, :by(unit), local) }
     for dates in ["11-01..02-29", "12-30..01-03", "10-25..10-25", "01-05..01-04"] {
       check(rows, history, query, season(dates), local)
