@@ -1,18 +1,17 @@
 import system { FakeDisk }
-import zone { Zone }
 import ./merge { Conflict }
 import ./record { Temperature }
-import ./samples { csv_of }
+import ./samples { csv_of, settings_with }
 
 with Fs, Disk, FileInfo, FileControl = FakeDisk.new()
 
 type Minute = Int where 0 <= it < 24
 type PageRows = Int where 1 <= it <= 8
-type Cell = usual | blank | odd
+type Cell = usual | blank | disagreeing
 
 fn rows_of(given: [(Minute, Cell)], may_disagree: Bool) -> List<Row> {
   given.map(((minute, cell)) => {
-    degrees = Temperature(minute + Int(may_disagree and cell is :odd))
+    degrees = Temperature(minute + Int(may_disagree and cell is :disagreeing))
     Row { time: 60 * minute, temperature: if cell is :blank { none } else { degrees } }
   })
 }
@@ -48,7 +47,7 @@ test "a splice agrees with merging all the rows" (
 // A logger's file of some minutes in a row. A flaw changes one of them.
 data Visit { from: Minute, count: Minute, flaw: Flaw, place: Minute }
 
-type Flaw = sound | blank | odd | repeated | backward
+type Flaw = sound | blank | disagreeing | repeated | backward
 type Visits = List<Visit> where it.size <= 5
 type ShareSize = Int where 1 <= it <= 400
 
@@ -63,7 +62,7 @@ fn Visit.rows(self) -> List<Row> {
   match @flaw {
     :sound => {}
     :blank => rows[at].temperature = none
-    :odd => rows[at].temperature = -1
+    :disagreeing => rows[at].temperature = -1
     :repeated => rows.insert(at, rows[at])
     :backward => rows.reverse()
   }
@@ -93,13 +92,7 @@ test "logs that are cut into any shares and pages leave the store as a plain lis
   share_size: ShareSize,
   page_rows: PageRows,
 ) {
-  settings = intake.Settings {
-    missing_marks: [],
-    local: Zone.new_utc(),
-    interval: 60,
-    share_size,
-    page_rows,
-  }
+  settings = settings_with(share_size, page_rows)
 
   var expected = List<Row>()
   for visit in visits {
@@ -120,6 +113,9 @@ data Run { half_minutes: HalfMinutes, count: Minute, is_stored: Bool }
 type HalfMinutes = Int where 1 <= it <= 4
 type Runs = List<Run> where it.size <= 4
 
+// None of these changes which rows are new, or their steps.
+type Twist = plain | blank_in_store | blank_in_log | pasted_twice | newest_first
+
 // The shortest step that at least half of them are no longer than.
 fn middle_of(steps: [Int]) -> Int? {
   steps.filter(step => 2 * steps.count(other => other <= step) >= steps.size).min()
@@ -128,7 +124,7 @@ fn middle_of(steps: [Int]) -> Int? {
 test "the spacing that's warned of is that of the new rows, however the log overlaps the store" (
   runs: Runs,
   steady: [Minute; 2],
-  flaw: Flaw,
+  twist: Twist,
   share_size: ShareSize,
   page_rows: PageRows,
 ) {
@@ -140,26 +136,20 @@ test "the spacing that's warned of is that of the new rows, however the log over
     for _ in 0..run.count {
       time += 30 * run.half_minutes
       if run.is_stored {
-        stored.push(Row { time, temperature: if flaw is :blank { none } else { 1 } })
+        stored.push(Row { time, temperature: if twist is :blank_in_store { none } else { 1 } })
       } else if not rows.is_empty() {
         steps.push(30 * run.half_minutes)
       }
 
-      rows.push(Row { time, temperature: if flaw is :odd { none } else { 1 } })
+      rows.push(Row { time, temperature: if twist is :blank_in_log { none } else { 1 } })
     }
   }
 
-  if flaw is :repeated { rows = rows + rows }
-  if flaw is :backward { rows.reverse() }
+  if twist is :pasted_twice { rows = rows + rows }
+  if twist is :newest_first { rows.reverse() }
   Fs.files["store"] = store.encode(page.pack_all(stored, 60, page_rows), 60)
   Fs.files["log"] = csv_of(rows)
-  settings = intake.Settings {
-    missing_marks: [],
-    local: Zone.new_utc(),
-    interval: 60,
-    share_size,
-    page_rows,
-  }
+  settings = settings_with(share_size, page_rows)
 
   outcome = add("store", "log", settings, none)
   usual = middle_of(steps)

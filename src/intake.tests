@@ -3,7 +3,7 @@ import system { FakeDisk }
 import ./calendars { berlin, zone_of }
 import ./merge
 import ./record { Degrees, Temperature }
-import ./samples { GoodLog, csv_of, wandering_rows }
+import ./samples { GoodLog, csv_of, settings_with, wandering_rows }
 import ./spacing
 
 with Fs, Disk, FileInfo, FileControl = FakeDisk.new()
@@ -36,13 +36,7 @@ test "a log reads the same however it's shared out" (
   }
 
   Fs.files["log"] = lines.flatten()
-  settings = Settings {
-    missing_marks: [],
-    local: Zone.new_utc(),
-    interval: 60,
-    share_size,
-    page_rows,
-  }
+  settings = settings_with(share_size, page_rows)
 
   expected = plain_read(lines.flatten()) catch bad {
     _ = read("log", settings) catch BadLine(found) {
@@ -73,13 +67,7 @@ test "wherever a good log is cut off, and however it's shared out, it has its co
 ) {
   good = GoodLog.new(seed, 5)
   bytes = good.bytes()
-  settings = Settings {
-    missing_marks: [],
-    local: Zone.new_utc(),
-    interval: 60,
-    share_size: share_size % 200 + 1,
-    page_rows,
-  }
+  settings = settings_with(share_size % 200 + 1, page_rows)
 
   for size in 0..=bytes.size {
     Fs.files["log"] = bytes[..size]
@@ -93,12 +81,7 @@ test "a header is refused just if a line above it isn't empty, however they're s
   share_size: ShareSize,
 ) {
   good = GoodLog.new(seed, 3)
-  settings = Settings {
-    missing_marks: [],
-    local: Zone.new_utc(),
-    interval: 60,
-    share_size: share_size % 20 + 1,
-  }
+  settings = settings_with(share_size % 20 + 1)
 
   first = good.lines.find_where(line => not line.text.trim().is_empty()) else panic("it has rows")
   for index in first + 1..=good.lines.size {
@@ -126,7 +109,7 @@ test "bytes that aren't UTF-8 refuse a reading's line, even the first" (
 ) {
   var rng = random.new(seed)
   good = GoodLog.new(seed, 3)
-  settings = Settings { missing_marks: [], local: Zone.new_utc(), interval: 60, share_size }
+  settings = settings_with(share_size)
   for index, line in good.lines {
     if line.row is none { continue }
     for start in 0..line.text.trim_end().size {
@@ -149,13 +132,7 @@ test "a log is streamed, line for line, unless it has a row out of order" (
   var rows = wandering_rows(1, 60, 1000)
   if repeated is some(place) { rows.insert(place % 60, rows[place % 60]) }
   Fs.files["log"] = csv_of(rows)
-  settings = Settings {
-    missing_marks: [],
-    local: Zone.new_utc(),
-    interval: 60,
-    share_size: share_size + 200,
-    page_rows: page_rows + 3,
-  }
+  settings = settings_with(share_size + 200, page_rows + 3)
 
   out = io.open_to_write("out")
   written = stream(io.open("log"), settings, (at, bytes) => out.write_at(at, bytes))
@@ -180,12 +157,7 @@ test "the hour that comes twice is read the same, wherever a share would begin" 
   }
 
   Fs.files["log"] = text.bytes
-  settings = Settings {
-    missing_marks: [],
-    local: zone_of(berlin),
-    interval: none,
-    share_size: share_size % 200 + 1,
-  }
+  settings = settings_with(share_size % 200 + 1, interval: none, local: zone_of(berlin))
 
   rows = read("log", settings).split_after(none, 900).early
   expect rows.size == 16 and record.is_steady(rows, 900)
@@ -223,7 +195,7 @@ fn Night.stored(self, written: [Row], page_rows: PageRows) -> List<Row>? {
     concat([line[..19], line[25..]])
   })
 
-  settings = Settings { missing_marks: [], local: @local, interval: @interval, page_rows }
+  settings = settings_with(page_rows: page_rows, interval: @interval, local: @local)
   log = read("log", settings) catch BadLine(_) { return none }
   merge.merged(log.split_after(record.last_time, @interval).early) catch _ { none }
 }
@@ -288,7 +260,7 @@ test "a packed log's later rows are judged exactly, even if only just half of th
   })
 
   Fs.files["log"] = csv_of(rows)
-  settings = Settings { missing_marks: [], local: Zone.new_utc(), interval: 60, page_rows: 30 }
+  settings = settings_with(page_rows: 30)
   log = read("log", settings)
   split = log.split_after(rows[29].time, 60)
   expect not split.later.is_empty()

@@ -1,11 +1,12 @@
-// Records that several modules' tests use.
+// Records, logs and settings that several modules' tests use.
 
 import crc
 import random
 import zone { Zone }
 import ./export
-import ./page { Label, Packed }
-import ./record { Degrees, Row, Temperature, Time }
+import ./intake { Settings }
+import ./page { Label, Packed, RowCount }
+import ./record { Degrees, Interval, Row, Temperature, Time }
 
 // Readings about a minute apart that wander by half a degree. One in `odds` is blank, and as many
 // are lost.
@@ -33,6 +34,16 @@ pub fn csv_of(rows: [Row], local: Zone = Zone.new_utc()) -> List<u8> {
   var writer = export.Writer.new(0, local)
   for row in rows { writer.add(row) }
   writer.finish()
+}
+
+// By default a log is in UTC, and has a row a minute. Small sizes cut a short one into many parts.
+pub fn settings_with(
+  share_size: Size = 1 << 20,
+  page_rows: RowCount = page.max_rows,
+  interval: Interval? = 60,
+  take local: Zone = Zone.new_utc(),
+) -> Settings {
+  Settings { missing_marks: [], local, interval, share_size, page_rows }
 }
 
 // A line with its ending, and the row that it was written from.
