@@ -26,7 +26,19 @@ const night = """
 
   """
 
-// Runs a test's commands on a machine whose store `house` has the night in it.
+// What version 1 of the program wrote for the night.
+fn old_house() -> List<u8> {
+  hex = "5350454c4c5301901c04080403068098ea970d901c01f003a7c301c41307990ba09188442ab526"
+    + "b8aa0a0000000000ca2c0e00000000004cb81375"
+  codec.from_hex(hex) else panic("that's hex")
+}
+
+// Runs a test's commands on a machine that has only these files.
+fn with_machine(files: [(Str, [u8])] = [], scene: fn()) {
+  scenarios.run(main, autostart: false, files: files, scene)
+}
+
+// The store `house` has the night in it.
 fn with_house(scene: fn()) {
   files: [(Str, [u8])] = [
     ("night.csv", night),
@@ -34,18 +46,45 @@ fn with_house(scene: fn()) {
     ("later.csv", "2026-01-31 10:00,18\n2026-01-31 11:00,21\n"),
   ]
 
-  scenarios.run(main, autostart: false, files: files, () => {
-    expect run_command("add house night.csv --every 1h") == printed("added 9 readings, 9 in all")
+  with_machine(files, () => {
+    expect run_command("add house night.csv --every 1h") == added(9, 9)
     scene()
   })
 }
 
+// The store `barn` has all but the last 20 rows, and is just large enough for one add in place.
+fn with_barn(scene: fn([Row])) {
+  rows = wandering_rows(4, 2 * page.max_rows + 20, 5000, 0)
+  files: [(Str, [u8])] = [
+    ("barn", store.encode(page.pack_all(rows[..rows.size - 20], 60), 60)),
+    ("next.csv", csv_of(rows[rows.size - 30..rows.size - 10])),
+    ("last.csv", csv_of(rows.last_items(20))),
+  ]
+
+  with_machine(files, () => scene(rows))
+}
+
+fn bytes_of(name: Str) -> List<u8> { read_file_bytes(name) else panic("the file is there") }
+
 fn printed(text: Str) -> CommandResult { CommandResult { stdout: "{text}\n" } }
 
-fn left_out(line_number: Int, text: Str) -> CommandResult {
-  warning =
-    "line {line_number} is unfinished, so it's left out (use --finished if the log is complete)"
-  CommandResult { ..printed(text), stderr: "spells: warning: {warning}\n" }
+fn added(count: Int, total: Int) -> CommandResult {
+  printed(
+    "added {count} {if count == 1 { "reading" } else { "readings" }}, {total.with_commas()} in all"
+  )
+}
+
+fn warned(warning: Str, answer: CommandResult) -> CommandResult {
+  CommandResult { ..answer, stderr: "spells: warning: {warning}\n{answer.stderr}" }
+}
+
+fn left_out(line_number: Int, answer: CommandResult) -> CommandResult {
+  advice = "use --finished if the log is complete"
+  warned("line {line_number} is unfinished, so it's left out ({advice})", answer)
+}
+
+fn spaced(step: Str, interval: Str, answer: CommandResult) -> CommandResult {
+  warned("these rows are about {step} apart, but gaps are judged by --every {interval}", answer)
 }
 
 fn refused(message: Str) -> CommandResult {
@@ -55,10 +94,10 @@ fn refused(message: Str) -> CommandResult {
 test "what's added is exported, once" with scenarios {
   with_house(() => {
     expect run_command("export house") == CommandResult { stdout: night }
-    expect run_command("add house -", input: night) == printed("added 0 readings, 9 in all")
-    expect run_command("add house later.csv") == printed("added 1 reading, 10 in all")
+    expect run_command("add house -", input: night) == added(0, 9)
+    expect run_command("add house later.csv") == added(1, 10)
     expect run_command("add house - --missing -127", input: "2026-01-31 12:00,-127\n")
-      == printed("added 0 readings, 10 in all")
+      == added(0, 10)
     expect run_command("export house").stdout
       == night + "2026-01-31T11:00:00Z,21\n2026-01-31T12:00:00Z,\n"
   })
@@ -77,9 +116,9 @@ test "a log that's out of order and uneven is stored, searched and mended" with 
 
     """
 
-  scenarios.run(main, autostart: false, () => {
+  with_machine(() => {
     write_file("log.csv", log)
-    expect run_command("add house log.csv --every 1h --missing -127") == printed(added(6, 6))
+    expect run_command("add house log.csv --every 1h --missing -127") == added(6, 6)
     expect run_command(
       "find house --below 5 --for 1h --since 2026-02-01 --until '2026-02-01 03:00'"
     )
@@ -106,7 +145,7 @@ test "a log that's out of order and uneven is stored, searched and mended" with 
     expect run_command("add house - --every 2h", input: "2026-02-01 07:00,8\n")
       == refused("the store was made with --every 1h")
     expect run_command("add house -", input: "2026-02-01 01:00,2.50\n2026-02-01 02:00,\n")
-      == printed(added(1, 7))
+      == added(1, 7)
     expect run_command("export house") == printed("""
       time,temperature
       2026-01-31T22:00:00Z,-9
@@ -154,7 +193,7 @@ test "thresholds and lengths" with scenarios {
 
 test "readings that turn up later close their gaps" with scenarios {
   with_house(() => {
-    expect run_command("add house found.csv") == printed("added 2 readings, 11 in all")
+    expect run_command("add house found.csv") == added(2, 11)
     expect lengths("--below 5") == ["7h"]
   })
 }
@@ -162,24 +201,22 @@ test "readings that turn up later close their gaps" with scenarios {
 test "a logger's code for no reading isn't a cold spell, with any number of places" with scenarios {
   log = "2026-01-31 11:00,-127.00\n2026-01-31 12:00,-127.00\n"
   with_house(() => {
-    expect run_command("add house - --missing -127", input: log)
-      == printed("added 0 readings, 9 in all")
+    expect run_command("add house - --missing -127", input: log) == added(0, 9)
     expect run_command("find house --below -5") == printed("no spells")
   })
 }
 
 test "rows that don't suit the interval are added with a warning" with scenarios {
   with_house(() => {
-    expect run_command("add shed night.csv --every 1d") == CommandResult {
-      stdout: "added 9 readings, 9 in all\n",
-      stderr: "spells: warning: these rows are about 1h apart, but gaps are judged by --every 1d\n",
-    }
+    expect run_command("add shed night.csv --every 1d") == spaced("1h", "1d", added(9, 9))
   })
 }
 
-fn spaced(spacing: Str, text: Str) -> CommandResult {
-  warning = "these rows are about {spacing} apart, but gaps are judged by --every 10m"
-  CommandResult { ..printed(text), stderr: "spells: warning: {warning}\n" }
+test "an add may warn of both an unfinished line and its rows' spacing" with scenarios {
+  log = "2026-01-31 12:00,7\n2026-01-31 14:00,8\n2026-01-31 1"
+  with_house(() => {
+    expect run_command("add house -", input: log) == left_out(3, spaced("2h", "1h", added(2, 11)))
+  })
 }
 
 fn lines_at(clocks: Str, degrees: Str) -> Text {
@@ -190,14 +227,13 @@ test "a growing log's spacing is judged by its new rows" with scenarios {
   mild = lines_at("00:00 00:10 00:20 00:30 00:40 00:50", "9")
   frost = lines_at("01:00 01:30 02:00 02:30 03:00", "-2")
   (thaw, back) = (lines_at("03:20", "-1"), lines_at("03:30", "0.5"))
-  scenarios.run(main, autostart: false, () => {
-    expect run_command("add house - --every 10m", input: logs.header + mild) == printed(added(6, 6))
+  with_machine(() => {
+    expect run_command("add house - --every 10m", input: logs.header + mild) == added(6, 6)
     expect run_command("add house -", input: logs.header + mild + frost)
-      == spaced("30m", added(5, 11))
+      == spaced("30m", "10m", added(5, 11))
     expect run_command("add house -", input: logs.header + mild + frost + thaw)
-      == spaced("20m", added(1, 12))
-    expect run_command("add house -", input: logs.header + frost + thaw + back)
-      == printed(added(1, 13))
+      == spaced("20m", "10m", added(1, 12))
+    expect run_command("add house -", input: logs.header + frost + thaw + back) == added(1, 13)
   })
 }
 
@@ -213,19 +249,15 @@ test "info describes a store, even an empty one" with scenarios {
       whole file  166 bytes, 132.80 bits a row
       """)
 
-    expect run_command("add shed - --every 5m") == printed("added 0 readings, 0 in all")
+    expect run_command("add shed - --every 5m") == added(0, 0)
     expect run_command("info shed") == printed("readings    0, every 5m\nblank rows  0")
     expect run_command("find shed --below 5") == printed("no spells")
   })
 }
 
-// What version 1 of the program wrote for the night.
-const old_house = "5350454c4c5301901c04080403068098ea970d901c01f003a7c301c41307990ba09188442ab526"
-  + "b8aa0a0000000000ca2c0e00000000004cb81375"
-
 test "a store of version 1 is searched, exported and added to" with scenarios {
   with_house(() => {
-    write_file("old", codec.from_hex(old_house) else panic("that's hex"))
+    write_file("old", old_house())
     expect run_command("find old --below 5") == run_command("find house --below 5")
     expect run_command("totals old --below 5 --by day")
       == run_command("totals house --below 5 --by day")
@@ -239,7 +271,7 @@ test "a store of version 1 is searched, exported and added to" with scenarios {
 test "the machine's time zone is used only when it's asked for" with scenarios {
   with_house(() => {
     expect run_command("TZ=JST-9 add shed - --every 1h --local", input: "2026-01-31 09:00,3\n")
-      == printed("added 1 reading, 1 in all")
+      == added(1, 1)
     expect run_command("TZ=JST-9 export shed")
       == printed("time,temperature\n2026-01-31T00:00:00Z,3")
 
@@ -275,9 +307,8 @@ test "an hourly logger that drifts has no gap when the clocks go back" with scen
 
   with_house(() => {
     name = each("house", "old")
-    write_file("old", codec.from_hex(old_house) else panic("that's hex"))
-    expect run_command("TZ={berlin} add {name} - --local", input: log)
-      == printed("added 4 readings, 13 in all")
+    write_file("old", old_house())
+    expect run_command("TZ={berlin} add {name} - --local", input: log) == added(4, 13)
     expect run_command("find {name} --below 5 --for 3h") == printed("""
       from                       to                             length    lowest   highest
       2026-10-24T23:00:01Z       2026-10-25T02:00:04Z             3h3s         1         4
@@ -287,16 +318,14 @@ test "an hourly logger that drifts has no gap when the clocks go back" with scen
 
 test "half a number isn't stored, so the log can be added again when it's whole" with scenarios {
   log = "time,temperature\n2026-01-31 00:00,21.25\n2026-01-31 01:00,21\n2026-01-31 02:00,2"
-  scenarios.run(main, autostart: false, () => {
+  with_machine(() => {
     write_file("log.csv", log)
-    expect run_command("add house log.csv --every 1h") == left_out(4, "added 2 readings, 2 in all")
-    expect run_command("add house -", input: log + "1.5\n2026-01-31 03:00,22\n")
-      == printed("added 2 readings, 4 in all")
+    expect run_command("add house log.csv --every 1h") == left_out(4, added(2, 2))
+    expect run_command("add house -", input: log + "1.5\n2026-01-31 03:00,22\n") == added(2, 4)
     expect run_command("find house --below 5") == printed("no spells")
     expect run_command("add house -", input: "2026-01-31 04:00,20\r\n2026-01-31 0")
-      == left_out(2, "added 1 reading, 5 in all")
-    expect run_command("add house - --finished", input: "2026-01-31 05:00,19.5")
-      == printed("added 1 reading, 6 in all")
+      == left_out(2, added(1, 5))
+    expect run_command("add house - --finished", input: "2026-01-31 05:00,19.5") == added(1, 6)
     expect run_command("export house") == printed("""
       time,temperature
       2026-01-31T00:00:00Z,21.25
@@ -307,10 +336,6 @@ test "half a number isn't stored, so the log can be added again when it's whole"
       2026-01-31T05:00:00Z,19.5
       """)
   })
-}
-
-fn added(count: Int, total: Int) -> Text {
-  "added {count.with_noun("reading", "readings")}, {total} in all"
 }
 
 fn readings_in(rows: [Row]) -> Int { rows.count(row => row.temperature is not none) }
@@ -326,17 +351,17 @@ test "a log that's cut off adds its complete lines, warns of the rest, and can b
   (first, all) = (readings_in(rows), readings_in(good.rows()))
   command = "add shed {each("log.csv", "-")} --every 1m"
 
-  scenarios.run(main, autostart: false, () => {
+  with_machine(() => {
     // The second time, the store is already there.
     write_file("log.csv", log[..size])
-    for message in [added(first, first), added(0, first)] {
+    for answer in [added(first, first), added(0, first)] {
       expect run_command(command, input: log[..size])
-        == if unfinished is some(number) { left_out(number, message) } else { printed(message) }
+        == if unfinished is some(number) { left_out(number, answer) } else { answer }
       expect run_command("export shed").stdout.bytes == concat([logs.header, csv_of(rows)])
     }
 
     write_file("log.csv", log)
-    expect run_command(command, input: log) == printed(added(all - first, all))
+    expect run_command(command, input: log) == added(all - first, all)
     expect run_command("export shed").stdout.bytes == concat([logs.header, csv_of(good.rows())])
   })
 }
@@ -344,8 +369,8 @@ test "a log that's cut off adds its complete lines, warns of the rest, and can b
 test "with --finished, a last line with no ending is read like any other" with scenarios {
   with_house(() => {
     write_file("log.csv", "2026-01-31 11:00,17\n2026-01-31 12:00,16")
-    expect run_command("add shed log.csv --every 1h --finished") == printed(added(2, 2))
-    expect run_command("add house log.csv --finished") == printed(added(2, 11))
+    expect run_command("add shed log.csv --every 1h --finished") == added(2, 2)
+    expect run_command("add house log.csv --finished") == added(2, 11)
     expect run_command("add house - --finished", input: "2026-01-31 13:00,15\n2026-01-31 1")
       == refused("line 2: expected two columns, a time and a temperature")
     expect run_command("add house - --finished", input: "2026-01-31 13:00,15\r")
@@ -357,7 +382,7 @@ test "an unfinished line is left out whatever it holds" (half: List<u8>) with sc
   line = half.filter(byte => byte is not ('\r' | '\n'))
   with_house(() => {
     expect run_command("add house -", input: concat(["2026-01-31 11:00,17\n", line]))
-      == if line.trim().is_empty() { printed(added(1, 10)) } else { left_out(2, added(1, 10)) }
+      == if line.trim().is_empty() { added(1, 10) } else { left_out(2, added(1, 10)) }
   })
 }
 
@@ -382,7 +407,7 @@ test "a header needn't be UTF-8, but a reading must be" with scenarios {
   marked = concat(["2026-01-31 12:00,16", [0xb0], "\r\n"])
   with_house(() => {
     expect run_command("add house -", input: concat([header, "2026-01-31 11:00,17\r\n"]))
-      == printed("added 1 reading, 10 in all")
+      == added(1, 10)
     expect run_command("add house -", input: marked)
       == refused("line 1: it isn't valid CSV in UTF-8")
     expect run_command("add house -", input: header + each(marked, header))
@@ -404,12 +429,12 @@ test "a reading in UTF-16, or among stray bytes, isn't taken for a header" with 
 test "a first reading with a mistake in each cell is refused, and a header with digits isn't"
     with scenarios {
   bad_time = logs.Problem.bad_time.message
-  scenarios.run(main, autostart: false, () => {
+  with_machine(() => {
     for (log, answer) in [
       ("Sat 31 Jan 06:00,21.5C\n", refused("line 1: {bad_time}")),
       ("\nJan 31 2026,-.5 deg\n2026-01-31 04:00,3\n", refused("line 2: {bad_time}")),
-      ("time,28-0316a2797cff\n2026-01-31 03:40,1\n", printed(added(1, 1))),
-      ("Time (GMT+00:00),Temp (°C) #2\n2026-01-31 03:50,2\n", printed(added(1, 2))),
+      ("time,28-0316a2797cff\n2026-01-31 03:40,1\n", added(1, 1)),
+      ("Time (GMT+00:00),Temp (°C) #2\n2026-01-31 03:50,2\n", added(1, 2)),
     ] {
       expect run_command("add house - --every 10m", input: log) == answer
     }
@@ -420,7 +445,7 @@ test "the header may follow empty lines, but there's only one" with scenarios {
   log = "\n\r\ntime,temperature\n2026-01-31 11:00,18\n"
   bad_time = logs.Problem.bad_time.message
   with_house(() => {
-    expect run_command("add house -", input: log) == printed("added 1 reading, 10 in all")
+    expect run_command("add house -", input: log) == added(1, 10)
     expect run_command("add house -", input: log + log) == refused("line 7: {bad_time}")
     expect run_command("add house -", input: "\ntime,heat\n" + log) == refused("line 5: {bad_time}")
   })
@@ -428,14 +453,14 @@ test "the header may follow empty lines, but there's only one" with scenarios {
 
 test "an add that's refused changes nothing" with scenarios {
   with_house(() => {
-    before = read_file_bytes("house")
+    before = bytes_of("house")
     expect run_command("add house -", input: "2026-02-01 00:00,7\n2026-01-31 01:00,9\n")
       == refused("two readings disagree about 2026-01-31T01:00:00Z: 4.5 and 9")
     expect run_command("add house -", input: "2026-02-01 00:00,7\n2026-02-01 01:00\n")
       == refused("line 2: expected two columns, a time and a temperature")
     expect run_command("add house later.csv --every 2h")
       == refused("the store was made with --every 1h")
-    expect read_file_bytes("house") == before
+    expect bytes_of("house") == before
 
     expect run_command("add night.csv later.csv --every 1h")
       == refused("can't use the store: it isn't a store of temperatures")
@@ -465,9 +490,7 @@ fn torn(whole: [u8]) -> List<u8> {
 test "two adds at once keep each other's rows in a store of version 1, or a torn one"
     with scenarios {
   with_house(() => {
-    version_1 = codec.from_hex(old_house) else panic("that's hex")
-    whole = read_file_bytes("house") else panic("there's a house")
-    write_file("house", each(version_1, torn(whole)))
+    write_file("house", each(old_house(), torn(bytes_of("house"))))
     check_concurrent("add house later.csv", "add house found.csv", reads: ["export house"])
   })
 }
@@ -488,40 +511,27 @@ test "two commands that both make the store keep each other's rows" with scenari
 }
 
 test "six adds that make the store at once all succeed" with scenarios {
-  scenarios.run(main, autostart: false, () => {
+  with_machine(() => {
     for hour in 0..6 { write_file("{hour}.csv", "2026-01-31 0{hour}:00,1\n") }
     answers = simulate(
       only: [],
       () => tasks.map_index(6, hour => run_command("add shed {hour}.csv --every 1h")),
     )
-    for total in 1..=6 { expect answers.has(printed(added(1, total))) }
+    for total in 1..=6 { expect answers.has(added(1, total)) }
   })
 }
 
-// The store `barn` has all but the last 20 rows, and is just large enough for one add in place.
-fn with_barn(scene: fn([Row])) {
-  rows = wandering_rows(4, 2 * page.max_rows + 20, 5000, 0)
-  files: [(Str, [u8])] = [
-    ("barn", store.encode(page.pack_all(rows[..rows.size - 20], 60), 60)),
-    ("next.csv", csv_of(rows[rows.size - 30..rows.size - 10])),
-    ("last.csv", csv_of(rows.last_items(20))),
-  ]
-
-  scenarios.run(main, autostart: false, files: files, () => scene(rows))
-}
-
-fn barn_bytes() -> List<u8> { read_file_bytes("barn") else panic("there's a barn") }
-
 test "later rows go after the old bytes, until there are too many batches" with scenarios {
   with_barn(rows => {
-    before = barn_bytes()
+    before = bytes_of("barn")
     write_file("barn", before + List.filled(999, u8(7)))  // As an add that was cut off leaves it.
-    expect run_command("add barn next.csv").stdout.starts_with("added 10 readings")
-    expect barn_bytes()[27..].starts_with(before[27..]) and barn_bytes().size < before.size + 999
-    expect Store.of_bytes(barn_bytes()).layout.batch_count == 2
+    expect run_command("add barn next.csv") == added(10, readings_in(rows) - 10)
+    expect bytes_of("barn")[27..].starts_with(before[27..])
+      and bytes_of("barn").size < before.size + 999
+    expect Store.of_bytes(bytes_of("barn")).layout.batch_count == 2
 
-    expect run_command("add barn last.csv").stdout.starts_with("added 10 readings")
-    expect barn_bytes() == store.encode(page.pack_all(rows, 60), 60)
+    expect run_command("add barn last.csv") == added(10, readings_in(rows))
+    expect bytes_of("barn") == store.encode(page.pack_all(rows, 60), 60)
     expect run_command("export barn").stdout.bytes == concat([logs.header, csv_of(rows)])
 
     gaps = record.stretches(rows, 60).count(stretch => not stretch.is_blank) - 1
@@ -531,7 +541,7 @@ test "later rows go after the old bytes, until there are too many batches" with 
 
 test "damage to a page that a command doesn't need still refuses it" with scenarios {
   with_barn(_ => {
-    var bytes = barn_bytes()
+    var bytes = bytes_of("barn")
     bytes[5000] ^= 1
     write_file("barn", bytes)
     for command in [
@@ -549,7 +559,7 @@ test "damage to a page that a command doesn't need still refuses it" with scenar
 
 test "a file that's cut short, or has a bad header or directory, is refused" with scenarios {
   with_house(() => {
-    var bytes = read_file_bytes("house") else panic("there's a house")
+    var bytes = bytes_of("house")
     match each(0..3) {
       0 => bytes.truncate(bytes.size - 1)
       1 => bytes[8] ^= 1                   // The interval.
@@ -567,7 +577,7 @@ test "a file that's cut short, or has a bad header or directory, is refused" wit
       expect run_command(command) == refused("can't use the store: it's damaged")
     }
 
-    expect read_file_bytes("house") == bytes
+    expect bytes_of("house") == bytes
   })
 }
 
@@ -601,7 +611,7 @@ type Form =
 
 // Sets up the store `shed`. A large one has room for one add in place.
 fn make_shed(form: Form) {
-  whole = read_file_bytes("house") else panic("there's a house")
+  whole = bytes_of("house")
   match form {
     :missing => {}
     :small => write_file("shed", whole)
@@ -609,7 +619,7 @@ fn make_shed(form: Form) {
       rows = List.filled_by(2 * page.max_rows, hour => Row { time: 3600 * hour, temperature: 1 })
       write_file("shed", store.encode(page.pack_all(rows, 3600), 3600))
     }
-    :version_1 => write_file("shed", codec.from_hex(old_house) else panic("that's hex"))
+    :version_1 => write_file("shed", old_house())
     :torn => write_file("shed", torn(whole))
     :cut_off => write_file("shed", whole + List.filled(99, u8(7)))
     :hard_link => link_shed("house", is_hard: true)
@@ -684,9 +694,9 @@ const three_nights = """
   """
 
 test "spells are totaled by day and by month" with scenarios {
-  scenarios.run(main, autostart: false, () => {
-    expect run_command("add house - --every 1h", input: three_nights) == printed(added(15, 15))
-    before = read_file_bytes("house")
+  with_machine(() => {
+    expect run_command("add house - --every 1h", input: three_nights) == added(15, 15)
+    before = bytes_of("house")
     expect run_command("totals house --below 5 --by day") == printed("""
       period        spells  readings         time     recorded  first                      last
       2026-01-30         1         2           2h           3h  2026-01-30T22:00:00Z       2026-01-30T23:00:00Z
@@ -702,7 +712,7 @@ test "spells are totaled by day and by month" with scenarios {
       2026-02,1,1,0,7200,2026-02-01T00:00:00Z,2026-02-01T00:00:00Z
       """)
 
-    expect read_file_bytes("house") == before
+    expect bytes_of("house") == before
   })
 }
 
@@ -723,8 +733,8 @@ const three_winters = """
   """
 
 test "spells are totaled by year and by season" with scenarios {
-  scenarios.run(main, autostart: false, () => {
-    expect run_command("add house - --every 24h", input: three_winters) == printed(added(11, 11))
+  with_machine(() => {
+    expect run_command("add house - --every 24h", input: three_winters) == added(11, 11)
     expect run_command("totals house --below 7 --season 11-01..02-29") == printed("""
       period        spells  readings         time     recorded  first                      last
       2023-11-01         2         2          24h          72h  2023-11-01T12:00:00Z       2024-02-29T12:00:00Z
@@ -776,11 +786,10 @@ test "totals cover blank rows too, and are just a heading if there's no period" 
     expect run_command("totals house --below 5 --season 06-01..08-31") == printed(
       "period        spells  readings         time     recorded  first                      last"
     )
-    expect run_command("add shed - --every 1h") == printed(added(0, 0))
+    expect run_command("add shed - --every 1h") == added(0, 0)
     expect run_command("totals shed --below 5 --by day --csv") == printed(csv_heading)
 
-    expect run_command("add shed -", input: "2025-12-31 23:00,\n2026-01-01 00:00,\n")
-      == printed(added(0, 0))
+    expect run_command("add shed -", input: "2025-12-31 23:00,\n2026-01-01 00:00,\n") == added(0, 0)
     expect run_command("totals shed --below 5 --by year --csv")
       == printed("{csv_heading}\n2025,0,0,0,0,,\n2026,0,0,0,0,,")
   })
@@ -789,11 +798,11 @@ test "totals cover blank rows too, and are just a heading if there's no period" 
 // Adds a cold reading for each of 73 hours to a new store.
 fn add_cold_days(name: Str, start: Int) {
   rows = List.filled_by(73, hour => Row { time: start + 3600 * hour, temperature: 1 })
-  expect run_command("add {name} - --every 1h", input: csv_of(rows)) == printed(added(73, 73))
+  expect run_command("add {name} - --every 1h", input: csv_of(rows)) == added(73, 73)
 }
 
 test "with --local, a day has 23 or 25 hours when the clocks change" with scenarios {
-  scenarios.run(main, autostart: false, () => {
+  with_machine(() => {
     add_cold_days("spring", 1_774_652_400)
     expect run_command("TZ={berlin} totals spring --below 5 --by day --local") == printed("""
       period        spells  readings         time     recorded  first                      last
@@ -836,8 +845,8 @@ const two_nights = """
   """
 
 test "spells are found between two times, or on one side of one" with scenarios {
-  scenarios.run(main, autostart: false, () => {
-    expect run_command("add house - --every 1h", input: two_nights) == printed(added(17, 17))
+  with_machine(() => {
+    expect run_command("add house - --every 1h", input: two_nights) == added(17, 17)
     expect run_command("find house --below 5 --since 2026-01-31 --until 2026-02-01") == printed("""
       from                       to                             length    lowest   highest
       2026-01-31T00:00:00Z       2026-01-31T02:00:00Z               2h     -1.25       4.5
@@ -946,7 +955,7 @@ test "with --local, a range follows the machine's clocks" with scenarios {
 
     """
 
-  scenarios.run(main, autostart: false, () => {
+  with_machine(() => {
     // The readings are too far apart to share a spell.
     expect run_command("add house - --every 1m", input: log).exit_code == 0
     for (options, lowest) in [
