@@ -1,17 +1,17 @@
-// These tests run the real main on a simulated machine.
+// These tests, and those in commands/, run the real main on a simulated machine.
+
 import codec
 import file_details
+import tasks
 import server/scenarios {
   CommandResult, check_all_or_nothing, check_concurrent, main_host, read_file, read_file_bytes,
   run_command, write_file,
 }
-
-import tasks
 import ./calendars { berlin }
-import ./samples { GoodLog, csv_of, wandering_rows }
+import ./samples { GoodLog, csv_of, readings_in, wandering_rows }
 
 // The reading for 04:00 was lost, and the one for 07:00 is blank.
-const night = """
+pub const night = """
   time,temperature
   2026-01-31T00:00:00Z,5
   2026-01-31T01:00:00Z,4.5
@@ -27,19 +27,19 @@ const night = """
   """
 
 // What version 1 of the program wrote for the night.
-fn old_house() -> List<u8> {
+pub fn old_house() -> List<u8> {
   hex = "5350454c4c5301901c04080403068098ea970d901c01f003a7c301c41307990ba09188442ab526"
     + "b8aa0a0000000000ca2c0e00000000004cb81375"
   codec.from_hex(hex) else panic("that's hex")
 }
 
 // Runs a test's commands on a machine that has only these files.
-fn with_machine(files: [(Str, [u8])] = [], scene: fn()) {
+pub fn with_machine(files: [(Str, [u8])] = [], scene: fn()) {
   scenarios.run(main, autostart: false, files: files, scene)
 }
 
 // The store `house` has the night in it.
-fn with_house(scene: fn()) {
+pub fn with_house(scene: fn()) {
   files: [(Str, [u8])] = [
     ("night.csv", night),
     ("found.csv", "2026-01-31 07:00,3.5\n2026-01-31 04:00,0\n2026-01-31 05:00,1\n"),
@@ -53,7 +53,7 @@ fn with_house(scene: fn()) {
 }
 
 // The store `barn` has all but the last 20 rows, and is just large enough for one add in place.
-fn with_barn(scene: fn([Row])) {
+pub fn with_barn(scene: fn([Row])) {
   rows = wandering_rows(4, 2 * page.max_rows + 20, 5000, 0)
   files: [(Str, [u8])] = [
     ("barn", store.encode(page.pack_all(rows[..rows.size - 20], 60), 60)),
@@ -64,30 +64,29 @@ fn with_barn(scene: fn([Row])) {
   with_machine(files, () => scene(rows))
 }
 
-fn bytes_of(name: Str) -> List<u8> { read_file_bytes(name) else panic("the file is there") }
+pub fn bytes_of(name: Str) -> List<u8> { read_file_bytes(name) else panic("the file is there") }
 
-fn printed(text: Str) -> CommandResult { CommandResult { stdout: "{text}\n" } }
+pub fn printed(text: Str) -> CommandResult { CommandResult { stdout: "{text}\n" } }
 
-fn added(count: Int, total: Int) -> CommandResult {
-  printed(
-    "added {count} {if count == 1 { "reading" } else { "readings" }}, {total.with_commas()} in all"
-  )
+pub fn added(count: Int, total: Int) -> CommandResult {
+  noun = if count == 1 { "reading" } else { "readings" }
+  printed("added {count} {noun}, {total.with_commas()} in all")
 }
 
 fn warned(warning: Str, answer: CommandResult) -> CommandResult {
   CommandResult { ..answer, stderr: "spells: warning: {warning}\n{answer.stderr}" }
 }
 
-fn left_out(line_number: Int, answer: CommandResult) -> CommandResult {
+pub fn left_out(line_number: Int, answer: CommandResult) -> CommandResult {
   advice = "use --finished if the log is complete"
   warned("line {line_number} is unfinished, so it's left out ({advice})", answer)
 }
 
-fn spaced(step: Str, interval: Str, answer: CommandResult) -> CommandResult {
+pub fn spaced(step: Str, interval: Str, answer: CommandResult) -> CommandResult {
   warned("these rows are about {step} apart, but gaps are judged by --every {interval}", answer)
 }
 
-fn refused(message: Str) -> CommandResult {
+pub fn refused(message: Str) -> CommandResult {
   CommandResult { exit_code: 1, stderr: "spells: {message}\n" }
 }
 
@@ -119,14 +118,12 @@ test "a log that's out of order and uneven is stored, searched and mended" with 
   with_machine(() => {
     write_file("log.csv", log)
     expect run_command("add house log.csv --every 1h --missing -127") == added(6, 6)
-    expect run_command(
-      "find house --below 5 --for 1h --since 2026-02-01 --until '2026-02-01 03:00'"
-    )
-      == printed("""
-        from                       to                             length    lowest   highest
-        2026-01-31T22:00:00Z       2026-02-01T00:00:00Z               2h        -9         2
-        2026-02-01T02:00:00Z       2026-02-01T03:29:59Z         1h29m59s    3.0625         4
-        """)
+    range = "--since 2026-02-01 --until '2026-02-01 03:00'"
+    expect run_command("find house --below 5 --for 1h {range}") == printed("""
+      from                       to                             length    lowest   highest
+      2026-01-31T22:00:00Z       2026-02-01T00:00:00Z               2h        -9         2
+      2026-02-01T02:00:00Z       2026-02-01T03:29:59Z         1h29m59s    3.0625         4
+      """)
 
     expect run_command("find house --below 5 --since 2026-01-31T22:00:01 --until 2026-01-31T23:00")
       == printed("no spells")
@@ -156,53 +153,6 @@ test "a log that's out of order and uneven is stored, searched and mended" with 
       2026-02-01T03:29:59Z,4
       2026-02-01T04:59:59Z,4.5
       """)
-  })
-}
-
-test "a lost reading and a blank one each end a spell" with scenarios {
-  with_house(() => {
-    expect run_command("find house --below 5") == printed("""
-      from                       to                             length    lowest   highest
-      2026-01-31T01:00:00Z       2026-01-31T03:00:00Z               2h     -1.25       4.5
-      2026-01-31T05:00:00Z       2026-01-31T06:00:00Z               1h         1         3
-      2026-01-31T08:00:00Z       2026-01-31T08:00:00Z               0s         4         4
-      """)
-  })
-}
-
-// The length of each spell that a search of the house lists.
-fn lengths(options: Str) -> List<Text> {
-  found = run_command("find house {options}")
-  expect found.exit_code == 0
-  found.stdout.lines()[1..].map(line => Text(line.words().list()[2]))
-}
-
-test "thresholds and lengths" with scenarios {
-  with_house(() => {
-    expect lengths("--below 5.0001") == ["3h", "1h", "0s"]
-    expect lengths("--below -1") == ["0s"]
-    expect lengths("--above 4") == ["1h", "1h"]
-    expect lengths("--below 5 --for 1h") == ["2h", "1h"]
-    expect lengths("--below 5 --for 1h1ms") == ["2h"]
-    expect run_command("find house --above 18") == printed("no spells")
-
-    wrong = each("", "--below 5 --above 1", "--below cold", "--below 5 --for=-1h")
-    expect run_command("find house {wrong}").exit_code == 2
-  })
-}
-
-test "readings that turn up later close their gaps" with scenarios {
-  with_house(() => {
-    expect run_command("add house found.csv") == added(2, 11)
-    expect lengths("--below 5") == ["7h"]
-  })
-}
-
-test "a logger's code for no reading isn't a cold spell, with any number of places" with scenarios {
-  log = "2026-01-31 11:00,-127.00\n2026-01-31 12:00,-127.00\n"
-  with_house(() => {
-    expect run_command("add house - --missing -127", input: log) == added(0, 9)
-    expect run_command("find house --below -5") == printed("no spells")
   })
 }
 
@@ -337,8 +287,6 @@ test "half a number isn't stored, so the log can be added again when it's whole"
       """)
   })
 }
-
-fn readings_in(rows: [Row]) -> Int { rows.count(row => row.temperature is not none) }
 
 test "a log that's cut off adds its complete lines, warns of the rest, and can be added whole" (
   seed: u32,
@@ -669,306 +617,5 @@ test "adds at once all succeed and keep all their readings, whatever form the st
     }
 
     expect run_command("export shed").stdout.bytes == concat([logs.header, had, texts.flatten()])
-  })
-}
-
-const three_nights = """
-  time,temperature
-  2026-01-30 21:00,8
-  2026-01-30 22:00,4
-  2026-01-30 23:00,3
-  2026-01-31 00:00,2
-  2026-01-31 01:00,1
-  2026-01-31 02:00,5
-  2026-01-31 03:00,4.5
-  2026-01-31 04:00,
-  2026-01-31 05:00,3
-  2026-01-31 06:10:30,2
-  2026-01-31 22:00,1
-  2026-01-31 23:00,0
-  2026-02-01 00:00,-1
-  2026-02-01 01:00,9
-  2026-02-03 12:00,20
-  2026-02-03 13:00,21
-
-  """
-
-test "spells are totaled by day and by month" with scenarios {
-  with_machine(() => {
-    expect run_command("add house - --every 1h", input: three_nights) == added(15, 15)
-    before = bytes_of("house")
-    expect run_command("totals house --below 5 --by day") == printed("""
-      period        spells  readings         time     recorded  first                      last
-      2026-01-30         1         2           2h           3h  2026-01-30T22:00:00Z       2026-01-30T23:00:00Z
-      2026-01-31         4         7     4h10m30s     6h10m30s  2026-01-31T00:00:00Z       2026-01-31T23:00:00Z
-      2026-02-01         1         1           0s           1h  2026-02-01T00:00:00Z       2026-02-01T00:00:00Z
-      2026-02-02         0         0           0s           0s  -                          -
-      2026-02-03         0         0           0s           1h  -                          -
-      """)
-
-    expect run_command("totals house --below 5 --for 2h --by month --csv") == printed("""
-      period,spells,readings,time,recorded,first,last
-      2026-01,2,6,18000,33030,2026-01-30T22:00:00Z,2026-01-31T23:00:00Z
-      2026-02,1,1,0,7200,2026-02-01T00:00:00Z,2026-02-01T00:00:00Z
-      """)
-
-    expect bytes_of("house") == before
-  })
-}
-
-const three_winters = """
-  time,temperature
-  2023-10-30 12:00,6
-  2023-10-31 12:00,5
-  2023-11-01 12:00,4
-  2023-11-02 12:00,9
-  2024-02-28 12:00,8
-  2024-02-29 12:00,3
-  2024-03-01 12:00,2
-  2024-03-02 12:00,1
-  2026-02-27 12:00,6
-  2026-02-28 12:00,6.5
-  2026-03-01 12:00,7
-
-  """
-
-test "spells are totaled by year and by season" with scenarios {
-  with_machine(() => {
-    expect run_command("add house - --every 24h", input: three_winters) == added(11, 11)
-    expect run_command("totals house --below 7 --season 11-01..02-29") == printed("""
-      period        spells  readings         time     recorded  first                      last
-      2023-11-01         2         2          24h          72h  2023-11-01T12:00:00Z       2024-02-29T12:00:00Z
-      2024-11-01         0         0           0s           0s  -                          -
-      2025-11-01         1         2          24h          36h  2026-02-27T12:00:00Z       2026-02-28T12:00:00Z
-      """)
-
-    expect run_command("totals house --above 5 --by year") == printed("""
-      period        spells  readings         time     recorded  first                      last
-      2023               2         2           0s          72h  2023-10-30T12:00:00Z       2023-11-02T12:00:00Z
-      2024               1         1           0s          72h  2024-02-28T12:00:00Z       2024-02-28T12:00:00Z
-      2025               0         0           0s           0s  -                          -
-      2026               1         3          48h          48h  2026-02-27T12:00:00Z       2026-03-01T12:00:00Z
-      """)
-
-    expect run_command("totals house --below 7 --for 48h --season 03-01..03-01 --csv")
-      == printed("""
-        period,spells,readings,time,recorded,first,last
-        2024-03-01,1,1,86400,86400,2024-03-01T12:00:00Z,2024-03-01T12:00:00Z
-        2025-03-01,0,0,0,0,,
-        2026-03-01,0,0,0,43200,,
-        """)
-  })
-}
-
-test "totals need one threshold, and one kind of period" with scenarios {
-  with_house(() => {
-    for wrong in [
-      "--below 7",
-      "--below 7 --by day --season 11-01..02-29",
-      "--below 7 --by week",
-      "--below 7 --season 11-31..02-29",
-      "--below 7 --season 02-29..03-01",
-      "--below 7 --season 11-1..2-29",
-      "--by day",
-      "--below 7 --above 1 --by day",
-      "--below 7 --for=-1h --by day",
-    ] {
-      answer = run_command("totals house {wrong}")
-      expect answer.exit_code == 2 and answer.stdout == ""
-    }
-  })
-}
-
-const csv_heading = "period,spells,readings,time,recorded,first,last"
-
-test "totals cover blank rows too, and are just a heading if there's no period" with scenarios {
-  with_house(() => {
-    expect run_command("totals house --below 5 --season 06-01..08-31") == printed(
-      "period        spells  readings         time     recorded  first                      last"
-    )
-    expect run_command("add shed - --every 1h") == added(0, 0)
-    expect run_command("totals shed --below 5 --by day --csv") == printed(csv_heading)
-
-    expect run_command("add shed -", input: "2025-12-31 23:00,\n2026-01-01 00:00,\n") == added(0, 0)
-    expect run_command("totals shed --below 5 --by year --csv")
-      == printed("{csv_heading}\n2025,0,0,0,0,,\n2026,0,0,0,0,,")
-  })
-}
-
-// Adds a cold reading for each of 73 hours to a new store.
-fn add_cold_days(name: Str, start: Int) {
-  rows = List.filled_by(73, hour => Row { time: start + 3600 * hour, temperature: 1 })
-  expect run_command("add {name} - --every 1h", input: csv_of(rows)) == added(73, 73)
-}
-
-test "with --local, a day has 23 or 25 hours when the clocks change" with scenarios {
-  with_machine(() => {
-    add_cold_days("spring", 1_774_652_400)
-    expect run_command("TZ={berlin} totals spring --below 5 --by day --local") == printed("""
-      period        spells  readings         time     recorded  first                      last
-      2026-03-28         1        24          24h          24h  2026-03-28T00:00:00+01:00  2026-03-28T23:00:00+01:00
-      2026-03-29         1        23          23h          23h  2026-03-29T00:00:00+01:00  2026-03-29T23:00:00+02:00
-      2026-03-30         1        24          24h          24h  2026-03-30T00:00:00+02:00  2026-03-30T23:00:00+02:00
-      2026-03-31         1         2           1h           1h  2026-03-31T00:00:00+02:00  2026-03-31T01:00:00+02:00
-      """)
-
-    add_cold_days("autumn", 1_792_792_800)
-    command = "TZ={berlin} totals autumn --below 5 --season 10-25..10-25 --csv"
-    expect run_command("{command} --local").stdout.lines()[1..]
-      == ["2026-10-25,1,25,90000,90000,2026-10-25T00:00:00+02:00,2026-10-25T23:00:00+01:00"]
-    expect run_command(command).stdout.lines()[1..]
-      == ["2026-10-25,1,24,86400,86400,2026-10-25T00:00:00Z,2026-10-25T23:00:00Z"]
-  })
-}
-
-const two_nights = """
-  time,temperature
-  2026-01-30 20:00,3
-  2026-01-30 21:00,2
-  2026-01-30 22:00,6
-  2026-01-30 23:00,7
-  2026-01-31 00:00,4.5
-  2026-01-31 01:00,-1.25
-  2026-01-31 02:00,2
-  2026-01-31 03:00,8
-  2026-01-31 04:00,9.5
-  2026-01-31 05:00,1
-  2026-01-31 06:00,
-  2026-01-31 07:00,3
-  2026-01-31 08:00,4
-  2026-01-31 09:00,12
-  2026-01-31 23:00,6
-  2026-02-01 00:00,0.5
-  2026-02-01 01:00,-2
-  2026-02-01 02:00,5
-
-  """
-
-test "spells are found between two times, or on one side of one" with scenarios {
-  with_machine(() => {
-    expect run_command("add house - --every 1h", input: two_nights) == added(17, 17)
-    expect run_command("find house --below 5 --since 2026-01-31 --until 2026-02-01") == printed("""
-      from                       to                             length    lowest   highest
-      2026-01-31T00:00:00Z       2026-01-31T02:00:00Z               2h     -1.25       4.5
-      2026-01-31T05:00:00Z       2026-01-31T05:00:00Z               0s         1         1
-      2026-01-31T07:00:00Z       2026-01-31T08:00:00Z               1h         3         4
-      """)
-
-    expect run_command("find house --below 5 --for 1h --since '2026-01-31 03:30'") == printed("""
-      from                       to                             length    lowest   highest
-      2026-01-31T07:00:00Z       2026-01-31T08:00:00Z               1h         3         4
-      2026-02-01T00:00:00Z       2026-02-01T01:00:00Z               1h        -2       0.5
-      """)
-
-    expect run_command("find house --above 5 --until 2026-01-31T11:00:00+02:00") == printed("""
-      from                       to                             length    lowest   highest
-      2026-01-30T22:00:00Z       2026-01-30T23:00:00Z               1h         6         7
-      2026-01-31T03:00:00Z       2026-01-31T04:00:00Z               1h         8       9.5
-      """)
-
-    expect run_command("find house --below 5 --since 2026-03-01 --until 2026-04-01")
-      == printed("no spells")
-  })
-}
-
-test "a spell that crosses an end of the range is listed whole, and judged whole" with scenarios {
-  with_house(() => {
-    for options in [
-      "--since 2026-01-31T03:00 --until 2026-01-31T05:00",
-      "--since 2026-01-31T02:00 --until 2026-01-31T02:00:01",
-      "--since 2026-01-31T03:00 --for 2h",
-      "--until 2026-01-31T01:00:01 --for 2h",
-    ] {
-      expect run_command("find house --below 5 {options}") == printed("""
-        from                       to                             length    lowest   highest
-        2026-01-31T01:00:00Z       2026-01-31T03:00:00Z               2h     -1.25       4.5
-        """)
-    }
-  })
-}
-
-test "a spell with no reading in the range isn't listed" with scenarios {
-  with_house(() => {
-    for options in [
-      "--until 2026-01-31T01:00",
-      "--since 2026-01-31T08:00:01",
-      "--since 2026-01-31T03:00:01 --until 2026-01-31T05:00",
-      "--since 2026-01-31T01:00:01 --until 2026-01-31T02:00",
-      "--until 0000-01-01",
-    ] {
-      expect run_command("find house --below 5 {options}") == printed("no spells")
-    }
-  })
-}
-
-test "a range that takes in the whole store changes nothing" with scenarios {
-  with_house(() => {
-    command = "find house {each("--below 6", "--above 3 --for 1h")}"
-    for options in [
-      "--since 2026-01-31",
-      "--until 2026-01-31T10:00:01",
-      "--since 0000-01-01 --until 9999-12-31",
-    ] {
-      expect run_command("{command} {options}") == run_command(command)
-    }
-  })
-}
-
-fn expect_wrong(command: Str, option: Str) {
-  answer = run_command(command)
-  expect answer.exit_code == 2 and answer.stdout == "" and answer.stderr.contains(option)
-}
-
-test "a bad range is a wrong command line, even if there's no store" with scenarios {
-  with_house(() => {
-    command = "find {each("house", "shed")} --below 5"
-    expect_wrong("{command} --since 2026-01-31 --until 2026-01-31T01:00:00+01:00", "--since")
-    expect_wrong("{command} --since 2026-02-01 --until 2026-01-31", "--since")
-    expect_wrong("{command} --until 2026-02-30", "--until")
-    expect_wrong("{command} --since yesterday", "--since")
-    expect_wrong("TZ={berlin} {command} --local --since 2026-03-29T02:30", "--since")
-    expect_wrong("TZ={berlin} {command} --local --until 2026-03-29T02:30", "--until")
-  })
-}
-
-test "only find takes a range" with scenarios {
-  option = each("--since", "--until")
-  with_house(() => {
-    for command in [
-      "totals house --below 5 --by day",
-      "add house -",
-      "info house",
-      "export house",
-    ] {
-      expect_wrong("{command} {option} 2026-01-31", option)
-    }
-  })
-}
-
-test "with --local, a range follows the machine's clocks" with scenarios {
-  log = """
-    2026-10-24T22:00Z,1
-    2026-10-25T00:30Z,2
-    2026-10-25T01:30Z,3
-    2026-10-25T02:30Z,4
-    2026-10-25T23:00Z,5
-
-    """
-
-  with_machine(() => {
-    // The readings are too far apart to share a spell.
-    expect run_command("add house - --every 1m", input: log).exit_code == 0
-    for (options, lowest) in [
-      ("--local --since 2026-10-25 --until 2026-10-26", "1234"),
-      ("--since 2026-10-25 --until 2026-10-26", "2345"),
-      ("--local --since 2026-10-25T02:30", "2345"),
-      ("--local --until 2026-10-25T02:30", "1"),
-      ("--local --since 2026-10-25T02:30+01:00", "345"),
-      ("--since 2026-10-25T02:30", "45"),
-      ("--since 2026-03-29T02:30", "12345"),
-    ] {
-      found = run_command("TZ={berlin} find house --below 9 {options}")
-      expect found.stdout.lines()[1..].map(line => line.words().list()[3]).join("") == lowest
-    }
   })
 }

@@ -23,6 +23,8 @@ pub fn wandering_rows(seed: Int, count: Size, odds: Size, max_lateness: Size = 4
   rows
 }
 
+pub fn readings_in(rows: [Row]) -> Int { rows.count(row => row.temperature is not none) }
+
 // Flips one bit of a page, and mends its checksum to hide that.
 pub fn forged(packed: Packed, bit: Size) -> Packed {
   var bytes = copy packed.bytes
