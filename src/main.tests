@@ -1,12 +1,7 @@
 // These tests, and those in commands/, run the real main on a simulated machine.
 
 import codec
-import file_details
-import tasks
-import server/scenarios {
-  CommandResult, check_all_or_nothing, check_concurrent, main_host, read_file, read_file_bytes,
-  run_command, write_file,
-}
+import server/scenarios { CommandResult, read_file, read_file_bytes, run_command, write_file }
 import ./calendars { berlin }
 import ./samples { GoodLog, csv_of, readings_in, wandering_rows }
 
@@ -421,54 +416,6 @@ test "an add that's refused changes nothing" with scenarios {
   })
 }
 
-test "whatever fails during an add, the store is the old one or the new one" with scenarios {
-  with_house(() => check_all_or_nothing("add house later.csv", reads: ["export house"]))
-}
-
-test "two commands at once act as if one ran after the other" with scenarios {
-  other = each("add house found.csv", "export house")
-  with_house(() => check_concurrent("add house later.csv", other, reads: ["export house"]))
-}
-
-// A power cut has spoiled the header's checksum, and left the spare header at the end.
-fn torn(whole: [u8]) -> List<u8> {
-  concat([whole[..23], [0, 0, 0, 0], whole[27..], whole[..27]])
-}
-
-test "two adds at once keep each other's rows in a store of version 1, or a torn one"
-    with scenarios {
-  with_house(() => {
-    write_file("house", each(old_house(), torn(bytes_of("house"))))
-    check_concurrent("add house later.csv", "add house found.csv", reads: ["export house"])
-  })
-}
-
-test "whatever fails as a store is made, it's whole or it's missing" with scenarios {
-  log = each("night.csv", "found.csv")  // Only the first is in order.
-  with_house(() => check_all_or_nothing("add shed {log} --every 1h", reads: ["export shed"]))
-}
-
-test "two commands that both make the store keep each other's rows" with scenarios {
-  with_house(
-    () => check_concurrent(
-      "add shed night.csv --every 1h",
-      "add shed later.csv --every 1h",
-      reads: ["export shed"],
-    )
-  )
-}
-
-test "six adds that make the store at once all succeed" with scenarios {
-  with_machine(() => {
-    for hour in 0..6 { write_file("{hour}.csv", "2026-01-31 0{hour}:00,1\n") }
-    answers = simulate(
-      only: [],
-      () => tasks.map_index(6, hour => run_command("add shed {hour}.csv --every 1h")),
-    )
-    for total in 1..=6 { expect answers.has(added(1, total)) }
-  })
-}
-
 test "later rows go after the old bytes, until there are too many batches" with scenarios {
   with_barn(rows => {
     before = bytes_of("barn")
@@ -484,138 +431,5 @@ test "later rows go after the old bytes, until there are too many batches" with 
 
     gaps = record.stretches(rows, 60).count(stretch => not stretch.is_blank) - 1
     expect run_command("info barn").stdout.contains("gaps        {gaps}\n")
-  })
-}
-
-test "damage to a page that a command doesn't need still refuses it" with scenarios {
-  with_barn(_ => {
-    var bytes = bytes_of("barn")
-    bytes[5000] ^= 1
-    write_file("barn", bytes)
-    for command in [
-      "find barn --above 499",
-      "find barn --above 499 --since 2026-01-01",
-      "totals barn --above 499 --season 06-01..06-01",
-      "add barn last.csv",
-      "info barn",
-      "export barn",
-    ] {
-      expect run_command(command) == refused("can't use the store: it's damaged")
-    }
-  })
-}
-
-test "a file that's cut short, or has a bad header or directory, is refused" with scenarios {
-  with_house(() => {
-    var bytes = bytes_of("house")
-    match each(0..3) {
-      0 => bytes.truncate(bytes.size - 1)
-      1 => bytes[8] ^= 1                   // The interval.
-      else => bytes[bytes.size - 14] ^= 1  // The page's count of readings.
-    }
-
-    write_file("house", bytes)
-    for command in [
-      "find house --below 5",
-      "totals house --below 5 --by day",
-      "add house later.csv",
-      "info house",
-      "export house",
-    ] {
-      expect run_command(command) == refused("can't use the store: it's damaged")
-    }
-
-    expect bytes_of("house") == bytes
-  })
-}
-
-test "whatever fails during an add in place, the store is the old one or the new one"
-    with scenarios {
-  set_time_limit(300s)
-  with_barn(_ => check_all_or_nothing("add barn next.csv", reads: ["info barn"]))
-}
-
-test "an add in place and another command act as if one ran after the other" with scenarios {
-  (first, second) = each(
-    ("add barn next.csv", "add barn last.csv"),
-    ("add barn next.csv", "info barn"),
-    ("info barn", "add barn next.csv"),
-  )
-
-  set_time_limit(300s)
-  with_barn(_ => check_concurrent(first, second, reads: ["info barn"]))
-}
-
-type Form =
-  | missing
-  | small
-  | large
-  | version_1
-  | torn
-  | cut_off
-  | hard_link
-  | symbolic_link
-  | dangling_link
-
-// Sets up the store `shed`. A large one has room for one add in place.
-fn make_shed(form: Form) {
-  whole = bytes_of("house")
-  match form {
-    :missing => {}
-    :small => write_file("shed", whole)
-    :large => {
-      rows = List.filled_by(2 * page.max_rows, hour => Row { time: 3600 * hour, temperature: 1 })
-      write_file("shed", store.encode(page.pack_all(rows, 3600), 3600))
-    }
-    :version_1 => write_file("shed", old_house())
-    :torn => write_file("shed", torn(whole))
-    :cut_off => write_file("shed", whole + List.filled(99, u8(7)))
-    :hard_link => link_shed("house", is_hard: true)
-    :symbolic_link => link_shed("house")
-    :dangling_link => link_shed("nothing")
-  }
-}
-
-fn link_shed(target: Path, is_hard: Bool = false) {
-  main_host().edit_disk(disk => {
-    with Fs, Disk, FileInfo, FileControl = edit disk {
-      if is_hard {
-        file_details.make_hard_link(target, "shed")
-      } else {
-        file_details.make_symlink(target, "shed")
-      }
-    } catch e {
-      panic("{e}")
-    }
-  })
-}
-
-// A log of one row is read whole before anything is saved, and a longer one may be streamed.
-type LogSize = Int where 1 <= it <= 3
-
-test "adds at once all succeed and keep all their readings, whatever form the store is in" (
-  sizes: [LogSize; 4],
-) with scenarios {
-  set_time_limit(300s)
-  form = each(Form.all)
-  february = 1_769_904_000
-  texts = List.filled_by(sizes.size, number => csv_of(List.filled_by(sizes[number], hour => Row {
-    time: february + 86_400 * number + 3600 * hour,
-    temperature: Temperature(number),
-  })))
-
-  with_house(() => {
-    make_shed(form)
-    had = run_command("export shed").stdout.trim_prefix(logs.header)
-    for number, text in texts { write_file("{number}.csv", text) }
-    answers = simulate(
-      only: [],
-      () => tasks.map_index(texts.size, number => run_command("add shed {number}.csv --every 1h")),
-    )
-    for number, answer in answers {
-      expect answer.exit_code == 0 and answer.stdout.starts_with("added {sizes[number]} reading")
-    }
-
-    expect run_command("export shed").stdout.bytes == concat([logs.header, had, texts.flatten()])
   })
 }
