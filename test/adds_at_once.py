@@ -1,5 +1,5 @@
 #!/usr/bin/env python3
-"""Runs six adds at once with the system's real locks, which src/main.tests only simulates."""
+"""Runs six adds at once with the system's real locks, which the other tests only simulate."""
 import base64
 import os
 import subprocess
