@@ -1,7 +1,14 @@
 # spells
 
-Stores a greenhouse's temperature history as succinct Cartesian trees, and finds unbroken warm or
-cold spells for any threshold.
+When did the greenhouse stay below 5 degrees for hours on end? `spells` is a command that answers
+such questions from your temperature logger's readings. You add the logger's CSV files to a store,
+which is one small file that can hold years of them. Then you can list or total the unbroken cold
+or warm spells, for whatever temperature this year's crop cares about. A gap in the readings always
+ends a spell, so missing hours never count as warm or cold.
+
+## A first run
+From this folder, build the program, add one night's readings to a new store, and ask when it stayed
+below 5 degrees for an hour or more:
 
     stet build -o tmp/spells
 
@@ -31,6 +38,7 @@ To add them up:
     period        spells  readings         time     recorded  first                      last
     2026-01-31         2         5           3h           5h  2026-01-31T01:00:00Z       2026-01-31T06:00:00Z
 
+## Commands
 | Command | What it does |
 |-|-|
 | `add STORE CSV` | Adds `time,temperature` rows from a file, or from standard input for `-`. They may be in any order, and may repeat stored ones. A new store needs `--every`, the logger's interval. `--missing NaN` names what the logger writes for no reading. `--finished` says that the log is complete |
@@ -43,6 +51,7 @@ A gap is a row with no temperature, or a wait of one and a half intervals or mor
 in UTC, and read as UTC unless they have an offset. With `--local`, the machine's time zone is used
 for both. The exit code is 1 if a command is refused, and 2 for a wrong command line.
 
+### Finding spells in a range
 To see one month's spells:
 
     tmp/spells find tmp/house --below 5 --since 2026-01-01 --until 2026-02-01
@@ -52,6 +61,7 @@ either alone. Each takes a time in any form that a log may have, such as `"2026-
 date alone means the start of that day. A spell that crosses an end of the range isn't cut there: it's
 listed with its real start, end, lowest and highest, and `--for` judges it whole.
 
+### Reading the totals
 `totals` has a line for each period from the store's first row to its last. `spells` counts those
 with any moment in the period, so one spell can count in several, and `--for` judges it whole.
 `readings` and `time` are the part of them that's in the period, and `first` and `last` are the
@@ -60,15 +70,7 @@ can tell a mild month from one when it was off. A season includes both of its da
 the first, and one that ends on `02-29` runs to the end of February in every year. With `--local`,
 days follow the machine's clocks, and may have 23 or 25 hours.
 
-A log's first line that isn't empty is skipped as a header, unless one of these makes it a row:
-- Its first cell begins with a digit.
-- Its second cell is a number.
-- Its first cell has a digit anywhere, and its second begins with a digit, after any `+` or `-` and
-  any decimal point.
-
-So `Sat 31 Jan 06:00,21.5C` is refused, as on any other line, and `time,28-0316a2797cff` is a header.
-A bad first line that escapes this rule, such as `Saturday,21.5C`, is skipped without a warning.
-
+### Adding logs
 You can add from a log that's still being written. A last line with no line ending (LF or CRLF) may
 be half a number, so it's left out with a warning, and a later `add` picks it up. If the log is
 complete, `--finished` reads that line too. You're also warned if the usual spacing of the rows that
@@ -80,12 +82,26 @@ hour, and have no gap in it. A log that starts or has a gap there, or an hourly 
 twice there, may be stored an hour out with no warning. So may the log of a logger that's late or
 restarted there.
 
+A log's first line that isn't empty is skipped as a header, unless one of these makes it a row:
+- Its first cell begins with a digit.
+- Its second cell is a number.
+- Its first cell has a digit anywhere, and its second begins with a digit, after any `+` or `-` and
+  any decimal point.
+- It isn't UTF-8, and its first cell is a time once all but printable ASCII is left out.
+
+So `Sat 31 Jan 06:00,21.5C` is refused, as on any other line, and `time,28-0316a2797cff` is a header.
+A bad first line that escapes this rule, such as `Saturday,21.5C`, is skipped without a warning.
+
+### Looking after a store
 To combine two stores, export one and add it to the other:
 
     tmp/spells export tmp/shed | tmp/spells add tmp/house -
 
 Don't join the files, as with `cat`. Bytes after a store's end are ignored, so only the first store
 would be read, and the next `add` would remove the second.
+
+An `add` that's killed while it rewrites the store can leave a hidden `.STORE.*.saving~` file beside
+it. No reading is lost.
 
 ## How it works
 A store is cut into pages of up to 16,384 rows, which is eleven days at one a minute. A page has the
@@ -120,13 +136,14 @@ logger's clock drifts, every row's time has to be checked, and a search takes ab
 late and often loses readings, that's about 9 ms, and totals take about 13 ms.
 
 ## What's proved
-The rules' numbers are those in NOTES.md, and src/rules.stet says what a spell is in plain rows.
-The proofs start once your log and your options have been read, and stop before anything is printed.
-So reading a threshold, a length, or a time after `--since` or `--until` is only tested.
+A proof covers every input, where a test covers only those that it tries. The proofs start once your
+log and your options have been read, and stop before anything is printed. The rules' numbers are
+those in NOTES.md, and src/rules.stet says what a spell is in plain rows.
 
-**Searching (rules 1 to 4).** Unless it refuses the store, `spells.find` returns exactly
-the spells asked for in the rows of all the store's pages, whatever the trees say and however the rows
-are divided among pages and cores:
+**Searching (rules 1 to 4).** Unless it refuses the store or crashes, a search finds exactly the
+spells that you asked for in the rows of all the store's pages. That holds whatever the trees say,
+and however the rows are divided among pages and cores, down to the packed bits of the temperatures
+and times.
 - Every reading in a spell meets the threshold, and there's no gap or blank row inside it.
 - It can't be made longer at either end.
 - Its times, and its lowest and highest readings, are right.
@@ -134,39 +151,31 @@ are divided among pages and cores:
   order, and no other. So none is over before the range, or starts at its end or later.
 - A range that has every row leaves out no spell, and an end that you don't give leaves out no row.
 
-The proof goes down to the packed bits of the temperatures and times. It doesn't say that a sound
-store is never refused, or that a search never crashes.
-
 **Totals (part of rule 10).** The search that `totals` runs has the same proof. Given those spells
-and the periods, `runs.divide` gives each period exactly the number of spells that touch it, and the
-seconds of them that lie in it. If the periods follow on from before the first spell to after the
-last, those seconds add up to the spells' lengths. Working out the periods, and carrying the numbers
-to their columns, is only tested.
+and the periods, each period gets exactly the number of spells that touch it, and the seconds of
+them that lie in it. If the periods follow on from before the first spell to after the last, those
+seconds add up to the spells' lengths.
 
-**Adding (part of rule 5).** These suppose that nothing else writes the file meanwhile.
-- The pages that an `add` sets out to save hold all of the store's rows and all those read from the
-  log, in order. No reading is lost or changed, and none is made up.
-- The usual first `add`, from a named file that's in order, takes a faster path. There it's only
-  proved that the pages are in order and don't overlap. That they have every row is only tested.
+**Adding (part of rule 5).** These proofs suppose that nothing else writes the file meanwhile.
+- The usual first `add`, from a named file that's in order, takes a fast path. Its pages are in
+  order and don't overlap.
+- The pages that any other `add` sets out to save hold all of the store's rows and all those read
+  from the log, in order. No reading is lost or changed, and none is made up.
 - If an `add` is refused because two readings disagree, they really do.
 - When an `add` appends to the file, it never writes over or cuts off a stored page, or the directory
   that lists it. It syncs what it appended before it changes the header, and all its writes are
   synced when it succeeds.
 - Whatever form a store is in, an `add` keeps the file that it read open until it has saved, as its
-  lock needs. That the lock is taken, and keeps other adds out, is only tested.
+  lock needs.
 
-It isn't proved that the file ends up holding those pages, with a header that leads to them all. That
-is only tested, as is surviving a power cut.
-
-**Damage (part of rule 6).**
+**Damage (part of rule 6).** A store's bytes are checked before they're believed.
 - A store only opens if its header and its directories have the right checksums, or for version 1,
   the whole file has. After an `add` that was cut off, the header may be the spare one that it left.
   The pages and directories fill the store up to the end that the header gives.
 - A search only succeeds if every page has the checksum that its directory gives.
 - Whatever its bytes are, a page that opens has its rows in order, split at every gap and nowhere
   else.
-- No bytes can crash the code that finds a page's blocks of packed numbers. That isn't proved for
-  the rest of reading a store.
+- No bytes can crash the code that finds a page's blocks of packed numbers.
 
 A checksum can't catch every change. Someone who alters a reading and puts the checksums right has
 made another sound store, whose spells you'd be shown.
@@ -175,7 +184,7 @@ made another sound store, whose spells you'd be shown.
 to eight bytes. Blank rows count too. That leaves out a byte or two for where a tree's root is, which
 is stored again after every gap.
 
-**Checked on every call:**
+## What's checked on every call
 - Each page is read back as it's packed, and has to give exactly the rows that went into it. If it
   didn't, the `add` would stop with the store unchanged. The code that packs it isn't proved, and
   the proofs about adding rest on this check.
@@ -184,21 +193,42 @@ is stored again after every gap.
 - A period's `time` is no more than its `recorded` (rule 11). If it were, `totals` would stop before
   printing anything.
 
-**Only tested:**
-- That the parentheses are the readings' Cartesian trees, and that they're searched correctly. A
-  slip there could refuse a sound store or crash a search, but couldn't give a wrong spell.
-- That a sound store is accepted. The search is compared with a plain scan on every six-minute
-  record of three temperatures, on generated records and ranges, and on ten years of readings.
-- That the header and directories are written as they're read, with each page in its place, and that
-  a store of version 1 is converted to the same rows.
-- That `add`, `info` and `export` check every page, as a search does.
-- That a power cut or a failing disk loses nothing.
-- That adds which run at once all succeed and keep all their readings (rules 5 and 12). Four are run
-  in many simulated orders on each form of store, and on a missing one, and six are run for real.
-- That a log which is cut off gives just its complete lines, and that no reading is dropped silently
-  unless it passes for a header (rules 8 and 9). Generated logs are cut at every byte.
-- That the spacing warning goes by the new rows (rule 13), on generated logs that overlap the store.
-- That the `readings`, `first` and `last` of `totals` are right, and that `recorded` has no part of
-  a gap (rules 10 and 11). They're compared with a plain count on every six-row record around one
+## What's only tested
+Nothing in this section is proved. A module's tests are beside it in src/, those of whole commands
+are in src/commands/, and the scripts in test/ run the built program. `stet prove --thorough` checks
+the proofs, and `stet test --thorough --scripts` runs all the tests.
+
+**Reading and printing**
+- CSV is read correctly, however its lines are shared among cores. So are time zones and options,
+  such as a threshold, a length, or a time after `--since` or `--until`.
+- A log that's cut off gives just its complete lines, and no reading is dropped silently unless it
+  passes for a header (rules 8 and 9). Generated logs are cut at every byte.
+- Everything is printed correctly, with each number of `totals` in its own column.
+
+**Searching and totals**
+- A sound store is never refused, and a search never crashes. The search is compared with a plain
+  scan on every six-minute record of three temperatures, on generated records and ranges, and on ten
+  years of readings.
+- The parentheses are the readings' Cartesian trees, and they're searched correctly. A slip there
+  could refuse a sound store or crash a search, but couldn't give a wrong spell.
+- Each period of `totals` starts and ends when it should.
+- The `readings`, `first` and `last` of `totals` are right, and `recorded` has no part of a gap
+  (rules 10 and 11). They're compared with a plain count on every six-row record around one
   midnight, on generated records in several zones, and on ten years of readings.
-- Reading CSV and sharing its lines among cores, time zones, options and all that's printed.
+
+**Adding**
+- The pages of a first `add` on the fast path have every row of the log.
+- The file ends up holding the pages that an `add` set out to save, each in its place, with a header
+  and directories that lead to them all and read back as they were written.
+- A store of version 1 is converted to the same rows.
+- A power cut or a failing disk loses nothing (rule 5).
+- An `add` takes a lock that keeps others out, so adds that run at once all succeed and keep all
+  their readings (rules 5 and 12). Four are run in many simulated orders on each form of store, and
+  on a missing one, and six are run for real.
+- The spacing warning goes by the new rows (rule 13). It's tried on generated logs that overlap the
+  store.
+
+**Damage**
+- `add`, `info` and `export` check every page, as a search does.
+- No bytes can crash the code that reads a store. That's only proved of the part that finds a page's
+  blocks.
