@@ -95,7 +95,6 @@ pub fn find_noting<Note: Copy + Owned>(
     notes.append(take share.notes)
   }
 
-  prove findings == all_found
   spec pages = findings.flat_map(share => share.pages)
   found = Found { lists: gather(findings, store.interval(), query), pages: proof_only(pages) }
   Noted { found, notes }

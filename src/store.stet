@@ -133,12 +133,6 @@ pub proof fn rows_are_within(history: Store, contents: [u8], entries: [Entry]) {
   page.rows_rise(pages_in(contents, entries), history.layout.header.interval)
 }
 
-pub proof fn rows_split(history: Store, contents: [u8], entries: [Entry], at: Int) {
-  require 0 <= at <= entries.size
-  claim history.rows_in(contents, entries)
-    == history.rows_in(contents, entries[..at]) + history.rows_in(contents, entries[at..])
-}
-
 // A lock ends when its file is closed, so this says whether one lasts as long as the store.
 pub spec fn Store.keeps_file_open(self) -> Bool { @source is :file(_) | :memory(_, some(_)) }
 

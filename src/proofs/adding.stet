@@ -57,7 +57,6 @@ proof fn splice_is_merge(
 
   head = history.rows_in(contents, entries[..start])
   tail = history.rows_in(contents, entries[end..])
-  store.rows_split(history, contents, entries[..end], start)
   prove history.rows_in(contents, entries) == head + stored + tail
   store.rows_are_within(history, contents, entries)
   store.rows_are_within(history, contents, entries[..start])
@@ -66,6 +65,7 @@ proof fn splice_is_merge(
   prove splice.rows(history, contents) == head + merged + tail
 }
 
+// The prover can do without this, but it's why a log's later pages may be saved as they are.
 proof fn later_rows_need_no_merge(stored: [Row], early: [Row], merged: [Row], later: [Row]) {
   require merge.is_merge_of(merged, stored + early)
   require later.size == 0
