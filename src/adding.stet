@@ -20,6 +20,8 @@ pub data Outcome { added: Int, total: Size, unfinished_line: Int?, mismatch: Mis
 
 // Reads standard input if there's no CSV file. `asked` is the interval that the user gave.
 pub fn add(path: Path, csv: Path?, settings: Settings, asked: Interval?) -> Outcome {
+  claim if succeeds { creating.create returned some(_) or add_log returned _ }
+
   if (csv, asked) is (some(file), some(interval))
       and creating.create(path, file, settings, interval) is some(streamed) {
     Streamed { labels, unfinished_line } = streamed
