@@ -168,7 +168,7 @@ seconds add up to the spells' lengths.
 - Whatever form a store is in, an `add` keeps the file that it read open until it has saved, as its
   lock needs.
 
-**Damage (part of rule 6).** A store's bytes are checked before they're believed.
+**Damage (part of rule 6).**
 - A store only opens if its header and its directories have the right checksums, or for version 1,
   the whole file has. After an `add` that was cut off, the header may be the spare one that it left.
   The pages and directories fill the store up to the end that the header gives.
@@ -194,7 +194,7 @@ is stored again after every gap.
   printing anything.
 
 ## What's only tested
-Nothing in this section is proved. A module's tests are beside it in src/, those of whole commands
+These are tested, but not proved. A module's tests are beside it in src/, those of whole commands
 are in src/commands/, and the scripts in test/ run the built program. `stet prove --thorough` checks
 the proofs, and `stet test --thorough --scripts` runs all the tests.
 
